@@ -1,0 +1,41 @@
+// Turns a line into a request, and a reply into text. README.md describes the protocol.
+import ./load { Cap, Load, Ratio, Stress }
+import ./refusal { Refusal }
+import ./team { Change, Name, Reply }
+
+pub type Action = change(Change)
+
+pub data Request { rider: Name, action: Action }
+
+pub fn parse_request(line: [u8]) -> Request fails Refusal {
+  words = (line.utf8() else fail Refusal.unknown).words().list()
+  verb = words.first() else fail Refusal.unknown
+  arguments = words[min(2, words.size)..]
+  action = match verb {
+    "ENROLL" => parse_enroll(arguments)
+    else => fail Refusal.unknown
+  }
+
+  rider = Name.of(words.get(1) else fail Refusal.bad) else fail Refusal.bad
+  Request { rider, action: action else fail Refusal.bad }
+}
+
+fn parse_enroll(arguments: [Str]) -> Action? {
+  [cap, fitness, fatigue] = arguments else return none
+  starting_load = Load {
+    fitness: F64(try parse_stress(fitness)),
+    fatigue: F64(try parse_stress(fatigue)),
+  }
+
+  :change(:enroll(try parse_cap(cap), starting_load))
+}
+
+fn parse_cap(word: Str) -> Cap? { Cap.of(try Ratio.read(word)) }
+
+fn parse_stress(word: Str) -> Stress? { Stress.of(try word.parse_digits(10)) }
+
+pub fn format_reply(reply: Reply) -> Text {
+  match reply {
+    :ok => "OK"
+  }
+}
