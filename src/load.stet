@@ -10,3 +10,29 @@ pub type Stress = Int where 0 <= it <= 25_000
 
 // Fitness is the chronic load, and fatigue is the acute load.
 pub data Load { fitness: F64, fatigue: F64 }
+
+pub Load is vector
+
+// In days. Each day, fitness moves 1/42 of the way toward that day's stress, and fatigue 1/7.
+const time_constants = Load { fitness: 42.0, fatigue: 7.0 }
+
+pub fn Load.times(self, other: Load) -> Load {
+  Load { fitness: @fitness * other.fitness, fatigue: @fatigue * other.fatigue }
+}
+
+pub fn Load.over(self, other: Load) -> Load {
+  Load { fitness: @fitness / other.fitness, fatigue: @fatigue / other.fatigue }
+}
+
+// What a ride adds to the load of its own day.
+pub fn Load.of_ride(stress: Stress) -> Load {
+  Load { fitness: F64(stress), fatigue: F64(stress) } / time_constants
+}
+
+// What's left of this load after some days without a ride.
+pub fn Load.decayed(self, days: Int) -> Load {
+  require days >= 0
+
+  kept_daily = (time_constants - 1.0) / time_constants
+  self * Load { fitness: kept_daily.fitness.powi(days), fatigue: kept_daily.fatigue.powi(days) }
+}

@@ -1,10 +1,22 @@
 // These tests run the real main on a simulated network, disk and clock.
-import server/scenarios { checkpoint, power_loss, send_sigterm, start, write_bytes }
+import tasks
+import time
+import server/scenarios {
+  checkpoint, day, move_clock, power_loss, send_sigterm, start, write_bytes,
+}
 
 with scenarios
 
+fn set_clock(timestamp: Str) {
+  move_clock((time.parse(timestamp) else panic("that's a timestamp")) - Clock.now())
+}
+
+// The scenario begins on a Monday morning.
 fn with_server(scenario: fn()) {
-  scenarios.run(main, settings: ["--listen", "127.0.0.1:8090"], scenario)
+  scenarios.run(main, settings: ["--listen", "127.0.0.1:8090"], () => {
+    set_clock("2027-01-04T06:00:00Z")
+    scenario()
+  })
 }
 
 // Sends a request on the named connection, which stays open. Returns the reply, which is empty if
@@ -41,5 +53,49 @@ test "a shutdown doesn't wait for an idle client" {
     expect since.exit_codes() == [0]
     elapsed_ms = checkpoint().at - since.at
     expect elapsed_ms < 1000
+  })
+}
+
+test "a ride raises both averages, which then decay" {
+  with_server(() => {
+    expect send("ann", "STATUS ann") == "ERR missing"
+    expect send("coach", "ENROLL ann 1.3 42 49") == "OK"
+    expect send("ann", "RIDE ann 1 2027-01-04 84") == "OK"
+    expect send("ann", "STATUS ann")
+      == "STATUS 2027-01-04 fitness=44.00 fatigue=61.00 cap=1.30 rides=1"
+
+    move_clock(day)
+    expect send("ann", "STATUS ann")
+      == "STATUS 2027-01-05 fitness=42.95 fatigue=52.29 cap=1.30 rides=1"
+
+    move_clock(day * -5)
+    expect send("ann", "STATUS ann")
+      == "STATUS 2027-01-04 fitness=44.00 fatigue=61.00 cap=1.30 rides=1"
+  })
+}
+
+test "when two different rides are uploaded under one number at once, only one is recorded" {
+  with_server(() => {
+    expect send("coach", "ENROLL ann 1.3 42 49") == "OK"
+    replies = simulate(
+      only: [],
+      () => tasks.map_index(2, i => send("ann-{i}", "RIDE ann 1 2027-01-04 {i}")),
+    )
+    expect replies.sorted() == ["ERR conflict", "OK"]
+  })
+}
+
+test "whatever fails, a confirmed ride is kept, and a retry doesn't count it twice" {
+  with_server(() => {
+    expect send("coach", "ENROLL ann 1.3 42 49") == "OK"
+    reply = simulate(() => send("ann", "RIDE ann 1 2027-01-04 84"))
+
+    recorded = "STATUS 2027-01-04 fitness=44.00 fatigue=61.00 cap=1.30 rides=1"
+    if reply == "OK" { expect send("ann-again", "STATUS ann") == recorded }
+    expect send("ann-again", "RIDE ann 1 2027-01-04 84") == "OK"
+
+    power_loss()
+    start([])
+    expect send("ann-later", "STATUS ann") == recorded
   })
 }

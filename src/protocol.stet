@@ -1,9 +1,11 @@
 // Turns a line into a request, and a reply into text. README.md describes the protocol.
+import time { Date }
 import ./load { Cap, Load, Ratio, Stress }
 import ./refusal { Refusal }
-import ./team { Change, Name, Reply }
+import ./rider { Ride, RideNumber }
+import ./team { Change, Name, Question, Reply }
 
-pub type Action = change(Change)
+pub type Action = change(Change) | ask(Question)
 
 pub data Request { rider: Name, action: Action }
 
@@ -11,8 +13,10 @@ pub fn parse_request(line: [u8]) -> Request fails Refusal {
   words = (line.utf8() else fail Refusal.unknown).words().list()
   verb = words.first() else fail Refusal.unknown
   arguments = words[min(2, words.size)..]
-  action = match verb {
+  action: Action? = match verb {
     "ENROLL" => parse_enroll(arguments)
+    "RIDE" => parse_ride(arguments)
+    "STATUS" => if arguments.is_empty() { :ask(:status) } else { none }
     else => fail Refusal.unknown
   }
 
@@ -30,6 +34,12 @@ fn parse_enroll(arguments: [Str]) -> Action? {
   :change(:enroll(try parse_cap(cap), starting_load))
 }
 
+fn parse_ride(arguments: [Str]) -> Action? {
+  [number, date, stress] = arguments else return none
+  ride = Ride { date: try Date.parse(date), stress: try parse_stress(stress) }
+  :change(:record(try RideNumber.of(try number.parse_digits(10)), ride))
+}
+
 fn parse_cap(word: Str) -> Cap? { Cap.of(try Ratio.read(word)) }
 
 fn parse_stress(word: Str) -> Stress? { Stress.of(try word.parse_digits(10)) }
@@ -37,5 +47,10 @@ fn parse_stress(word: Str) -> Stress? { Stress.of(try word.parse_digits(10)) }
 pub fn format_reply(reply: Reply) -> Text {
   match reply {
     :ok => "OK"
+    :status(status) => {
+      averages =
+        "fitness={status.load.fitness.to_fixed(2)} fatigue={status.load.fatigue.to_fixed(2)}"
+      "STATUS {status.date} {averages} cap={status.cap} rides={status.ride_count}"
+    }
   }
 }

@@ -1,6 +1,10 @@
 // Why a request was refused. The client gets "ERR" and the case's name, and nothing has changed.
 pub type Refusal =
-  | unknown  // There's no such command.
-  | bad      // An argument is missing, malformed or out of range.
-  | exists   // A rider already has that name.
-  | full     // There's no room for more.
+  | unknown   // There's no such command.
+  | bad       // An argument is missing, malformed or out of range.
+  | exists    // A rider already has that name.
+  | missing   // There's no such rider.
+  | gap       // A ride with a lower number has to be uploaded first.
+  | conflict  // A different ride already has that number.
+  | future    // The ride is dated after today.
+  | full      // There's no room for more.

@@ -6,7 +6,7 @@ import server/listener
 import server/state_machine
 import ./protocol { Request }
 import ./refusal { Refusal }
-import ./team { Command, Engine, Reply }
+import ./team { Command, Engine, Query, Reply }
 
 const max_line_size = 512
 
@@ -43,6 +43,14 @@ fn respond(request: Request, team_zone: Zone) -> Reply {
   match request.action {
     :change(change) =>
       state_machine.execute(Engine, Command { rider: request.rider, today, change })
+    :ask(question) => look_up(Query { rider: request.rider, today, question })
+  }
+}
+
+fn look_up(query: Query) -> Reply {
+  match state_machine.look_up(Engine, query) {
+    :answered(reply) => reply
+    :refused(reason) => fail reason
   }
 }
 

@@ -5,25 +5,32 @@ import time { Date }
 import server/state_machine
 import ./load { Cap, Load }
 import ./refusal { Refusal }
-import ./rider { Rider }
+import ./rider { Ride, RideNumber, Rider }
 
 const max_riders = 1_000
 
-pub shared port Engine = state_machine.Machine<Team, Command, Query, Reply, Refusal, Reply>
+pub shared port Engine = state_machine.Machine<Team, Command, Query, Reply, Refusal, Outcome>
 
 pub type Name = Text where 1 <= it.size <= 64
 
 pub type Team { riders: Map<Name, Rider> = Map() }
 pub Team is Bytes
 
-pub type Change = enroll(cap: Cap, starting_load: Load)
+pub type Change = enroll(cap: Cap, starting_load: Load) | record(RideNumber, Ride)
 
 pub data Command { rider: Name, today: Date, change: Change }
 pub Command is Bytes
 
-pub data Query {}
+pub type Question = status
 
-pub type Reply = ok
+pub data Query { rider: Name, today: Date, question: Question }
+
+pub data Status { date: Date, load: Load, cap: Cap, ride_count: Size }
+
+pub type Reply = ok | status(Status)
+
+// The engine's queries can't fail, so a refusal comes back as a value.
+pub type Outcome = answered(Reply) | refused(Refusal)
 
 pub fn new() -> Team { Team {} }
 
@@ -34,12 +41,34 @@ pub fn Team.execute(edit self, command: Command) -> Reply fails Refusal {
   Command { rider: name, today, change } = command
   match change {
     :enroll(cap, starting_load) => @enroll(name, Rider.new(cap, starting_load, today))
+    :record(number, ride) => @rider_named(name).record(number, ride, today)
   }
 
   :ok
 }
 
-pub fn Team.look_up(self, _query: Query) -> Reply { :ok }
+pub fn Team.look_up(self, query: Query) -> Outcome {
+  :answered(@answer(query) catch reason { return :refused(reason) })
+}
+
+fn Team.answer(self, query: Query) -> Reply fails Refusal {
+  subject = @rider_named(query.rider)
+  match query.question {
+    :status => {
+      date = max(query.today, subject.load_date)  // They're out of order if the clock was set back.
+      :status(Status {
+        date,
+        load: subject.load_on(date),
+        cap: subject.cap,
+        ride_count: subject.rides.size,
+      })
+    }
+  }
+}
+
+fn Team.rider_named(self, name: Name) -> edit Rider fails Refusal {
+  @riders.get(name) else fail Refusal.missing
+}
 
 fn Team.enroll(edit self, name: Name, take newcomer: Rider) {
   if @riders.has(name) { fail Refusal.exists }
