@@ -1,6 +1,7 @@
 // workouts --listen HOST:PORT [--data DIR] [--zone NAME]
 //
 // Prescribes each cyclist's daily workout over TCP. README.md describes the protocol.
+// COACH_TOKENS and RIDER_TOKENS each hold name:token pairs, with commas between them.
 import cli
 import net
 import system
@@ -9,6 +10,7 @@ import tzdata
 import zone { Zone }
 import server/listener
 import server/state_machine
+import ./access { Tokens }
 import ./talk
 import ./team { Engine, Team }
 
@@ -18,13 +20,13 @@ data Options is cli.Cli {
   zone: Text = "UTC",   // the time zone of the team's calendar, such as Europe/Paris
 }
 
-fn run_listener(address: net.Address, team_zone: Zone) {
+fn run_listener(address: net.Address, tokens: Tokens, team_zone: Zone) {
   has_listened = listener.serve(
     address.host,
     address.port,
     talk.options,
     port => Console.line("listening on {address.line_with_port(port)}"),
-    connection => talk.handle_connection(edit connection, team_zone),
+    connection => talk.handle_connection(edit connection, tokens, team_zone),
     talk.send_goodbye,
   )
   if not has_listened { tasks.quit(1) }
@@ -35,6 +37,7 @@ fn main() {
   options = cli.read<Options>("workouts")
   team_zone =
     tzdata.load(options.zone) else fail cli.invalid("workouts", "--zone isn't a time zone")
+  tokens = access.tokens_from_env()
   folder: Path = options.data?.path() else "data"
   with Engine = state_machine.new() {
     state_machine.run(
@@ -43,7 +46,7 @@ fn main() {
       team.new,
       execute: Team.execute,
       look_up: Team.look_up,
-      serve: () => run_listener(options.listen, team_zone),
+      serve: () => run_listener(options.listen, tokens, team_zone),
     )
   }
 }

@@ -11,9 +11,16 @@ fn set_clock(timestamp: Str) {
   move_clock((time.parse(timestamp) else panic("that's a timestamp")) - Clock.now())
 }
 
+const settings: List<Str> = [
+  "--listen",
+  "127.0.0.1:8090",
+  "COACH_TOKENS=coach:the-secret-token-of-coach",
+  "RIDER_TOKENS=ann:the-secret-token-of-ann,bob:the-secret-token-of-bob",
+]
+
 // The scenario begins on a Monday morning.
 fn with_server(scenario: fn()) {
-  scenarios.run(main, settings: ["--listen", "127.0.0.1:8090"], () => {
+  scenarios.run(main, settings: settings, () => {
     set_clock("2027-01-04T06:00:00Z")
     scenario()
   })
@@ -25,20 +32,65 @@ fn send(connection: Str, request: Str) -> Text {
   write_bytes(connection, "{request}\n", 10s).bytes().utf8_lossy().trim_end()
 }
 
-test "a rider is enrolled once, and stays enrolled through a power failure" {
+// Opens a connection, as the person whose name it begins with: "ann-2" is one of Ann's.
+fn sign_in(connection: Str) {
+  (name, _) = connection.cut('-')
+  role = if name == "coach" { "coach" } else { "rider" }
+  expect send(connection, "LOGIN {role} the-secret-token-of-{name}") == "OK"
+}
+
+// Signs in "coach" and "ann", and enrolls Ann.
+fn with_ann(scenario: fn()) {
   with_server(() => {
-    expect send("before", "ENROLL ann 1.3 50 50") == "OK"
-    expect send("before", "ENROLL ann 1.5 60 60") == "ERR exists"
+    for connection in ["coach", "ann"] { sign_in(connection) }
+    expect send("coach", "ENROLL ann 1.3 42 49") == "OK"
+    scenario()
+  })
+}
+
+test "a client that doesn't begin with a valid token is turned away" {
+  with_server(() => {
+    first_line = each("STATUS ann", "LOGIN rider guess", "LOGIN coach the-secret-token-of-ann")
+    reply = write_bytes("stranger", "{first_line}\nSTATUS ann\n", 1s)
+    expect reply.bytes() == "ERR token\n"
+    expect reply.is_closed()
+  })
+}
+
+test "the server won't start if a rider has a coach's token" {
+  scenarios.run(main, autostart: false, settings, () => {
+    since = checkpoint()
+    start(["RIDER_TOKENS=ann:the-secret-token-of-coach"])
+    expect since.exit_codes() == [2]
+  })
+}
+
+test "a rider can't act as a coach, or as another rider" {
+  with_ann(() => {
+    sign_in("bob")
+    for request in ["ENROLL bob 9 50 50", "STATUS ann", "RIDE ann 1 2027-01-04 84"] {
+      expect send("bob", request) == "ERR denied"
+    }
+
+    expect send("bob", "STATUS bob") == "ERR missing"
+  })
+}
+
+test "a rider is enrolled once, and stays enrolled through a power failure" {
+  with_ann(() => {
+    expect send("coach", "ENROLL ann 1.5 60 60") == "ERR exists"
 
     power_loss()
     start([])
-    expect send("after", "ENROLL ann 1.5 60 60") == "ERR exists"
+    sign_in("coach-2")
+    expect send("coach-2", "ENROLL ann 1.5 60 60") == "ERR exists"
   })
 }
 
 test "a line that isn't a command closes the connection, and a bad argument doesn't" {
   with_server(() => {
-    reply = write_bytes("stranger", "ENROLL ann 0 50 50\nHELLO\nENROLL ann 1.3 50 50\n", 1s)
+    for connection in ["coach", "coach-2"] { sign_in(connection) }
+    reply = write_bytes("coach-2", "ENROLL ann 0 50 50\nHELLO\nENROLL ann 1.3 50 50\n", 1s)
     expect reply.bytes() == "ERR bad\nERR unknown\n"
     expect reply.is_closed()
     expect send("coach", "ENROLL ann 1.3 50 50") == "OK"
@@ -46,8 +98,7 @@ test "a line that isn't a command closes the connection, and a bad argument does
 }
 
 test "a shutdown doesn't wait for an idle client" {
-  with_server(() => {
-    expect send("coach", "ENROLL ann 1.3 50 50") == "OK"
+  with_ann(() => {
     since = checkpoint()
     send_sigterm()
     expect since.exit_codes() == [0]
@@ -57,9 +108,7 @@ test "a shutdown doesn't wait for an idle client" {
 }
 
 test "a ride raises both averages, which then decay" {
-  with_server(() => {
-    expect send("ann", "STATUS ann") == "ERR missing"
-    expect send("coach", "ENROLL ann 1.3 42 49") == "OK"
+  with_ann(() => {
     expect send("ann", "RIDE ann 1 2027-01-04 84") == "OK"
     expect send("ann", "STATUS ann")
       == "STATUS 2027-01-04 fitness=44.00 fatigue=61.00 cap=1.30 rides=1"
@@ -75,8 +124,8 @@ test "a ride raises both averages, which then decay" {
 }
 
 test "when two different rides are uploaded under one number at once, only one is recorded" {
-  with_server(() => {
-    expect send("coach", "ENROLL ann 1.3 42 49") == "OK"
+  with_ann(() => {
+    for i in 0..2 { sign_in("ann-{i}") }
     replies = simulate(
       only: [],
       () => tasks.map_index(2, i => send("ann-{i}", "RIDE ann 1 2027-01-04 {i}")),
@@ -86,16 +135,17 @@ test "when two different rides are uploaded under one number at once, only one i
 }
 
 test "whatever fails, a confirmed ride is kept, and a retry doesn't count it twice" {
-  with_server(() => {
-    expect send("coach", "ENROLL ann 1.3 42 49") == "OK"
+  with_ann(() => {
     reply = simulate(() => send("ann", "RIDE ann 1 2027-01-04 84"))
 
+    sign_in("ann-again")
     recorded = "STATUS 2027-01-04 fitness=44.00 fatigue=61.00 cap=1.30 rides=1"
     if reply == "OK" { expect send("ann-again", "STATUS ann") == recorded }
     expect send("ann-again", "RIDE ann 1 2027-01-04 84") == "OK"
 
     power_loss()
     start([])
+    sign_in("ann-later")
     expect send("ann-later", "STATUS ann") == recorded
   })
 }

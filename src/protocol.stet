@@ -5,9 +5,19 @@ import ./refusal { Refusal }
 import ./rider { Ride, RideNumber }
 import ./team { Change, Name, Question, Reply }
 
+pub type Login = coach(token: Text) | rider(token: Text)
+
 pub type Action = change(Change) | ask(Question)
 
 pub data Request { rider: Name, action: Action }
+
+pub fn parse_login(line: [u8]) -> Login? {
+  match (try line.utf8()).words().list() {
+    ["LOGIN", "coach", token] => :coach(token)
+    ["LOGIN", "rider", token] => :rider(token)
+    else => none
+  }
+}
 
 pub fn parse_request(line: [u8]) -> Request fails Refusal {
   words = (line.utf8() else fail Refusal.unknown).words().list()

@@ -1,6 +1,9 @@
 // Why a request was refused. The client gets "ERR" and the case's name, and nothing has changed.
 pub type Refusal =
   | unknown   // There's no such command.
+  | token     // The first line wasn't a LOGIN with a known token.
+  | busy      // The client has tried too many wrong tokens, or the server has too many clients.
+  | denied    // The caller may not do that.
   | bad       // An argument is missing, malformed or out of range.
   | exists    // A rider already has that name.
   | missing   // There's no such rider.

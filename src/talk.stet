@@ -4,6 +4,7 @@ import net
 import zone { Zone }
 import server/listener
 import server/state_machine
+import ./access { Caller, Tokens }
 import ./protocol { Request }
 import ./refusal { Refusal }
 import ./team { Command, Engine, Query, Reply }
@@ -16,11 +17,23 @@ pub const options: listener.Options = listener.Options {
   files_per_connection: 0,
 }
 
-pub fn handle_connection(edit connection: listener.Connection, team_zone: Zone) {
+pub fn handle_connection(edit connection: listener.Connection, tokens: Tokens, team_zone: Zone) {
+  connection.mark_idle()
+  login = protocol.parse_login(connection.read_line(max_line_size))
+    else return connection.send("ERR token\n")
+  caller = access.sign_in(connection.socket, login, tokens) catch reason {
+    return connection.send("ERR {reason.name}\n")
+  }
+
+  connection.send("OK\n")
+  serve_requests(edit connection, caller, team_zone)
+}
+
+fn serve_requests(edit connection: listener.Connection, caller: Caller, team_zone: Zone) {
   loop {
     connection.mark_idle()  // A shutdown doesn't wait for a connection that is between requests.
     line = connection.read_line(max_line_size)
-    reply = respond(protocol.parse_request(line), team_zone) catch e {
+    reply = respond(caller, protocol.parse_request(line), team_zone) catch e {
       match e {
         // The client may be speaking another protocol, so its later lines mustn't run as commands.
         Refusal(:unknown) => return connection.send("ERR unknown\n")
@@ -38,7 +51,9 @@ pub fn handle_connection(edit connection: listener.Connection, team_zone: Zone) 
   }
 }
 
-fn respond(request: Request, team_zone: Zone) -> Reply {
+fn respond(caller: Caller, request: Request, team_zone: Zone) -> Reply {
+  if not access.is_allowed(caller, request) { fail Refusal.denied }
+
   today = team_zone.to_local(Clock.now()).date
   match request.action {
     :change(change) =>

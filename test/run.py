@@ -6,12 +6,21 @@ import socket
 import subprocess
 
 PORT = int(os.environ["PORT"])
+RIDERS = ["ann"]
+
+
+def token_of(name):
+    return f"the-secret-token-of-{name}"
 
 
 @contextlib.contextmanager
 def running_server():
     command = [os.environ["PROGRAM"], "--listen", f"127.0.0.1:{PORT}"]
-    server = subprocess.Popen(command, stdout=subprocess.PIPE)
+    tokens = {
+        "COACH_TOKENS": f"coach:{token_of('coach')}",
+        "RIDER_TOKENS": ",".join(f"{name}:{token_of(name)}" for name in RIDERS),
+    }
+    server = subprocess.Popen(command, env=os.environ | tokens, stdout=subprocess.PIPE)
     try:
         assert server.stdout.readline().startswith(b"listening on"), "the server didn't start"
         yield server
@@ -21,9 +30,11 @@ def running_server():
 
 
 class Client:
-    def __init__(self):
+    def __init__(self, name):
         self.socket = socket.create_connection(("127.0.0.1", PORT), timeout=60)
         self.replies = self.socket.makefile()
+        role = "coach" if name == "coach" else "rider"
+        expect(self.ask(f"LOGIN {role} {token_of(name)}"), "OK")
 
     def receive(self):
         return self.replies.readline().rstrip("\n")
@@ -38,10 +49,10 @@ def expect(actual, expected):
 
 
 with running_server():
-    expect(Client().ask("ENROLL ann 1.3 50 50"), "OK")
+    expect(Client("coach").ask("ENROLL ann 1.3 50 50"), "OK")
 
 # The first server was killed, so this one starts from its log.
 with running_server() as server:
-    expect(Client().ask("ENROLL ann 1.3 50 50"), "ERR exists")
+    expect(Client("coach").ask("ENROLL ann 1.3 50 50"), "ERR exists")
     server.terminate()
     expect(server.wait(30), 0)

@@ -1,0 +1,51 @@
+// Who a client is, and what they may do.
+import net
+import server/auth_throttle
+import server/config
+import ./protocol { Action, Login, Request }
+import ./refusal { Refusal }
+
+pub data Tokens { coaches: config.Tokens, riders: config.Tokens }
+
+pub type Caller = coach | rider(name: Text)
+
+pub fn tokens_from_env() -> Tokens {
+  coaches = config.tokens_from_env("COACH_TOKENS")
+  riders = config.tokens_from_env("RIDER_TOKENS")
+  if coaches.overlaps(riders) {
+    fail config.exit_error(2, "a coach and a rider have the same token")
+  }
+
+  Tokens { coaches, riders }
+}
+
+pub fn sign_in(socket: net.Conn, login: Login, tokens: Tokens) -> Caller fails Refusal {
+  match login {
+    :coach(token) => {
+      _ = owner_of(socket, token, tokens.coaches)
+      :coach
+    }
+    :rider(token) => :rider(owner_of(socket, token, tokens.riders))
+  }
+}
+
+fn owner_of(socket: net.Conn, token: Str, tokens: config.Tokens) -> Text fails Refusal {
+  match auth_throttle.verify_token_text(socket, token, tokens) {
+    :valid(name) => name
+    :invalid => fail Refusal.token
+    :try_later => fail Refusal.busy
+  }
+}
+
+pub fn is_allowed(caller: Caller, request: Request) -> Bool {
+  match caller {
+    :coach => true
+    :rider(name) => name == request.rider and is_open_to_riders(request.action)
+  }
+}
+
+table is_open_to_riders(action: Action) -> Bool {
+  :change(:enroll(_, _)) => false
+  :change(:record(_, _)) => true
+  :ask(_)                => true
+}
