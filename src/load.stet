@@ -6,7 +6,7 @@ pub type Ratio = Decimal(2)
 pub type Cap = Ratio where 0 < it <= 100
 
 // Training stress in whole points, where an hour at threshold power is 100.
-pub type Stress = Int where 0 <= it <= 25_000
+pub type Stress = Int where 0 <= it <= 100_000
 
 // Fitness is the chronic load, and fatigue is the acute load.
 pub data Load { fitness: F64, fatigue: F64 }
@@ -25,7 +25,7 @@ pub fn Load.over(self, other: Load) -> Load {
 }
 
 // What a ride adds to the load of its own day.
-pub fn Load.of_ride(stress: Stress) -> Load {
+pub fn Load.of_ride(stress: Int) -> Load {
   Load { fitness: F64(stress), fatigue: F64(stress) } / time_constants
 }
 
@@ -35,4 +35,16 @@ pub fn Load.decayed(self, days: Int) -> Load {
 
   kept_daily = (time_constants - 1.0) / time_constants
   self * Load { fitness: kept_daily.fitness.powi(days), fatigue: kept_daily.fatigue.powi(days) }
+}
+
+// Whether the ratio would be within the cap after a ride on the day that has this load.
+pub fn Load.has_room_for(self, stress: Int, cap: Cap) -> Bool {
+  // **The cap.** The acute load is a 7-day average, and the chronic load a 42-day one.
+  spec acute = @fatigue + F64(stress) / 7.0
+  spec chronic = @fitness + F64(stress) / 42.0
+
+  claim result == (acute / chronic <= F64(cap.units) / 100.0)
+
+  after = self + Load.of_ride(stress)
+  after.fatigue / after.fitness <= F64(cap.units) / 100.0
 }

@@ -47,7 +47,7 @@ test "the load is the textbook average, in whatever order rides arrive" (
 
 test "a ride from the first day of the calendar leaves no trace on its last" {
   var ann = new_rider()
-  ann.record(1, Ride { date: Date { year: 0, month: 1, day: 1 }, stress: 25_000 }, monday)
+  ann.record(1, Ride { date: Date { year: 0, month: 1, day: 1 }, stress: 100_000 }, monday)
   expect ann.load == new_rider().load
   expect ann.load_on(Date { year: 9999, month: 12, day: 31 }) == Load { fitness: 0.0, fatigue: 0.0 }
 }

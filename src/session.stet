@@ -1,0 +1,81 @@
+// A session of intervals, and how it's scaled down to fit under a cap.
+import ./load { Cap, Load }
+
+const seconds_per_day = 86_400
+
+// A session's warm-up, recoveries and cool-down are all ridden at this intensity.
+const easy_intensity = 50
+
+pub type Seconds = Int where 0 <= it <= seconds_per_day
+pub type PositiveSeconds = Int where 1 <= it <= seconds_per_day
+pub type Repeats = Int where 1 <= it <= 1_000
+pub type Intensity = Int where 1 <= it <= 500  // A percentage of the rider's threshold power.
+
+// A warm-up, then intervals of work with a recovery between each two, and then a cool-down.
+pub data Session {
+  warm_up: Seconds,
+  repeats: Repeats,
+  work: PositiveSeconds,
+  intensity: Intensity,
+  recovery: Seconds,
+  cool_down: Seconds,
+}
+
+// What a coach asks for. The minimum is for the whole session's length.
+pub data Planned { session: Session, minimum: PositiveSeconds }
+
+pub fn Session.length(self) -> Int {
+  claim result >= 1
+
+  @easy_seconds() + @repeats * @work
+}
+
+fn Session.easy_seconds(self) -> Int { @warm_up + (@repeats - 1) * @recovery + @cool_down }
+
+// Stress is hours times the square of intensity. It's rounded up, so it's never underestimated.
+pub fn Session.stress(self) -> Int {
+  claim result >= 1
+
+  hard = @repeats * @work * @intensity * @intensity
+  easy = @easy_seconds() * easy_intensity * easy_intensity
+  (hard + easy).ceil_div(3_600 * 100)
+}
+
+pub fn Session.with_work(self, work: PositiveSeconds) -> Session { Session { ..self, work } }
+
+// Returns none unless the session fits in a day, and meets its own minimum.
+pub fn Planned.checked(session: Session, minimum: PositiveSeconds) -> Planned? {
+  if minimum <= session.length() <= seconds_per_day { Planned { session, minimum } } else { none }
+}
+
+// Shortens the intervals as little as possible. Returns none if no session is both long enough and
+// within the cap.
+pub fn Planned.sized_for(self, today_load: Load, cap: Cap) -> Session? {
+  // Only the intervals' length changes, and it never grows.
+  claim if result is some(sized) {
+    sized == @session.with_work(sized.work) and sized.work <= @session.work
+  }
+
+  // **Safe and worthwhile.** The session is within the cap, and at least the minimum length.
+  claim if result is some(sized) {
+    today_load.has_room_for(sized.stress(), cap) and sized.length() >= @minimum
+  }
+
+  // **No needless rest.** If any scaling would do, the rider gets that one or a longer one.
+  claim every work in 1..=@session.work {
+    scaled = @session.with_work(work)
+    if scaled.length() >= @minimum and today_load.has_room_for(scaled.stress(), cap) {
+      result is some(sized) and sized.work >= work
+    }
+  }
+
+  // This isn't a binary search, because a longer ride can also lower a ratio that's above 6.
+  for work in reverse 1..@session.work + 1 {
+    candidate = @session.with_work(work)
+    if candidate.length() >= @minimum and today_load.has_room_for(candidate.stress(), cap) {
+      return candidate
+    }
+  }
+
+  none
+}

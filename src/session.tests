@@ -1,0 +1,62 @@
+// Five times four minutes at 110%, which takes 52 minutes and has a stress of 53.7.
+const intervals = Session {
+  warm_up: 600,
+  repeats: 5,
+  work: 240,
+  intensity: 110,
+  recovery: 180,
+  cool_down: 600,
+}
+
+const planned = Planned { session: intervals, minimum: 2_400 }
+
+expect intervals.length() == 3_120
+expect intervals.stress() == 54
+
+test "an hour at threshold is 100 points" {
+  hour = Session {
+    warm_up: 0,
+    repeats: 1,
+    work: 3_600,
+    intensity: 100,
+    recovery: 999,
+    cool_down: 0,
+  }
+
+  expect hour.length() == 3_600 and hour.stress() == 100
+}
+
+test "a plan has to fit in a day, and meet its own minimum" {
+  expect Planned.checked(intervals, 3_120) is not none
+  expect Planned.checked(intervals, 3_121) is none
+  expect Planned.checked(intervals.with_work(16_896), 1) is not none
+  expect Planned.checked(intervals.with_work(16_897), 1) is none
+}
+
+test "a fresh rider gets the whole session, a tired one less, and a worn-out one none" {
+  expect planned.sized_for(Load { fitness: 50.0, fatigue: 50.0 }, 1.3) == intervals
+  expect planned.sized_for(Load { fitness: 50.0, fatigue: 60.0 }, 1.3) == intervals.with_work(182)
+  expect planned.sized_for(Load { fitness: 50.0, fatigue: 62.0 }, 1.3) is none
+  expect planned.sized_for(Load { fitness: 50.0, fatigue: 90.0 }, 1.3) is none
+}
+
+test "a rider with no fitness rests" {
+  expect planned.sized_for(Load { fitness: 0.0, fatigue: 0.0 }, 1.5) is none
+}
+
+test "a session may reach the cap, and may be exactly the minimum length" {
+  steady = Session {
+    warm_up: 0,
+    repeats: 1,
+    work: 3_600,
+    intensity: 100,
+    recovery: 0,
+    cool_down: 0,
+  }
+
+  // 42 points take 1,512 seconds, and make the ratio (54 + 6) / (39 + 1).
+  today_load = Load { fitness: 39.0, fatigue: 54.0 }
+  expect Planned { session: steady, minimum: 1_512 }.sized_for(today_load, 1.5)
+    == steady.with_work(1_512)
+  expect Planned { session: steady, minimum: 1_513 }.sized_for(today_load, 1.5) is none
+}
