@@ -38,6 +38,14 @@ fn owner_of(socket: net.Conn, token: Str, tokens: config.Tokens) -> Text fails R
 }
 
 pub fn is_allowed(caller: Caller, request: Request) -> Bool {
+  // Only a coach enrolls a rider, or sets a cap or a plan.
+  claim if result and request.action is :change(:enroll(_, _) | :set_cap(_) | :set_plan(_, _)) {
+    caller is :coach
+  }
+
+  // A rider reaches nobody else's records.
+  claim if result and caller is :rider(name) { name == request.rider }
+
   match caller {
     :coach => true
     :rider(name) => name == request.rider and is_open_to_riders(request.action)
@@ -45,7 +53,9 @@ pub fn is_allowed(caller: Caller, request: Request) -> Bool {
 }
 
 table is_open_to_riders(action: Action) -> Bool {
-  :change(:enroll(_, _)) => false
-  :change(:record(_, _)) => true
-  :ask(_)                => true
+  :change(:enroll(_, _))   => false
+  :change(:set_cap(_))     => false
+  :change(:set_plan(_, _)) => false
+  :change(:record(_, _))   => true
+  :ask(_)                  => true
 }

@@ -68,7 +68,13 @@ test "the server won't start if a rider has a coach's token" {
 test "a rider can't act as a coach, or as another rider" {
   with_ann(() => {
     sign_in("bob")
-    for request in ["ENROLL bob 9 50 50", "STATUS ann", "RIDE ann 1 2027-01-04 84"] {
+    for request in [
+      "ENROLL bob 9 50 50",
+      "CAP bob 9",
+      "PLAN bob mon rest",
+      "STATUS ann",
+      "RIDE ann 1 2027-01-04 84",
+    ] {
       expect send("bob", request) == "ERR denied"
     }
 
@@ -147,5 +153,23 @@ test "whatever fails, a confirmed ride is kept, and a retry doesn't count it twi
     start([])
     sign_in("ann-later")
     expect send("ann-later", "STATUS ann") == recorded
+  })
+}
+
+test "a coach sets a plan and a cap, which the rider can read" {
+  with_ann(() => {
+    expect send("ann", "PLAN ann mon") == "ERR missing"
+    for request in [
+      "PLAN ann mon 600 5 240 110 180 300 2400",
+      "PLAN ann tue rest",
+      "CAP ann 1.45",
+    ] {
+      expect send("coach", request) == "OK"
+    }
+
+    expect send("ann", "PLAN ann mon") == "PLAN 600 5 240 110 180 300 2400"
+    expect send("ann", "PLAN ann tue") == "PLAN rest"
+    expect send("ann", "STATUS ann").contains("cap=1.45")
+    expect send("coach", "CAP bob 1.45") == "ERR missing"
   })
 }

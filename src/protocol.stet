@@ -2,7 +2,8 @@
 import time { Date }
 import ./load { Cap, Load, Ratio, Stress }
 import ./refusal { Refusal }
-import ./rider { Ride, RideNumber }
+import ./rider { Ride, RideNumber, Weekday }
+import ./session { Intensity, Planned, PositiveSeconds, Repeats, Seconds, Session }
 import ./team { Change, Name, Question, Reply }
 
 pub type Login = coach(token: Text) | rider(token: Text)
@@ -25,6 +26,8 @@ pub fn parse_request(line: [u8]) -> Request fails Refusal {
   arguments = words[min(2, words.size)..]
   action: Action? = match verb {
     "ENROLL" => parse_enroll(arguments)
+    "CAP" => parse_set_cap(arguments)
+    "PLAN" => parse_plan(arguments)
     "RIDE" => parse_ride(arguments)
     "STATUS" => if arguments.is_empty() { :ask(:status) } else { none }
     else => fail Refusal.unknown
@@ -42,6 +45,34 @@ fn parse_enroll(arguments: [Str]) -> Action? {
   }
 
   :change(:enroll(try parse_cap(cap), starting_load))
+}
+
+fn parse_set_cap(arguments: [Str]) -> Action? {
+  [cap] = arguments else return none
+  :change(:set_cap(try parse_cap(cap)))
+}
+
+fn parse_plan(arguments: [Str]) -> Action? {
+  weekday = try Weekday.from_name(try arguments.first())
+  match arguments[1..] {
+    [] => :ask(:plan(weekday))
+    ["rest"] => :change(:set_plan(weekday, :rest))
+    else => :change(:set_plan(weekday, :workout(try parse_planned(arguments[1..]))))
+  }
+}
+
+fn parse_planned(words: [Str]) -> Planned? {
+  [warm_up, repeats, work, intensity, recovery, cool_down, minimum] = words else return none
+  requested = Session {
+    warm_up: try Seconds.of(try warm_up.parse_digits(10)),
+    repeats: try Repeats.of(try repeats.parse_digits(10)),
+    work: try PositiveSeconds.of(try work.parse_digits(10)),
+    intensity: try Intensity.of(try intensity.parse_digits(10)),
+    recovery: try Seconds.of(try recovery.parse_digits(10)),
+    cool_down: try Seconds.of(try cool_down.parse_digits(10)),
+  }
+
+  Planned.checked(requested, try PositiveSeconds.of(try minimum.parse_digits(10)))
 }
 
 fn parse_ride(arguments: [Str]) -> Action? {
@@ -62,5 +93,12 @@ pub fn format_reply(reply: Reply) -> Text {
         "fitness={status.load.fitness.to_fixed(2)} fatigue={status.load.fatigue.to_fixed(2)}"
       "STATUS {status.date} {averages} cap={status.cap} rides={status.ride_count}"
     }
+    :plan(:rest) => "PLAN rest"
+    :plan(:workout(planned)) => "PLAN {format_session(planned.session)} {planned.minimum}"
   }
+}
+
+fn format_session(shown: Session) -> Text {
+  Session { warm_up, repeats, work, intensity, recovery, cool_down } = shown
+  "{warm_up} {repeats} {work} {intensity} {recovery} {cool_down}"
 }

@@ -6,7 +6,7 @@ pub type Refusal =
   | denied    // The caller may not do that.
   | bad       // An argument is missing, malformed or out of range.
   | exists    // A rider already has that name.
-  | missing   // There's no such rider.
+  | missing   // There's no such rider, or nothing for that day.
   | gap       // A ride with a lower number has to be uploaded first.
   | conflict  // A different ride already has that number.
   | future    // The ride is dated after today.

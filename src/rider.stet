@@ -3,6 +3,7 @@ import bytes { Bytes }
 import time { Date }
 import ./load { Cap, Load, Stress }
 import ./refusal { Refusal }
+import ./session { Planned }
 
 const max_rides = 50_000
 
@@ -11,8 +12,13 @@ pub type RideNumber = Int where it >= 1
 
 pub data Ride { date: Date, stress: Stress }
 
+pub type Weekday = mon | tue | wed | thu | fri | sat | sun
+
+pub type DayPlan = rest | workout(Planned)
+
 pub type Rider {
   pub readonly cap: Cap,
+  pub readonly plan: Map<Weekday, DayPlan> = Map(),  // It repeats each week.
   pub readonly load: Load,  // The load on `load_date`, with every recorded ride in it.
   pub readonly load_date: Date,
   pub readonly rides: List<Ride> = [],
@@ -33,6 +39,14 @@ pub fn Rider.load_on(self, date: Date) -> Load {
   require date >= @load_date
 
   @load.decayed(time.days_between(@load_date, date))
+}
+
+// ## The coach's settings
+
+pub fn Rider.set_cap(edit self, cap: Cap) { @cap = cap }
+
+pub fn Rider.set_plan(edit self, weekday: Weekday, take day_plan: DayPlan) {
+  @plan[weekday] = day_plan
 }
 
 // ## Rides

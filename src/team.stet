@@ -5,7 +5,7 @@ import time { Date }
 import server/state_machine
 import ./load { Cap, Load }
 import ./refusal { Refusal }
-import ./rider { Ride, RideNumber, Rider }
+import ./rider { DayPlan, Ride, RideNumber, Rider, Weekday }
 
 const max_riders = 1_000
 
@@ -16,18 +16,22 @@ pub type Name = Text where 1 <= it.size <= 64
 pub type Team { riders: Map<Name, Rider> = Map() }
 pub Team is Bytes
 
-pub type Change = enroll(cap: Cap, starting_load: Load) | record(RideNumber, Ride)
+pub type Change =
+  | enroll(cap: Cap, starting_load: Load)
+  | set_cap(Cap)
+  | set_plan(Weekday, DayPlan)
+  | record(RideNumber, Ride)
 
 pub data Command { rider: Name, today: Date, change: Change }
 pub Command is Bytes
 
-pub type Question = status
+pub type Question = status | plan(Weekday)
 
 pub data Query { rider: Name, today: Date, question: Question }
 
 pub data Status { date: Date, load: Load, cap: Cap, ride_count: Size }
 
-pub type Reply = ok | status(Status)
+pub type Reply = ok | status(Status) | plan(DayPlan)
 
 // The engine's queries can't fail, so a refusal comes back as a value.
 pub type Outcome = answered(Reply) | refused(Refusal)
@@ -41,6 +45,8 @@ pub fn Team.execute(edit self, command: Command) -> Reply fails Refusal {
   Command { rider: name, today, change } = command
   match change {
     :enroll(cap, starting_load) => @enroll(name, Rider.new(cap, starting_load, today))
+    :set_cap(cap) => @rider_named(name).set_cap(cap)
+    :set_plan(weekday, day_plan) => @rider_named(name).set_plan(weekday, day_plan)
     :record(number, ride) => @rider_named(name).record(number, ride, today)
   }
 
@@ -63,6 +69,7 @@ fn Team.answer(self, query: Query) -> Reply fails Refusal {
         ride_count: subject.rides.size,
       })
     }
+    :plan(weekday) => :plan(subject.plan.get(weekday) else fail Refusal.missing)
   }
 }
 
