@@ -46,16 +46,21 @@ pub fn is_allowed(caller: Caller, request: Request) -> Bool {
   // A rider reaches nobody else's records.
   claim if result and caller is :rider(name) { name == request.rider }
 
+  roles = roles_for(request.action)
   match caller {
-    :coach => true
-    :rider(name) => name == request.rider and is_open_to_riders(request.action)
+    :coach => roles is :coaches | :both
+    :rider(name) => name == request.rider and roles is :the_rider | :both
   }
 }
 
-table is_open_to_riders(action: Action) -> Bool {
-  :change(:enroll(_, _))   => false
-  :change(:set_cap(_))     => false
-  :change(:set_plan(_, _)) => false
-  :change(:record(_, _))   => true
-  :ask(_)                  => true
+type Roles = coaches | the_rider | both
+
+table roles_for(action: Action) -> Roles {
+  :change(:enroll(_, _))   => :coaches
+  :change(:set_cap(_))     => :coaches
+  :change(:set_plan(_, _)) => :coaches
+  :change(:record(_, _))   => :both
+  :change(:skip(_))        => :both
+  :change(:next(_))        => :the_rider
+  :ask(_)                  => :both
 }

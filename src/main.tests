@@ -61,7 +61,7 @@ test "the server won't start if a rider has a coach's token" {
   scenarios.run(main, autostart: false, settings, () => {
     since = checkpoint()
     start(["RIDER_TOKENS=ann:the-secret-token-of-coach"])
-    expect since.exit_codes() == [2]
+    expect since.exit_codes() == [2] and since.was_logged("have the same token")
   })
 }
 
@@ -171,5 +171,50 @@ test "a coach sets a plan and a cap, which the rider can read" {
     expect send("ann", "PLAN ann tue") == "PLAN rest"
     expect send("ann", "STATUS ann").contains("cap=1.45")
     expect send("coach", "CAP bob 1.45") == "ERR missing"
+  })
+}
+
+// Ann starts at 42 and 49 with a cap of 1.3, which leaves room for 50 of the planned 54 points.
+const monday_workout = "WORKOUT 2027-01-04 600 5 218 110 180 600 50"
+
+// Ann has the same session planned for Monday and Tuesday.
+fn with_plan(scenario: fn()) {
+  with_ann(() => {
+    for weekday in ["mon", "tue"] {
+      expect send("coach", "PLAN ann {weekday} 600 5 240 110 180 600 2400") == "OK"
+    }
+
+    scenario()
+  })
+}
+
+test "two devices that ask at once get the same workout, and a coach can't ask" {
+  with_plan(() => {
+    expect send("coach", "NEXT ann 0") == "ERR denied"
+    for i in 0..2 { sign_in("ann-{i}") }
+    replies = simulate(only: [], () => tasks.map_index(2, i => send("ann-{i}", "NEXT ann 0")))
+    expect replies == [monday_workout, monday_workout]
+  })
+}
+
+test "whatever fails, a workout that was sent is the day's only one" {
+  with_plan(() => {
+    reply = simulate(() => send("ann", "NEXT ann 0"))
+
+    for connection in ["coach-again", "ann-again"] { sign_in(connection) }
+    expect send("coach-again", "PLAN ann mon rest") == "OK"
+    second = send("ann-again", "NEXT ann 0")
+    expect second == monday_workout
+      or (second == "REST 2027-01-04 planned" and reply != monday_workout)
+  })
+}
+
+test "the day is the one in the team's time zone" {
+  with_plan(() => {
+    send_sigterm()
+    start(["--listen", "127.0.0.1:8090", "--zone", "Pacific/Auckland"])
+    set_clock("2027-01-04T11:30:00Z")
+    sign_in("ann-2")
+    expect send("ann-2", "NEXT ann 0") == "WORKOUT 2027-01-05 600 5 240 110 180 600 54"
   })
 }

@@ -2,7 +2,7 @@
 import time { Date }
 import ./load { Cap, Load, Ratio, Stress }
 import ./refusal { Refusal }
-import ./rider { Ride, RideNumber, Weekday }
+import ./rider { Obstacle, Prescription, Ride, RideNumber, Weekday }
 import ./session { Intensity, Planned, PositiveSeconds, Repeats, Seconds, Session }
 import ./team { Change, Name, Question, Reply }
 
@@ -29,6 +29,8 @@ pub fn parse_request(line: [u8]) -> Request fails Refusal {
     "CAP" => parse_set_cap(arguments)
     "PLAN" => parse_plan(arguments)
     "RIDE" => parse_ride(arguments)
+    "SKIP" => parse_skip(arguments)
+    "NEXT" => parse_next(arguments)
     "STATUS" => if arguments.is_empty() { :ask(:status) } else { none }
     else => fail Refusal.unknown
   }
@@ -81,6 +83,16 @@ fn parse_ride(arguments: [Str]) -> Action? {
   :change(:record(try RideNumber.of(try number.parse_digits(10)), ride))
 }
 
+fn parse_skip(arguments: [Str]) -> Action? {
+  [date] = arguments else return none
+  :change(:skip(try Date.parse(date)))
+}
+
+fn parse_next(arguments: [Str]) -> Action? {
+  [finished_rides] = arguments else return none
+  :change(:next(try Size.of(try finished_rides.parse_digits(10))))
+}
+
 fn parse_cap(word: Str) -> Cap? { Cap.of(try Ratio.read(word)) }
 
 fn parse_stress(word: Str) -> Stress? { Stress.of(try word.parse_digits(10)) }
@@ -95,6 +107,25 @@ pub fn format_reply(reply: Reply) -> Text {
     }
     :plan(:rest) => "PLAN rest"
     :plan(:workout(planned)) => "PLAN {format_session(planned.session)} {planned.minimum}"
+    :next(:prescribed(prescription)) => format_prescription(prescription)
+    :next(:wait(obstacle)) => format_obstacle(obstacle)
+  }
+}
+
+fn format_prescription(prescription: Prescription) -> Text {
+  match prescription.advice {
+    :workout(sent) => "WORKOUT {prescription.date} {format_session(sent)} {sent.stress()}"
+    :planned_rest => "REST {prescription.date} planned"
+    :capped_rest => "REST {prescription.date} cap"
+  }
+}
+
+fn format_obstacle(obstacle: Obstacle) -> Text {
+  match obstacle {
+    :ride(number) => "WAIT ride {number}"
+    :workout(date) => "WAIT workout {date}"
+    :plan => "WAIT plan"
+    :tomorrow => "WAIT tomorrow"
   }
 }
 

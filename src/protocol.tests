@@ -17,6 +17,9 @@ test "an argument that's missing, malformed or out of range is refused" {
     "PLAN ann mon 600 5 240 110 180 600 0",
     "PLAN ann mon 600 5 240 110 180 600 3121",
     "PLAN ann mon 86400 1000 86400 500 86400 86400 1",
+    "NEXT ann",
+    "NEXT ann -1",
+    "SKIP ann today",
     "RIDE ann 0 2027-01-04 50",
     "RIDE ann 1 2027-02-29 50",
     "RIDE ann 1 2027-01-04 100001",

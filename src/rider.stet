@@ -3,7 +3,7 @@ import bytes { Bytes }
 import time { Date }
 import ./load { Cap, Load, Stress }
 import ./refusal { Refusal }
-import ./session { Planned }
+import ./session { Planned, Session }
 
 const max_rides = 50_000
 
@@ -16,13 +16,38 @@ pub type Weekday = mon | tue | wed | thu | fri | sat | sun
 
 pub type DayPlan = rest | workout(Planned)
 
+pub type Advice =
+  | workout(Session)
+  | planned_rest
+  | capped_rest  // No session of the minimum length fits under the cap.
+
+pub data Prescription { date: Date, advice: Advice }
+
+// What a device has to wait for.
+pub type Obstacle =
+  | ride(RideNumber)  // This finished ride hasn't been uploaded.
+  | workout(Date)     // An earlier day's workout has been neither uploaded nor skipped.
+  | plan              // The coach has planned nothing for today's weekday.
+  | tomorrow          // Today has had its prescription, and that can't be sent again.
+
+pub type Answer = prescribed(Prescription) | wait(Obstacle)
+
 pub type Rider {
   pub readonly cap: Cap,
   pub readonly plan: Map<Weekday, DayPlan> = Map(),  // It repeats each week.
   pub readonly load: Load,  // The load on `load_date`, with every recorded ride in it.
   pub readonly load_date: Date,
   pub readonly rides: List<Ride> = [],
+  pub readonly prescriptions: List<Prescription> = [],
+  pub readonly awaits_ride: Bool = false,  // The last prescription is a workout that's still open.
 }
+  // **One a day.** Each prescription is for a later date than the one before it.
+  claim every i in 1..@prescriptions.size { @prescriptions[i - 1].date < @prescriptions[i].date }
+
+  // Only `next` prescribes, and only a ride or a skip closes a workout.
+  claim every method except [next] { @prescriptions == old @prescriptions }
+  claim every method except [next, record, skip] { @awaits_ride == old @awaits_ride }
+
   // A recorded ride is never changed or removed.
   claim every method {
     @rides.size >= old @rides.size and @rides[..old @rides.size] == old @rides
@@ -59,6 +84,7 @@ pub fn Rider.record(edit self, number: RideNumber, ride: Ride, today: Date) fail
   }
 
   claim if number == old @rides.size + 1 <= max_rides and ride.date <= today { succeeds }
+  claim if @awaits_ride != old @awaits_ride { (old self).open_workout() == ride.date }
 
   if @rides.get(number - 1) is some(recorded) {
     if recorded != ride { fail Refusal.conflict }
@@ -74,4 +100,118 @@ pub fn Rider.record(edit self, number: RideNumber, ride: Ride, today: Date) fail
   @load = @load_on(latest) + Load.of_ride(ride.stress).decayed(time.days_between(ride.date, latest))
   @load_date = latest
   @rides.push(ride)
+  if @open_workout() == ride.date { @awaits_ride = false }
 }
+
+// Says that a day's workout won't be ridden, so there's no ride to wait for. It may be repeated.
+pub fn Rider.skip(edit self, date: Date) fails Refusal {
+  claim if fails { identical(self, old self) }
+  claim if @awaits_ride != old @awaits_ride { (old self).open_workout() == date }
+
+  if @prescription_on(date)?.advice is not some(:workout(_)) { fail Refusal.missing }
+  if @open_workout() == date { @awaits_ride = false }
+}
+
+// The date of the workout whose ride is awaited.
+pub fn Rider.open_workout(self) -> Date? {
+  if @awaits_ride { @prescriptions.last()?.date } else { none }
+}
+
+// ## Prescriptions
+
+pub fn Rider.prescription_on(self, date: Date) -> Prescription? {
+  @prescriptions.last_where(prescription => prescription.date == date)
+}
+
+// Answers a device that has finished this many rides, and records the prescription if it's new.
+pub fn Rider.next(edit self, today: Date, finished_rides: Size) -> Answer {
+  // The device gets the answer that `answer` has claims about, and nothing else is recorded.
+  claim result == (old self).answer(today, finished_rides)
+  claim if result is :prescribed(prescription) and (old self).is_new(prescription) {
+    @prescriptions == old @prescriptions + [prescription]
+      and @awaits_ride == (prescription.advice is :workout(_))
+  } else {
+    identical(self, old self)
+  }
+
+  // Whatever is sent is on record, so a day can't have two different ones.
+  claim if result is :prescribed(prescription) { @prescriptions.last() == prescription }
+
+  answer = @answer(today, finished_rides)
+  if answer is :prescribed(prescription) and @is_new(prescription) {
+    @prescriptions.push(prescription)
+    @awaits_ride = prescription.advice is :workout(_)
+  }
+
+  answer
+}
+
+pub fn Rider.is_new(self, prescription: Prescription) -> Bool {
+  @prescriptions.last() != prescription
+}
+
+// What `next` would answer.
+pub fn Rider.answer(self, today: Date, finished_rides: Size) -> Answer {
+  // **Every earlier ride first.** None that the device counted is missing, and no earlier day's
+  // workout is still open.
+  claim if result is :prescribed(prescription) {
+    prescription.date == today
+      and @rides.size >= finished_rides
+      and (not @awaits_ride or @prescriptions.is_empty() or @prescriptions.last()?.date == today)
+  }
+
+  // **Within the cap.** That goes for a workout that's sent again too, by today's load and cap.
+  claim if result is :prescribed(Prescription { advice: :workout(sent), .. }) {
+    today >= @load_date and @load_on(today).has_room_for(sent.stress(), @cap)
+  }
+
+  // When nothing is outstanding, a new day gets what its plan calls for, without a wait.
+  claim if @rides.size >= finished_rides
+      and not @awaits_ride
+      and today >= @load_date
+      and (@prescriptions.is_empty() or @prescriptions[@prescriptions.size - 1].date < today)
+      and @plan.get(weekday_of(today)) is some(day_plan) {
+    result
+      == :prescribed(Prescription { date: today, advice: advise(day_plan, @load_on(today), @cap) })
+  }
+
+  if @rides.size < finished_rides { return :wait(:ride(@rides.size + 1)) }
+  if @open_workout() is some(date) and date < today { return :wait(:workout(date)) }
+  if today < @load_date { return :wait(:tomorrow) }  // The clock was set back.
+
+  if @prescriptions.last() is some(last) and last.date >= today {
+    return if last.date == today and @can_repeat(last) {
+      :prescribed(last)
+    } else {
+      :wait(:tomorrow)
+    }
+  }
+
+  day_plan = @plan.get(weekday_of(today)) else return :wait(:plan)
+  :prescribed(Prescription { date: today, advice: advise(day_plan, @load_on(today), @cap) })
+}
+
+// A device may have lost its reply, so it can have today's prescription again. But a workout may
+// since have been ridden, or been made unsafe by a late ride or a lower cap.
+fn Rider.can_repeat(self, prescription: Prescription) -> Bool {
+  match prescription.advice {
+    :workout(sent) => @awaits_ride and @load_on(prescription.date).has_room_for(sent.stress(), @cap)
+    :planned_rest | :capped_rest => true
+  }
+}
+
+fn advise(day_plan: DayPlan, today_load: Load, cap: Cap) -> Advice {
+  claim (result is :planned_rest) == (day_plan is :rest)
+  claim if day_plan is :workout(planned) {
+    if planned.sized_for(today_load, cap) is some(sized) {
+      result == :workout(sized)
+    } else {
+      result is :capped_rest
+    }
+  }
+
+  :workout(planned) = day_plan else return :planned_rest
+  :workout(planned.sized_for(today_load, cap) else return :capped_rest)
+}
+
+fn weekday_of(date: Date) -> Weekday { Weekday.all[date.weekday() - 1] }

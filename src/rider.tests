@@ -51,3 +51,96 @@ test "a ride from the first day of the calendar leaves no trace on its last" {
   expect ann.load == new_rider().load
   expect ann.load_on(Date { year: 9999, month: 12, day: 31 }) == Load { fitness: 0.0, fatigue: 0.0 }
 }
+
+// ## Prescriptions
+
+// An hour at threshold is 100 points, and the minimum of half an hour is 50.
+const hour = Session {
+  warm_up: 0,
+  repeats: 1,
+  work: 3_600,
+  intensity: 100,
+  recovery: 0,
+  cool_down: 0,
+}
+
+fn rider_with_plan() -> Rider {
+  var ann = new_rider()
+  for weekday in Weekday.all {
+    ann.set_plan(weekday, :workout(Planned { session: hour, minimum: 1_800 }))
+  }
+
+  ann
+}
+
+fn prescribed(number: Int, advice: Advice) -> Answer {
+  :prescribed(Prescription { date: day(number), advice })
+}
+
+test "the next workout waits for the last one's ride, and is sized with it" {
+  var ann = rider_with_plan()
+  expect ann.next(monday, 0) == prescribed(0, :workout(hour))
+  expect ann.next(day(1), 0) == :wait(:workout(monday))
+  expect ann.next(day(1), 1) == :wait(:ride(1))
+
+  // Tuesday begins with 52.30 and 61.22, which leaves room for 60 points.
+  ann.record(1, Ride { date: monday, stress: 150 }, day(1))
+  expect ann.next(day(1), 1) == prescribed(1, :workout(hour.with_work(60 * 36)))
+}
+
+test "a workout is closed by a skip, but not by an earlier ride or another day's" {
+  var ann = rider_with_plan()
+  ann.record(1, Ride { date: monday, stress: 1 }, monday)
+  _ = ann.next(monday, 1)
+  ann.record(1, Ride { date: monday, stress: 1 }, monday)
+  ann.record(2, Ride { date: day(1), stress: 1 }, day(1))
+  expect ann.skip(day(1)) fails :missing
+  expect ann.next(day(1), 2) == :wait(:workout(monday))
+
+  ann.skip(monday)
+  expect ann.next(day(1), 2) == prescribed(1, :workout(hour))
+
+  ann.skip(monday)  // A retry leaves Tuesday's open.
+  expect ann.open_workout() == day(1)
+}
+
+test "asking again gets the same workout, whatever the plan now says" {
+  var ann = rider_with_plan()
+  first = ann.next(monday, 0)
+  ann.set_plan(:mon, :rest)
+  expect ann.next(monday, 0) == first and ann.prescriptions.size == 1
+}
+
+test "a workout isn't sent again once it's closed, or no longer fits" {
+  var ann = rider_with_plan()
+  _ = ann.next(monday, 0)
+  match each("ridden", "skipped", "late ride", "lower cap") {
+    "ridden" => ann.record(1, Ride { date: monday, stress: 1 }, monday)
+    "skipped" => ann.skip(monday)
+    "late ride" => ann.record(1, Ride { date: day(-1), stress: 200 }, monday)
+    else => ann.set_cap(1.1)
+  }
+
+  expect ann.next(monday, 0) == :wait(:tomorrow)
+}
+
+test "a rest day is the day's one prescription, and has no ride to wait for" {
+  var ann = rider_with_plan()
+  ann.set_cap(1.05)
+  expect ann.next(monday, 0) == prescribed(0, :capped_rest)
+
+  ann.set_cap(2)
+  ann.set_plan(:tue, :rest)
+  expect ann.next(monday, 0) == prescribed(0, :capped_rest)
+  expect ann.next(day(1), 0) == prescribed(1, :planned_rest)
+}
+
+test "a clock that's set back gets no day a second prescription" {
+  var ann = rider_with_plan()
+  for number in 0..2 {
+    _ = ann.next(day(number), 0)
+    ann.skip(day(number))
+  }
+
+  expect ann.next(day(each(-1, 0)), 0) == :wait(:tomorrow)
+}

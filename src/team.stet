@@ -5,7 +5,7 @@ import time { Date }
 import server/state_machine
 import ./load { Cap, Load }
 import ./refusal { Refusal }
-import ./rider { DayPlan, Ride, RideNumber, Rider, Weekday }
+import ./rider { Answer, DayPlan, Ride, RideNumber, Rider, Weekday }
 
 const max_riders = 1_000
 
@@ -21,6 +21,8 @@ pub type Change =
   | set_cap(Cap)
   | set_plan(Weekday, DayPlan)
   | record(RideNumber, Ride)
+  | skip(Date)
+  | next(finished_rides: Size)
 
 pub data Command { rider: Name, today: Date, change: Change }
 pub Command is Bytes
@@ -31,7 +33,7 @@ pub data Query { rider: Name, today: Date, question: Question }
 
 pub data Status { date: Date, load: Load, cap: Cap, ride_count: Size }
 
-pub type Reply = ok | status(Status) | plan(DayPlan)
+pub type Reply = ok | status(Status) | plan(DayPlan) | next(Answer)
 
 // The engine's queries can't fail, so a refusal comes back as a value.
 pub type Outcome = answered(Reply) | refused(Refusal)
@@ -48,6 +50,8 @@ pub fn Team.execute(edit self, command: Command) -> Reply fails Refusal {
     :set_cap(cap) => @rider_named(name).set_cap(cap)
     :set_plan(weekday, day_plan) => @rider_named(name).set_plan(weekday, day_plan)
     :record(number, ride) => @rider_named(name).record(number, ride, today)
+    :skip(date) => @rider_named(name).skip(date)
+    :next(finished_rides) => return :next(@rider_named(name).next(today, finished_rides))
   }
 
   :ok
