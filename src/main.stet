@@ -11,6 +11,7 @@ import zone { Zone }
 import server/listener
 import server/state_machine
 import ./access { Tokens }
+import ./lobby { Lobby }
 import ./talk
 import ./team { Engine, Team }
 
@@ -39,7 +40,7 @@ fn main() {
     tzdata.load(options.zone) else fail cli.invalid("workouts", "--zone isn't a time zone")
   tokens = access.tokens_from_env()
   folder: Path = options.data?.path() else "data"
-  with Engine = state_machine.new() {
+  with Engine = state_machine.new(), Lobby = lobby.new() {
     state_machine.run(
       Engine,
       folder,

@@ -2,7 +2,7 @@
 import tasks
 import time
 import server/scenarios {
-  checkpoint, day, move_clock, power_loss, send_sigterm, start, write_bytes,
+  checkpoint, close, day, move_clock, power_loss, send_sigterm, start, wait, write_bytes,
 }
 
 with scenarios
@@ -30,6 +30,11 @@ fn with_server(scenario: fn()) {
 // there wasn't one.
 fn send(connection: Str, request: Str) -> Text {
   write_bytes(connection, "{request}\n", 10s).bytes().utf8_lossy().trim_end()
+}
+
+// Returns what has arrived on a connection, or arrives within half a second.
+fn receive(connection: Str) -> Text {
+  write_bytes(connection, "", 500ms).bytes().utf8_lossy().trim_end()
 }
 
 // Opens a connection, as the person whose name it begins with: "ann-2" is one of Ann's.
@@ -216,5 +221,106 @@ test "the day is the one in the team's time zone" {
     set_clock("2027-01-04T11:30:00Z")
     sign_in("ann-2")
     expect send("ann-2", "NEXT ann 0") == "WORKOUT 2027-01-05 600 5 240 110 180 600 54"
+  })
+}
+
+// ## Waiting
+
+// Ann got Monday's workout, and it's now Tuesday.
+fn with_open_workout(scenario: fn()) {
+  with_plan(() => {
+    expect send("ann", "NEXT ann 0") == monday_workout
+    move_clock(day)
+    scenario()
+  })
+}
+
+const tuesday_workout = "WORKOUT 2027-01-05 600 5 240 110 180 600 54"
+
+test "a device waits until yesterday's ride arrives, and its workout counts that ride" {
+  with_open_workout(() => {
+    expect send("ann", "NEXT ann 0") == "WAIT workout 2027-01-04"
+    expect receive("ann") == ""
+
+    sign_in("ann-phone")
+    expect send("ann-phone", "RIDE ann 1 2027-01-04 200") == "OK"
+    expect receive("ann") == "REST 2027-01-05 cap"
+  })
+}
+
+test "a device waits for each ride that it counted" {
+  with_plan(() => {
+    expect send("ann", "NEXT ann 2") == "WAIT ride 1"
+    expect send("coach", "RIDE ann 1 2027-01-04 0") == "OK"
+    expect receive("ann") == "WAIT ride 2"
+    expect send("coach", "RIDE ann 2 2027-01-04 0") == "OK"
+    expect receive("ann") == monday_workout
+  })
+}
+
+test "a device waits until the coach has planned the day" {
+  with_ann(() => {
+    expect send("ann", "NEXT ann 0") == "WAIT plan"
+    expect send("coach", "PLAN ann mon rest") == "OK"
+    expect receive("ann") == "REST 2027-01-04 planned"
+  })
+}
+
+test "once today's workout is done, a device waits for tomorrow's, and is told so each minute" {
+  with_plan(() => {
+    set_clock("2027-01-04T23:57:30Z")
+    expect send("ann", "NEXT ann 0") == monday_workout
+    expect send("ann", "RIDE ann 1 2027-01-04 50") == "OK"
+    expect send("ann", "NEXT ann 1") == "WAIT tomorrow"
+
+    wait(185s)
+    expect receive("ann") == "WAIT tomorrow\nWAIT tomorrow\n{tuesday_workout}"
+    expect send("ann", "SKIP ann 2027-01-05") == "OK"
+  })
+}
+
+test "an upload that races with waiting devices wakes them all at once" {
+  with_open_workout(() => {
+    for i in 0..3 { sign_in("ann-{i}") }
+    expect send("ann-0", "NEXT ann 1") == "WAIT ride 1"
+
+    transcripts = simulate(only: [], () => tasks.map_index(3, i => {
+      first = if i == 0 {
+        send("coach", "RIDE ann 1 2027-01-04 50")
+      } else {
+        send("ann-{i}", "NEXT ann 1")
+      }
+
+      "{first}\n{receive("ann-{i}")}"
+    }))
+
+    for transcript in transcripts { expect transcript.trim_end().ends_with(tuesday_workout) }
+  })
+}
+
+test "a device that hangs up while it waits doesn't use up the day's prescription" {
+  with_open_workout(() => {
+    expect send("ann", "NEXT ann 0") == "WAIT workout 2027-01-04"
+    close("ann")
+    expect send("coach", "SKIP ann 2027-01-04") == "OK"
+    expect send("coach", "PLAN ann tue rest") == "OK"
+
+    sign_in("ann")
+    expect send("ann", "NEXT ann 0") == "REST 2027-01-05 planned"
+  })
+}
+
+test "a shutdown ends a wait, and the workout is still open after the restart" {
+  with_open_workout(() => {
+    expect send("ann", "NEXT ann 0") == "WAIT workout 2027-01-04"
+    since = checkpoint()
+    send_sigterm()
+    elapsed_ms = checkpoint().at - since.at
+    expect since.exit_codes() == [0] and elapsed_ms < 1000
+    expect write_bytes("ann", "", 1s).is_closed()
+
+    start([])
+    sign_in("ann-2")
+    expect send("ann-2", "NEXT ann 0") == "WAIT workout 2027-01-04"
   })
 }

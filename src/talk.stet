@@ -1,13 +1,15 @@
 // Handles one connection. A reply is sent only once what it reports is safely on disk.
 import error
 import net
+import time { Date }
 import zone { Zone }
 import server/listener
 import server/state_machine
 import ./access { Caller, Tokens }
+import ./lobby { Lobby }
 import ./protocol { Request }
 import ./refusal { Refusal }
-import ./team { Command, Engine, Query, Reply }
+import ./team { Command, Engine, Name, Query, Reply }
 
 const max_line_size = 512
 
@@ -33,11 +35,12 @@ fn serve_requests(edit connection: listener.Connection, caller: Caller, team_zon
   loop {
     connection.mark_idle()  // A shutdown doesn't wait for a connection that is between requests.
     line = connection.read_line(max_line_size)
-    reply = respond(caller, protocol.parse_request(line), team_zone) catch e {
+    reply = respond(edit connection, caller, protocol.parse_request(line), team_zone) catch e {
       match e {
         // The client may be speaking another protocol, so its later lines mustn't run as commands.
         Refusal(:unknown) => return connection.send("ERR unknown\n")
         Refusal(reason) => connection.send("ERR {reason.name}\n")
+        listener.EndReason(reason) => fail reason
         error.Error(failure) => {
           Log.line("can't serve a request: {failure}")
           return connection.send("ERR down\n")
@@ -51,16 +54,56 @@ fn serve_requests(edit connection: listener.Connection, caller: Caller, team_zon
   }
 }
 
-fn respond(caller: Caller, request: Request, team_zone: Zone) -> Reply {
+fn respond(
+  edit connection: listener.Connection,
+  caller: Caller,
+  request: Request,
+  team_zone: Zone,
+) -> Reply {
   if not access.is_allowed(caller, request) { fail Refusal.denied }
 
-  today = team_zone.to_local(Clock.now()).date
-  match request.action {
-    :change(change) =>
-      state_machine.execute(Engine, Command { rider: request.rider, today, change })
-    :ask(question) => look_up(Query { rider: request.rider, today, question })
+  Request { rider, action } = request
+  match action {
+    :change(:next(finished_rides)) =>
+      wait_for_prescription(edit connection, rider, finished_rides, team_zone)
+    :change(change) => {
+      reply = state_machine.execute(Engine, Command { rider, today: today_in(team_zone), change })
+      Lobby.announce_change(rider)
+      reply
+    }
+    :ask(question) => look_up(Query { rider, today: today_in(team_zone), question })
   }
 }
+
+// Meanwhile it tells the device what it's waiting for, which also finds a connection that has died.
+fn wait_for_prescription(
+  edit connection: listener.Connection,
+  rider: Name,
+  finished_rides: Size,
+  team_zone: Zone,
+) -> Reply {
+  loop {
+    seen_count = Lobby.change_count(rider)
+    reply = try_next(rider, finished_rides, today_in(team_zone))
+    if reply is not :next(:wait(_)) { return reply }
+
+    connection.send("{protocol.format_reply(reply)}\n")
+    connection.flush()
+    connection.mark_idle()
+    lobby.wait_for_change(edit connection, rider, seen_count)
+  }
+}
+
+// Every command is logged, so a query comes first, and waiting writes nothing to the disk. The
+// command decides afresh, since the records may have changed in between.
+fn try_next(rider: Name, finished_rides: Size, today: Date) -> Reply {
+  preview = look_up(Query { rider, today, question: :preview_next(finished_rides) })
+  if preview is :next(:wait(_)) { return preview }
+
+  state_machine.execute(Engine, Command { rider, today, change: :next(finished_rides) })
+}
+
+fn today_in(team_zone: Zone) -> Date { team_zone.to_local(Clock.now()).date }
 
 fn look_up(query: Query) -> Reply {
   match state_machine.look_up(Engine, query) {

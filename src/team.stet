@@ -27,7 +27,7 @@ pub type Change =
 pub data Command { rider: Name, today: Date, change: Change }
 pub Command is Bytes
 
-pub type Question = status | plan(Weekday)
+pub type Question = status | plan(Weekday) | preview_next(finished_rides: Size)
 
 pub data Query { rider: Name, today: Date, question: Question }
 
@@ -74,6 +74,7 @@ fn Team.answer(self, query: Query) -> Reply fails Refusal {
       })
     }
     :plan(weekday) => :plan(subject.plan.get(weekday) else fail Refusal.missing)
+    :preview_next(finished_rides) => :next(subject.answer(query.today, finished_rides))
   }
 }
 
