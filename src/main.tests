@@ -224,6 +224,26 @@ test "the day is the one in the team's time zone" {
   })
 }
 
+test "rides and prescriptions can be read back after any kind of restart" {
+  with_plan(() => {
+    expect send("ann", "NEXT ann 0") == monday_workout
+    expect send("ann", "RIDE ann 1 2027-01-04 48") == "OK"
+    expect send("ann", "RIDE ann 2 2026-12-31 90") == "OK"
+    status = send("ann", "STATUS ann")
+
+    // A clean stop leaves a snapshot, and a power failure leaves commands to run again.
+    if each(true, false) { send_sigterm() } else { power_loss() }
+    start([])
+    sign_in("coach-2")
+    expect send("coach-2", "STATUS ann") == status
+    expect send("coach-2", "RIDES ann 1") == "RIDES 2\n1 2027-01-04 48\n2 2026-12-31 90"
+    expect send("coach-2", "RIDES ann 2") == "RIDES 1\n2 2026-12-31 90"
+    expect send("coach-2", "RIDES ann 9223372036854775807") == "RIDES 0"
+    expect send("coach-2", "PRESCRIBED ann 2027-01-04") == "PRESCRIBED {monday_workout}"
+    expect send("coach-2", "PRESCRIBED ann 2027-01-03") == "ERR missing"
+  })
+}
+
 // ## Waiting
 
 // Ann got Monday's workout, and it's now Tuesday.

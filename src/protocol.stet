@@ -31,6 +31,8 @@ pub fn parse_request(line: [u8]) -> Request fails Refusal {
     "RIDE" => parse_ride(arguments)
     "SKIP" => parse_skip(arguments)
     "NEXT" => parse_next(arguments)
+    "RIDES" => parse_rides(arguments)
+    "PRESCRIBED" => parse_prescribed(arguments)
     "STATUS" => if arguments.is_empty() { :ask(:status) } else { none }
     else => fail Refusal.unknown
   }
@@ -93,6 +95,16 @@ fn parse_next(arguments: [Str]) -> Action? {
   :change(:next(try Size.of(try finished_rides.parse_digits(10))))
 }
 
+fn parse_rides(arguments: [Str]) -> Action? {
+  [first] = arguments else return none
+  :ask(:rides(try RideNumber.of(try first.parse_digits(10))))
+}
+
+fn parse_prescribed(arguments: [Str]) -> Action? {
+  [date] = arguments else return none
+  :ask(:prescription(try Date.parse(date)))
+}
+
 fn parse_cap(word: Str) -> Cap? { Cap.of(try Ratio.read(word)) }
 
 fn parse_stress(word: Str) -> Stress? { Stress.of(try word.parse_digits(10)) }
@@ -107,6 +119,12 @@ pub fn format_reply(reply: Reply) -> Text {
     }
     :plan(:rest) => "PLAN rest"
     :plan(:workout(planned)) => "PLAN {format_session(planned.session)} {planned.minimum}"
+    :rides(first, page) => {
+      var listing = "RIDES {page.size}"
+      for index, ride in page { listing.add("\n{first + index} {ride.date} {ride.stress}") }
+      listing
+    }
+    :prescription(prescription) => "PRESCRIBED {format_prescription(prescription)}"
     :next(:prescribed(prescription)) => format_prescription(prescription)
     :next(:wait(obstacle)) => format_obstacle(obstacle)
   }

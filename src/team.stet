@@ -5,9 +5,10 @@ import time { Date }
 import server/state_machine
 import ./load { Cap, Load }
 import ./refusal { Refusal }
-import ./rider { Answer, DayPlan, Ride, RideNumber, Rider, Weekday }
+import ./rider { Answer, DayPlan, Prescription, Ride, RideNumber, Rider, Weekday }
 
 const max_riders = 1_000
+const rides_per_page = 100
 
 pub shared port Engine = state_machine.Machine<Team, Command, Query, Reply, Refusal, Outcome>
 
@@ -27,13 +28,24 @@ pub type Change =
 pub data Command { rider: Name, today: Date, change: Change }
 pub Command is Bytes
 
-pub type Question = status | plan(Weekday) | preview_next(finished_rides: Size)
+pub type Question =
+  | status
+  | plan(Weekday)
+  | rides(first: RideNumber)
+  | prescription(Date)
+  | preview_next(finished_rides: Size)
 
 pub data Query { rider: Name, today: Date, question: Question }
 
 pub data Status { date: Date, load: Load, cap: Cap, ride_count: Size }
 
-pub type Reply = ok | status(Status) | plan(DayPlan) | next(Answer)
+pub type Reply =
+  | ok
+  | status(Status)
+  | plan(DayPlan)
+  | rides(first: RideNumber, page: List<Ride>)
+  | prescription(Prescription)
+  | next(Answer)
 
 // The engine's queries can't fail, so a refusal comes back as a value.
 pub type Outcome = answered(Reply) | refused(Refusal)
@@ -74,6 +86,11 @@ fn Team.answer(self, query: Query) -> Reply fails Refusal {
       })
     }
     :plan(weekday) => :plan(subject.plan.get(weekday) else fail Refusal.missing)
+    :rides(first) => {
+      rest = if first <= subject.rides.size { subject.rides[first - 1..] } else { [] }
+      :rides(first, rest.first_items(rides_per_page))
+    }
+    :prescription(date) => :prescription(subject.prescription_on(date) else fail Refusal.missing)
     :preview_next(finished_rides) => :next(subject.answer(query.today, finished_rides))
   }
 }
