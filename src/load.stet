@@ -1,4 +1,5 @@
 // The fitness and fatigue model: two exponentially weighted averages of daily training stress.
+must only panic explicitly
 
 pub type Ratio = Decimal(2)
 

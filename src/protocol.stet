@@ -1,4 +1,6 @@
 // Turns a line into a request, and a reply into text. README.md describes the protocol.
+must only panic explicitly
+
 import time { Date }
 import ./load { Cap, Load, Ratio, Stress }
 import ./refusal { Refusal }
@@ -119,9 +121,12 @@ pub fn format_reply(reply: Reply) -> Text {
     }
     :plan(:rest) => "PLAN rest"
     :plan(:workout(planned)) => "PLAN {format_session(planned.session)} {planned.minimum}"
-    :rides(first, page) => {
+    :rides(earlier_count, page) => {
       var listing = "RIDES {page.size}"
-      for index, ride in page { listing.add("\n{first + index} {ride.date} {ride.stress}") }
+      for index, ride in page {
+        listing.add("\n{earlier_count + index + 1} {ride.date} {ride.stress}")
+      }
+
       listing
     }
     :prescription(prescription) => "PRESCRIBED {format_prescription(prescription)}"

@@ -1,4 +1,6 @@
 // One rider's records, and the rules for changing them. Other modules can't write their fields.
+must only panic explicitly
+
 import bytes { Bytes }
 import time { Date }
 import ./load { Cap, Load, Stress }
@@ -194,6 +196,8 @@ pub fn Rider.answer(self, today: Date, finished_rides: Size) -> Answer {
 // A device may have lost its reply, so it can have today's prescription again. But a workout may
 // since have been ridden, or been made unsafe by a late ride or a lower cap.
 fn Rider.can_repeat(self, prescription: Prescription) -> Bool {
+  proved require prescription.date >= @load_date
+
   match prescription.advice {
     :workout(sent) => @awaits_ride and @load_on(prescription.date).has_room_for(sent.stress(), @cap)
     :planned_rest | :capped_rest => true

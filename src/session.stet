@@ -1,4 +1,6 @@
 // A session of intervals, and how it's scaled down to fit under a cap.
+must only panic explicitly
+
 import ./load { Cap, Load }
 
 const seconds_per_day = 86_400

@@ -60,6 +60,11 @@ fn respond(
   request: Request,
   team_zone: Zone,
 ) -> Reply {
+  // Nothing is read or changed for a caller who isn't allowed.
+  claim if not access.is_allowed(caller, request) {
+    state_machine.execute never called and state_machine.look_up never called
+  }
+
   if not access.is_allowed(caller, request) { fail Refusal.denied }
 
   Request { rider, action } = request

@@ -1,5 +1,8 @@
 // The saved state: every rider, with the commands that change one and the queries that read one.
 // A restart runs the logged commands again, so each carries the date on which it was given.
+// A panic here would end the whole server, and end it again at each restart.
+must only panic explicitly
+
 import bytes { Bytes }
 import time { Date }
 import server/state_machine
@@ -43,7 +46,7 @@ pub type Reply =
   | ok
   | status(Status)
   | plan(DayPlan)
-  | rides(first: RideNumber, page: List<Ride>)
+  | rides(earlier_count: Size, page: List<Ride>)
   | prescription(Prescription)
   | next(Answer)
 
@@ -87,8 +90,8 @@ fn Team.answer(self, query: Query) -> Reply fails Refusal {
     }
     :plan(weekday) => :plan(subject.plan.get(weekday) else fail Refusal.missing)
     :rides(first) => {
-      rest = if first <= subject.rides.size { subject.rides[first - 1..] } else { [] }
-      :rides(first, rest.first_items(rides_per_page))
+      earlier_count = min(first - 1, subject.rides.size)
+      :rides(earlier_count, subject.rides[earlier_count..].first_items(rides_per_page))
     }
     :prescription(date) => :prescription(subject.prescription_on(date) else fail Refusal.missing)
     :preview_next(finished_rides) => :next(subject.answer(query.today, finished_rides))
