@@ -1,12 +1,27 @@
 #!/usr/bin/env python3
 """Checks the built server on real sockets and a real disk. PROGRAM and PORT are set by the runner."""
 import contextlib
+import datetime
 import os
+import resource
 import socket
 import subprocess
+from concurrent.futures import ThreadPoolExecutor
 
 PORT = int(os.environ["PORT"])
-RIDERS = ["ann"]
+MAX_RIDES = 50_000
+RIDES = int(os.environ.get("RIDES", 1_000))  # Each waits for the disk, so slow/ has the full number.
+RIDERS = [f"rider-{number}" for number in range(1_000)]  # As many as the server allows.
+
+# It's about noon in this zone, so the date won't change during the test. Its name's sign is reversed.
+NOW = datetime.datetime.now(datetime.timezone.utc)
+ZONE = f"Etc/GMT{NOW.hour - 12:+d}"
+TODAY = NOW.date()
+WEEKDAY = ["mon", "tue", "wed", "thu", "fri", "sat", "sun"][TODAY.weekday()]
+
+# The longest session that a plan may have. Scaling it down this far is the slowest sizing.
+PLAN = "0 1 86400 100 0 0 1800"
+WORKOUT = f"WORKOUT {TODAY} 0 1 3312 100 0 0 92"
 
 
 def token_of(name):
@@ -15,7 +30,7 @@ def token_of(name):
 
 @contextlib.contextmanager
 def running_server():
-    command = [os.environ["PROGRAM"], "--listen", f"127.0.0.1:{PORT}"]
+    command = [os.environ["PROGRAM"], "--listen", f"127.0.0.1:{PORT}", "--zone", ZONE]
     tokens = {
         "COACH_TOKENS": f"coach:{token_of('coach')}",
         "RIDER_TOKENS": ",".join(f"{name}:{token_of(name)}" for name in RIDERS),
@@ -39,8 +54,11 @@ class Client:
     def receive(self):
         return self.replies.readline().rstrip("\n")
 
-    def ask(self, request):
+    def send(self, request):
         self.socket.sendall(f"{request}\n".encode())
+
+    def ask(self, request):
+        self.send(request)
         return self.receive()
 
 
@@ -48,11 +66,57 @@ def expect(actual, expected):
     assert actual == expected, f"expected {expected!r}, but got {actual!r}"
 
 
-with running_server():
-    expect(Client("coach").ask("ENROLL ann 1.3 50 50"), "OK")
+def fill_team():
+    coach = Client("coach")
+    for name in RIDERS:
+        expect(coach.ask(f"ENROLL {name} 1.3 50 50"), "OK")
+        expect(coach.ask(f"PLAN {name} {WEEKDAY} {PLAN}"), "OK")
+    expect(coach.ask("ENROLL one-too-many 1.3 50 50"), "ERR full")
 
-# The first server was killed, so this one starts from its log.
-with running_server() as server:
-    expect(Client("coach").ask("ENROLL ann 1.3 50 50"), "ERR exists")
-    server.terminate()
-    expect(server.wait(30), 0)
+
+def wake_whole_team():
+    with ThreadPoolExecutor(50) as pool:
+        devices = list(pool.map(Client, RIDERS))
+    for name, device in zip(RIDERS, devices):
+        expect(device.ask(f"NEXT {name} 1"), "WAIT ride 1")
+
+    # This makes the load 51 and 56, which leaves room for 92 points.
+    coach = Client("coach")
+    for name in RIDERS:
+        expect(coach.ask(f"RIDE {name} 1 {TODAY} 42"), "OK")
+    for device in devices:
+        expect(device.receive(), WORKOUT)
+
+
+def fill_history(name):
+    device = Client(name)
+    for number in range(2, RIDES + 1):
+        expect(device.ask(f"RIDE {name} {number} 2000-01-01 100000"), "OK")
+    if RIDES == MAX_RIDES:
+        expect(device.ask(f"RIDE {name} {RIDES + 1} {TODAY} 1"), "ERR full")
+
+
+def check_records(name):
+    device = Client(name)
+    status = f"STATUS {TODAY} fitness=51.00 fatigue=56.00 cap=1.30 rides={RIDES}"
+    expect(device.ask(f"STATUS {name}"), status)
+    expect(device.ask(f"NEXT {name} {RIDES}"), WORKOUT)
+    expect(device.ask(f"RIDES {name} 2"), "RIDES 100")
+    expect([device.receive() for _ in range(100)][-1], "101 2000-01-01 100000")
+    expect(device.ask("x" * 513), "ERR long")
+
+
+_, most_files = resource.getrlimit(resource.RLIMIT_NOFILE)
+resource.setrlimit(resource.RLIMIT_NOFILE, (most_files, most_files))
+
+with running_server():
+    fill_team()
+    wake_whole_team()
+    fill_history(RIDERS[0])
+
+# The first server was killed, so the second starts from its log, and the third from a snapshot.
+for _ in range(2):
+    with running_server() as server:
+        check_records(RIDERS[0])
+        server.terminate()
+        expect(server.wait(30), 0)
