@@ -167,14 +167,20 @@ pub fn Rider.answer(self, today: Date, finished_rides: Size) -> Answer {
     today >= @load_date and @load_on(today).has_room_for(sent.stress(), @cap)
   }
 
-  // When nothing is outstanding, a new day gets what its plan calls for, without a wait.
+  // A new prescription is what the day's plan calls for.
+  claim if result is :prescribed(prescription) and @is_new(prescription) {
+    today >= @load_date
+      and @plan.get(weekday_of(today)) is some(day_plan)
+      and prescription.advice == advise(day_plan, @load_on(today), @cap)
+  }
+
+  // When nothing is outstanding, a new day that has a plan gets its prescription without a wait.
   claim if @rides.size >= finished_rides
       and not @awaits_ride
       and today >= @load_date
       and (@prescriptions.is_empty() or @prescriptions[@prescriptions.size - 1].date < today)
-      and @plan.get(weekday_of(today)) is some(day_plan) {
-    result
-      == :prescribed(Prescription { date: today, advice: advise(day_plan, @load_on(today), @cap) })
+      and @plan.get(weekday_of(today)) is not none {
+    result is :prescribed(_)
   }
 
   if @rides.size < finished_rides { return :wait(:ride(@rides.size + 1)) }

@@ -59,6 +59,11 @@ pub fn new() -> Team { Team {} }
 pub fn Team.execute(edit self, command: Command) -> Reply fails Refusal {
   claim if fails { identical(self, old self) }
 
+  // No command loses any of a rider's history, as enrolling them a second time would.
+  claim every name, before in old @riders {
+    @riders.get(name) is some(after) and keeps_history(before, after)
+  }
+
   Command { rider: name, today, change } = command
   match change {
     :enroll(cap, starting_load) => @enroll(name, Rider.new(cap, starting_load, today))
@@ -106,4 +111,11 @@ fn Team.enroll(edit self, name: Name, take newcomer: Rider) {
   if @riders.has(name) { fail Refusal.exists }
   if @riders.size >= max_riders { fail Refusal.full }
   @riders[name] = newcomer
+}
+
+spec fn keeps_history(before: Rider, after: Rider) -> Bool {
+  after.rides.size >= before.rides.size
+    and after.rides[..before.rides.size] == before.rides
+    and after.prescriptions.size >= before.prescriptions.size
+    and after.prescriptions[..before.prescriptions.size] == before.prescriptions
 }
