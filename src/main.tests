@@ -244,6 +244,39 @@ test "rides and prescriptions can be read back after any kind of restart" {
   })
 }
 
+// ## Several riders
+
+// All that a coach can read about a rider on the first Monday.
+fn records_of(name: Str) -> List<Text> {
+  ["STATUS {name}", "PLAN {name} mon", "RIDES {name} 1", "PRESCRIBED {name} 2027-01-04"].map(
+    request => send("coach", request)
+  )
+}
+
+test "nothing that's done for Ann changes Bob's records, or closes his workout" {
+  with_plan(() => {
+    sign_in("bob")
+    expect send("coach", "ENROLL bob 1.6 70 60") == "OK"
+    expect send("coach", "PLAN bob mon 0 1 3600 100 0 0 1800") == "OK"
+    bob_workout = "WORKOUT 2027-01-04 0 1 3600 100 0 0 100"
+    expect send("bob", "NEXT bob 0") == bob_workout
+    before = records_of("bob")
+
+    for (connection, request, reply) in [
+      ("ann", "NEXT ann 0", monday_workout),
+      ("ann", "SKIP ann 2027-01-04", "OK"),
+      ("ann", "RIDE ann 1 2027-01-04 84", "OK"),
+      ("coach", "CAP ann 1.1", "OK"),
+      ("coach", "PLAN ann mon rest", "OK"),
+      ("coach", "ENROLL cy 2 10 10", "OK"),
+    ] {
+      expect send(connection, request) == reply
+      expect records_of("bob") == before
+      expect send("bob", "NEXT bob 0") == bob_workout
+    }
+  })
+}
+
 // ## Waiting
 
 // Ann got Monday's workout, and it's now Tuesday.

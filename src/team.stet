@@ -64,6 +64,11 @@ pub fn Team.execute(edit self, command: Command) -> Reply fails Refusal {
     @riders.get(name) is some(after) and keeps_history(before, after)
   }
 
+  // **One rider at a time.** No other rider is changed, added or removed.
+  claim every other: Name {
+    other == command.rider or identical(@riders.get(other), (old @riders).get(other))
+  }
+
   Command { rider: name, today, change } = command
   match change {
     :enroll(cap, starting_load) => @enroll(name, Rider.new(cap, starting_load, today))
