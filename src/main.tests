@@ -214,6 +214,27 @@ test "whatever fails, a workout that was sent is the day's only one" {
   })
 }
 
+test "each weekday gets its own plan, week after week" {
+  with_ann(() => {
+    // Each day's plan is a minute longer than the day before's, and they're all light enough to
+    // fit.
+    weekdays = ["mon", "tue", "wed", "thu", "fri", "sat", "sun"]
+    sessions = List.filled_by(7, index => "0 1 {60 * (index + 1)} 20 0 0")
+    for index, weekday in weekdays {
+      expect send("coach", "PLAN ann {weekday} {sessions[index]} 1") == "OK"
+    }
+
+    for number in 0..14 {
+      index = number % 7
+      date = "2027-01-{(4 + number).zero_pad(2)}"
+      expect send("ann", "PLAN ann {weekdays[index]}") == "PLAN {sessions[index]} 1"
+      expect send("ann", "NEXT ann 0") == "WORKOUT {date} {sessions[index]} 1"
+      expect send("ann", "SKIP ann {date}") == "OK"
+      move_clock(day)
+    }
+  })
+}
+
 test "the day is the one in the team's time zone" {
   with_plan(() => {
     send_sigterm()

@@ -73,6 +73,12 @@ pub fn Rider.load_on(self, date: Date) -> Load {
 pub fn Rider.set_cap(edit self, cap: Cap) { @cap = cap }
 
 pub fn Rider.set_plan(edit self, weekday: Weekday, take day_plan: DayPlan) {
+  // That weekday gets the plan, and the others keep theirs.
+  claim @plan.get(weekday) == old day_plan
+  claim every other: Weekday {
+    other == weekday or @plan.get(other) == (old @plan).get(other)
+  }
+
   @plan[weekday] = day_plan
 }
 
@@ -224,4 +230,17 @@ fn advise(day_plan: DayPlan, today_load: Load, cap: Cap) -> Advice {
   :workout(planned.sized_for(today_load, cap) else return :capped_rest)
 }
 
-fn weekday_of(date: Date) -> Weekday { Weekday.all[date.weekday() - 1] }
+fn weekday_of(date: Date) -> Weekday {
+  // **Each day's own plan.** January 1, 1970 was a Thursday, and the week has repeated ever since.
+  claim date.day_number().floor_mod(7) == match result {
+    :thu => 0
+    :fri => 1
+    :sat => 2
+    :sun => 3
+    :mon => 4
+    :tue => 5
+    :wed => 6
+  }
+
+  Weekday.all[date.weekday() - 1]
+}

@@ -77,6 +77,16 @@ fn prescribed(number: Int, advice: Advice) -> Answer {
   :prescribed(Prescription { date: day(number), advice })
 }
 
+test "a day that has no plan doesn't borrow another day's" {
+  number = each(0..7)
+  var ann = new_rider()
+  for index, weekday in [Weekday.mon, :tue, :wed, :thu, :fri, :sat, :sun] {
+    if index != number { ann.set_plan(weekday, :rest) }
+  }
+
+  expect ann.next(day(number), 0) == :wait(:plan)
+}
+
 test "the next workout waits for the last one's ride, and is sized with it" {
   var ann = rider_with_plan()
   expect ann.next(monday, 0) == prescribed(0, :workout(hour))
