@@ -27,12 +27,17 @@ pub fn Load.over(self, other: Load) -> Load {
 
 // What a ride adds to the load of its own day.
 pub fn Load.of_ride(stress: Int) -> Load {
+  claim identical(result, Load { fitness: F64(stress) / 42.0, fatigue: F64(stress) / 7.0 })
+
   Load { fitness: F64(stress), fatigue: F64(stress) } / time_constants
 }
 
 // What's left of this load after some days without a ride.
 pub fn Load.decayed(self, days: Int) -> Load {
   require days >= 0
+
+  claim identical(result.fitness, @fitness * (41.0 / 42.0).powi(days))
+  claim identical(result.fatigue, @fatigue * (6.0 / 7.0).powi(days))
 
   kept_daily = (time_constants - 1.0) / time_constants
   self * Load { fitness: kept_daily.fitness.powi(days), fatigue: kept_daily.fatigue.powi(days) }

@@ -55,9 +55,16 @@ pub type Rider {
     @rides.size >= old @rides.size and @rides[..old @rides.size] == old @rides
   }
 
+  // **Each ride counts once.** Nothing but a new ride changes the load.
+  claim every method { counts_new_rides(old self, self) }
+
 pub Rider is Bytes
 
 pub fn Rider.new(cap: Cap, starting_load: Load, today: Date) -> Rider {
+  claim identical(result.load, starting_load) and result.load_date == today
+  claim result.cap == cap and result.plan.is_empty()
+  claim result.rides.is_empty() and result.prescriptions.is_empty() and not result.awaits_ride
+
   Rider { cap, load: starting_load, load_date: today }
 }
 
@@ -65,7 +72,35 @@ pub fn Rider.new(cap: Cap, starting_load: Load, today: Date) -> Rider {
 pub fn Rider.load_on(self, date: Date) -> Load {
   require date >= @load_date
 
+  claim identical(result, @load.decayed(date.day_number() - @load_date.day_number()))
+
   @load.decayed(time.days_between(@load_date, date))
+}
+
+// What a load becomes when these rides are added to it, one at a time. It's the load on the latest
+// of their dates and its own. `decayed(0)` changes nothing, but the prover can't see that.
+pub spec fn with_rides(start: (Load, Date), rides: [Ride]) -> (Load, Date) {
+  ride = rides.last() else return start
+  (earlier, date) = with_rides(start, rides[..rides.size - 1])
+  days_later = ride.date.day_number() - date.day_number()
+  added = Load.of_ride(ride.stress)
+  if days_later > 0 {
+    (earlier.decayed(days_later) + added.decayed(0), ride.date)
+  } else {
+    (earlier.decayed(0) + added.decayed(-days_later), date)
+  }
+}
+
+// Whether the load is this starting load, plus each recorded ride exactly once.
+pub spec fn Rider.has_load_from(self, start: (Load, Date)) -> Bool {
+  identical((@load, @load_date), with_rides(start, @rides))
+}
+
+// The starting load isn't kept, so this says that whichever one explained the load still does.
+pub spec fn counts_new_rides(before: Rider, after: Rider) -> Bool {
+  every start: (Load, Date) {
+    not before.has_load_from(start) or after.has_load_from(start)
+  }
 }
 
 // ## The coach's settings

@@ -87,6 +87,22 @@ test "a day that has no plan doesn't borrow another day's" {
   expect ann.next(day(number), 0) == :wait(:plan)
 }
 
+test "nothing but a new ride changes the load" {
+  var ann = rider_with_plan()
+  ride = Ride { date: monday, stress: 70 }
+  ann.record(1, ride, monday)
+
+  _ = ann.next(day(1), 1)
+  ann.skip(day(1))
+  ann.record(1, ride, day(2))
+  expect ann.record(3, ride, day(2)) fails :gap
+  ann.set_cap(1.1)
+  ann.set_plan(:wed, :rest)
+  _ = ann.next(day(2), 1)
+  expect ann.load_date == monday
+  expect ann.load == Load { fitness: 50.0 + 70.0 / 42.0, fatigue: 60.0 }
+}
+
 test "the next workout waits for the last one's ride, and is sized with it" {
   var ann = rider_with_plan()
   expect ann.next(monday, 0) == prescribed(0, :workout(hour))

@@ -64,6 +64,16 @@ pub fn Team.execute(edit self, command: Command) -> Reply fails Refusal {
     @riders.get(name) is some(after) and keeps_history(before, after)
   }
 
+  // A rider's load is always the one that they were enrolled with, plus each recorded ride once.
+  claim if succeeds and command.change is :enroll(_, starting_load) {
+    @riders.get(command.rider) is some(newcomer)
+      and newcomer.has_load_from((starting_load, command.today))
+  }
+
+  claim every name, before in old @riders {
+    @riders.get(name) is some(after) and rider.counts_new_rides(before, after)
+  }
+
   // **One rider at a time.** No other rider is changed, added or removed.
   claim every other: Name {
     other == command.rider or identical(@riders.get(other), (old @riders).get(other))
