@@ -26,8 +26,40 @@ pub data Session {
 // What a coach asks for. The minimum is for the whole session's length.
 pub data Planned { session: Session, minimum: PositiveSeconds }
 
+// A stretch of a session that's ridden at one intensity.
+pub spec data Part { seconds: Int, percent: Int }
+
+// The session as it's ridden, which is what the claims on its length and its stress add up.
+pub spec fn Session.parts(self) -> [Part] {
+  [Part { seconds: @warm_up, percent: 50 }]
+    + @intervals(@repeats)
+    + [Part { seconds: @cool_down, percent: 50 }]
+}
+
+// The first intervals, with the recoveries between them.
+spec fn Session.intervals(self, count: Int) -> [Part] {
+  work = Part { seconds: @work, percent: @intensity }
+  if count <= 1 { return [work] }
+  @intervals(count - 1) + [Part { seconds: @recovery, percent: 50 }, work]
+}
+
+proof fn intervals_add_up(session: Session, count: Int) {
+  require count >= 1
+
+  claim session.intervals(count).sum(part => part.seconds)
+    == count * session.work + (count - 1) * session.recovery
+  claim session.intervals(count).sum(part => part.seconds * part.percent * part.percent)
+    == count * session.work * session.intensity * session.intensity
+      + (count - 1) * session.recovery * 2_500
+
+  if count > 1 { intervals_add_up(session, count - 1) }
+}
+
 pub fn Session.length(self) -> Int {
   claim result >= 1
+  claim result == @parts().sum(part => part.seconds)
+
+  proof intervals_add_up(self, @repeats)
 
   @easy_seconds() + @repeats * @work
 }
@@ -38,15 +70,28 @@ fn Session.easy_seconds(self) -> Int { @warm_up + (@repeats - 1) * @recovery + @
 pub fn Session.stress(self) -> Int {
   claim result >= 1
 
+  // **Never underestimated,** and over by less than a point. An hour at 100% is 100 points.
+  spec effort = @parts().sum(part => part.seconds * part.percent * part.percent)
+  spec hour_at_threshold = 3_600 * 100 * 100
+  claim (result - 1) * hour_at_threshold < 100 * effort <= result * hour_at_threshold
+
+  proof intervals_add_up(self, @repeats)
   hard = @repeats * @work * @intensity * @intensity
   easy = @easy_seconds() * easy_intensity * easy_intensity
   (hard + easy).ceil_div(3_600 * 100)
 }
 
-pub fn Session.with_work(self, work: PositiveSeconds) -> Session { Session { ..self, work } }
+pub fn Session.with_work(self, work: PositiveSeconds) -> Session {
+  claim result.work == work and Session { ..result, work: @work } == self
+
+  Session { ..self, work }
+}
 
 // Returns none unless the session fits in a day, and meets its own minimum.
 pub fn Planned.checked(session: Session, minimum: PositiveSeconds) -> Planned? {
+  claim (result is not none) == (minimum <= session.length() <= 24 * 3_600)
+  claim if result is some(planned) { planned.session == session and planned.minimum == minimum }
+
   if minimum <= session.length() <= seconds_per_day { Planned { session, minimum } } else { none }
 }
 

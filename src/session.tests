@@ -26,6 +26,29 @@ test "an hour at threshold is 100 points" {
   expect hour.length() == 3_600 and hour.stress() == 100
 }
 
+test "the slightest session counts for a point, and a second more than an hour for a whole one" {
+  steady = Session { warm_up: 0, repeats: 1, work: 1, intensity: 1, recovery: 0, cool_down: 0 }
+  expect steady.stress() == 1
+  expect Session { ..steady, work: 3_601, intensity: 100 }.stress() == 101
+}
+
+test "a session's length and stress are those of riding it" (session: Session) {
+  var easy_seconds = Int(session.warm_up), hard_seconds = 0
+  for interval in 0..session.repeats {
+    if interval > 0 { easy_seconds += session.recovery }
+    hard_seconds += session.work
+  }
+
+  easy_seconds += session.cool_down
+  expect session.length() == easy_seconds + hard_seconds
+
+  intensity = F64(session.intensity) / 100.0
+  points = (F64(easy_seconds) * 0.25 + F64(hard_seconds) * intensity * intensity) / 3_600.0 * 100.0
+
+  // The exact figure is a multiple of 1/360,000, and 1e-6 only allows for this test's rounding.
+  expect F64(session.stress()) == (points - 1e-6).ceil()
+}
+
 test "a plan has to fit in a day, and meet its own minimum" {
   expect Planned.checked(intervals, 3_120) is not none
   expect Planned.checked(intervals, 3_121) is none
