@@ -46,6 +46,14 @@ pub fn is_allowed(caller: Caller, request: Request) -> Bool {
   // A rider reaches nobody else's records.
   claim if result and caller is :rider(name) { name == request.rider }
 
+  // A rider may do everything else with their own records.
+  claim if caller is :rider(name) and name == request.rider {
+    result or request.action is :change(:enroll(_, _) | :set_cap(_) | :set_plan(_, _))
+  }
+
+  // A coach may do anything for any rider, except ask for their workout.
+  claim if caller is :coach { result == (request.action is not :change(:next(_))) }
+
   roles = roles_for(request.action)
   match caller {
     :coach => roles is :coaches | :both

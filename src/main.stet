@@ -12,6 +12,7 @@ import server/listener
 import server/state_machine
 import ./access { Tokens }
 import ./lobby { Lobby }
+import ./promises
 import ./talk
 import ./team { Engine, Team }
 

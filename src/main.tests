@@ -87,6 +87,24 @@ test "a rider can't act as a coach, or as another rider" {
   })
 }
 
+test "a rider's own requests leave their cap and their plan alone" {
+  with_plan(() => {
+    for (request, reply) in [
+      ("CAP ann 9", "ERR denied"),
+      ("PLAN ann mon rest", "ERR denied"),
+      ("ENROLL ann 9 50 50", "ERR denied"),
+      ("NEXT ann 0", monday_workout),
+      ("SKIP ann 2027-01-04", "OK"),
+      ("RIDE ann 1 2027-01-04 84", "OK"),
+    ] {
+      expect send("ann", request) == reply
+      expect send("ann", "STATUS ann").contains(" cap=1.30 ")
+      expect send("ann", "PLAN ann mon") == "PLAN 600 5 240 110 180 600 2400"
+      expect send("ann", "PLAN ann wed") == "ERR missing"
+    }
+  })
+}
+
 test "a rider is enrolled once, and stays enrolled through a power failure" {
   with_ann(() => {
     expect send("coach", "ENROLL ann 1.5 60 60") == "ERR exists"

@@ -50,6 +50,10 @@ pub type Rider {
   claim every method except [next] { @prescriptions == old @prescriptions }
   claim every method except [next, record, skip] { @awaits_ride == old @awaits_ride }
 
+  // Only the coach's settings change the cap and the plan.
+  claim every method except [set_cap] { @cap == old @cap }
+  claim every method except [set_plan] { identical(@plan, old @plan) }
+
   // A recorded ride is never changed or removed.
   claim every method {
     @rides.size >= old @rides.size and @rides[..old @rides.size] == old @rides
@@ -105,7 +109,11 @@ pub spec fn counts_new_rides(before: Rider, after: Rider) -> Bool {
 
 // ## The coach's settings
 
-pub fn Rider.set_cap(edit self, cap: Cap) { @cap = cap }
+pub fn Rider.set_cap(edit self, cap: Cap) {
+  claim @cap == cap
+
+  @cap = cap
+}
 
 pub fn Rider.set_plan(edit self, weekday: Weekday, take day_plan: DayPlan) {
   // That weekday gets the plan, and the others keep theirs.

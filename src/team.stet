@@ -17,7 +17,7 @@ pub shared port Engine = state_machine.Machine<Team, Command, Query, Reply, Refu
 
 pub type Name = Text where 1 <= it.size <= 64
 
-pub type Team { riders: Map<Name, Rider> = Map() }
+pub type Team { pub readonly riders: Map<Name, Rider> = Map() }
 pub Team is Bytes
 
 pub type Change =
@@ -72,6 +72,16 @@ pub fn Team.execute(edit self, command: Command) -> Reply fails Refusal {
 
   claim every name, before in old @riders {
     @riders.get(name) is some(after) and rider.counts_new_rides(before, after)
+  }
+
+  // A cap changes only when it's set, and a weekday's plan only when that weekday's is set.
+  claim every name, before in old @riders {
+    @riders.get(name) is some(after)
+      and (after.cap == before.cap or command.change is :set_cap(_))
+      and every weekday: Weekday {
+        after.plan.get(weekday) == before.plan.get(weekday)
+          or (command.change is :set_plan(changed, _) and changed == weekday)
+      }
   }
 
   // **One rider at a time.** No other rider is changed, added or removed.

@@ -1,0 +1,45 @@
+// What's promised to a rider, in terms of who may send a request and what the team does with it.
+// Nothing calls these functions. They're here to be proved, for every team and every request.
+import time { Date }
+import ./access
+import ./protocol { Request }
+import ./refusal { Refusal }
+import ./team { Command, Name, Outcome, Query, Team }
+
+// Handles a rider's request as talk.stet does, without the engine in between.
+fn serve_rider(edit state: Team, sender: Name, request: Request, today: Date) -> Outcome {
+  if not access.is_allowed(:rider(sender), request) { return :refused(Refusal.denied) }
+
+  match request.action {
+    :change(change) => {
+      command = Command { rider: request.rider, today, change }
+      :answered(state.execute(command) catch reason { return :refused(reason) })
+    }
+    :ask(question) => state.look_up(Query { rider: request.rider, today, question })
+  }
+}
+
+// Whatever a rider sends, nobody is enrolled, no cap or plan changes, not even the sender's own,
+// and nothing at all changes for anybody else.
+pub fn rider_changes_no_settings(
+  edit state: Team,
+  sender: Name,
+  request: Request,
+  today: Date,
+) -> ProofOnly<Bool> fails nothing {
+  claim result
+
+  spec earlier = state.riders
+  _ = serve_rider(edit state, sender, request, today)
+  proof_only(
+    every name: Name {
+      match earlier.get(name) {
+        none => not state.riders.has(name)
+        some(before) => state.riders.get(name) is some(after)
+          and after.cap == before.cap
+          and after.plan == before.plan
+          and (name == sender or identical(after, before))
+      }
+    }
+  )
+}
