@@ -316,6 +316,56 @@ test "nothing that's done for Ann changes Bob's records, or closes his workout" 
   })
 }
 
+test "Bob gets the same replies whether or not Ann is enrolled, and whatever she has done" {
+  with_server(() => {
+    for connection in ["coach", "ann", "bob"] { sign_in(connection) }
+    history = [
+      ("coach", "ENROLL ann 1.3 42 49"),
+      ("coach", "PLAN ann mon 600 5 240 110 180 600 2400"),
+      ("ann", "NEXT ann 0"),
+      ("ann", "RIDE ann 1 2027-01-04 84"),
+    ]
+    for (connection, request) in history[..each(0..=4)] {
+      expect not send(connection, request).starts_with("ERR")
+    }
+
+    for request in [
+      "ENROLL ann 9 50 50",
+      "CAP ann 9",
+      "PLAN ann mon rest",
+      "PLAN ann mon",
+      "NEXT ann 0",
+      "RIDE ann 1 2027-01-04 84",
+      "RIDE ann 2 2027-01-04 84",
+      "SKIP ann 2027-01-04",
+      "STATUS ann",
+      "RIDES ann 1",
+      "PRESCRIBED ann 2027-01-04",
+    ] {
+      expect send("bob", request) == "ERR denied"
+    }
+
+    expect send("bob", "STATUS bob") == "ERR missing"
+    expect send("coach", "ENROLL bob 1.6 70 60") == "OK"
+    for (request, reply) in [
+      ("STATUS bob", "STATUS 2027-01-04 fitness=70.00 fatigue=60.00 cap=1.60 rides=0"),
+      ("PLAN bob mon", "ERR missing"),
+      ("RIDES bob 1", "RIDES 0"),
+      ("PRESCRIBED bob 2027-01-04", "ERR missing"),
+      ("SKIP bob 2027-01-04", "ERR missing"),
+      ("RIDE bob 2 2027-01-04 5", "ERR gap"),
+      ("RIDE bob 1 2027-01-04 5", "OK"),
+      ("NEXT bob 1", "WAIT plan"),
+    ] {
+      expect send("bob", request) == reply
+    }
+
+    // Nor does a change to Ann's records wake his device, which would repeat what it waits for.
+    _ = send("coach", "CAP ann 1.4")
+    expect receive("bob") == ""
+  })
+}
+
 // ## Waiting
 
 // Ann got Monday's workout, and it's now Tuesday.

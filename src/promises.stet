@@ -43,3 +43,26 @@ pub fn rider_changes_no_settings(
     }
   )
 }
+
+// Take two teams that have the same records for the sender, or none, and differ in any other way.
+// The sender gets the same reply or refusal from both, and still has the same records in both, so
+// no later request can tell them apart either.
+pub fn rider_learns_nothing_of_others(
+  edit one: Team,
+  edit another: Team,
+  sender: Name,
+  request: Request,
+  today: Date,
+) -> ProofOnly<Bool> fails nothing {
+  claim result
+
+  spec began_alike = identical(one.riders.get(sender), another.riders.get(sender))
+  from_one = serve_rider(edit one, sender, request, today)
+  from_another = serve_rider(edit another, sender, request, today)
+  proof_only(
+    if began_alike {
+      identical(from_one, from_another)
+        and identical(one.riders.get(sender), another.riders.get(sender))
+    }
+  )
+}
