@@ -20,6 +20,19 @@ pub fn tokens_from_env() -> Tokens {
 }
 
 pub fn sign_in(socket: net.Conn, login: Login, tokens: Tokens) -> Caller fails Refusal {
+  // Only a coach's token makes a coach, and a rider is whoever owns the rider's token that was
+  // sent.
+  claim if succeeds {
+    last auth_throttle.verify_token_text(_, checked, known) returned :valid(owner)
+      and match result {
+        :coach => login is :coach(token) and token == checked and identical(known, tokens.coaches)
+        :rider(name) => login is :rider(token)
+          and token == checked
+          and identical(known, tokens.riders)
+          and name == owner
+      }
+  }
+
   match login {
     :coach(token) => {
       _ = owner_of(socket, token, tokens.coaches)

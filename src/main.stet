@@ -22,6 +22,12 @@ data Options is cli.Cli {
   zone: Text = "UTC",   // the time zone of the team's calendar, such as Europe/Paris
 }
 
+// The records can only be reached through the function that checks who's asking.
+claim never uses state_machine.execute except [talk.respond]
+claim never uses state_machine.look_up except [talk.respond]
+claim never uses state_machine.call_all except [talk.respond]
+claim never uses talk.respond except [talk.handle_connection]
+
 fn run_listener(address: net.Address, tokens: Tokens, team_zone: Zone) {
   has_listened = listener.serve(
     address.host,

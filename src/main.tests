@@ -55,7 +55,13 @@ fn with_ann(scenario: fn()) {
 
 test "a client that doesn't begin with a valid token is turned away" {
   with_server(() => {
-    first_line = each("STATUS ann", "LOGIN rider guess", "LOGIN coach the-secret-token-of-ann")
+    first_line = each(
+      "STATUS ann",
+      "LOGIN rider guess",
+      "LOGIN coach the-secret-token-of-ann",
+      "LOGIN rider the-secret-token-of-coach",
+      "LOGIN coach",
+    )
     reply = write_bytes("stranger", "{first_line}\nSTATUS ann\n", 1s)
     expect reply.bytes() == "ERR token\n"
     expect reply.is_closed()

@@ -9,7 +9,7 @@ import ./access { Caller, Tokens }
 import ./lobby { Lobby }
 import ./protocol { Request }
 import ./refusal { Refusal }
-import ./team { Command, Engine, Name, Query, Reply }
+import ./team { Command, Engine, Name, Outcome, Query, Reply, Team }
 
 const max_line_size = 512
 
@@ -20,6 +20,11 @@ pub const options: listener.Options = listener.Options {
 }
 
 pub fn handle_connection(edit connection: listener.Connection, tokens: Tokens, team_zone: Zone) {
+  // Every request is judged as coming from whoever signed in on this connection.
+  claim before respond(_, sender, _, _) {
+    last access.sign_in(_, _, _) returned signed_in and signed_in == sender
+  }
+
   connection.mark_idle()
   login = protocol.parse_login(connection.read_line(max_line_size))
     else return connection.send("ERR token\n")
@@ -63,6 +68,22 @@ fn respond(
   // Nothing is read or changed for a caller who isn't allowed.
   claim if not access.is_allowed(caller, request) {
     state_machine.execute never called and state_machine.look_up never called
+  }
+
+  // The engine gets the request that was allowed, and no other.
+  claim before state_machine.execute<Team, Command, Query, Reply>(_, command) {
+    command.rider == request.rider and identical(request.action, :change(command.change))
+  }
+
+  claim before state_machine.look_up<Team, Command, Query, Reply, Refusal, Outcome>(_, query) {
+    query.rider == request.rider
+  }
+
+  // A change is confirmed, and a prescription is sent, only as the engine's answer to the command,
+  // which it gives once that's on the disk. A preview isn't enough.
+  claim if succeeds and request.action is :change(_) {
+    last state_machine.execute<Team, Command, Query, Reply>(_, _) returned saved
+      and identical(saved, result)
   }
 
   if not access.is_allowed(caller, request) { fail Refusal.denied }
