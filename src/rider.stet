@@ -137,6 +137,15 @@ pub fn Rider.record(edit self, number: RideNumber, ride: Ride, today: Date) fail
   claim if number == old @rides.size + 1 <= max_rides and ride.date <= today { succeeds }
   claim if @awaits_ride != old @awaits_ride { (old self).open_workout() == ride.date }
 
+  // A retry is confirmed, and a new ride is never dated after today, or past the limit.
+  claim if (old @rides).get(number - 1) == ride { succeeds }
+  claim if @rides.size > old @rides.size { ride.date <= today and @rides.size <= 50_000 }
+
+  // A new ride of the open workout's date closes it.
+  claim if @rides.size > old @rides.size and (old self).open_workout() == ride.date {
+    not @awaits_ride
+  }
+
   if @rides.get(number - 1) is some(recorded) {
     if recorded != ride { fail Refusal.conflict }
     return
@@ -159,18 +168,30 @@ pub fn Rider.skip(edit self, date: Date) fails Refusal {
   claim if fails { identical(self, old self) }
   claim if @awaits_ride != old @awaits_ride { (old self).open_workout() == date }
 
+  // Any day that had a workout can be skipped, and that closes it if it's open.
+  claim succeeds == @prescriptions.any(given => given.date == date and given.advice is :workout(_))
+  claim if succeeds { @open_workout() != date }
+
   if @prescription_on(date)?.advice is not some(:workout(_)) { fail Refusal.missing }
   if @open_workout() == date { @awaits_ride = false }
 }
 
 // The date of the workout whose ride is awaited.
 pub fn Rider.open_workout(self) -> Date? {
+  claim (result is not none) == (@awaits_ride and not @prescriptions.is_empty())
+  claim if result is some(date) { date == @prescriptions[@prescriptions.size - 1].date }
+
   if @awaits_ride { @prescriptions.last()?.date } else { none }
 }
 
 // ## Prescriptions
 
 pub fn Rider.prescription_on(self, date: Date) -> Prescription? {
+  claim if result is some(found) { found.date == date and @prescriptions.has(found) }
+
+  // No date has two prescriptions, since each one for that date is the one that's found.
+  claim every given in @prescriptions { given.date != date or result == given }
+
   @prescriptions.last_where(prescription => prescription.date == date)
 }
 
@@ -198,6 +219,9 @@ pub fn Rider.next(edit self, today: Date, finished_rides: Size) -> Answer {
 }
 
 pub fn Rider.is_new(self, prescription: Prescription) -> Bool {
+  claim result
+    == (@prescriptions.is_empty() or @prescriptions[@prescriptions.size - 1] != prescription)
+
   @prescriptions.last() != prescription
 }
 
@@ -230,6 +254,19 @@ pub fn Rider.answer(self, today: Date, finished_rides: Size) -> Answer {
       and (@prescriptions.is_empty() or @prescriptions[@prescriptions.size - 1].date < today)
       and @plan.get(weekday_of(today)) is not none {
     result is :prescribed(_)
+  }
+
+  // A device that lost its reply gets it again, unless it's a workout that's closed or doesn't fit.
+  claim if @rides.size >= finished_rides
+      and today >= @load_date
+      and @prescriptions.last() is some(last)
+      and last.date == today {
+    if last.advice is :workout(sent)
+        and not (@awaits_ride and @load_on(today).has_room_for(sent.stress(), @cap)) {
+      result is :wait(:tomorrow)
+    } else {
+      result == :prescribed(last)
+    }
   }
 
   if @rides.size < finished_rides { return :wait(:ride(@rides.size + 1)) }

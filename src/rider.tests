@@ -170,3 +170,23 @@ test "a clock that's set back gets no day a second prescription" {
 
   expect ann.next(day(each(-1, 0)), 0) == :wait(:tomorrow)
 }
+
+test "a workout stays open for a month, and its late ride counts for what's left of it" {
+  var ann = rider_with_plan()
+  expect ann.next(monday, 0) == prescribed(0, :workout(hour))
+  expect ann.next(day(30), 0) == :wait(:workout(monday))
+
+  // A month's rest leaves 24.27 and 0.49, and Monday's ride 1.16 and 0.14. That's room for 289.
+  ann.record(1, Ride { date: monday, stress: 100 }, day(30))
+  ann.set_plan(:wed, :workout(Planned { session: hour.with_work(4 * 3_600), minimum: 1_800 }))
+  expect ann.next(day(30), 1) == prescribed(30, :workout(hour.with_work(289 * 36)))
+}
+
+test "a full history refuses a new ride, and still confirms a retry" {
+  var ann = new_rider()
+  ride = Ride { date: monday, stress: 0 }
+  for number in 1..=50_000 { ann.record(number, ride, monday) }
+  expect ann.record(50_001, ride, monday) fails :full
+  ann.record(50_000, ride, monday)
+  expect ann.rides.size == 50_000
+}
