@@ -137,8 +137,8 @@ pub fn Rider.record(edit self, number: RideNumber, ride: Ride, today: Date) fail
   claim if number == old @rides.size + 1 <= max_rides and ride.date <= today { succeeds }
   claim if @awaits_ride != old @awaits_ride { (old self).open_workout() == ride.date }
 
-  // A retry is confirmed, and a new ride is never dated after today, or past the limit.
-  claim if (old @rides).get(number - 1) == ride { succeeds }
+  // A retry is confirmed. A new ride is never dated after today, or past the limit.
+  claim if number <= old @rides.size { succeeds == (old @rides[number - 1] == ride) }
   claim if @rides.size > old @rides.size { ride.date <= today and @rides.size <= 50_000 }
 
   // A new ride of the open workout's date closes it.

@@ -89,6 +89,31 @@ pub fn Team.execute(edit self, command: Command) -> Reply fails Refusal {
     other == command.rider or identical(@riders.get(other), (old @riders).get(other))
   }
 
+  // A new name is enrolled while there's room, and nothing else can be done for it.
+  claim if not (old @riders).has(command.rider) {
+    succeeds == (command.change is :enroll(_, _) and old @riders.size < 1_000)
+  }
+
+  claim if succeeds and command.change is :enroll(cap, _) {
+    @riders.get(command.rider) is some(newcomer)
+      and newcomer.cap == cap
+      and newcomer.plan.is_empty()
+      and newcomer.rides.is_empty()
+      and newcomer.prescriptions.is_empty()
+  }
+
+  // For an enrolled rider, a command is accepted just when it's valid, and then does what it says.
+  claim if (old @riders).get(command.rider) is some(before) {
+    succeeds == is_valid(command, before)
+  }
+
+  claim if succeeds and (old @riders).get(command.rider) is some(before) {
+    @riders.get(command.rider) is some(after)
+      and carries_out(command, before, after, result)
+      and adds_nothing_else(command.change, before, after)
+      and tracks_open_workout(command.change, before, after)
+  }
+
   Command { rider: name, today, change } = command
   match change {
     :enroll(cap, starting_load) => @enroll(name, Rider.new(cap, starting_load, today))
@@ -103,6 +128,12 @@ pub fn Team.execute(edit self, command: Command) -> Reply fails Refusal {
 }
 
 pub fn Team.look_up(self, query: Query) -> Outcome {
+  // A device is only held while its request would have to wait.
+  claim if query.question is :preview_next(finished_rides)
+      and @riders.get(query.rider) is some(subject) {
+    result is :answered(:next(preview)) and preview == subject.answer(query.today, finished_rides)
+  }
+
   :answered(@answer(query) catch reason { return :refused(reason) })
 }
 
@@ -143,4 +174,60 @@ spec fn keeps_history(before: Rider, after: Rider) -> Bool {
     and after.rides[..before.rides.size] == before.rides
     and after.prescriptions.size >= before.prescriptions.size
     and after.prescriptions[..before.prescriptions.size] == before.prescriptions
+}
+
+spec fn is_valid(command: Command, subject: Rider) -> Bool {
+  match command.change {
+    :enroll(_, _) => false
+    :set_cap(_) | :set_plan(_, _) | :next(_) => true
+    :record(number, ride) => subject.rides.get(number - 1) == ride
+      or (number == subject.rides.size + 1 <= 50_000 and ride.date <= command.today)
+    :skip(date) =>
+      subject.prescriptions.any(given => given.date == date and given.advice is :workout(_))
+  }
+}
+
+spec fn carries_out(command: Command, before: Rider, after: Rider, reply: Reply) -> Bool {
+  match command.change {
+    :enroll(_, _) => false
+    :set_cap(cap) => after.cap == cap
+    :set_plan(weekday, day_plan) => after.plan.get(weekday) == day_plan
+    :record(number, ride) => after.rides.get(number - 1) == ride
+    :skip(date) => after.open_workout() != date
+    :next(finished_rides) => reply is :next(answer)
+      and answer == before.answer(command.today, finished_rides)
+      and if answer is :prescribed(sent) {
+        after.prescriptions.last() == sent
+      } else {
+        identical(after, before)
+      }
+  }
+}
+
+// Only an upload adds a ride, and only asking adds a prescription. Neither adds more than one.
+spec fn adds_nothing_else(change: Change, before: Rider, after: Rider) -> Bool {
+  ride_count = if change is :record(number, _) {
+    max(before.rides.size, number)
+  } else {
+    before.rides.size
+  }
+
+  most_prescriptions = before.prescriptions.size + if change is :next(_) { 1 } else { 0 }
+  after.rides.size == ride_count and after.prescriptions.size <= most_prescriptions
+}
+
+// A workout is open from when it's prescribed until a ride of its date is uploaded, or it's
+// skipped.
+spec fn tracks_open_workout(change: Change, before: Rider, after: Rider) -> Bool {
+  if after.prescriptions.size > before.prescriptions.size {
+    return after.awaits_ride == (after.prescriptions.last()?.advice is some(:workout(_)))
+  }
+
+  is_closed = match change {
+    :record(_, ride) => after.rides.size > before.rides.size and before.open_workout() == ride.date
+    :skip(date) => before.open_workout() == date
+    else => false
+  }
+
+  after.awaits_ride == (before.awaits_ride and not is_closed)
 }

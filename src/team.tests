@@ -150,3 +150,14 @@ test "a rider who rides just what's prescribed never ends a ride above the cap" 
 
   expect model.rides.size >= 10
 }
+
+test "a full team refuses a newcomer, and still serves its riders" {
+  var team = team_with_ann()
+  change: Change = :enroll(1.3, Load { fitness: 50.0, fatigue: 50.0 })
+  for number in 2..=1_000 {
+    _ = team.execute(Command { rider: "rider-{number}", today: date_of(0), change })
+  }
+
+  expect team.execute(Command { rider: "bob", today: date_of(0), change }) fails :full
+  expect team.change_ann(0, :next(0)) is :next(:prescribed(_))
+}
