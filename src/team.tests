@@ -7,15 +7,25 @@ type DaysAgo = Int where 0 <= it <= 2
 type CapPercent = Int where 80 <= it <= 160
 type Unsent = Int where 0 <= it <= 1
 
-type Step = sleep | upload(DaysAgo, Points) | skip(DaysAgo) | set_cap(CapPercent) | ask(Unsent)
+type DayOfWeek = Int where 0 <= it <= 6
+type Work = Int where 200 <= it <= 900
+
+type Step =
+  | sleep
+  | upload(DaysAgo, Points)
+  | upload_again
+  | skip(DaysAgo)
+  | set_cap(CapPercent)
+  | set_plan(DayOfWeek, Work?)
+  | ask(Unsent)
 
 // Day 0 is a Monday.
 fn date_of(day: Int) -> Date {
   Date.of(2027, 1, 4)?.plus_days(day) else panic("that's a date")
 }
 
-// From Monday to Saturday the plan is three intervals at 120%, of ten minutes each. The rest of the
-// session takes 20 minutes, so a minimum of 30 allows intervals of 200 seconds.
+// Every session is three intervals at 120%. The rest of it takes 20 minutes, so a minimum of 30
+// allows intervals of 200 seconds.
 fn session_with(work: Int) -> Session {
   Session { warm_up: 500, repeats: 3, work, intensity: 120, recovery: 200, cool_down: 300 }
 }
@@ -23,19 +33,24 @@ fn session_with(work: Int) -> Session {
 // That's 100 × (3 × work × 1.2² + 1,200 × 0.5²) / 3,600, rounded up.
 fn stress_with(work: Int) -> Int { (12 * work + 834 + 99) / 100 }
 
+// One rider, who knows nothing of the others.
 type Model {
+  name: Name,
   today: Int = 0,
   cap_percent: Int = 130,
+  plan: List<Int> = [600, 600, 600, 600, 600, 600, 0],  // Interval lengths, from Monday. 0 is rest.
+  planned_rests: List<Int> = [],
   rides: List<(Int, Int)> = [],  // Each has a day and its stress.
   works: Map<Int, Int> = Map(),  // Each prescribed day's interval length, which is 0 for a rest.
   open_days: List<Int> = [],
 }
 
-fn Model.fits(self, work: Int) -> Bool {
+// Today's fitness and fatigue, after one more ride.
+fn Model.load_after(self, extra_stress: Int) -> (F64, F64) {
   var fitness = 0.0, fatigue = 0.0
   for day in -2..=@today {
     var stress = @rides.filter(ride => ride.0 == day).sum(ride => ride.1)
-    if day == @today { stress += stress_with(work) }
+    if day == @today { stress += extra_stress }
     fitness += (F64(stress) - fitness) / 42.0
     fatigue += (F64(stress) - fatigue) / 7.0
     if day == 0 {
@@ -44,6 +59,11 @@ fn Model.fits(self, work: Int) -> Bool {
     }
   }
 
+  (fitness, fatigue)
+}
+
+fn Model.fits(self, work: Int) -> Bool {
+  (fitness, fatigue) = @load_after(stress_with(work))
   fatigue * 100.0 <= fitness * F64(@cap_percent)
 }
 
@@ -53,9 +73,9 @@ fn Model.ask(edit self, finished_rides: Int) -> Answer {
     return :wait(:workout(date_of(day)))
   }
 
-  is_sunday = @today % 7 == 6
   if not @works.has(@today) {
-    var longest = if is_sunday { 0 } else { 600 }
+    var longest = @plan[@today % 7]
+    if longest == 0 { @planned_rests.push(@today) }
     while longest > 0 and not @fits(longest) {
       longest = if longest == 200 { 0 } else { longest - 1 }
     }
@@ -69,7 +89,7 @@ fn Model.ask(edit self, finished_rides: Int) -> Answer {
   if work == 0 {
     return :prescribed(Prescription {
       date,
-      advice: if is_sunday { :planned_rest } else { :capped_rest },
+      advice: if @planned_rests.has(@today) { :planned_rest } else { :capped_rest },
     })
   }
 
@@ -77,22 +97,45 @@ fn Model.ask(edit self, finished_rides: Int) -> Answer {
   :prescribed(Prescription { date, advice: :workout(session_with(work)) })
 }
 
-fn Team.change_ann(edit self, today: Int, change: Change) -> Reply {
-  @execute(Command { rider: "ann", today: date_of(today), change })
+fn Team.send(edit self, model: Model, change: Change) -> Reply {
+  @execute(Command { rider: model.name, today: date_of(model.today), change })
 }
 
-fn team_with_ann() -> Team {
+fn Team.send_plan(edit self, model: Model, day_of_week: Int) {
+  weekdays = [Weekday.mon, :tue, :wed, :thu, :fri, :sat, :sun]
+  work = model.plan[day_of_week]
+  day_plan: DayPlan = if work == 0 {
+    :rest
+  } else {
+    :workout(Planned { session: session_with(work), minimum: 1_800 })
+  }
+
+  _ = @send(model, :set_plan(weekdays[day_of_week], day_plan))
+}
+
+fn Team.send_last_ride(edit self, model: Model) {
+  (day, stress) = model.rides.last() else return
+  _ = @send(model, :record(model.rides.size, Ride { date: date_of(day), stress }))
+}
+
+fn team_of(models: [Model]) -> Team {
   var team = new()
-  _ = team.change_ann(0, :enroll(1.3, Load { fitness: 41.3, fatigue: 43.7 }))
-  for weekday in Weekday.all {
-    workout = Planned { session: session_with(600), minimum: 1_800 }
-    _ = team.change_ann(
-      0,
-      :set_plan(weekday, if weekday is :sun { :rest } else { :workout(workout) }),
-    )
+  for model in models {
+    _ = team.send(model, :enroll(1.3, Load { fitness: 41.3, fatigue: 43.7 }))
+    for day_of_week in 0..7 { team.send_plan(model, day_of_week) }
   }
 
   team
+}
+
+fn expect_status(team: Team, model: Model) {
+  query = Query { rider: model.name, today: date_of(model.today), question: :status }
+  :answered(:status(status)) = team.look_up(query) else panic("that rider is enrolled")
+  expect status.cap.units == model.cap_percent and status.ride_count == model.rides.size
+
+  (fitness, fatigue) = model.load_after(0)
+  expect (status.load.fitness - fitness).abs() < 1e-9
+    and (status.load.fatigue - fatigue).abs() < 1e-9
 }
 
 fn take_step(edit team: Team, edit model: Model, step: Step) {
@@ -102,40 +145,69 @@ fn take_step(edit team: Team, edit model: Model, step: Step) {
       day = model.today - days_ago
       model.rides.push((day, stress))
       model.open_days.retain(open => open != day)
-      _ = team.change_ann(model.today, :record(model.rides.size, Ride {
-        date: date_of(day),
-        stress,
-      }))
+      team.send_last_ride(model)
     }
+    :upload_again => team.send_last_ride(model)
     :skip(days_ago) => {
       day = model.today - days_ago
       model.open_days.retain(open => open != day)
       if model.works.get(day) is some(work) and work > 0 {
-        _ = team.change_ann(model.today, :skip(date_of(day)))
+        _ = team.send(model, :skip(date_of(day)))
       } else {
-        expect team.change_ann(model.today, :skip(date_of(day))) fails :missing
+        expect team.send(model, :skip(date_of(day))) fails :missing
       }
     }
     :set_cap(percent) => {
       model.cap_percent = percent
-      _ = team.change_ann(model.today, :set_cap(load.Ratio.units(percent)))
+      _ = team.send(model, :set_cap(load.Ratio.units(percent)))
+    }
+    :set_plan(day_of_week, work) => {
+      model.plan[day_of_week] = work else 0
+      team.send_plan(model, day_of_week)
     }
     :ask(unsent) => {
       finished_rides = model.rides.size + unsent
-      expect team.change_ann(model.today, :next(finished_rides)) == :next(model.ask(finished_rides))
+      expect team.send(model, :next(finished_rides)) == :next(model.ask(finished_rides))
     }
   }
 }
 
 test "every answer is the model's" (steps: List<Step>) {
-  var team = team_with_ann(), model = Model {}
+  var model = Model { name: "ann" }
+  var team = team_of([model])
   for step in steps { take_step(edit team, edit model, step) }
+}
+
+// Each day, either rider takes a few steps, and then both catch up and ask. So runs get through
+// many prescriptions, where steps alone often stop at the first open workout.
+type DaySteps = List<(Bool, Step)> where it.size <= 4
+type Fortnight = List<DaySteps> where it.size <= 14
+
+test "two riders on one team each get their own model's answers and load" (days: Fortnight) {
+  var models = [Model { name: "ann" }, Model { name: "bob" }]
+  var team = team_of(models)
+  for steps in days {
+    for (is_bob, step) in steps {
+      take_step(edit team, edit models[if is_bob { 1 } else { 0 }], step)
+      for model in models { expect_status(team, model) }
+    }
+
+    for edit model in models {
+      if model.open_days.first() is some(day) and day < model.today {
+        model.open_days.clear()
+        _ = team.send(model, :skip(date_of(day)))
+      }
+
+      for step in [Step.ask(0), :sleep] { take_step(edit team, edit model, step) }
+    }
+  }
 }
 
 test "a rider who rides just what's prescribed never ends a ride above the cap" (
   percent: CapPercent,
 ) {
-  var team = team_with_ann(), model = Model {}
+  var model = Model { name: "ann" }
+  var team = team_of([model])
   take_step(edit team, edit model, :set_cap(percent))
   for day in 0..60 {
     take_step(edit team, edit model, :ask(0))
@@ -152,12 +224,13 @@ test "a rider who rides just what's prescribed never ends a ride above the cap" 
 }
 
 test "a full team refuses a newcomer, and still serves its riders" {
-  var team = team_with_ann()
+  ann = Model { name: "ann" }
+  var team = team_of([ann])
   change: Change = :enroll(1.3, Load { fitness: 50.0, fatigue: 50.0 })
   for number in 2..=1_000 {
     _ = team.execute(Command { rider: "rider-{number}", today: date_of(0), change })
   }
 
   expect team.execute(Command { rider: "bob", today: date_of(0), change }) fails :full
-  expect team.change_ann(0, :next(0)) is :next(:prescribed(_))
+  expect team.send(ann, :next(0)) is :next(:prescribed(_))
 }
