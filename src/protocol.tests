@@ -17,6 +17,9 @@ test "an argument that's missing, malformed or out of range is refused" {
     "PLAN ann mon 600 5 240 110 180 600 0",
     "PLAN ann mon 600 5 240 110 180 600 3121",
     "PLAN ann mon 86400 1000 86400 500 86400 86400 1",
+    "PLAN ann mon 0 1001 1 100 0 0 1",
+    "PLAN ann mon 0 1 60 501 0 0 1",
+    "PLAN ann mon 0 1 60 0 0 0 1",
     "NEXT ann",
     "NEXT ann -1",
     "SKIP ann today",
@@ -34,4 +37,68 @@ expect parse_request([0xff]) fails :unknown
 test "no line makes a parser panic" (line: List<u8>) {
   _ = parse_login(line)
   _ = parse_request(concat([each("", "PLAN ann mon ", "RIDE ann ", "CAP ann "), line])) catch _ {}
+}
+
+test "each word of a request reaches its own field" (
+  cap: Cap,
+  first: Stress,
+  second: Stress,
+  number: RideNumber,
+  finished_rides: Size,
+  weekday: Weekday,
+) {
+  date = Date { year: 2027, month: 2, day: 3 }
+  cases: List<(Text, Action)> = [
+    (
+      "ENROLL bob {cap} {first} {second}",
+      :change(:enroll(cap, Load { fitness: F64(first), fatigue: F64(second) })),
+    ),
+    ("CAP bob {cap}", :change(:set_cap(cap))),
+    ("PLAN bob {weekday.name} rest", :change(:set_plan(weekday, :rest))),
+    (
+      "RIDE bob {number} 2027-02-03 {first}",
+      :change(:record(number, Ride { date, stress: first })),
+    ),
+    ("SKIP bob 2027-02-03", :change(:skip(date))),
+    ("NEXT bob {finished_rides}", :change(:next(finished_rides))),
+    ("STATUS bob", :ask(:status)),
+    ("PLAN bob {weekday.name}", :ask(:plan(weekday))),
+    ("RIDES bob {number}", :ask(:rides(number))),
+    ("PRESCRIBED bob 2027-02-03", :ask(:prescription(date))),
+  ]
+  for (line, action) in cases {
+    expect parse_request(line) == Request { rider: "bob", action }
+  }
+}
+
+test "a session is read and sent in the order that README.md gives" (
+  given: Session,
+  minimum: PositiveSeconds,
+) {
+  Session { warm_up, repeats, work, intensity, recovery, cool_down } = given
+  words = "{warm_up} {repeats} {work} {intensity} {recovery} {cool_down}"
+  planned = Planned { session: given, minimum }
+  line = "PLAN ann sat {words} {minimum}"
+  if minimum <= given.length() <= 86_400 {
+    expect parse_request(line).action == :change(:set_plan(:sat, :workout(planned)))
+  } else {
+    expect parse_request(line) fails :bad
+  }
+
+  workout = Prescription { date: Date { year: 2027, month: 2, day: 3 }, advice: :workout(given) }
+  expect format_reply(:plan(:workout(planned))) == "PLAN {words} {minimum}"
+  expect format_reply(:next(:prescribed(workout))) == "WORKOUT 2027-02-03 {words} {given.stress()}"
+}
+
+test "the values at each end of a range are accepted" {
+  line = each(
+    "STATUS {"a".repeat(64)}",
+    "ENROLL ann 0.01 0 0",
+    "ENROLL ann 100 100000 100000",
+    "RIDE ann 1 2028-02-29 100000",
+    "PLAN ann mon 0 1 1 1 0 0 1",
+    "PLAN ann mon 0 1 86400 500 0 0 86400",
+    "PLAN ann mon 0 1000 1 100 0 0 1",
+  )
+  expect parse_request(line) succeeds
 }
