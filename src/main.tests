@@ -2,7 +2,8 @@
 import tasks
 import time
 import server/scenarios {
-  checkpoint, close, day, move_clock, power_loss, send_sigterm, start, wait, write_bytes,
+  checkpoint, close, day, move_clock, power_loss, send_sigterm, set_disk_fault, start, wait,
+  write_bytes,
 }
 
 with scenarios
@@ -76,6 +77,14 @@ test "the server won't start if a rider has a coach's token" {
   })
 }
 
+test "the server won't start with a time zone that it doesn't know" {
+  scenarios.run(main, autostart: false, settings, () => {
+    since = checkpoint()
+    start(["--listen", "127.0.0.1:8090", "--zone", "Europe/Atlantis"])
+    expect since.exit_codes() == [2]
+  })
+}
+
 test "a rider can't act as a coach, or as another rider" {
   with_ann(() => {
     sign_in("bob")
@@ -129,6 +138,24 @@ test "a line that isn't a command closes the connection, and a bad argument does
     expect reply.bytes() == "ERR bad\nERR unknown\n"
     expect reply.is_closed()
     expect send("coach", "ENROLL ann 1.3 50 50") == "OK"
+  })
+}
+
+test "no part of a line that's over 512 bytes runs as a command" {
+  with_ann(() => {
+    expect send("coach", "CAP ann 1.4".pad_end(512)) == "OK"
+    reply = write_bytes("coach", "{"CAP ann 1.5".pad_end(513)}\nCAP ann 1.6\n", 1s)
+    expect reply.bytes() == "ERR long\n" and reply.is_closed()
+    expect send("ann", "STATUS ann").contains(" cap=1.40 ")
+  })
+}
+
+test "a connection that isn't waiting is closed after a minute of silence" {
+  with_ann(() => {
+    wait(55s)
+    expect not write_bytes("ann", "", 1s).is_closed()
+    wait(5s)
+    expect write_bytes("ann", "", 1s).is_closed()
   })
 }
 
@@ -238,6 +265,69 @@ test "whatever fails, a workout that was sent is the day's only one" {
   })
 }
 
+test "nothing is confirmed or prescribed while the disk is full" {
+  with_plan(() => {
+    set_disk_fault(:full)
+    request = each("NEXT ann 0", "RIDE ann 1 2027-01-04 84")
+    reply = write_bytes("ann", "{request}\n", 10s)
+    expect reply.bytes() == "ERR down\n" and reply.is_closed()
+
+    set_disk_fault(:ok)
+    power_loss()
+    start([])
+    sign_in("ann-2")
+    expect send("ann-2", "RIDES ann 1") == "RIDES 0"
+    expect send("ann-2", "PRESCRIBED ann 2027-01-04") == "ERR missing"
+    expect send("ann-2", "NEXT ann 0") == monday_workout
+  })
+}
+
+test "whatever fails, a lower cap that was confirmed holds" {
+  with_plan(() => {
+    reply = simulate(() => send("coach", "CAP ann 1.1"))
+
+    power_loss()
+    start([])
+    sign_in("ann-again")
+    answer = send("ann-again", "NEXT ann 0")
+    expect answer == "REST 2027-01-04 cap" or (answer == monday_workout and reply != "OK")
+  })
+}
+
+test "two devices that race with a change of plan get the same prescription" {
+  with_plan(() => {
+    for i in 0..2 { sign_in("ann-{i}") }
+    replies = simulate(only: [], () => tasks.map_index(3, i => {
+      if i == 1 { send("coach", "PLAN ann mon rest") } else { send("ann-{i / 2}", "NEXT ann 0") }
+    }))
+
+    expect replies[0] == monday_workout or replies[0] == "REST 2027-01-04 planned"
+    expect replies[1] == "OK" and replies[2] == replies[0]
+    expect send("coach", "PRESCRIBED ann 2027-01-04") == "PRESCRIBED {replies[0]}"
+  })
+}
+
+test "a workout that no longer fits isn't sent again, but stays open and on record" {
+  with_plan(() => {
+    expect send("ann", "NEXT ann 0") == monday_workout
+    expect send("coach", each("CAP ann 1.29", "RIDE ann 1 2027-01-03 10")) == "OK"
+    expect send("ann", "NEXT ann 0") == "WAIT tomorrow"
+    expect send("coach", "PRESCRIBED ann 2027-01-04") == "PRESCRIBED {monday_workout}"
+
+    move_clock(day)
+    sign_in("ann-2")
+    expect send("ann-2", "NEXT ann 0") == "WAIT workout 2027-01-04"
+  })
+}
+
+test "a day on which no device asks has no prescription, and leaves nothing open" {
+  with_plan(() => {
+    move_clock(day)
+    expect send("ann", "NEXT ann 0") == tuesday_workout
+    expect send("ann", "PRESCRIBED ann 2027-01-04") == "ERR missing"
+  })
+}
+
 test "each weekday gets its own plan, week after week" {
   with_ann(() => {
     // Each day's plan is a minute longer than the day before's, and they're all light enough to
@@ -266,6 +356,18 @@ test "the day is the one in the team's time zone" {
     set_clock("2027-01-04T11:30:00Z")
     sign_in("ann-2")
     expect send("ann-2", "NEXT ann 0") == "WORKOUT 2027-01-05 600 5 240 110 180 600 54"
+  })
+}
+
+test "a ride's date is in the future until the team's midnight, in summer time too" {
+  with_ann(() => {
+    send_sigterm()
+    start(["--listen", "127.0.0.1:8090", "--zone", "Europe/Paris"])
+    set_clock("2027-07-01T21:59:30Z")
+    sign_in("ann-2")
+    expect send("ann-2", "RIDE ann 1 2027-07-02 50") == "ERR future"
+    wait(30s)
+    expect send("ann-2", "RIDE ann 1 2027-07-02 50") == "OK"
   })
 }
 
@@ -455,6 +557,16 @@ test "a device that hangs up while it waits doesn't use up the day's prescriptio
 
     sign_in("ann")
     expect send("ann", "NEXT ann 0") == "REST 2027-01-05 planned"
+  })
+}
+
+test "a device waits while the clock is behind its rider's records" {
+  with_plan(() => {
+    move_clock(day * -6)  // It's the Tuesday before Ann was enrolled.
+    expect send("ann", "NEXT ann 0") == "WAIT tomorrow"
+    move_clock(day * 6)
+    wait(1m)
+    expect receive("ann") == monday_workout
   })
 }
 
