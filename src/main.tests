@@ -2,8 +2,8 @@
 import tasks
 import time
 import server/scenarios {
-  checkpoint, close, day, move_clock, power_loss, send_sigterm, set_disk_fault, start, wait,
-  write_bytes,
+  checkpoint, close, day, move_clock, power_loss, send_sigterm, set_disk_fault, start, start_build,
+  wait, write_bytes,
 }
 
 with scenarios
@@ -388,6 +388,20 @@ test "rides and prescriptions can be read back after any kind of restart" {
     expect send("coach-2", "RIDES ann 9223372036854775807") == "RIDES 0"
     expect send("coach-2", "PRESCRIBED ann 2027-01-04") == "PRESCRIBED {monday_workout}"
     expect send("coach-2", "PRESCRIBED ann 2027-01-03") == "ERR missing"
+  })
+}
+
+test "after a clean stop, a new build has the same records" {
+  with_plan(() => {
+    expect send("ann", "NEXT ann 0") == monday_workout
+    expect send("ann", "RIDE ann 1 2027-01-04 48") == "OK"
+    before = records_of("ann")
+
+    send_sigterm()
+    close("coach")
+    start_build(1, [])
+    sign_in("coach")
+    expect records_of("ann") == before
   })
 }
 

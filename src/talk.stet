@@ -70,6 +70,9 @@ fn respond(
     state_machine.execute never called and state_machine.look_up never called
   }
 
+  // The refusal is always the same, so it doesn't even show whether that rider is enrolled.
+  claim if not access.is_allowed(caller, request) { fails Refusal(:denied) }
+
   // The engine gets the request that was allowed, and no other.
   claim before state_machine.execute<Team, Command, Query, Reply>(_, command) {
     command.rider == request.rider and identical(request.action, :change(command.change))
