@@ -39,6 +39,9 @@ pub fn Room.answer_waiter(
   @waiting.answer(query, _ => available)
 }
 
+// The count to pass to `wait_for_change`.
+pub fn changes_so_far(rider: Str) -> Int { Lobby.change_count(rider) }
+
 // Returns when it's worth asking again. Read `seen_count` before asking the engine, or a change
 // that comes just after its answer would be missed.
 pub fn wait_for_change(edit connection: listener.Connection, rider: Str, seen_count: Int) {

@@ -530,6 +530,24 @@ test "a device waits until the coach has planned the day" {
   })
 }
 
+test "a skip wakes the device that's waiting for that workout" {
+  with_open_workout(() => {
+    expect send("ann", "NEXT ann 0") == "WAIT workout 2027-01-04"
+    expect send("coach", "SKIP ann 2027-01-04") == "OK"
+    expect receive("ann") == tuesday_workout
+  })
+}
+
+test "a higher cap wakes the device whose workout had stopped fitting" {
+  with_plan(() => {
+    expect send("ann", "NEXT ann 0") == monday_workout
+    expect send("coach", "CAP ann 1.2") == "OK"
+    expect send("ann", "NEXT ann 0") == "WAIT tomorrow"
+    expect send("coach", "CAP ann 2") == "OK"
+    expect receive("ann") == monday_workout
+  })
+}
+
 test "once today's workout is done, a device waits for tomorrow's, and is told so each minute" {
   with_plan(() => {
     set_clock("2027-01-04T23:57:30Z")

@@ -89,6 +89,13 @@ fn respond(
       and identical(saved, result)
   }
 
+  // Any change but a prescription may be what a device is waiting for, so it's announced.
+  claim if succeeds and request.action is :change(change) and change is not :next(_) {
+    any Lobby.announce_change(announced) returned _ { announced == request.rider }
+  }
+
+  claim before Lobby.announce_change(_) { state_machine.execute returned _ }
+
   if not access.is_allowed(caller, request) { fail Refusal.denied }
 
   Request { rider, action } = request
@@ -111,8 +118,18 @@ fn wait_for_prescription(
   finished_rides: Size,
   team_zone: Zone,
 ) -> Reply {
+  // Each try has a count read before it, and that's the one it waits on, so no change is missed.
+  claim before try_next(_, _, _) { lobby.changes_so_far.calls.size == try_next.calls.size + 1 }
+  claim before lobby.wait_for_change(_, awaited, count) {
+    lobby.changes_so_far.calls.size == try_next.calls.size
+      and last lobby.changes_so_far(counted) returned seen
+      and seen == count
+      and counted == rider
+      and awaited == rider
+  }
+
   loop {
-    seen_count = Lobby.change_count(rider)
+    seen_count = lobby.changes_so_far(rider)
     reply = try_next(rider, finished_rides, today_in(team_zone))
     if reply is not :next(:wait(_)) { return reply }
 
