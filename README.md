@@ -66,12 +66,35 @@ A refusal is `ERR word`, and changes nothing. src/refusal.stet explains the word
 Each day, fitness moves 1/42 of the way toward that day's total stress, and fatigue 1/7. A session's stress is 100 × hours × intensity², rounded up, with everything but the work counted at 50%. It fits if fatigue ÷ fitness, with that stress added to today's load, is at most the cap.
 
 ## What's proved
-These are about the rules in src/rider.stet and src/session.stet.
-- A workout that's given to a device, for the first time or again, keeps the ratio within the cap, by the load that the server has for that day. The comparison is in 64-bit floats.
-- A newly sized workout is the planned one with its intervals as long as the cap allows, and is never empty or under its minimum. The cap causes a rest day only if no length of interval would do.
-- A rider never has two prescriptions for one date.
-- Nothing is prescribed while a ride that the device counted is missing, or an earlier day's workout is open. With nothing outstanding, a new day that has a plan is prescribed without a wait.
-- A recorded ride is never changed or removed, and uploading it again changes nothing. Nor does a refused command.
-- Only a coach may enroll a rider or set a plan or a cap, a rider may reach only their own records, and a denied request reads and changes nothing.
+The proofs hold for every state of the records and every parsed request, and take today's date as given. They assume Stet's libraries.
 
-The rest is only tested. That includes working out the load from the rides, the formulas for a session's stress and length, finding today's date and weekday, signing in, parsing and printing, that each request calls the right rule, waking a device, and that confirmed changes survive a crash or a power failure. The rules are also compared with a plain model, and test/run.py has 1,000 devices wait on the built server at once.
+**Workouts** (src/session.stet and src/rider.stet)
+- A workout that's given to a device, for the first time or again, keeps the ratio within the cap, by the rider's load for that day. The comparison is in 64-bit floats.
+- A session's length is the sum of its parts. Its stress is never underestimated, and is over by less than a point.
+- A newly sized workout is the one planned for that date's weekday, with its intervals as long as the cap allows, and is never empty or under its minimum. The cap causes a rest day only if no length of interval would do.
+- A rider never has two prescriptions for one date. A device that asks again gets the same one, unless it's a workout that's closed or no longer fits.
+- Nothing is prescribed while a ride that the device counted is missing, or an earlier day's workout is open. A workout stays open until a ride of its date is uploaded, or it's skipped. With nothing outstanding, a new day that has a plan is prescribed without a wait.
+
+**Records** (src/load.stet, src/rider.stet and src/team.stet)
+- A rider's load is their starting load plus each recorded ride exactly once, each decayed by powers of 41/42 and 6/7 for the days since. Nothing else changes it. The proof follows the float operations, so their accuracy is only tested, against a day-by-day average.
+- A recorded ride or prescription is never changed or removed. Uploading a ride again changes nothing, and nor does a refused command.
+- A command for one rider leaves every other rider as they were. A cap changes only by `CAP`, and a weekday's plan only by a `PLAN` for that weekday.
+- The rules accept every valid command, up to 1,000 riders and 50,000 rides each, and it does what it says. The server can still refuse one that it can't save.
+
+**Who may do what** (src/access.stet, src/talk.stet, src/main.stet and src/promises.stet)
+- A caller is a coach only by a coach's token, and otherwise is the rider who owns the token. Comparing tokens is left to Stet's library.
+- A coach may do anything but `NEXT`. A rider may do anything with their own records but enroll or set a cap or a plan, and nothing with anyone else's.
+- Every request is checked before it reaches the records. A denied one reads and changes nothing, and always gets the same refusal. An allowed one reaches only the rider that it names.
+- Nothing that a rider sends changes a cap or a plan, even their own, and no reply or refusal from the rules depends on another rider's records. That's proved of a short copy of how a request is handled, without the engine and the waiting. It doesn't cover timing, or `ERR down` when the team has filled the disk or the memory.
+- A change is confirmed, and a prescription is sent, only after the engine has run the command, which it saves first. Any other confirmed change is then announced to the rider's waiting devices.
+
+## What's only tested
+- Parsing requests and printing replies, and what `STATUS`, `PLAN`, `RIDES` and `PRESCRIBED` show.
+- Finding today's date in the team's time zone.
+- That an announcement, or a new day, wakes a waiting device, and which reason a `WAIT` or an `ERR` gives.
+- That main gives the engine these rules, and that confirmed changes survive a crash, a power failure or a new build.
+- Requests that race, a full disk, and the limits on a connection. `ERR busy` isn't tested.
+
+Two riders are also compared with a plain model, and test/run.py has 1,000 devices wait on the built server at once.
+
+The ranges of a request's numbers are checked at run time, as it's parsed. Saved records are checked as they're loaded, for those ranges and for one prescription a day.

@@ -94,6 +94,7 @@ fn respond(
     any Lobby.announce_change(announced) returned _ { announced == request.rider }
   }
 
+  // A device that was woken any sooner could ask too early, and go back to waiting.
   claim before Lobby.announce_change(_) { state_machine.execute returned _ }
 
   if not access.is_allowed(caller, request) { fail Refusal.denied }
