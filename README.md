@@ -72,7 +72,7 @@ The proofs hold for every state of the records and every parsed request, and tak
 - A workout that's given to a device, for the first time or again, keeps the ratio within the cap, by the rider's load for that day. The comparison is in 64-bit floats.
 - A session's length is the sum of its parts. Its stress is never underestimated, and is over by less than a point.
 - A newly sized workout is the one planned for that date's weekday, with its intervals as long as the cap allows, and is never empty or under its minimum. The cap causes a rest day only if no length of interval would do.
-- A rider never has two prescriptions for one date. A device that asks again gets the same one, unless it's a workout that's closed or no longer fits.
+- A rider never has two prescriptions for one date. A device that asks again, with no ride missing, gets the same one, unless it's a workout that's closed or no longer fits.
 - Nothing is prescribed while a ride that the device counted is missing, or an earlier day's workout is open. A workout stays open until a ride of its date is uploaded, or it's skipped. With nothing outstanding, a new day that has a plan is prescribed without a wait.
 
 **Records** (src/load.stet, src/rider.stet and src/team.stet)
@@ -86,11 +86,11 @@ The proofs hold for every state of the records and every parsed request, and tak
 - A coach may do anything but `NEXT`. A rider may do anything with their own records but enroll or set a cap or a plan, and nothing with anyone else's.
 - Every request is checked before it reaches the records. A denied one reads and changes nothing, and always gets the same refusal. An allowed one reaches only the rider that it names.
 - Nothing that a rider sends changes a cap or a plan, even their own, and no reply or refusal from the rules depends on another rider's records. That's proved of a short copy of how a request is handled, without the engine and the waiting. It doesn't cover timing, or `ERR down` when the team has filled the disk or the memory.
-- A change is confirmed, and a prescription is sent, only after the engine has run the command, which it saves first. Any other confirmed change is then announced to the rider's waiting devices.
+- A change is confirmed, and a prescription is sent, only after the engine has run the command, which it saves first. Each confirmed change but a prescription is then announced to the rider's waiting devices.
 
 ## What's only tested
 - Parsing requests and printing replies, and what `STATUS`, `PLAN`, `RIDES` and `PRESCRIBED` show.
-- Finding today's date in the team's time zone.
+- Reading the tokens at startup, and finding today's date in the team's time zone.
 - That an announcement, or a new day, wakes a waiting device, and which reason a `WAIT` or an `ERR` gives.
 - That main gives the engine these rules, and that confirmed changes survive a crash, a power failure or a new build.
 - Requests that race, a full disk, and the limits on a connection. `ERR busy` isn't tested.
