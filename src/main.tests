@@ -522,6 +522,17 @@ test "a device waits for each ride that it counted" {
   })
 }
 
+test "a ride that one device counted holds up the rider's other device too" {
+  with_plan(() => {
+    expect send("ann", "NEXT ann 1") == "WAIT ride 1"
+    sign_in("ann-trainer")
+    expect send("ann-trainer", "NEXT ann 0") == "WAIT ride 1"
+
+    expect send("coach", "RIDE ann 1 2027-01-03 200") == "OK"
+    for device in ["ann", "ann-trainer"] { expect receive(device) == "REST 2027-01-04 cap" }
+  })
+}
+
 test "a device waits until the coach has planned the day" {
   with_ann(() => {
     expect send("ann", "NEXT ann 0") == "WAIT plan"
