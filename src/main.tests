@@ -533,6 +533,52 @@ test "a ride that one device counted holds up the rider's other device too" {
   })
 }
 
+type RideCount = Int where 0 <= it <= 3
+type Event = ask(RideCount) | ask_and_hang_up(RideCount) | upload | sleep | stop | lose_power
+type Events = List<Event> where it.size <= 8
+
+test "a device is answered just when every ride that any device has counted is in" (
+  events: Events,
+) {
+  with_ann(() => {
+    for weekday in ["mon", "tue", "wed", "thu", "fri", "sat", "sun"] {
+      expect send("coach", "PLAN ann {weekday} rest") == "OK"
+    }
+
+    var most_counted = 0, uploaded = 0, day_of_month = 4
+    for index, event in events + [Event.ask(0)] {
+      device = "ann-{index}"
+      today = "2027-01-{day_of_month.zero_pad(2)}"
+      sign_in(device)
+      match event {
+        :ask(count) | :ask_and_hang_up(count) => {
+          most_counted = max(most_counted, count)
+          expect send(device, "NEXT ann {count}")
+            == if uploaded < most_counted {
+              "WAIT ride {uploaded + 1}"
+            } else {
+              "REST {today} planned"
+            }
+
+          if event is :ask_and_hang_up(_) { close(device) }
+        }
+        :upload => {
+          uploaded += 1
+          expect send(device, "RIDE ann {uploaded} {today} 50") == "OK"
+        }
+        :sleep => {
+          move_clock(day)
+          day_of_month += 1
+        }
+        :stop | :lose_power => {
+          if event is :stop { send_sigterm() } else { power_loss() }
+          start([])
+        }
+      }
+    }
+  })
+}
+
 test "a device waits until the coach has planned the day" {
   with_ann(() => {
     expect send("ann", "NEXT ann 0") == "WAIT plan"

@@ -66,3 +66,27 @@ pub fn rider_learns_nothing_of_others(
     }
   )
 }
+
+// Once a device has counted a rider's rides, no request gets a prescription until they've all been
+// recorded, whatever it counts itself, and whatever commands have come in between.
+pub fn counted_rides_come_first(
+  edit state: Team,
+  first: Command,
+  between: [Command],
+  later: Command,
+) -> ProofOnly<Bool> fails nothing {
+  claim result
+
+  :next(counted) = first.change else return proof_only(true)
+  _ = state.execute(first) catch _ { return proof_only(true) }
+  for command in between {
+    _ = state.execute(command) catch _ {}
+  }
+
+  reply = state.execute(later) catch _ { return proof_only(true) }
+  proof_only(
+    if later.rider == first.rider and reply is :next(:prescribed(_)) {
+      state.riders.get(first.rider) is some(subject) and subject.rides.size >= counted
+    }
+  )
+}

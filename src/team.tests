@@ -43,6 +43,7 @@ type Model {
   rides: List<(Int, Int)> = [],  // Each has a day and its stress.
   works: Map<Int, Int> = Map(),  // Each prescribed day's interval length, which is 0 for a rest.
   open_days: List<Int> = [],
+  counts: List<Int> = [],  // Every number of finished rides that a device has given.
 }
 
 // Today's fitness and fatigue, after one more ride.
@@ -68,7 +69,8 @@ fn Model.fits(self, work: Int) -> Bool {
 }
 
 fn Model.ask(edit self, finished_rides: Int) -> Answer {
-  if finished_rides > @rides.size { return :wait(:ride(@rides.size + 1)) }
+  @counts.push(finished_rides)
+  if @counts.any(count => count > @rides.size) { return :wait(:ride(@rides.size + 1)) }
   if @open_days.first_where(day => day < @today) is some(day) {
     return :wait(:workout(date_of(day)))
   }
@@ -193,6 +195,10 @@ test "two riders on one team each get their own model's answers and load" (days:
     }
 
     for edit model in models {
+      if model.counts.any(count => count > model.rides.size) {
+        take_step(edit team, edit model, :upload(1, 40))
+      }
+
       if model.open_days.first() is some(day) and day < model.today {
         model.open_days.clear()
         _ = team.send(model, :skip(date_of(day)))
