@@ -1,7 +1,7 @@
 # Notes
 
 ## Open questions about the spec
-- **How does the server know that a ride is missing?** It uses two signs, and waits on either. A device says how many rides its rider has finished, and a prescribed workout stays open until a ride of that date is uploaded or it's reported as skipped. A ride that shows neither sign can't be waited for.
+- **How does the server know that a ride is missing?** It uses two signs, and waits on either. A device says how many rides its rider has finished, which holds for all of that rider's devices, and a prescribed workout stays open until a ride of that date is uploaded or it's reported as skipped. A ride that shows neither sign can't be waited for.
 - **Whose calendar day is it?** The team's, in one time zone that the operator chooses.
 - **What's the minimum length?** The coach sets one for each planned session, and it counts the whole session.
 - **How does a new rider start?** With no fitness, any session has a ratio of 6, so the rider would rest forever. The coach therefore gives a starting fitness and fatigue.

@@ -49,7 +49,7 @@ A request is one line of words. The first is `LOGIN coach TOKEN` or `LOGIN rider
 
 SESSION is six numbers: `warm_up repeats work intensity recovery cool_down`. Intensity is a percentage of threshold power, and times are in seconds. The minimum is for the whole session.
 
-`finished_rides` is the number of the last ride that the device knows of, uploaded or not. While `NEXT` waits, it says why at least once a minute:
+`finished_rides` is the number of the last ride that the device knows of, uploaded or not. The server keeps the highest count, and all of that rider's devices wait for those rides, even after a hang-up or a restart. While `NEXT` waits, it says why at least once a minute:
 
 | Line | It waits for |
 |-|-|
@@ -73,7 +73,7 @@ The proofs hold for every state of the records and every parsed request, and tak
 - A session's length is the sum of its parts. Its stress is never underestimated, and is over by less than a point.
 - A newly sized workout is the one planned for that date's weekday, with its intervals as long as the cap allows, and is never empty or under its minimum. The cap causes a rest day only if no length of interval would do.
 - A rider never has two prescriptions for one date. A device that asks again, with no ride missing, gets the same one, unless it's a workout that's closed or no longer fits.
-- Nothing is prescribed while a ride that the device counted is missing, or an earlier day's workout is open. A workout stays open until a ride of its date is uploaded, or it's skipped. With nothing outstanding, a new day that has a plan is prescribed without a wait.
+- Nothing is prescribed while a ride that any of the rider's devices has counted is missing, or an earlier day's workout is open. A workout stays open until a ride of its date is uploaded, or it's skipped. With nothing outstanding, a new day that has a plan is prescribed without a wait.
 
 **Records** (src/load.stet, src/rider.stet and src/team.stet)
 - A rider's load is their starting load plus each recorded ride exactly once, each decayed by powers of 41/42 and 6/7 for the days since. Nothing else changes it. The proof follows the float operations, so their accuracy is only tested, against a day-by-day average.
@@ -86,7 +86,7 @@ The proofs hold for every state of the records and every parsed request, and tak
 - A coach may do anything but `NEXT`. A rider may do anything with their own records but enroll or set a cap or a plan, and nothing with anyone else's.
 - Every request is checked before it reaches the records. A denied one reads and changes nothing, and always gets the same refusal. An allowed one reaches only the rider that it names.
 - Nothing that a rider sends changes a cap or a plan, even their own, and no reply or refusal from the rules depends on another rider's records. That's proved of a short copy of how a request is handled, without the engine and the waiting. It doesn't cover timing, or `ERR down` when the team has filled the disk or the memory.
-- A change is confirmed, and a prescription is sent, only after the engine has run the command, which it saves first. Each confirmed change but a prescription is then announced to the rider's waiting devices.
+- A change is confirmed, a prescription is sent, and a device is first told to wait, only after the engine has run the command, which it saves first. Each confirmed change but a prescription is then announced to the rider's waiting devices.
 
 ## What's only tested
 - Parsing requests and printing replies, and what `STATUS`, `PLAN`, `RIDES` and `PRESCRIBED` show.

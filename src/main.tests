@@ -268,7 +268,7 @@ test "whatever fails, a workout that was sent is the day's only one" {
 test "nothing is confirmed or prescribed while the disk is full" {
   with_plan(() => {
     set_disk_fault(:full)
-    request = each("NEXT ann 0", "RIDE ann 1 2027-01-04 84")
+    request = each("NEXT ann 0", "NEXT ann 1", "RIDE ann 1 2027-01-04 84")
     reply = write_bytes("ann", "{request}\n", 10s)
     expect reply.bytes() == "ERR down\n" and reply.is_closed()
 
@@ -576,6 +576,31 @@ test "a device is answered just when every ride that any device has counted is i
         }
       }
     }
+  })
+}
+
+test "whatever fails, a count that a device was told to wait for is kept" {
+  with_plan(() => {
+    reply = simulate(() => send("ann", "NEXT ann 1"))
+
+    power_loss()
+    start([])
+    sign_in("ann-trainer")
+    answer = send("ann-trainer", "NEXT ann 0")
+    expect answer == "WAIT ride 1" or (answer == monday_workout and reply != "WAIT ride 1")
+  })
+}
+
+test "when two devices with different counts ask at once, the higher count is kept" {
+  with_plan(() => {
+    for i in 0..2 { sign_in("ann-{i}") }
+    replies = simulate(only: [], () => tasks.map_index(2, i => send("ann-{i}", "NEXT ann {i}")))
+
+    expect replies[1] == "WAIT ride 1"
+    prescribed = send("coach", "PRESCRIBED ann 2027-01-04")
+    expect (replies[0] == "WAIT ride 1" and prescribed == "ERR missing")
+      or (replies[0] == monday_workout and prescribed == "PRESCRIBED {monday_workout}")
+    expect send("ann", "NEXT ann 0") == "WAIT ride 1"
   })
 }
 

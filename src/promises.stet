@@ -80,6 +80,8 @@ pub fn counted_rides_come_first(
   :next(counted) = first.change else return proof_only(true)
   _ = state.execute(first) catch _ { return proof_only(true) }
   for command in between {
+    invariant state.riders.get(first.rider) is some(subject) and subject.counted_rides >= counted
+
     _ = state.execute(command) catch _ {}
   }
 

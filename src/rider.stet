@@ -42,6 +42,7 @@ pub type Rider {
   pub readonly rides: List<Ride> = [],
   pub readonly prescriptions: List<Prescription> = [],
   pub readonly awaits_ride: Bool = false,  // The last prescription is a workout that's still open.
+  pub readonly counted_rides: Size = 0,    // The most finished rides that any device has reported.
 }
   // **One a day.** Each prescription is for a later date than the one before it.
   claim every i in 1..@prescriptions.size { @prescriptions[i - 1].date < @prescriptions[i].date }
@@ -49,6 +50,9 @@ pub type Rider {
   // Only `next` prescribes, and only a ride or a skip closes a workout.
   claim every method except [next] { @prescriptions == old @prescriptions }
   claim every method except [next, record, skip] { @awaits_ride == old @awaits_ride }
+
+  // Only a device's request changes the count of finished rides.
+  claim every method except [next] { @counted_rides == old @counted_rides }
 
   // Only the coach's settings change the cap and the plan.
   claim every method except [set_cap] { @cap == old @cap }
@@ -68,6 +72,7 @@ pub fn Rider.new(cap: Cap, starting_load: Load, today: Date) -> Rider {
   claim identical(result.load, starting_load) and result.load_date == today
   claim result.cap == cap and result.plan.is_empty()
   claim result.rides.is_empty() and result.prescriptions.is_empty() and not result.awaits_ride
+  claim result.counted_rides == 0
 
   Rider { cap, load: starting_load, load_date: today }
 }
@@ -195,27 +200,34 @@ pub fn Rider.prescription_on(self, date: Date) -> Prescription? {
   @prescriptions.last_where(prescription => prescription.date == date)
 }
 
-// Answers a device that has finished this many rides, and records the prescription if it's new.
+// Answers a device that has finished this many rides. It records that count, since the rider's
+// other devices may not know of those rides, and the prescription if it's new.
 pub fn Rider.next(edit self, today: Date, finished_rides: Size) -> Answer {
   // The device gets the answer that `answer` has claims about, and nothing else is recorded.
   claim result == (old self).answer(today, finished_rides)
+  claim @counted_rides == max(old @counted_rides, finished_rides)
   claim if result is :prescribed(prescription) and (old self).is_new(prescription) {
     @prescriptions == old @prescriptions + [prescription]
       and @awaits_ride == (prescription.advice is :workout(_))
   } else {
-    identical(self, old self)
+    differs_only_in_count(old self, self)
   }
 
   // Whatever is sent is on record, so a day can't have two different ones.
   claim if result is :prescribed(prescription) { @prescriptions.last() == prescription }
 
   answer = @answer(today, finished_rides)
+  @counted_rides = max(@counted_rides, finished_rides)
   if answer is :prescribed(prescription) and @is_new(prescription) {
     @prescriptions.push(prescription)
     @awaits_ride = prescription.advice is :workout(_)
   }
 
   answer
+}
+
+pub spec fn differs_only_in_count(before: Rider, after: Rider) -> Bool {
+  identical(after, Rider { ..before, counted_rides: after.counted_rides })
 }
 
 pub fn Rider.is_new(self, prescription: Prescription) -> Bool {
@@ -227,11 +239,13 @@ pub fn Rider.is_new(self, prescription: Prescription) -> Bool {
 
 // What `next` would answer.
 pub fn Rider.answer(self, today: Date, finished_rides: Size) -> Answer {
-  // **Every earlier ride first.** None that the device counted is missing, and no earlier day's
-  // workout is still open.
+  spec has_counted_rides = @rides.size >= finished_rides and @rides.size >= @counted_rides
+
+  // **Every earlier ride first.** None that this device or another has counted is missing, and no
+  // earlier day's workout is still open.
   claim if result is :prescribed(prescription) {
     prescription.date == today
-      and @rides.size >= finished_rides
+      and has_counted_rides
       and (not @awaits_ride or @prescriptions.is_empty() or @prescriptions.last()?.date == today)
   }
 
@@ -248,7 +262,7 @@ pub fn Rider.answer(self, today: Date, finished_rides: Size) -> Answer {
   }
 
   // When nothing is outstanding, a new day that has a plan gets its prescription without a wait.
-  claim if @rides.size >= finished_rides
+  claim if has_counted_rides
       and not @awaits_ride
       and today >= @load_date
       and (@prescriptions.is_empty() or @prescriptions[@prescriptions.size - 1].date < today)
@@ -257,7 +271,7 @@ pub fn Rider.answer(self, today: Date, finished_rides: Size) -> Answer {
   }
 
   // A device that lost its reply gets it again, unless it's a workout that's closed or doesn't fit.
-  claim if @rides.size >= finished_rides
+  claim if has_counted_rides
       and today >= @load_date
       and @prescriptions.last() is some(last)
       and last.date == today {
@@ -269,7 +283,7 @@ pub fn Rider.answer(self, today: Date, finished_rides: Size) -> Answer {
     }
   }
 
-  if @rides.size < finished_rides { return :wait(:ride(@rides.size + 1)) }
+  if @rides.size < max(@counted_rides, finished_rides) { return :wait(:ride(@rides.size + 1)) }
   if @open_workout() is some(date) and date < today { return :wait(:workout(date)) }
   if today < @load_date { return :wait(:tomorrow) }  // The clock was set back.
 

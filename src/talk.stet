@@ -120,7 +120,7 @@ fn wait_for_prescription(
   team_zone: Zone,
 ) -> Reply {
   // Each try has a count read before it, and that's the one it waits on, so no change is missed.
-  claim before try_next(_, _, _) { lobby.changes_so_far.calls.size == try_next.calls.size + 1 }
+  claim before try_next(_, _, _, _) { lobby.changes_so_far.calls.size == try_next.calls.size + 1 }
   claim before lobby.wait_for_change(_, awaited, count) {
     lobby.changes_so_far.calls.size == try_next.calls.size
       and last lobby.changes_so_far(counted) returned seen
@@ -129,11 +129,20 @@ fn wait_for_prescription(
       and awaited == rider
   }
 
+  // A device is told to wait only once its count of rides is saved.
+  claim before listener.Connection.send(_, _) {
+    any state_machine.execute<Team, Command, Query, Reply>(_, command) returned _ {
+      command.rider == rider and command.change is :next(saved) and saved == finished_rides
+    }
+  }
+
+  var is_retry = false
   loop {
     seen_count = lobby.changes_so_far(rider)
-    reply = try_next(rider, finished_rides, today_in(team_zone))
+    reply = try_next(rider, finished_rides, today_in(team_zone), is_retry)
     if reply is not :next(:wait(_)) { return reply }
 
+    is_retry = true
     connection.send("{protocol.format_reply(reply)}\n")
     connection.flush()
     connection.mark_idle()
@@ -141,11 +150,14 @@ fn wait_for_prescription(
   }
 }
 
-// Every command is logged, so a query comes first, and waiting writes nothing to the disk. The
-// command decides afresh, since the records may have changed in between.
-fn try_next(rider: Name, finished_rides: Size, today: Date) -> Reply {
-  preview = look_up(Query { rider, today, question: :preview_next(finished_rides) })
-  if preview is :next(:wait(_)) { return preview }
+// The first try is always a command, which saves the device's count of rides. Every command is
+// logged, so a retry begins with a query, and waiting writes nothing more to the disk. The command
+// decides afresh, since the records may have changed in between.
+fn try_next(rider: Name, finished_rides: Size, today: Date, is_retry: Bool) -> Reply {
+  if is_retry {
+    preview = look_up(Query { rider, today, question: :preview_next(finished_rides) })
+    if preview is :next(:wait(_)) { return preview }
+  }
 
   state_machine.execute(Engine, Command { rider, today, change: :next(finished_rides) })
 }

@@ -100,6 +100,7 @@ pub fn Team.execute(edit self, command: Command) -> Reply fails Refusal {
       and newcomer.plan.is_empty()
       and newcomer.rides.is_empty()
       and newcomer.prescriptions.is_empty()
+      and newcomer.counted_rides == 0
   }
 
   // For an enrolled rider, a command is accepted just when it's valid, and then does what it says.
@@ -112,6 +113,7 @@ pub fn Team.execute(edit self, command: Command) -> Reply fails Refusal {
       and carries_out(command, before, after, result)
       and adds_nothing_else(command.change, before, after)
       and tracks_open_workout(command.change, before, after)
+      and tracks_counted_rides(command.change, before, after)
   }
 
   Command { rider: name, today, change } = command
@@ -199,7 +201,7 @@ spec fn carries_out(command: Command, before: Rider, after: Rider, reply: Reply)
       and if answer is :prescribed(sent) {
         after.prescriptions.last() == sent
       } else {
-        identical(after, before)
+        rider.differs_only_in_count(before, after)
       }
   }
 }
@@ -230,4 +232,12 @@ spec fn tracks_open_workout(change: Change, before: Rider, after: Rider) -> Bool
   }
 
   after.awaits_ride == (before.awaits_ride and not is_closed)
+}
+
+// The highest count that a device has given is kept, and nothing else holds the rider up.
+spec fn tracks_counted_rides(change: Change, before: Rider, after: Rider) -> Bool {
+  after.counted_rides == match change {
+    :next(finished_rides) => max(before.counted_rides, finished_rides)
+    else => before.counted_rides
+  }
 }
