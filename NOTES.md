@@ -19,6 +19,7 @@
 - Every coach may manage every rider.
 - The starting load stands for rides that won't be uploaded. A ride from before the enrollment is accepted, and adds to it.
 - A ride can't be dated after today. It can't be corrected or deleted, and neither can a starting load. If a counted ride is lost, upload an estimate under its number.
+- After a `RECOUNT`, a device that's already waiting still waits for the rides that it counted itself. If it asks again with the wrong count, that's kept again.
 - Only a ride that's uploaded after a workout was prescribed, and has its date, closes it. A workout that's ridden on a later day needs a `SKIP` too.
 - A day on which no device asks has no prescription, and leaves nothing open.
 - A change of plan or cap doesn't replace a prescription that was already made, even a rest day. A workout that no longer fits stays open until it's ridden or skipped, and `PRESCRIBED` still shows it.

@@ -42,6 +42,7 @@ A request is one line of words. The first is `LOGIN coach TOKEN` or `LOGIN rider
 | `NEXT rider finished_rides` | rider | Any number of `WAIT` lines, and then `WORKOUT date SESSION stress`, `REST date planned` or `REST date cap` |
 | `RIDE rider number date stress` | both | `OK`. Rides are numbered from 1, in the order of upload |
 | `SKIP rider date` | both | `OK`. That day's workout wasn't ridden |
+| `RECOUNT rider finished_rides` | both | `OK`. It replaces the count that the server kept, if a device gave a wrong one |
 | `STATUS rider` | both | `STATUS date fitness=… fatigue=… cap=… rides=…` |
 | `PLAN rider weekday` | both | `PLAN SESSION minimum` or `PLAN rest` |
 | `RIDES rider first_number` | both | `RIDES n`, and then n lines of `number date stress`, 100 at most |
@@ -53,7 +54,7 @@ SESSION is six numbers: `warm_up repeats work intensity recovery cool_down`. Int
 
 | Line | It waits for |
 |-|-|
-| `WAIT ride n` | that ride's upload |
+| `WAIT ride n` | that ride's upload, or a `RECOUNT` if another request counted it by mistake |
 | `WAIT workout date` | a ride of that date, or a `SKIP` |
 | `WAIT plan` | the coach to plan today's weekday |
 | `WAIT tomorrow` | the next day, since today's workout was ridden or skipped, or no longer fits |
@@ -73,7 +74,7 @@ The proofs hold for every state of the records and every parsed request, and tak
 - A session's length is the sum of its parts. Its stress is never underestimated, and is over by less than a point.
 - A newly sized workout is the one planned for that date's weekday, with its intervals as long as the cap allows, and is never empty or under its minimum. The cap causes a rest day only if no length of interval would do.
 - A rider never has two prescriptions for one date. A device that asks again, with no ride missing, gets the same one, unless it's a workout that's closed or no longer fits.
-- Nothing is prescribed while a ride that any of the rider's devices has counted is missing, or an earlier day's workout is open. A workout stays open until a ride of its date is uploaded, or it's skipped. With nothing outstanding, a new day that has a plan is prescribed without a wait.
+- Nothing is prescribed while a ride that any of the rider's devices has counted is missing, or an earlier day's workout is open. Only a `RECOUNT` takes a count back. A workout stays open until a ride of its date is uploaded, or it's skipped. With nothing outstanding, a new day that has a plan is prescribed without a wait.
 
 **Records** (src/load.stet, src/rider.stet and src/team.stet)
 - A rider's load is their starting load plus each recorded ride exactly once, each decayed by powers of 41/42 and 6/7 for the days since. Nothing else changes it. The proof follows the float operations, so their accuracy is only tested, against a day-by-day average.

@@ -82,6 +82,7 @@ table roles_for(action: Action) -> Roles {
   :change(:set_plan(_, _)) => :coaches
   :change(:record(_, _))   => :both
   :change(:skip(_))        => :both
+  :change(:recount(_))     => :both
   :change(:next(_))        => :the_rider
   :ask(_)                  => :both
 }

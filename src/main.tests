@@ -427,6 +427,7 @@ test "nothing that's done for Ann changes Bob's records, or closes his workout" 
       ("ann", "NEXT ann 0", monday_workout),
       ("ann", "SKIP ann 2027-01-04", "OK"),
       ("ann", "RIDE ann 1 2027-01-04 84", "OK"),
+      ("ann", "RECOUNT ann 5", "OK"),
       ("coach", "CAP ann 1.1", "OK"),
       ("coach", "PLAN ann mon rest", "OK"),
       ("coach", "ENROLL cy 2 10 10", "OK"),
@@ -460,6 +461,7 @@ test "Bob gets the same replies whether or not Ann is enrolled, and whatever she
       "RIDE ann 1 2027-01-04 84",
       "RIDE ann 2 2027-01-04 84",
       "SKIP ann 2027-01-04",
+      "RECOUNT ann 0",
       "STATUS ann",
       "RIDES ann 1",
       "PRESCRIBED ann 2027-01-04",
@@ -601,6 +603,23 @@ test "when two devices with different counts ask at once, the higher count is ke
     expect (replies[0] == "WAIT ride 1" and prescribed == "ERR missing")
       or (replies[0] == monday_workout and prescribed == "PRESCRIBED {monday_workout}")
     expect send("ann", "NEXT ann 0") == "WAIT ride 1"
+  })
+}
+
+test "a wrong count can be corrected, even while the device that gave it still waits" {
+  with_plan(() => {
+    for connection in ["ann-faulty", "ann-phone"] { sign_in(connection) }
+    expect send("ann-faulty", "NEXT ann 999999") == "WAIT ride 1"
+    expect send("ann", "NEXT ann 0") == "WAIT ride 1"
+
+    expect send(each("coach", "ann-phone"), "RECOUNT ann 0") == "OK"
+    expect receive("ann") == monday_workout
+    expect receive("ann-faulty") == "WAIT ride 1"
+
+    power_loss()
+    start([])
+    sign_in("ann-later")
+    expect send("ann-later", "NEXT ann 0") == monday_workout
   })
 }
 

@@ -68,7 +68,8 @@ pub fn rider_learns_nothing_of_others(
 }
 
 // Once a device has counted a rider's rides, no request gets a prescription until they've all been
-// recorded, whatever it counts itself, and whatever commands have come in between.
+// recorded, whatever it counts itself, and whatever commands have come in between. Only a RECOUNT
+// of that rider, to a lower number, lifts this.
 pub fn counted_rides_come_first(
   edit state: Team,
   first: Command,
@@ -81,6 +82,10 @@ pub fn counted_rides_come_first(
   _ = state.execute(first) catch _ { return proof_only(true) }
   for command in between {
     invariant state.riders.get(first.rider) is some(subject) and subject.counted_rides >= counted
+
+    if command.rider == first.rider and command.change is :recount(number) and number < counted {
+      return proof_only(true)
+    }
 
     _ = state.execute(command) catch _ {}
   }

@@ -33,6 +33,7 @@ pub fn parse_request(line: [u8]) -> Request fails Refusal {
     "RIDE" => parse_ride(arguments)
     "SKIP" => parse_skip(arguments)
     "NEXT" => parse_next(arguments)
+    "RECOUNT" => parse_recount(arguments)
     "RIDES" => parse_rides(arguments)
     "PRESCRIBED" => parse_prescribed(arguments)
     "STATUS" => if arguments.is_empty() { :ask(:status) } else { none }
@@ -95,6 +96,11 @@ fn parse_skip(arguments: [Str]) -> Action? {
 fn parse_next(arguments: [Str]) -> Action? {
   [finished_rides] = arguments else return none
   :change(:next(try Size.of(try finished_rides.parse_digits(10))))
+}
+
+fn parse_recount(arguments: [Str]) -> Action? {
+  [finished_rides] = arguments else return none
+  :change(:recount(try Size.of(try finished_rides.parse_digits(10))))
 }
 
 fn parse_rides(arguments: [Str]) -> Action? {

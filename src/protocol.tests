@@ -22,6 +22,8 @@ test "an argument that's missing, malformed or out of range is refused" {
     "PLAN ann mon 0 1 60 0 0 0 1",
     "NEXT ann",
     "NEXT ann -1",
+    "RECOUNT ann",
+    "RECOUNT ann -1",
     "SKIP ann today",
     "RIDE ann 0 2027-01-04 50",
     "RIDE ann 1 2027-02-29 50",
@@ -61,6 +63,7 @@ test "each word of a request reaches its own field" (
     ),
     ("SKIP bob 2027-02-03", :change(:skip(date))),
     ("NEXT bob {finished_rides}", :change(:next(finished_rides))),
+    ("RECOUNT bob {finished_rides}", :change(:recount(finished_rides))),
     ("STATUS bob", :ask(:status)),
     ("PLAN bob {weekday.name}", :ask(:plan(weekday))),
     ("RIDES bob {number}", :ask(:rides(number))),

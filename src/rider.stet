@@ -42,7 +42,7 @@ pub type Rider {
   pub readonly rides: List<Ride> = [],
   pub readonly prescriptions: List<Prescription> = [],
   pub readonly awaits_ride: Bool = false,  // The last prescription is a workout that's still open.
-  pub readonly counted_rides: Size = 0,    // The most finished rides that any device has reported.
+  pub readonly counted_rides: Size = 0,    // How many rides the rider is known to have finished.
 }
   // **One a day.** Each prescription is for a later date than the one before it.
   claim every i in 1..@prescriptions.size { @prescriptions[i - 1].date < @prescriptions[i].date }
@@ -51,8 +51,8 @@ pub type Rider {
   claim every method except [next] { @prescriptions == old @prescriptions }
   claim every method except [next, record, skip] { @awaits_ride == old @awaits_ride }
 
-  // Only a device's request changes the count of finished rides.
-  claim every method except [next] { @counted_rides == old @counted_rides }
+  // Only a device's request or a correction changes the count of finished rides.
+  claim every method except [next, recount] { @counted_rides == old @counted_rides }
 
   // Only the coach's settings change the cap and the plan.
   claim every method except [set_cap] { @cap == old @cap }
@@ -179,6 +179,13 @@ pub fn Rider.skip(edit self, date: Date) fails Refusal {
 
   if @prescription_on(date)?.advice is not some(:workout(_)) { fail Refusal.missing }
   if @open_workout() == date { @awaits_ride = false }
+}
+
+// Corrects the count of finished rides, since one that's too high would hold the rider up for good.
+pub fn Rider.recount(edit self, finished_rides: Size) {
+  claim @counted_rides == finished_rides
+
+  @counted_rides = finished_rides
 }
 
 // The date of the workout whose ride is awaited.

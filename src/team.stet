@@ -27,6 +27,7 @@ pub type Change =
   | record(RideNumber, Ride)
   | skip(Date)
   | next(finished_rides: Size)
+  | recount(finished_rides: Size)
 
 pub data Command { rider: Name, today: Date, change: Change }
 pub Command is Bytes
@@ -123,6 +124,7 @@ pub fn Team.execute(edit self, command: Command) -> Reply fails Refusal {
     :set_plan(weekday, day_plan) => @rider_named(name).set_plan(weekday, day_plan)
     :record(number, ride) => @rider_named(name).record(number, ride, today)
     :skip(date) => @rider_named(name).skip(date)
+    :recount(finished_rides) => @rider_named(name).recount(finished_rides)
     :next(finished_rides) => return :next(@rider_named(name).next(today, finished_rides))
   }
 
@@ -181,7 +183,7 @@ spec fn keeps_history(before: Rider, after: Rider) -> Bool {
 spec fn is_valid(command: Command, subject: Rider) -> Bool {
   match command.change {
     :enroll(_, _) => false
-    :set_cap(_) | :set_plan(_, _) | :next(_) => true
+    :set_cap(_) | :set_plan(_, _) | :next(_) | :recount(_) => true
     :record(number, ride) => subject.rides.get(number - 1) == ride
       or (number == subject.rides.size + 1 <= 50_000 and ride.date <= command.today)
     :skip(date) =>
@@ -196,6 +198,7 @@ spec fn carries_out(command: Command, before: Rider, after: Rider, reply: Reply)
     :set_plan(weekday, day_plan) => after.plan.get(weekday) == day_plan
     :record(number, ride) => after.rides.get(number - 1) == ride
     :skip(date) => after.open_workout() != date
+    :recount(_) => rider.differs_only_in_count(before, after)
     :next(finished_rides) => reply is :next(answer)
       and answer == before.answer(command.today, finished_rides)
       and if answer is :prescribed(sent) {
@@ -234,10 +237,11 @@ spec fn tracks_open_workout(change: Change, before: Rider, after: Rider) -> Bool
   after.awaits_ride == (before.awaits_ride and not is_closed)
 }
 
-// The highest count that a device has given is kept, and nothing else holds the rider up.
+// The highest count that a device has given is kept until it's corrected.
 spec fn tracks_counted_rides(change: Change, before: Rider, after: Rider) -> Bool {
   after.counted_rides == match change {
     :next(finished_rides) => max(before.counted_rides, finished_rides)
+    :recount(finished_rides) => finished_rides
     else => before.counted_rides
   }
 }

@@ -18,6 +18,7 @@ type Step =
   | set_cap(CapPercent)
   | set_plan(DayOfWeek, Work?)
   | ask(Unsent)
+  | recount(Unsent)
 
 // Day 0 is a Monday.
 fn date_of(day: Int) -> Date {
@@ -43,7 +44,7 @@ type Model {
   rides: List<(Int, Int)> = [],  // Each has a day and its stress.
   works: Map<Int, Int> = Map(),  // Each prescribed day's interval length, which is 0 for a rest.
   open_days: List<Int> = [],
-  counts: List<Int> = [],  // Every number of finished rides that a device has given.
+  counts: List<Int> = [],  // Every number of finished rides that's been given and still stands.
 }
 
 // Today's fitness and fatigue, after one more ride.
@@ -166,6 +167,11 @@ fn take_step(edit team: Team, edit model: Model, step: Step) {
     :set_plan(day_of_week, work) => {
       model.plan[day_of_week] = work else 0
       team.send_plan(model, day_of_week)
+    }
+    :recount(unsent) => {
+      finished_rides = model.rides.size + unsent
+      model.counts = [finished_rides]
+      _ = team.send(model, :recount(finished_rides))
     }
     :ask(unsent) => {
       finished_rides = model.rides.size + unsent
