@@ -70,10 +70,10 @@ Each day, fitness moves 1/42 of the way toward that day's total stress, and fati
 The proofs hold for every state of the records and every parsed request, and take today's date as given. They assume Stet's libraries.
 
 **Workouts** (src/session.stet and src/rider.stet)
-- A workout that's given to a device, for the first time or again, keeps the ratio within the cap, by the rider's load for that day. The comparison is in 64-bit floats.
+- A workout that `NEXT` gives to a device, for the first time or again, keeps the ratio within the cap, by the rider's load for that day. The comparison is in 64-bit floats, so a session that would land exactly on the cap may count as over it.
 - A session's length is the sum of its parts. Its stress is never underestimated, and is over by less than a point.
 - A newly sized workout is the one planned for that date's weekday, with its intervals as long as the cap allows, and is never empty or under its minimum. The cap causes a rest day only if no length of interval would do.
-- A rider never has two prescriptions for one date. A device that asks again, with no ride missing, gets the same one, unless it's a workout that's closed or no longer fits.
+- A rider never has two prescriptions for one date. A device that asks again, with no ride missing, gets the same one, unless it's a workout that's closed or no longer fits. On a full disk, even that gets `ERR down`.
 - Nothing is prescribed while a ride that any of the rider's devices has counted is missing, or an earlier day's workout is open. Only a `RECOUNT` takes a count back. A workout stays open until a ride of its date is uploaded, or it's skipped. With nothing outstanding, a new day that has a plan is prescribed without a wait.
 
 **Records** (src/load.stet, src/rider.stet and src/team.stet)
@@ -98,4 +98,4 @@ The proofs hold for every state of the records and every parsed request, and tak
 
 Two riders are also compared with a plain model, and test/run.py has 1,000 devices wait on the built server at once.
 
-The ranges of a request's numbers are checked at run time, as it's parsed. Saved records are checked as they're loaded, for those ranges and for one prescription a day.
+The ranges of a request's numbers are checked at run time, as it's parsed. Saved records are checked as they're loaded, for one prescription a day and for those ranges, apart from a load and a session's whole length.
