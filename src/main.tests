@@ -2,8 +2,8 @@
 import tasks
 import time
 import server/scenarios {
-  checkpoint, close, day, move_clock, power_loss, send_sigterm, set_disk_fault, start, start_build,
-  wait, write_bytes,
+  checkpoint, close, day, kill, move_clock, power_loss, send_sigterm, set_disk_fault, start,
+  start_build, wait, write_bytes,
 }
 
 with scenarios
@@ -715,5 +715,78 @@ test "a shutdown ends a wait, and the workout is still open after the restart" {
     start([])
     sign_in("ann-2")
     expect send("ann-2", "NEXT ann 0") == "WAIT workout 2027-01-04"
+  })
+}
+
+// ## Refused uploads
+
+const thursday_workout = "WORKOUT 2027-01-07 600 5 218 110 180 600 50"
+
+// It's Thursday, and Ann and Bob are both enrolled and have a plan. Only "coach" is signed in.
+fn with_two_riders(scenario: fn()) {
+  with_server(() => {
+    set_clock("2027-01-07T06:00:00Z")
+    sign_in("coach")
+    for name in ["ann", "bob"] {
+      expect send("coach", "ENROLL {name} 1.3 42 49") == "OK"
+      expect send("coach", "PLAN {name} thu 600 5 240 110 180 600 2400") == "OK"
+    }
+
+    scenario()
+  })
+}
+
+test "a ride that was uploaded out of order holds up the rider's other device" {
+  with_two_riders(() => {
+    for connection in ["ann", "ann-trainer"] { sign_in(connection) }
+    expect send("ann", "RIDE ann 2 2027-01-07 90") == "ERR gap"
+    expect send("ann-trainer", "NEXT ann 0") == "WAIT ride 1"
+
+    expect send("ann", "RIDE ann 1 2027-01-06 80") == "OK"
+    expect receive("ann-trainer") == "WAIT ride 2"
+    expect send("ann", "RIDE ann 2 2027-01-07 90") == "OK"
+    expect receive("ann-trainer") == "REST 2027-01-07 cap"
+  })
+}
+
+test "a ride that was dated tomorrow isn't recorded, but is waited for, even after a kill" {
+  with_two_riders(() => {
+    sign_in("ann")
+    expect send("ann", "RIDE ann 1 2027-01-08 5") == "ERR future"
+
+    kill()
+    start([])
+    for connection in ["ann-trainer", "ann-phone"] { sign_in(connection) }
+    expect send("ann-trainer", "STATUS ann")
+      == "STATUS 2027-01-07 fitness=42.00 fatigue=49.00 cap=1.30 rides=0"
+    expect send("ann-trainer", "NEXT ann 0") == "WAIT ride 1"
+    expect send("ann-phone", "RIDE ann 1 2027-01-07 5") == "OK"
+    expect receive("ann-trainer") == "WORKOUT 2027-01-07 600 5 188 110 180 600 45"
+  })
+}
+
+test "a coach's refused upload holds nobody up, and nor does one that's denied or malformed" {
+  with_two_riders(() => {
+    for connection in ["ann", "bob"] { sign_in(connection) }
+    expect send("coach", "RIDE ann 12 2027-01-07 90") == "ERR gap"
+    expect send("coach", "RIDE ann 1 2027-01-08 90") == "ERR future"
+    expect send("bob", "RIDE ann 3 2027-01-07 90") == "ERR denied"
+    expect send("ann", "RIDE ann 3 2027-01-07 lots") == "ERR bad"
+    expect send("ann", "NEXT ann 0") == thursday_workout
+  })
+}
+
+test "the highest refused number is waited for, until it's corrected" {
+  with_two_riders(() => {
+    sign_in("ann")
+    for number in [5, 2] {
+      expect send("ann", "RIDE ann {number} 2027-01-07 0") == "ERR gap"
+    }
+
+    for number in [1, 2] { expect send("ann", "RIDE ann {number} 2027-01-07 0") == "OK" }
+    expect send("ann", "NEXT ann 2") == "WAIT ride 3"
+
+    expect send("coach", "RECOUNT ann 2") == "OK"
+    expect receive("ann") == thursday_workout
   })
 }
