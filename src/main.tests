@@ -536,10 +536,20 @@ test "a ride that one device counted holds up the rider's other device too" {
 }
 
 type RideCount = Int where 0 <= it <= 3
-type Event = ask(RideCount) | ask_and_hang_up(RideCount) | upload | sleep | stop | lose_power
+
+type Event =
+  | ask(RideCount)
+  | ask_and_hang_up(RideCount)
+  | upload
+  | upload_ahead(is_coach: Bool, skipped: RideCount)  // It's dated far ahead if it skips no ride.
+  | recount(RideCount)
+  | sleep
+  | stop
+  | lose_power
+
 type Events = List<Event> where it.size <= 8
 
-test "a device is answered just when every ride that any device has counted is in" (
+test "a device is answered just when every ride that any device has told of is in" (
   events: Events,
 ) {
   with_ann(() => {
@@ -549,7 +559,7 @@ test "a device is answered just when every ride that any device has counted is i
 
     var most_counted = 0, uploaded = 0, day_of_month = 4
     for index, event in events + [Event.ask(0)] {
-      device = "ann-{index}"
+      device = if event is :upload_ahead(true, _) { "coach-{index}" } else { "ann-{index}" }
       today = "2027-01-{day_of_month.zero_pad(2)}"
       sign_in(device)
       match event {
@@ -567,6 +577,19 @@ test "a device is answered just when every ride that any device has counted is i
         :upload => {
           uploaded += 1
           expect send(device, "RIDE ann {uploaded} {today} 50") == "OK"
+        }
+        :upload_ahead(is_coach, skipped) => {
+          number = uploaded + skipped + 1
+          if not is_coach { most_counted = max(most_counted, number) }
+          if skipped == 0 {
+            expect send(device, "RIDE ann {number} 9999-12-31 50") == "ERR future"
+          } else {
+            expect send(device, "RIDE ann {number} {today} 50") == "ERR gap"
+          }
+        }
+        :recount(count) => {
+          most_counted = count
+          expect send(device, "RECOUNT ann {count}") == "OK"
         }
         :sleep => {
           move_clock(day)

@@ -2,7 +2,7 @@
 // Nothing calls these functions. They're here to be proved, for every team and every request.
 import time { Date }
 import ./access
-import ./protocol { Request }
+import ./protocol { Action, Request }
 import ./refusal { Refusal }
 import ./team { Command, Name, Outcome, Query, Team }
 
@@ -67,23 +67,35 @@ pub fn rider_learns_nothing_of_others(
   )
 }
 
-// Once a device has counted a rider's rides, no request gets a prescription until they've all been
+// The last ride that a device has told the server of, going by what it sent and what it got back.
+fn ride_told_of(action: Action, outcome: Outcome) -> Int? {
+  match action {
+    :change(:next(finished_rides)) if outcome is :answered(_) => finished_rides
+    :change(:record(number, _)) if outcome is :answered(_) | :refused(:gap | :future) => number
+    else => none
+  }
+}
+
+// Once a device has told the server of a ride, no request gets a prescription until that ride is
 // recorded, whatever it counts itself, and whatever commands have come in between. Only a RECOUNT
 // of that rider, to a lower number, lifts this.
 pub fn counted_rides_come_first(
   edit state: Team,
-  first: Command,
+  sender: Name,
+  first: Request,
+  today: Date,
   between: [Command],
   later: Command,
 ) -> ProofOnly<Bool> fails nothing {
   claim result
 
-  :next(counted) = first.change else return proof_only(true)
-  _ = state.execute(first) catch _ { return proof_only(true) }
+  outcome = serve_rider(edit state, sender, first, today)
+  counted = ride_told_of(first.action, outcome) else return proof_only(true)
   for command in between {
-    invariant state.riders.get(first.rider) is some(subject) and subject.counted_rides >= counted
+    invariant state.riders.get(sender) is some(subject)
+      and max(subject.counted_rides, subject.rides.size) >= counted
 
-    if command.rider == first.rider and command.change is :recount(number) and number < counted {
+    if command.rider == sender and command.change is :recount(number) and number < counted {
       return proof_only(true)
     }
 
@@ -92,8 +104,8 @@ pub fn counted_rides_come_first(
 
   reply = state.execute(later) catch _ { return proof_only(true) }
   proof_only(
-    if later.rider == first.rider and reply is :next(:prescribed(_)) {
-      state.riders.get(first.rider) is some(subject) and subject.rides.size >= counted
+    if later.rider == sender and reply is :next(:prescribed(_)) {
+      state.riders.get(sender) is some(subject) and subject.rides.size >= counted
     }
   )
 }
