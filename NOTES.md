@@ -1,7 +1,7 @@
 # Notes
 
 ## Open questions about the spec
-- **How does the server know that a ride is missing?** It uses two signs, and waits on either. A device says how many rides its rider has finished, which holds for all of that rider's devices, and a prescribed workout stays open until a ride of that date is uploaded or it's reported as skipped. A ride that shows neither sign can't be waited for. An upload that's refused with `ERR gap` isn't taken as a sign.
+- **How does the server know that a ride is missing?** It uses two signs, and waits on either. A device says how many rides its rider has finished, by `NEXT` or by an upload that's refused with `ERR gap` or `ERR future`, which holds for all of that rider's devices, and a prescribed workout stays open until a ride of that date is uploaded or it's reported as skipped. A ride that shows neither sign can't be waited for.
 - **Which ride closes a workout?** Any ride of its date that's uploaded after it was prescribed, however small. So after a 2-point commute, the workout's own ride is waited for only if a device counts it. Otherwise an upload would have to name its workout.
 - **Should a coach be able to correct a ride?** Nobody can. A mistyped stress stays in the load until it has decayed, and a device that uploads rides from before the enrollment adds them to a starting load that may already stand for them.
 - **Whose calendar day is it?** The team's, in one time zone that the operator chooses.
@@ -15,7 +15,7 @@
 1. My workout never takes my ratio of fatigue to fitness above my cap.
 2. My workout is never shorter than its minimum length, and never empty. If nothing that long fits, I get a rest day, and if something does, I get it.
 3. I get at most one prescription for a calendar day, even across a restart.
-4. My workout is sized only after all my earlier rides are recorded.
+4. My workout is sized only after all my earlier rides are recorded. Once any of my devices has told the server of a ride, by a count or by an upload refused with `ERR gap` or `ERR future`, I get no prescription until that ride is recorded or the count is corrected.
 5. A ride that the server confirmed is never lost, and never counted twice.
 6. Only a coach sets my plan and my cap, and no other rider can read or change my records.
 
@@ -23,7 +23,8 @@
 - Every coach may manage every rider.
 - The starting load stands for rides that won't be uploaded. A ride from before the enrollment is accepted, and adds to it.
 - A ride can't be dated after today. It can't be corrected or deleted, and neither can a starting load. If a counted ride is lost, upload an estimate under its number.
-- After a `RECOUNT`, a device that's already waiting still waits for the rides that it counted itself. If it asks again with the wrong count, that's kept again.
+- After a `RECOUNT`, a device that's already waiting still waits for the rides that it counted itself. If it asks again with the wrong count, or is refused the same upload again, that's kept again.
+- A refused upload doesn't wake a waiting device, which reports the missing ride in its next `WAIT` line.
 - A workout that's ridden on a later day needs a `SKIP` too.
 - A day on which no device asks has no prescription, and leaves nothing open.
 - A change of plan or cap doesn't replace a prescription that was already made, even a rest day.

@@ -50,7 +50,7 @@ A request is one line of words. The first is `LOGIN coach TOKEN` or `LOGIN rider
 
 SESSION is six numbers: `warm_up repeats work intensity recovery cool_down`. Intensity is a percentage of threshold power, and times are in seconds. The minimum is for the whole session.
 
-`finished_rides` is the number of the last ride that the device knows of, uploaded or not. The server keeps the highest count, and all of that rider's devices wait for those rides, even after a hang-up or a restart. While `NEXT` waits, it says why at least once a minute:
+`finished_rides` is the number of the last ride that the device knows of, uploaded or not. The server keeps the highest count, and all of that rider's devices wait for those rides, even after a hang-up or a restart. The number of a rider's own `RIDE` counts in the same way if it's refused with `ERR gap` or `ERR future`, though a coach's doesn't. While `NEXT` waits, it says why at least once a minute:
 
 | Line | It waits for |
 |-|-|
@@ -61,7 +61,7 @@ SESSION is six numbers: `warm_up repeats work intensity recovery cool_down`. Int
 
 A waiting connection runs no other request, so upload on a second one, or hang up and ask again. A device should also hang up before a new ride, which its waiting request didn't count.
 
-A refusal is `ERR word`, and changes nothing. src/refusal.stet explains the words, apart from `long` (a line over 512 bytes) and `down` (the server couldn't save or read, and a change may or may not have been made). The connection closes after `token`, `busy`, `unknown`, `long` and `down`. It's safe to repeat a request whose reply was lost.
+A refusal is `ERR word`, and changes nothing but that count. src/refusal.stet explains the words, apart from `long` (a line over 512 bytes) and `down` (the server couldn't save or read, and a change may or may not have been made). The connection closes after `token`, `busy`, `unknown`, `long` and `down`. It's safe to repeat a request whose reply was lost.
 
 ## The model
 Each day, fitness moves 1/42 of the way toward that day's total stress, and fatigue 1/7. A session's stress is 100 × hours × intensity², rounded up, with everything but the work counted at 50%. It fits if fatigue ÷ fitness, with that stress added to today's load, is at most the cap.
@@ -74,11 +74,11 @@ The proofs hold for every state of the records and every parsed request, and tak
 - A session's length is the sum of its parts. Its stress is never underestimated, and is over by less than a point.
 - A newly sized workout is the one planned for that date's weekday, with its intervals as long as the cap allows, and is never empty or under its minimum. The cap causes a rest day only if no length of interval would do.
 - A rider never has two prescriptions for one date. A device that asks again, with no ride missing, gets the same one, unless it's a workout that's closed or no longer fits. On a full disk, even that gets `ERR down`.
-- Nothing is prescribed while a ride that any of the rider's devices has counted is missing, or an earlier day's workout is open. Only a `RECOUNT` takes a count back. A workout stays open until a ride of its date is uploaded, or it's skipped. With nothing outstanding, a new day that has a plan is prescribed without a wait.
+- Nothing is prescribed while a ride that any of the rider's devices has told of is missing, or an earlier day's workout is open. A device tells of one by a count, or by an upload that's refused with `gap` or `future`. Only a `RECOUNT` takes a count back. A workout stays open until a ride of its date is uploaded, or it's skipped. With nothing outstanding, a new day that has a plan is prescribed without a wait.
 
 **Records** (src/load.stet, src/rider.stet and src/team.stet)
 - A rider's load is their starting load plus each recorded ride exactly once, each decayed by powers of 41/42 and 6/7 for the days since. Nothing else changes it. The proof follows the float operations, so their accuracy is only tested, against a day-by-day average.
-- A recorded ride or prescription is never changed or removed. Uploading a ride again changes nothing, and nor does a refused command.
+- A recorded ride or prescription is never changed or removed. Uploading a ride again changes nothing, and nor does a refused command, except that a rider's own `gap` or `future` raises their count to that ride's number.
 - A command for one rider leaves every other rider as they were. A cap changes only by `CAP`, and a weekday's plan only by a `PLAN` for that weekday.
 - The rules accept every valid command, up to 1,000 riders and 50,000 rides each, and it does what it says. The server can still refuse one that it can't save.
 
@@ -92,8 +92,8 @@ The proofs hold for every state of the records and every parsed request, and tak
 ## What's only tested
 - Parsing requests and printing replies, and what `STATUS`, `PLAN`, `RIDES` and `PRESCRIBED` show.
 - Reading the tokens at startup, and finding today's date in the team's time zone.
-- That an announcement, or a new day, wakes a waiting device, and which reason a `WAIT` or an `ERR` gives.
-- That main gives the engine these rules, and that confirmed changes survive a crash, a power failure or a new build.
+- That an announcement, or a new day, wakes a waiting device, and which reason a `WAIT` or an `ERR` gives, apart from an upload's `gap` and `future`.
+- That main gives the engine these rules, and that confirmed changes and the counts of refused uploads survive a crash, a power failure or a new build.
 - Requests that race, a full disk, and the limits on a connection. `ERR busy` isn't tested.
 
 Two riders are also compared with a plain model, and test/run.py has 1,000 devices wait on the built server at once.

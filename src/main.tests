@@ -268,7 +268,13 @@ test "whatever fails, a workout that was sent is the day's only one" {
 test "nothing is confirmed or prescribed while the disk is full" {
   with_plan(() => {
     set_disk_fault(:full)
-    request = each("NEXT ann 0", "NEXT ann 1", "RIDE ann 1 2027-01-04 84")
+    request = each(
+      "NEXT ann 0",
+      "NEXT ann 1",
+      "RIDE ann 1 2027-01-04 84",
+      "RIDE ann 2 2027-01-04 84",
+      "RIDE ann 1 2027-01-05 84",
+    )
     reply = write_bytes("ann", "{request}\n", 10s)
     expect reply.bytes() == "ERR down\n" and reply.is_closed()
 
@@ -479,6 +485,7 @@ test "Bob gets the same replies whether or not Ann is enrolled, and whatever she
       ("SKIP bob 2027-01-04", "ERR missing"),
       ("RIDE bob 2 2027-01-04 5", "ERR gap"),
       ("RIDE bob 1 2027-01-04 5", "OK"),
+      ("RIDE bob 2 2027-01-04 5", "OK"),
       ("NEXT bob 1", "WAIT plan"),
     ] {
       expect send("bob", request) == reply
@@ -811,5 +818,62 @@ test "the highest refused number is waited for, until it's corrected" {
 
     expect send("coach", "RECOUNT ann 2") == "OK"
     expect receive("ann") == thursday_workout
+  })
+}
+
+test "the largest number that an upload can have is counted, and kept through a restart" {
+  with_plan(() => {
+    expect send("ann", "RIDE ann 9223372036854775807 2027-01-04 0") == "ERR gap"
+
+    if each(true, false) { send_sigterm() } else { power_loss() }
+    start([])
+    for connection in ["ann-later", "coach-2"] { sign_in(connection) }
+    expect send("ann-later", "NEXT ann 0") == "WAIT ride 1"
+    expect send("coach-2", "RECOUNT ann 0") == "OK"
+    expect receive("ann-later") == monday_workout
+  })
+}
+
+test "a device that's already waiting also waits for an upload that's refused meanwhile" {
+  with_plan(() => {
+    sign_in("ann-phone")
+    expect send("ann", "NEXT ann 1") == "WAIT ride 1"
+    expect send("ann-phone", "RIDE ann 2 2027-01-04 0") == "ERR gap"
+    expect receive("ann") == ""
+
+    expect send("ann-phone", "RIDE ann 1 2027-01-04 0") == "OK"
+    expect receive("ann") == "WAIT ride 2"
+  })
+}
+
+test "whatever fails, an upload that a rider was refused is waited for" {
+  with_plan(() => {
+    reply = simulate(() => send("ann", "RIDE ann 2 2027-01-04 84"))
+
+    power_loss()
+    start([])
+    sign_in("ann-trainer")
+    answer = send("ann-trainer", "NEXT ann 0")
+    expect answer == "WAIT ride 1" or (answer == monday_workout and reply != "ERR gap")
+  })
+}
+
+test "when refused uploads race, the rider's highest number is kept, and the coach's isn't" {
+  with_plan(() => {
+    sign_in("ann-phone")
+    senders = ["ann", "ann-phone", "coach"]
+    replies = simulate(
+      only: [],
+      () => tasks.map_index(3, i => send(senders[i], "RIDE ann {i + 2} 2027-01-04 0")),
+    )
+    expect replies == ["ERR gap", "ERR gap", "ERR gap"]
+
+    for number in [1, 2] {
+      expect send("coach", "RIDE ann {number} 2027-01-04 0") == "OK"
+    }
+
+    expect send("ann", "NEXT ann 0") == "WAIT ride 3"
+    expect send("coach", "RIDE ann 3 2027-01-04 0") == "OK"
+    expect receive("ann") == monday_workout
   })
 }

@@ -12,7 +12,7 @@ fn serve_rider(edit state: Team, sender: Name, request: Request, today: Date) ->
 
   match request.action {
     :change(change) => {
-      command = Command { rider: request.rider, today, change }
+      command = Command { rider: request.rider, today, change, is_from_rider: true }
       :answered(state.execute(command) catch reason { return :refused(reason) })
     }
     :ask(question) => state.look_up(Query { rider: request.rider, today, question })

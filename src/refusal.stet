@@ -1,4 +1,5 @@
-// Why a request was refused. The client gets "ERR" and the case's name, and nothing has changed.
+// Why a request was refused. The client gets "ERR" and the case's name. Nothing has changed, except
+// that a rider's own `gap` or `future` has counted that ride as finished.
 pub type Refusal =
   | unknown   // There's no such command.
   | token     // The first line wasn't a LOGIN with a known token.

@@ -12,6 +12,9 @@ const max_rides = 50_000
 // A rider's rides are numbered from 1, so that a repeat and a gap can both be recognized.
 pub type RideNumber = Int where it >= 1
 
+// A refused upload's number can become a count, so this has room for any RideNumber.
+pub type RideCount = Int where it >= 0
+
 pub data Ride { date: Date, stress: Stress }
 
 pub type Weekday = mon | tue | wed | thu | fri | sat | sun
@@ -42,7 +45,7 @@ pub type Rider {
   pub readonly rides: List<Ride> = [],
   pub readonly prescriptions: List<Prescription> = [],
   pub readonly awaits_ride: Bool = false,  // The last prescription is a workout that's still open.
-  pub readonly counted_rides: Size = 0,    // How many rides the rider is known to have finished.
+  pub readonly counted_rides: RideCount = 0,  // How many rides the rider is known to have finished.
 }
   // **One a day.** Each prescription is for a later date than the one before it.
   claim every i in 1..@prescriptions.size { @prescriptions[i - 1].date < @prescriptions[i].date }
@@ -51,8 +54,8 @@ pub type Rider {
   claim every method except [next] { @prescriptions == old @prescriptions }
   claim every method except [next, record, skip] { @awaits_ride == old @awaits_ride }
 
-  // Only a device's request or a correction changes the count of finished rides.
-  claim every method except [next, recount] { @counted_rides == old @counted_rides }
+  // Only a device's word or a correction changes the count of finished rides.
+  claim every method except [next, raise_count, recount] { @counted_rides == old @counted_rides }
 
   // Only the coach's settings change the cap and the plan.
   claim every method except [set_cap] { @cap == old @cap }
@@ -146,6 +149,10 @@ pub fn Rider.record(edit self, number: RideNumber, ride: Ride, today: Date) fail
   claim if number <= old @rides.size { succeeds == (old @rides[number - 1] == ride) }
   claim if @rides.size > old @rides.size { ride.date <= today and @rides.size <= 50_000 }
 
+  // These two refusals tell of a ride that's missing, so it matters just when they're given.
+  claim (fails Refusal(:gap)) == (number > old @rides.size + 1)
+  claim (fails Refusal(:future)) == (number == old @rides.size + 1 and ride.date > today)
+
   // A new ride of the open workout's date closes it.
   claim if @rides.size > old @rides.size and (old self).open_workout() == ride.date {
     not @awaits_ride
@@ -179,6 +186,13 @@ pub fn Rider.skip(edit self, date: Date) fails Refusal {
 
   if @prescription_on(date)?.advice is not some(:workout(_)) { fail Refusal.missing }
   if @open_workout() == date { @awaits_ride = false }
+}
+
+// Keeps a device's word that this many rides are finished, for the rider's other devices too.
+pub fn Rider.raise_count(edit self, finished_rides: RideCount) {
+  claim @counted_rides == max(old @counted_rides, finished_rides)
+
+  @counted_rides = max(@counted_rides, finished_rides)
 }
 
 // Corrects the count of finished rides, since one that's too high would hold the rider up for good.
@@ -224,7 +238,7 @@ pub fn Rider.next(edit self, today: Date, finished_rides: Size) -> Answer {
   claim if result is :prescribed(prescription) { @prescriptions.last() == prescription }
 
   answer = @answer(today, finished_rides)
-  @counted_rides = max(@counted_rides, finished_rides)
+  @raise_count(finished_rides)
   if answer is :prescribed(prescription) and @is_new(prescription) {
     @prescriptions.push(prescription)
     @awaits_ride = prescription.advice is :workout(_)

@@ -75,7 +75,9 @@ fn respond(
 
   // The engine gets the request that was allowed, and no other.
   claim before state_machine.execute<Team, Command, Query, Reply>(_, command) {
-    command.rider == request.rider and identical(request.action, :change(command.change))
+    command.rider == request.rider
+      and identical(request.action, :change(command.change))
+      and command.is_from_rider == (caller is :rider(_))
   }
 
   claim before state_machine.look_up<Team, Command, Query, Reply, Refusal, Outcome>(_, query) {
@@ -87,6 +89,11 @@ fn respond(
   claim if succeeds and request.action is :change(_) {
     last state_machine.execute<Team, Command, Query, Reply>(_, _) returned saved
       and identical(saved, result)
+  }
+
+  // An allowed upload isn't refused before it reaches the engine, which may have to count it.
+  claim if access.is_allowed(caller, request) and request.action is :change(:record(_, _)) {
+    state_machine.execute called
   }
 
   // Any change but a prescription may be what a device is waiting for, so it's announced.
@@ -104,7 +111,9 @@ fn respond(
     :change(:next(finished_rides)) =>
       wait_for_prescription(edit connection, rider, finished_rides, team_zone)
     :change(change) => {
-      reply = state_machine.execute(Engine, Command { rider, today: today_in(team_zone), change })
+      is_from_rider = caller is :rider(_)
+      command = Command { rider, today: today_in(team_zone), change, is_from_rider }
+      reply = state_machine.execute(Engine, command)
       Lobby.announce_change(rider)
       reply
     }
@@ -159,7 +168,8 @@ fn try_next(rider: Name, finished_rides: Size, today: Date, is_retry: Bool) -> R
     if preview is :next(:wait(_)) { return preview }
   }
 
-  state_machine.execute(Engine, Command { rider, today, change: :next(finished_rides) })
+  command = Command { rider, today, change: :next(finished_rides), is_from_rider: true }
+  state_machine.execute(Engine, command)
 }
 
 fn today_in(team_zone: Zone) -> Date { team_zone.to_local(Clock.now()).date }

@@ -29,7 +29,13 @@ pub type Change =
   | next(finished_rides: Size)
   | recount(finished_rides: Size)
 
-pub data Command { rider: Name, today: Date, change: Change }
+pub data Command {
+  rider: Name,
+  today: Date,
+  change: Change,
+  is_from_rider: Bool = false,  // An earlier build's commands don't say, and so run as they did.
+}
+
 pub Command is Bytes
 
 pub type Question =
@@ -56,9 +62,19 @@ pub type Outcome = answered(Reply) | refused(Refusal)
 
 pub fn new() -> Team { Team {} }
 
-// The engine rolls nothing back, so a command has to refuse before it edits.
+// The engine rolls nothing back, and saves a refused command like any other. So whatever is edited
+// before a refusal is kept.
 pub fn Team.execute(edit self, command: Command) -> Reply fails Refusal {
-  claim if fails { identical(self, old self) }
+  // A rider's own upload that comes too soon raises their count. No other refusal changes anything.
+  claim if (fails Refusal(:gap | :future)) and command.is_from_rider {
+    command.change is :record(number, _)
+      and (old @riders).get(command.rider) is some(before)
+      and @riders.get(command.rider) is some(after)
+      and after.counted_rides == max(before.counted_rides, number)
+      and rider.differs_only_in_count(before, after)
+  } else {
+    succeeds or identical(self, old self)
+  }
 
   // No command loses any of a rider's history, as enrolling them a second time would.
   claim every name, before in old @riders {
@@ -117,12 +133,16 @@ pub fn Team.execute(edit self, command: Command) -> Reply fails Refusal {
       and tracks_counted_rides(command.change, before, after)
   }
 
-  Command { rider: name, today, change } = command
+  Command { rider: name, today, change, is_from_rider } = command
   match change {
     :enroll(cap, starting_load) => @enroll(name, Rider.new(cap, starting_load, today))
     :set_cap(cap) => @rider_named(name).set_cap(cap)
     :set_plan(weekday, day_plan) => @rider_named(name).set_plan(weekday, day_plan)
-    :record(number, ride) => @rider_named(name).record(number, ride, today)
+    :record(number, ride) => @rider_named(name).record(number, ride, today) catch reason {
+      // A coach types by hand, and a slip mustn't hold the rider up.
+      if is_from_rider and reason is :gap | :future { @rider_named(name).raise_count(number) }
+      fail reason
+    }
     :skip(date) => @rider_named(name).skip(date)
     :recount(finished_rides) => @rider_named(name).recount(finished_rides)
     :next(finished_rides) => return :next(@rider_named(name).next(today, finished_rides))

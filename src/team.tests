@@ -14,6 +14,7 @@ type Step =
   | sleep
   | upload(DaysAgo, Points)
   | upload_again
+  | upload_ahead(is_from_rider: Bool, skipped: Unsent)  // It's dated tomorrow if it skips no ride.
   | skip(DaysAgo)
   | set_cap(CapPercent)
   | set_plan(DayOfWeek, Work?)
@@ -100,8 +101,8 @@ fn Model.ask(edit self, finished_rides: Int) -> Answer {
   :prescribed(Prescription { date, advice: :workout(session_with(work)) })
 }
 
-fn Team.send(edit self, model: Model, change: Change) -> Reply {
-  @execute(Command { rider: model.name, today: date_of(model.today), change })
+fn Team.send(edit self, model: Model, change: Change, is_from_rider: Bool = false) -> Reply {
+  @execute(Command { rider: model.name, today: date_of(model.today), change, is_from_rider })
 }
 
 fn Team.send_plan(edit self, model: Model, day_of_week: Int) {
@@ -151,6 +152,13 @@ fn take_step(edit team: Team, edit model: Model, step: Step) {
       team.send_last_ride(model)
     }
     :upload_again => team.send_last_ride(model)
+    :upload_ahead(is_from_rider, skipped) => {
+      number = model.rides.size + skipped + 1
+      if is_from_rider { model.counts.push(number) }
+      ride = Ride { date: date_of(model.today + 1 - skipped), stress: 90 }
+      expect team.send(model, :record(number, ride), is_from_rider) fails reason
+        and reason == if skipped == 0 { Refusal.future } else { Refusal.gap }
+    }
     :skip(days_ago) => {
       day = model.today - days_ago
       model.open_days.retain(open => open != day)
@@ -201,7 +209,7 @@ test "two riders on one team each get their own model's answers and load" (days:
     }
 
     for edit model in models {
-      if model.counts.any(count => count > model.rides.size) {
+      while model.counts.any(count => count > model.rides.size) {
         take_step(edit team, edit model, :upload(1, 40))
       }
 
