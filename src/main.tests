@@ -877,3 +877,81 @@ test "when refused uploads race, the rider's highest number is kept, and the coa
     expect receive("ann") == monday_workout
   })
 }
+
+// ## A rider's connections
+
+const ann_login = "LOGIN rider the-secret-token-of-ann"
+
+// The request that follows the login would show if it ran.
+fn expect_no_place_for_ann() {
+  reply = write_bytes("ann-extra", "{ann_login}\nSTATUS ann\n", 1s)
+  expect reply.bytes() == "ERR busy\n" and reply.is_closed()
+  close("ann-extra")
+}
+
+fn sign_in_and_wait(device: Str) {
+  sign_in(device)
+  expect send(device, "NEXT ann 1") == "WAIT ride 1"
+}
+
+test "a rider's 17th connection is refused, and the 16 and everyone else are served" {
+  with_two_riders(() => {
+    for i in 0..16 { sign_in_and_wait("ann-{i}") }
+    expect_no_place_for_ann()
+
+    sign_in("bob")
+    expect send("bob", "NEXT bob 0") == thursday_workout
+    _ = tasks.map_index(20, i => sign_in("coach-{i}"))
+    expect send("coach", "RIDE ann 1 2027-01-07 0") == "OK"
+    for i in 0..16 { expect receive("ann-{i}") == thursday_workout }
+  })
+}
+
+test "a place is free again after a hang-up, a wrong line or a minute of silence" {
+  with_two_riders(() => {
+    for i in 0..13 { sign_in_and_wait("ann-{i}") }
+    for device in ["ann-unknown", "ann-long", "ann-silent"] { sign_in(device) }
+
+    close("ann-12")
+    expect send("ann-unknown", "HELLO") == "ERR unknown"
+    expect send("ann-long", "x".repeat(513)) == "ERR long"
+    wait(1m)
+    expect write_bytes("ann-silent", "", 1s).is_closed()
+
+    for i in 0..4 { sign_in("ann-new-{i}") }
+    expect_no_place_for_ann()
+    for i in 0..12 { expect receive("ann-{i}") == "WAIT ride 1" }
+  })
+}
+
+test "of 40 logins at once, just 16 are accepted, and as many again once they've ended" {
+  with_two_riders(() => {
+    replies = simulate(only: [], () => tasks.map_index(40, i => send("ann-{i}", ann_login)))
+    expect replies.count(reply => reply == "OK") == 16
+    expect replies.count(reply => reply == "ERR busy") == 24
+
+    for i in 0..40 { close("ann-{i}") }
+    for i in 0..16 { sign_in("ann-{i}") }
+    expect_no_place_for_ann()
+  })
+}
+
+test "a rider who isn't enrolled has the limit, and a coach of the same name doesn't" {
+  with_server(() => {
+    send_sigterm()
+    start(["COACH_TOKENS=ann:the-secret-token-of-coach"])
+    for i in 0..17 { sign_in("coach-{i}") }
+    for i in 0..16 { sign_in("ann-{i}") }
+    expect_no_place_for_ann()
+    sign_in("coach-last")
+  })
+}
+
+test "a rider who has two tokens has 16 connections in all" {
+  with_server(() => {
+    send_sigterm()
+    start(["RIDER_TOKENS=ann:the-secret-token-of-ann,ann:the-secret-token-of-phone"])
+    for i in 0..16 { sign_in("phone-{i}") }
+    expect_no_place_for_ann()
+  })
+}
