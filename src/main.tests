@@ -955,3 +955,66 @@ test "a rider who has two tokens has 16 connections in all" {
     expect_no_place_for_ann()
   })
 }
+
+type Owner = ann | bob
+type Sequel = stays | waits | hangs_up | hangs_up_waiting | sends_unknown | sends_long
+type Visit = log_in(Owner, Sequel) | hang_up_oldest(Owner) | silence
+type Visits = List<Visit> where it.size <= 8
+
+data Device { name: Text, owner: Owner, is_waiting: Bool }
+
+// Tries a login, and keeps `connected` as the signed-in connections that haven't ended.
+fn log_in(edit connected: List<Device>, name: Str, owner: Owner, sequel: Sequel) {
+  reply = write_bytes(name, "LOGIN rider the-secret-token-of-{owner.name}\n", 1s)
+  if connected.count(device => device.owner == owner) == 16 {
+    expect reply.bytes() == "ERR busy\n" and reply.is_closed()
+    return
+  }
+
+  expect reply.bytes() == "OK\n"
+  match sequel {
+    :stays | :hangs_up => {}
+    :waits | :hangs_up_waiting => expect send(name, "NEXT {owner.name} 1") == "WAIT ride 1"
+    :sends_unknown => expect send(name, "HELLO") == "ERR unknown"
+    :sends_long => expect send(name, "x".repeat(513)) == "ERR long"
+  }
+
+  if sequel is :hangs_up | :hangs_up_waiting { close(name) }
+  if sequel is :stays | :waits {
+    connected.push(Device { name, owner, is_waiting: sequel is :waits })
+  }
+}
+
+test "a rider's login is refused just when they have 16 connections that haven't ended" (
+  visits: Visits,
+) {
+  with_two_riders(() => {
+    var connected = List<Device>()
+    for owner in Owner.all {
+      for i in 0..14 {
+        log_in(edit connected, "first-{owner.name}-{i}", owner, :waits)
+      }
+    }
+
+    for index, visit in visits {
+      match visit {
+        :log_in(owner, sequel) => log_in(edit connected, "visit-{index}", owner, sequel)
+        :hang_up_oldest(owner) => {
+          oldest = connected.find_where(device => device.owner == owner) else panic("14 began")
+          close(connected.remove(oldest).name)
+        }
+        :silence => {
+          wait(61s)
+          connected.retain(device => device.is_waiting)
+        }
+      }
+    }
+
+    // Each rider ends by using up their places, and trying for one more.
+    for owner in Owner.all {
+      for i in connected.count(device => device.owner == owner)..=16 {
+        log_in(edit connected, "last-{owner.name}-{i}", owner, :stays)
+      }
+    }
+  })
+}
