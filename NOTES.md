@@ -9,7 +9,6 @@
 - **How does a new rider start?** With no fitness, any session has a ratio of 6, so the rider would rest forever. The coach therefore gives a starting fitness and fatigue.
 - **What if the cap is lowered, or a late ride arrives, after the day's workout was sent?** The rider gets no second prescription. The first is sent again only while it still fits. One that doesn't fit isn't shortened or withdrawn: `PRESCRIBED` still shows it, and it holds up the next day until it's ridden or skipped.
 - **What if the server's clock was far ahead?** A rider who was enrolled, uploaded a ride or got a prescription under the wrong date waits until that date comes, even if it's a year off. No command undoes that, since it would mean removing records.
-- **May one rider hold any number of connections?** Yes, and a waiting one never times out. So a faulty device on the team's network, or behind a proxy, can fill the server, and everyone else gets `ERR busy`. A limit for each rider would stop that, but the spec gives none.
 
 ## Rules that must always hold
 1. My workout never takes my ratio of fatigue to fitness above my cap.
@@ -18,6 +17,7 @@
 4. My workout is sized only after all my earlier rides are recorded. Once any of my devices has told the server of a ride, by a count or by an upload refused with `ERR gap` or `ERR future`, I get no prescription until that ride is recorded or the count is corrected.
 5. A ride that the server confirmed is never lost, and never counted twice.
 6. Only a coach sets my plan and my cap, and no other rider can read or change my records.
+7. I never have more than 16 signed-in connections, and I'm never refused for that limit while I have fewer.
 
 ## Other rules
 - Every coach may manage every rider.
@@ -31,5 +31,6 @@
 - A waiting device notices a new day within a minute of midnight.
 - If the clock is set back before a rider's enrollment, latest ride or latest prescription, that rider's device waits until the date has caught up.
 - After months without a ride, fitness can be too low for any planned session to fit. The coach then raises the cap or lowers the minimum, or the rider uploads rides of their own.
+- A rider's 16 connections are counted by name, whichever tokens they use, and whether or not the rider is enrolled.
 - A connection that isn't waiting is closed after a minute of silence.
 - There's room for 1,000 riders, with 50,000 rides each, which takes about 3 GB of memory. A name has up to 64 bytes, a cap is from 0.01 to 100, and a ride's stress or a starting load is a whole number up to 100,000. A session has up to 1,000 repeats at up to 500%, and must last from its own minimum to 24 hours.

@@ -34,6 +34,8 @@ Here a coach enrolls Ann and plans her Thursdays, and on a Thursday her device a
 ## The protocol
 A request is one line of words. The first is `LOGIN coach TOKEN` or `LOGIN rider TOKEN`. A rider may name only themselves.
 
+A rider may have 16 signed-in connections at once, waiting or not, and a further `LOGIN` gets `ERR busy`. A place is free again once the server has seen its connection end. Coaches have no such limit.
+
 | Request | Who | Reply |
 |-|-|-|
 | `ENROLL rider cap fitness fatigue` | coach | `OK`. The two loads are today's, in whole points |
@@ -89,7 +91,11 @@ The proofs hold for every state of the records and every parsed request, and tak
 - Nothing that a rider sends changes a cap or a plan, even their own, and no reply or refusal from the rules depends on another rider's records. That's proved of a short copy of how a request is handled, without the engine and the waiting. It doesn't cover timing, or `ERR down` when the team has filled the disk or the memory.
 - A change is confirmed, a prescription is sent, and a device is first told to wait, only after the engine has run the command, which it saves first. Each confirmed change but a prescription is then announced to the rider's waiting devices.
 
+**Connections** (src/places.stet and src/talk.stet)
+- A rider's requests are served only on a connection that holds one of that rider's places, and a rider never holds more than 16. A place is refused only to a rider who holds 16, and a coach needs none.
+
 ## What's only tested
+- That each way for a connection to end frees its own place.
 - Parsing requests and printing replies, and what `STATUS`, `PLAN`, `RIDES` and `PRESCRIBED` show.
 - Reading the tokens at startup, and finding today's date in the team's time zone.
 - That an announcement, or a new day, wakes a waiting device, and which reason a `WAIT` or an `ERR` gives, apart from an upload's `gap` and `future`.

@@ -12,6 +12,7 @@ import server/listener
 import server/state_machine
 import ./access { Tokens }
 import ./lobby { Lobby }
+import ./places { Places }
 import ./promises
 import ./talk
 import ./team { Engine, Team }
@@ -27,6 +28,9 @@ claim never uses state_machine.execute except [talk.respond]
 claim never uses state_machine.look_up except [talk.respond]
 claim never uses state_machine.call_all except [talk.respond]
 claim never uses talk.respond except [talk.handle_connection]
+
+// Only a connection takes or frees a rider's place.
+claim never uses Places except [talk.handle_connection]
 
 fn run_listener(address: net.Address, tokens: Tokens, team_zone: Zone) {
   has_listened = listener.serve(
@@ -47,7 +51,7 @@ fn main() {
     tzdata.load(options.zone) else fail cli.invalid("workouts", "--zone isn't a time zone")
   tokens = access.tokens_from_env()
   folder: Path = options.data?.path() else "data"
-  with Engine = state_machine.new(), Lobby = lobby.new() {
+  with Engine = state_machine.new(), Lobby = lobby.new(), Places = places.new() {
     state_machine.run(
       Engine,
       folder,

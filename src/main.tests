@@ -1018,3 +1018,23 @@ test "a rider's login is refused just when they have 16 connections that haven't
     }
   })
 }
+
+test "a place is free again after a failed save, or a line that's never finished" {
+  with_two_riders(() => {
+    for i in 0..16 { sign_in("ann-{i}") }
+    match each("full disk", "stalled line", "cut-off line") {
+      "full disk" => {
+        set_disk_fault(:full)
+        expect send("ann-0", "RECOUNT ann 0") == "ERR down"
+      }
+      "stalled line" => expect write_bytes("ann-0", "STATUS", 40s).is_closed()
+      else => {
+        _ = write_bytes("ann-0", "STATUS", 1s)
+        close("ann-0")
+      }
+    }
+
+    sign_in("ann-new")
+    expect_no_place_for_ann()
+  })
+}

@@ -3,7 +3,7 @@
 pub type Refusal =
   | unknown   // There's no such command.
   | token     // The first line wasn't a LOGIN with a known token.
-  | busy      // The client has tried too many wrong tokens, or the server has too many clients.
+  | busy      // There were too many wrong tokens, or the rider or the server has no place free.
   | denied    // The caller may not do that.
   | bad       // An argument is missing, malformed or out of range.
   | exists    // A rider already has that name.

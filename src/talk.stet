@@ -7,6 +7,7 @@ import server/listener
 import server/state_machine
 import ./access { Caller, Tokens }
 import ./lobby { Lobby }
+import ./places { Place, Places }
 import ./protocol { Request }
 import ./refusal { Refusal }
 import ./team { Command, Engine, Name, Outcome, Query, Reply, Team }
@@ -25,11 +26,32 @@ pub fn handle_connection(edit connection: listener.Connection, tokens: Tokens, t
     last access.sign_in(_, _, _) returned signed_in and signed_in == sender
   }
 
+  // A rider is served only while this connection holds one of their places.
+  claim before respond(_, sender, _, _) {
+    if sender is :rider(name) {
+      Places.reserve(name) returned some(_) and Places.release never called
+    }
+  }
+
+  // A coach takes no place, and a rider takes one at most, which is freed at the end.
+  claim before Places.reserve(holder) {
+    last access.sign_in(_, _, _) returned :rider(name) and name == holder
+  }
+
+  claim Places.reserve.calls.size <= 1
+  claim after Places.reserve(_) returned some(_) { Places.release called }
+
   connection.mark_idle()
   login = protocol.parse_login(connection.read_line(max_line_size))
     else return connection.send("ERR token\n")
   caller = access.sign_in(connection.socket, login, tokens) catch reason {
     return connection.send("ERR {reason.name}\n")
+  }
+
+  // The place is held until this function ends.
+  _place: Place? = match caller {
+    :coach => none
+    :rider(name) => Places.reserve(name) else return connection.send("ERR busy\n")
   }
 
   connection.send("OK\n")

@@ -12,6 +12,7 @@ PORT = int(os.environ["PORT"])
 MAX_RIDES = 50_000
 RIDES = int(os.environ.get("RIDES", 1_000))  # Each waits for the disk, so slow/ has the full number.
 RIDERS = [f"rider-{number}" for number in range(1_000)]  # As many as the server allows.
+FEW_FILES = 1_024  # With this many open files, the server has no room for the whole team.
 
 # It's about noon in this zone, so the date won't change during the test. Its name's sign is reversed.
 NOW = datetime.datetime.now(datetime.timezone.utc)
@@ -29,13 +30,19 @@ def token_of(name):
 
 
 @contextlib.contextmanager
-def running_server():
+def running_server(max_files=None):
+    def limit_files():
+        if max_files:
+            resource.setrlimit(resource.RLIMIT_NOFILE, (max_files, max_files))
+
     command = [os.environ["PROGRAM"], "--listen", f"127.0.0.1:{PORT}", "--zone", ZONE]
     tokens = {
         "COACH_TOKENS": f"coach:{token_of('coach')}",
         "RIDER_TOKENS": ",".join(f"{name}:{token_of(name)}" for name in RIDERS),
     }
-    server = subprocess.Popen(command, env=os.environ | tokens, stdout=subprocess.PIPE)
+    server = subprocess.Popen(
+        command, env=os.environ | tokens, stdout=subprocess.PIPE, preexec_fn=limit_files
+    )
     try:
         assert server.stdout.readline().startswith(b"listening on"), "the server didn't start"
         yield server
@@ -45,11 +52,16 @@ def running_server():
 
 
 class Client:
-    def __init__(self, name):
+    def __init__(self, name, may_be_refused=False):
         self.socket = socket.create_connection(("127.0.0.1", PORT), timeout=60)
         self.replies = self.socket.makefile()
         role = "coach" if name == "coach" else "rider"
-        expect(self.ask(f"LOGIN {role} {token_of(name)}"), "OK")
+        reply = self.ask(f"LOGIN {role} {token_of(name)}")
+        self.is_refused = may_be_refused and reply != "OK"
+        if self.is_refused:
+            expect((reply, self.replies.read()), ("ERR busy", ""))  # Nothing follows but the close.
+        else:
+            expect(reply, "OK")
 
     def receive(self):
         return self.replies.readline().rstrip("\n")
@@ -106,6 +118,21 @@ def check_records(name):
     expect(device.ask("x" * 513), "ERR long")
 
 
+def flood_as_one_rider(name, other):
+    """The rider tries for more connections than the server has files, and never closes one."""
+    devices = [Client(name) for _ in range(16)]
+    for device in devices:
+        expect(device.ask(f"NEXT {name} 2"), "WAIT ride 2")
+    for _ in range(FEW_FILES):
+        devices.append(Client(name, may_be_refused=True))
+    expect(sum(not device.is_refused for device in devices), 16)
+
+    expect(Client(other).ask(f"NEXT {other} 1"), WORKOUT)
+    expect(Client("coach").ask(f"RIDE {name} 2 2000-01-01 0"), "OK")
+    for device in devices[:16]:
+        expect(device.receive(), WORKOUT)
+
+
 _, most_files = resource.getrlimit(resource.RLIMIT_NOFILE)
 resource.setrlimit(resource.RLIMIT_NOFILE, (most_files, most_files))
 
@@ -120,3 +147,6 @@ for _ in range(2):
         check_records(RIDERS[0])
         server.terminate()
         expect(server.wait(30), 0)
+
+with running_server(max_files=FEW_FILES):
+    flood_as_one_rider(RIDERS[1], RIDERS[2])
