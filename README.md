@@ -93,6 +93,7 @@ The proofs hold for every state of the records and every parsed request, and tak
 
 **Connections** (src/places.stet and src/talk.stet)
 - A rider's requests are served only on a connection that holds one of that rider's places, and a rider never holds more than 16. A place is refused only to a rider who holds 16, and a coach needs none.
+- When the listener reports that the server is full, the client is sent `ERR busy`, once.
 
 ## What's only tested
 - That each way for a connection to end frees its own place.
@@ -100,8 +101,9 @@ The proofs hold for every state of the records and every parsed request, and tak
 - Reading the tokens at startup, and finding today's date in the team's time zone.
 - That an announcement, or a new day, wakes a waiting device, and which reason a `WAIT` or an `ERR` gives, apart from an upload's `gap` and `future`.
 - That main gives the engine these rules, and that confirmed changes and the counts of refused uploads survive a crash, a power failure or a new build.
-- Requests that race, a full disk, and the limits on a connection. `ERR busy` isn't tested.
+- Requests that race, a full disk, and the limits on a connection.
+- That a full server closes a new client, and has room again after a hang-up.
 
-Two riders are also compared with a plain model, and test/run.py has 1,000 devices wait on the built server at once.
+Two riders are also compared with a plain model, and test/run.py has 1,000 devices wait on the built server at once. It also floods that server as one rider, and fills it with many.
 
 The ranges of a request's numbers are checked at run time, as it's parsed. Saved records are checked as they're loaded, for one prescription a day and for those ranges, apart from a load and a session's whole length.

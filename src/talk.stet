@@ -205,6 +205,12 @@ fn look_up(query: Query) -> Reply {
 
 // The listener calls this whenever a connection ends, unless handle_connection returned normally.
 pub fn send_goodbye(socket: net.Conn, reason: listener.EndReason) {
+  // A client that finds the server full is told so, once, and nothing here can pass for an "OK".
+  claim if reason is :full { Net.write.calls.size == 1 }
+  claim before Net.write(_, line) {
+    (reason is :full and line == "ERR busy\n") or (reason is :too_long and line == "ERR long\n")
+  }
+
   match reason {
     :full => _ = Net.write(socket, "ERR busy\n")
     :too_long => _ = Net.write(socket, "ERR long\n")

@@ -69,6 +69,13 @@ class Client:
     def send(self, request):
         self.socket.sendall(f"{request}\n".encode())
 
+    def hang_up(self):
+        """Returns once the server has closed its end too."""
+        self.socket.shutdown(socket.SHUT_WR)
+        self.replies.read()
+        self.replies.close()
+        self.socket.close()
+
     def ask(self, request):
         self.send(request)
         return self.receive()
@@ -133,6 +140,21 @@ def flood_as_one_rider(name, other):
         expect(device.receive(), WORKOUT)
 
 
+def fill_server():
+    devices = []
+    for name in RIDERS:
+        device = Client(name, may_be_refused=True)
+        if device.is_refused:
+            break
+        assert device.ask(f"NEXT {name} {MAX_RIDES + 1}").startswith("WAIT ride ")
+        devices.append(device)
+    assert FEW_FILES // 2 < len(devices) < len(RIDERS), f"{len(devices)} devices got in"
+    assert Client("coach", may_be_refused=True).is_refused
+
+    devices.pop().hang_up()
+    Client(RIDERS[-1])
+
+
 _, most_files = resource.getrlimit(resource.RLIMIT_NOFILE)
 resource.setrlimit(resource.RLIMIT_NOFILE, (most_files, most_files))
 
@@ -150,3 +172,6 @@ for _ in range(2):
 
 with running_server(max_files=FEW_FILES):
     flood_as_one_rider(RIDERS[1], RIDERS[2])
+
+with running_server(max_files=FEW_FILES):
+    fill_server()
