@@ -1,14 +1,7 @@
 # Notes
 
 ## Open questions about the spec
-- **How does the server know that a ride is missing?** It uses two signs, and waits on either. A device says how many rides its rider has finished, by `NEXT` or by an upload that's refused with `ERR gap` or `ERR future`, which holds for all of that rider's devices, and a prescribed workout stays open until a ride of that date is uploaded or it's reported as skipped. A ride that shows neither sign can't be waited for.
-- **Which ride closes a workout?** Any ride of its date that's uploaded after it was prescribed, however small. So after a 2-point commute, the workout's own ride is waited for only if a device counts it. Otherwise an upload would have to name its workout.
-- **Should a coach be able to correct a ride?** Nobody can. A mistyped stress stays in the load until it has decayed, and a device that uploads rides from before the enrollment adds them to a starting load that may already stand for them.
-- **Whose calendar day is it?** The team's, in one time zone that the operator chooses.
-- **What's the minimum length?** The coach sets one for each planned session, and it counts the whole session.
-- **How does a new rider start?** With no fitness, any session has a ratio of 6, so the rider would rest forever. The coach therefore gives a starting fitness and fatigue.
-- **What if the cap is lowered, or a late ride arrives, after the day's workout was sent?** The rider gets no second prescription. The first is sent again only while it still fits. One that doesn't fit isn't shortened or withdrawn: `PRESCRIBED` still shows it, and it holds up the next day until it's ridden or skipped.
-- **What if the server's clock was far ahead?** A rider who was enrolled, uploaded a ride or got a prescription under the wrong date waits until that date comes, even if it's a year off. No command undoes that, since it would mean removing records.
+There are none.
 
 ## Rules that must always hold
 1. My workout never takes my ratio of fatigue to fitness above my cap.
@@ -21,15 +14,21 @@
 
 ## Other rules
 - Every coach may manage every rider.
-- The starting load stands for rides that won't be uploaded. A ride from before the enrollment is accepted, and adds to it.
-- A ride can't be dated after today. It can't be corrected or deleted, and neither can a starting load. If a counted ride is lost, upload an estimate under its number.
+- The calendar day is the team's, in one time zone that the operator chooses.
+- The coach sets a minimum length for each planned session, and it counts the whole session.
+- A session that would land exactly on the cap may be refused.
+- The coach gives a new rider a starting fitness and fatigue, since with no fitness no session would ever fit. That load stands for rides that won't be uploaded. A ride from before the enrollment is accepted, and adds to it.
+- The server waits for a missing ride on either of two signs. One is that any of the rider's devices has told of it (rule 4). The other is an open workout, which stays open until a ride of its date is uploaded or it's skipped. A ride that shows neither sign isn't waited for.
+- Any ride of a workout's date that's uploaded after it was prescribed closes it, however small. So after a 2-point commute, the workout's own ride is waited for only if a device tells of it.
+- A ride can't be dated after today. It can't be corrected or deleted, and neither can a starting load, so a mistyped stress stays in the load until it has decayed. If a counted ride is lost, upload an estimate under its number.
 - After a `RECOUNT`, a device that's already waiting still waits for the rides that it counted itself. If it asks again with the wrong count, or is refused the same upload again, that's kept again.
 - A refused upload doesn't wake a waiting device, which reports the missing ride in its next `WAIT` line.
 - A workout that's ridden on a later day needs a `SKIP` too.
 - A day on which no device asks has no prescription, and leaves nothing open.
 - A change of plan or cap doesn't replace a prescription that was already made, even a rest day.
+- A workout that stops fitting, after a lower cap or a late ride, isn't sent again, replaced, shortened or withdrawn. `PRESCRIBED` still shows it, and it holds up the next day until it's ridden or skipped.
 - A waiting device notices a new day within a minute of midnight.
-- If the clock is set back before a rider's enrollment, latest ride or latest prescription, that rider's device waits until the date has caught up.
+- If the clock is set back before a rider's enrollment, latest ride or latest prescription, that rider's device waits until the date has caught up, even if it's a year off. Nothing undoes a prescription, a ride or an enrollment that was made under a wrong clock.
 - After months without a ride, fitness can be too low for any planned session to fit. The coach then raises the cap or lowers the minimum, or the rider uploads rides of their own.
 - A rider's 16 connections are counted by name, whichever tokens they use, and whether or not the rider is enrolled.
 - A connection that isn't waiting is closed after a minute of silence.

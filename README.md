@@ -11,6 +11,8 @@ Build it with `stet build`. Give each person a token of at least 16 random bytes
 
 `--zone` sets the team's calendar, and is UTC by default. Tokens are read at startup. Nothing is encrypted, so put a VPN or a TLS proxy in front of a server on the Internet. Stop it with SIGTERM before you change builds.
 
+**Keep the server's clock right.** A clock that's set far ahead holds up every rider who is prescribed for meanwhile, until that date really comes, and nothing undoes it. The same goes for a rider who is enrolled meanwhile, or uploads a ride of that date.
+
 Here a coach enrolls Ann and plans her Thursdays, and on a Thursday her device asks. Her intervals are cut from 240 seconds to 218.
 
     > LOGIN coach change-this-coach-token
