@@ -22,7 +22,7 @@ There are none.
 - Any ride of a workout's date that's uploaded after it was prescribed closes it, however small. So after a 2-point commute, the workout's own ride is waited for only if a device tells of it.
 - A ride can't be dated after today. It can't be corrected or deleted, and neither can a starting load, so a mistyped stress stays in the load until it has decayed. If a counted ride is lost, upload an estimate under its number.
 - After a `RECOUNT`, a device that's already waiting still waits for the rides that it counted itself. If it asks again with the wrong count, or is refused the same upload again, that's kept again.
-- A refused upload doesn't wake a waiting device, which reports the missing ride in its next `WAIT` line.
+- A device that's already waiting also waits for an upload that's refused meanwhile, but gets no extra `WAIT` line for it.
 - A workout that's ridden on a later day needs a `SKIP` too.
 - A day on which no device asks has no prescription, and leaves nothing open.
 - A change of plan or cap doesn't replace a prescription that was already made, even a rest day.

@@ -82,7 +82,7 @@ The proofs hold for every state of the records and every parsed request, and tak
 
 **Records** (src/load.stet, src/rider.stet and src/team.stet)
 - A rider's load is their starting load plus each recorded ride exactly once, each decayed by powers of 41/42 and 6/7 for the days since. Nothing else changes it. The proof follows the float operations, so their accuracy is only tested, against a day-by-day average.
-- A recorded ride or prescription is never changed or removed. Uploading a ride again changes nothing, and nor does a refused command, except that a rider's own `gap` or `future` raises their count to that ride's number.
+- A recorded ride or prescription is never changed or removed. Uploading a ride again changes nothing, and nor does a refused command, except that a rider's own `gap` or `future` raises their count to that ride's number, if it was lower.
 - A command for one rider leaves every other rider as they were. A cap changes only by `CAP`, and a weekday's plan only by a `PLAN` for that weekday.
 - The rules accept every valid command, up to 1,000 riders and 50,000 rides each, and it does what it says. The server can still refuse one that it can't save.
 
@@ -98,7 +98,7 @@ The proofs hold for every state of the records and every parsed request, and tak
 - When the listener reports that the server is full, the client is sent `ERR busy`, once.
 
 ## What's only tested
-- That each way for a connection to end frees its own place.
+- That a rider who gets a place is let in, and that each way for a connection to end frees its own place.
 - Parsing requests and printing replies, and what `STATUS`, `PLAN`, `RIDES` and `PRESCRIBED` show.
 - Reading the tokens at startup, and finding today's date in the team's time zone.
 - That an announcement, or a new day, wakes a waiting device, and which reason a `WAIT` or an `ERR` gives, apart from an upload's `gap` and `future`.
