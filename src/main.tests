@@ -1,4 +1,5 @@
 // These tests run the real main on a simulated network, disk and clock.
+import codec
 import tasks
 import time
 import server/scenarios {
@@ -1036,5 +1037,56 @@ test "a place is free again after a failed save, or a line that's never finished
 
     sign_in("ann-new")
     expect_no_place_for_ann()
+  })
+}
+
+// ## Data from before rides could be corrected
+
+// That build wrote this snapshot on Thursday, 2027-01-07. Bob was enrolled at 0 and 0, and has
+// rides of 100,000 on the 1st and 77 on the 6th. Ann and Cy were enrolled at 42 and 49, and got
+// Thursday's workout. Ann rode it for 50, while Cy skipped it and uploaded a ride of 20 on the 5th.
+const old_snapshot: List<Str> = [
+  "CgoKCgoKCgoKCgoKCgoKCgoKCgoKCgoKCgoKCgoKCgoKCgoKCgoKCgoKCgoKCjI2MjE2MDMxMTYgIzIgNDQ5Cgo4",
+  "Njk4MzQzMDkgMCBTgSu2ZkNib2KIp0XPVwBZb2/ZcHyc7r+B0KICKwj3ZhlTURqghgEZWFEYTRiCGVlRAGAAgn0C",
+  "B5jiPTZKEXEcoEDipIiv3rQqtkBgQ2FuboinRc9XAFlvb9lwfJzuv4HQoQIrCPdmGVlRGDIYghlZUQBiwOI8wX5B",
+  "gqiPdrGGaWD4iavhaeoR7en8GG4Y8Bi0GVgCBRlYAhlgCQCCfQIHmOKGYRiGYZhFQOIlSZIkSRJMQKECKwj63BlZ",
+  "UcF+QYZpYPiJq+Fp6hHt6fwYbhjaGLQZWAIFGVgCQmN5iKdFz1cAWW9v2XB8nO6/gdChAisI92YZV1EUGIIZWVEA",
+  "YsDiPMF+QYKoj3axhmlg+Imr4WnqEe3p/BhuGPAYtBlYAgUZWAIZYAkAgn0CB5jicjjenRU6RUDi+jfTI7CMSUCh",
+  "AisI+twZWVHBfkGGaWD4iavhaeoR7en8GG4Y2hi0GVgCBRlYAgoKMjE4NDIxMzQ5NiAxIAo=",
+]
+
+// Only "coach" is signed in.
+fn with_old_data(scenario: fn()) {
+  snapshot = codec.from_base64(old_snapshot.join("")) else panic("that's base64")
+  emptied = "\n{"-".repeat(62)}\n"
+  files: List<(Str, [u8])> = [
+    ("data/state_machine.0", emptied.bytes),
+    ("data/state_machine.1", snapshot),
+  ]
+  scenarios.run(main, settings: settings, files: files, () => {
+    set_clock("2027-01-07T06:00:00Z")
+    sign_in("coach")
+    scenario()
+  })
+}
+
+test "old data opens with the same loads, and keeps them once it's saved again" {
+  with_old_data(() => {
+    for _ in 0..2 {
+      for (name, figures) in [
+        ("ann", "fitness=43.19 fatigue=56.14 cap=1.30 rides=1"),
+        ("bob", "fitness=2062.22 fatigue=5674.71 cap=1.30 rides=2"),
+        ("cy", "fitness=42.45 fatigue=51.10 cap=1.30 rides=1"),
+      ] {
+        expect send("coach", "STATUS {name}") == "STATUS 2027-01-07 {figures}"
+      }
+
+      expect send("coach", "PRESCRIBED ann 2027-01-07") == "PRESCRIBED {thursday_workout}"
+      expect send("coach", "CAP ann 1.3") == "OK"
+      send_sigterm()
+      close("coach")
+      start([])
+      sign_in("coach")
+    }
   })
 }

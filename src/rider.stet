@@ -1,6 +1,8 @@
 // One rider's records, and the rules for changing them. Other modules can't write their fields.
 must only panic explicitly
 
+part rider_upgrade
+
 import bytes { Bytes }
 import time { Date }
 import ./load { Cap, Load, Stress }
@@ -16,6 +18,9 @@ pub type RideNumber = Int where it >= 1
 pub type RideCount = Int where it >= 0
 
 pub data Ride { date: Date, stress: Stress }
+
+// The load that a rider's rides are added to.
+pub type Start = enrolled(load: Load, date: Date)
 
 pub type Weekday = mon | tue | wed | thu | fri | sat | sun
 
@@ -40,11 +45,13 @@ pub type Answer = prescribed(Prescription) | wait(Obstacle)
 pub type Rider {
   pub readonly cap: Cap,
   pub readonly plan: Map<Weekday, DayPlan> = Map(),  // It repeats each week.
+  pub readonly start: Start,
   pub readonly load: Load,  // The load on `load_date`, with every recorded ride in it.
   pub readonly load_date: Date,
   pub readonly rides: List<Ride> = [],
   pub readonly prescriptions: List<Prescription> = [],
   pub readonly awaits_ride: Bool = false,  // The last prescription is a workout that's still open.
+  pub readonly was_skipped: Bool = false,  // The last prescription has been skipped, open or not.
   pub readonly counted_rides: RideCount = 0,  // How many rides the rider is known to have finished.
 }
   // **One a day.** Each prescription is for a later date than the one before it.
@@ -53,6 +60,7 @@ pub type Rider {
   // Only `next` prescribes, and only a ride or a skip closes a workout.
   claim every method except [next] { @prescriptions == old @prescriptions }
   claim every method except [next, record, skip] { @awaits_ride == old @awaits_ride }
+  claim every method except [next, skip] { @was_skipped == old @was_skipped }
 
   // Only a device's word or a correction changes the count of finished rides.
   claim every method except [next, raise_count, recount] { @counted_rides == old @counted_rides }
@@ -60,6 +68,9 @@ pub type Rider {
   // Only the coach's settings change the cap and the plan.
   claim every method except [set_cap] { @cap == old @cap }
   claim every method except [set_plan] { identical(@plan, old @plan) }
+
+  // The starting load is never changed.
+  claim every method { identical(@start, old @start) }
 
   // A recorded ride is never changed or removed.
   claim every method {
@@ -69,15 +80,20 @@ pub type Rider {
   // **Each ride counts once.** Nothing but a new ride changes the load.
   claim every method { counts_new_rides(old self, self) }
 
-pub Rider is Bytes
+pub Rider is Bytes {
+  is_saved = true
+  version = 2
+  fn upgrade(take old: RiderV1) -> Rider { upgraded(old) }
+}
 
 pub fn Rider.new(cap: Cap, starting_load: Load, today: Date) -> Rider {
   claim identical(result.load, starting_load) and result.load_date == today
+  claim identical(result.start, :enrolled(starting_load, today))
   claim result.cap == cap and result.plan.is_empty()
   claim result.rides.is_empty() and result.prescriptions.is_empty() and not result.awaits_ride
-  claim result.counted_rides == 0
+  claim result.counted_rides == 0 and not result.was_skipped
 
-  Rider { cap, load: starting_load, load_date: today }
+  Rider { cap, start: :enrolled(starting_load, today), load: starting_load, load_date: today }
 }
 
 // The load on a day, counting the rides recorded so far. It can't be wound back to an earlier day.
@@ -87,6 +103,14 @@ pub fn Rider.load_on(self, date: Date) -> Load {
   claim identical(result, @load.decayed(date.day_number() - @load_date.day_number()))
 
   @load.decayed(time.days_between(@load_date, date))
+}
+
+// The averages are linear, so a ride from an earlier day adds whatever is left of it by `date`.
+fn add_ride(edit total: Load, edit date: Date, ride: Ride) {
+  latest = max(date, ride.date)
+  added = Load.of_ride(ride.stress).decayed(time.days_between(ride.date, latest))
+  total = total.decayed(time.days_between(date, latest)) + added
+  date = latest
 }
 
 // What a load becomes when these rides are added to it, one at a time. It's the load on the latest
@@ -108,7 +132,8 @@ pub spec fn Rider.has_load_from(self, start: (Load, Date)) -> Bool {
   identical((@load, @load_date), with_rides(start, @rides))
 }
 
-// The starting load isn't kept, so this says that whichever one explained the load still does.
+// This says that whichever starting load explained the load still does. That needn't be `start`,
+// which is only right to within rounding for a rider who was upgraded.
 pub spec fn counts_new_rides(before: Rider, after: Rider) -> Bool {
   every start: (Load, Date) {
     not before.has_load_from(start) or after.has_load_from(start)
@@ -167,10 +192,7 @@ pub fn Rider.record(edit self, number: RideNumber, ride: Ride, today: Date) fail
   if ride.date > today { fail Refusal.future }
   if @rides.size >= max_rides { fail Refusal.full }
 
-  // The averages are linear, so a ride from an earlier day adds whatever is left of it by now.
-  latest = max(@load_date, ride.date)
-  @load = @load_on(latest) + Load.of_ride(ride.stress).decayed(time.days_between(ride.date, latest))
-  @load_date = latest
+  add_ride(edit @load, edit @load_date, ride)
   @rides.push(ride)
   if @open_workout() == ride.date { @awaits_ride = false }
 }
@@ -183,9 +205,15 @@ pub fn Rider.skip(edit self, date: Date) fails Refusal {
   // Any day that had a workout can be skipped, and that closes it if it's open.
   claim succeeds == @prescriptions.any(given => given.date == date and given.advice is :workout(_))
   claim if succeeds { @open_workout() != date }
+  claim if succeeds {
+    @was_skipped == (old @was_skipped or @prescriptions.last()?.date == date)
+  }
 
   if @prescription_on(date)?.advice is not some(:workout(_)) { fail Refusal.missing }
-  if @open_workout() == date { @awaits_ride = false }
+  if @prescriptions.last()?.date == date {
+    @awaits_ride = false
+    @was_skipped = true
+  }
 }
 
 // Keeps a device's word that this many rides are finished, for the rider's other devices too.
@@ -230,6 +258,7 @@ pub fn Rider.next(edit self, today: Date, finished_rides: Size) -> Answer {
   claim if result is :prescribed(prescription) and (old self).is_new(prescription) {
     @prescriptions == old @prescriptions + [prescription]
       and @awaits_ride == (prescription.advice is :workout(_))
+      and not @was_skipped
   } else {
     differs_only_in_count(old self, self)
   }
@@ -242,6 +271,7 @@ pub fn Rider.next(edit self, today: Date, finished_rides: Size) -> Answer {
   if answer is :prescribed(prescription) and @is_new(prescription) {
     @prescriptions.push(prescription)
     @awaits_ride = prescription.advice is :workout(_)
+    @was_skipped = false
   }
 
   answer

@@ -190,3 +190,48 @@ test "a full history refuses a new ride, and still confirms a retry" {
   ann.record(50_000, ride, monday)
   expect ann.rides.size == 50_000
 }
+
+// ## Riders who were saved before rides could be corrected
+
+fn saved_and_upgraded(subject: Rider) -> Rider {
+  Rider { cap, plan, load, load_date, rides, prescriptions, awaits_ride, counted_rides, .. } =
+    subject
+  saved = RiderV1 { cap, plan, load, load_date, rides, prescriptions, awaits_ride, counted_rides }
+  bytes.try_decode<Rider>(bytes.encode(saved)) else panic("an old rider can be read")
+}
+
+fn expect_near(actual: Load, expected: Load) {
+  expect (actual.fitness - expected.fitness).abs() < 1e-8
+  expect (actual.fatigue - expected.fatigue).abs() < 1e-8
+}
+
+test "an upgrade keeps the load, and finds what's left of the starting load" (
+  fitness: Stress,
+  fatigue: Stress,
+  rides: List<(DayNumber, Stress)>,
+) {
+  newcomer = Rider.new(1.3, Load { fitness: F64(fitness), fatigue: F64(fatigue) }, day(10))
+  var ann = copy newcomer
+  for index, (number, stress) in rides {
+    ann.record(index + 1, Ride { date: day(number), stress }, day(60))
+  }
+
+  reopened = saved_and_upgraded(ann)
+  expect Rider { ..reopened, start: ann.start } == ann
+
+  :enrolled(left, date) = reopened.start
+  expect date == ann.load_date and left.fitness >= 0.0 and left.fatigue >= 0.0
+  expect_near(left, newcomer.load_on(date))
+}
+
+test "an upgrade takes a workout as skipped just when it's closed and has no ride" {
+  (is_ridden, is_skipped) = (each(false, true), each(false, true))
+  var ann = rider_with_plan()
+  ann.record(1, Ride { date: day(-1), stress: 1 }, monday)
+  _ = ann.next(monday, 0)
+  if is_ridden { ann.record(2, Ride { date: monday, stress: 1 }, monday) }
+  if is_skipped { ann.skip(monday) }
+
+  expect ann.was_skipped == is_skipped
+  expect saved_and_upgraded(ann).was_skipped == (is_skipped and not is_ridden)
+}

@@ -18,7 +18,7 @@ pub shared port Engine = state_machine.Machine<Team, Command, Query, Reply, Refu
 pub type Name = Text where 1 <= it.size <= 64
 
 pub type Team { pub readonly riders: Map<Name, Rider> = Map() }
-pub Team is Bytes
+pub Team is Bytes { is_saved = true }
 
 pub type Change =
   | enroll(cap: Cap, starting_load: Load)
