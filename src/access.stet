@@ -51,18 +51,16 @@ fn owner_of(socket: net.Conn, token: Str, tokens: config.Tokens) -> Text fails R
 }
 
 pub fn is_allowed(caller: Caller, request: Request) -> Bool {
-  // Only a coach enrolls a rider, or sets a cap or a plan.
-  claim if result and request.action is :change(:enroll(_, _) | :set_cap(_) | :set_plan(_, _)) {
-    caller is :coach
-  }
+  // Only a coach enrolls a rider, sets a cap or a plan, or corrects the records.
+  spec is_for_coaches =
+    request.action is :change(:enroll(_, _) | :set_cap(_) | :set_plan(_, _) | :amend(_, _))
+  claim if result and is_for_coaches { caller is :coach }
 
   // A rider reaches nobody else's records.
   claim if result and caller is :rider(name) { name == request.rider }
 
   // A rider may do everything else with their own records.
-  claim if caller is :rider(name) and name == request.rider {
-    result or request.action is :change(:enroll(_, _) | :set_cap(_) | :set_plan(_, _))
-  }
+  claim if caller is :rider(name) and name == request.rider { result or is_for_coaches }
 
   // A coach may do anything for any rider, except ask for their workout.
   claim if caller is :coach { result == (request.action is not :change(:next(_))) }
@@ -80,6 +78,7 @@ table roles_for(action: Action) -> Roles {
   :change(:enroll(_, _))   => :coaches
   :change(:set_cap(_))     => :coaches
   :change(:set_plan(_, _)) => :coaches
+  :change(:amend(_, _))    => :coaches
   :change(:record(_, _))   => :both
   :change(:skip(_))        => :both
   :change(:recount(_))     => :both

@@ -436,6 +436,7 @@ test "nothing that's done for Ann changes Bob's records, or closes his workout" 
       ("ann", "RIDE ann 1 2027-01-04 84", "OK"),
       ("ann", "RECOUNT ann 5", "OK"),
       ("coach", "CAP ann 1.1", "OK"),
+      ("coach", "AMEND ann 1 void", "OK"),
       ("coach", "PLAN ann mon rest", "OK"),
       ("coach", "ENROLL cy 2 10 10", "OK"),
     ] {
@@ -469,6 +470,7 @@ test "Bob gets the same replies whether or not Ann is enrolled, and whatever she
       "RIDE ann 2 2027-01-04 84",
       "SKIP ann 2027-01-04",
       "RECOUNT ann 0",
+      "AMEND ann 1 void",
       "STATUS ann",
       "RIDES ann 1",
       "PRESCRIBED ann 2027-01-04",
@@ -1040,6 +1042,123 @@ test "a place is free again after a failed save, or a line that's never finished
   })
 }
 
+// ## Corrections
+
+const friday_workout = "WORKOUT 2027-01-08 600 5 240 110 180 600 54"
+
+// It's Thursday, and Ann has a plan for Friday too. "coach", "ann" and "ann-phone" are signed in.
+fn with_two_days(scenario: fn()) {
+  with_two_riders(() => {
+    expect send("coach", "PLAN ann fri 600 5 240 110 180 600 2400") == "OK"
+    for connection in ["ann", "ann-phone"] { sign_in(connection) }
+    scenario()
+  })
+}
+
+fn send_all(connection: Str, requests: [Str]) {
+  for request in requests { expect send(connection, request) == "OK" }
+}
+
+// Starts a server that has stopped, and signs in "coach" and "ann" afresh.
+fn start_again() {
+  start([])
+  for connection in ["coach", "ann"] {
+    close(connection)
+    sign_in(connection)
+  }
+}
+
+fn ann_status(date: Str, load: Str, ride_count: Int) -> Text {
+  "STATUS {date} {load} cap=1.30 rides={ride_count}"
+}
+
+test "an amendment outlasts a restart, and uploading the ride again doesn't undo it" {
+  with_two_days(() => {
+    send_all("ann", ["RIDE ann 1 2027-01-06 1000"])
+    expect send("ann", "STATUS ann").contains(" fitness=65.24 fatigue=171.45 ")
+    for stress in [500, 10, 10] { send_all("coach", ["AMEND ann 1 2027-01-06 {stress}"]) }
+
+    if each(true, false) { kill() } else { send_sigterm() }
+    start_again()
+    send_all("ann", ["RIDE ann 1 2027-01-06 1000", "RIDE ann 1 2027-01-06 10"])
+    expect send("ann", "RIDE ann 1 2027-01-06 500") == "ERR conflict"
+    expect send("ann", "STATUS ann") == ann_status("2027-01-07", "fitness=42.23 fatigue=50.22", 1)
+    expect send("ann", "RIDES ann 1") == "RIDES 1\n1 2027-01-06 10 was 2027-01-06 1000"
+    expect send("ann", "NEXT ann 1") == "WORKOUT 2027-01-07 600 5 164 110 180 600 41"
+  })
+}
+
+test "a void ride adds no load, still counts as recorded, and can be brought back" {
+  with_two_days(() => {
+    send_all("ann", ["RIDE ann 1 2027-01-05 20", "RIDE ann 2 2027-01-05 20"])
+    send_all("coach", ["AMEND ann 2 void"])
+    send_all("ann", ["RIDE ann 2 2027-01-05 20"])
+    expect send("ann", "STATUS ann") == ann_status("2027-01-07", "fitness=42.45 fatigue=51.10", 2)
+    expect send("ann", "RIDES ann 1") == "RIDES 2\n1 2027-01-05 20\n2 void was 2027-01-05 20"
+    expect send("ann", "RIDES ann 2") == "RIDES 1\n2 void was 2027-01-05 20"
+    expect send("ann", "NEXT ann 2") == "WORKOUT 2027-01-07 600 5 134 110 180 600 36"
+
+    send_all("coach", ["AMEND ann 2 2027-01-05 20"])
+    expect send("ann", "RIDES ann 2") == "RIDES 1\n2 2027-01-05 20"
+    expect send("ann", "STATUS ann").contains(" fitness=42.91 fatigue=53.20 ")
+  })
+}
+
+test "a refused correction changes nothing, and holds nobody up" {
+  with_two_days(() => {
+    send_all("ann", ["RIDE ann 1 2027-01-06 0"])
+    for (connection, request, reply) in [
+      ("ann", "AMEND ann 1 void", "ERR denied"),
+      ("coach", "AMEND ann 2 2027-01-08 5", "ERR missing"),
+      ("coach", "AMEND cat 1 void", "ERR missing"),
+      ("coach", "AMEND ann 1 2027-01-08 5", "ERR future"),
+      ("coach", "AMEND ann 0 void", "ERR bad"),
+      ("coach", "AMEND ann 1 2027-01-06 100001", "ERR bad"),
+    ] {
+      expect send(connection, request) == reply
+    }
+
+    expect send("ann", "RIDES ann 1") == "RIDES 1\n1 2027-01-06 0"
+    expect send("ann", "NEXT ann 1") == thursday_workout
+  })
+}
+
+test "an amendment wakes the device whose workout fits again" {
+  with_two_days(() => {
+    expect send("ann", "NEXT ann 0") == thursday_workout
+    send_all("ann", ["RIDE ann 1 2027-01-06 90"])
+    expect send("ann", "NEXT ann 1") == "WAIT tomorrow"
+    send_all("coach", ["AMEND ann 1 void"])
+    expect receive("ann") == thursday_workout
+  })
+}
+
+test "an amendment doesn't replace a rest day" {
+  with_two_days(() => {
+    send_all("ann", ["RIDE ann 1 2027-01-06 1000"])
+    expect send("ann", "NEXT ann 1") == "REST 2027-01-07 cap"
+    send_all("coach", ["AMEND ann 1 void"])
+    expect send("ann", "NEXT ann 1") == "REST 2027-01-07 cap"
+    move_clock(day)
+    expect send("ann", "NEXT ann 1") == friday_workout
+  })
+}
+
+test "a ride that was uploaded under a clock that was far ahead can be put right" {
+  with_two_days(() => {
+    set_clock("2037-01-07T06:00:00Z")
+    send_all("ann", ["RIDE ann 1 2037-01-07 0"])
+    send_sigterm()
+    set_clock("2027-01-07T06:00:00Z")
+    start_again()
+    expect send("ann", "NEXT ann 1") == "WAIT tomorrow"
+
+    send_all("coach", [each("AMEND ann 1 void", "AMEND ann 1 2027-01-06 0")])
+    expect receive("ann") == thursday_workout
+    expect send("ann", "STATUS ann") == ann_status("2027-01-07", "fitness=42.00 fatigue=49.00", 1)
+  })
+}
+
 // ## Data from before rides could be corrected
 
 // That build wrote this snapshot on Thursday, 2027-01-07. Bob was enrolled at 0 and 0, and has
@@ -1055,7 +1174,7 @@ const old_snapshot: List<Str> = [
   "AisI+twZWVHBfkGGaWD4iavhaeoR7en8GG4Y2hi0GVgCBRlYAgoKMjE4NDIxMzQ5NiAxIAo=",
 ]
 
-// Only "coach" is signed in.
+// "coach" and "ann" are signed in.
 fn with_old_data(scenario: fn()) {
   snapshot = codec.from_base64(old_snapshot.join("")) else panic("that's base64")
   emptied = "\n{"-".repeat(62)}\n"
@@ -1065,7 +1184,7 @@ fn with_old_data(scenario: fn()) {
   ]
   scenarios.run(main, settings: settings, files: files, () => {
     set_clock("2027-01-07T06:00:00Z")
-    sign_in("coach")
+    for connection in ["coach", "ann"] { sign_in(connection) }
     scenario()
   })
 }
@@ -1084,9 +1203,17 @@ test "old data opens with the same loads, and keeps them once it's saved again" 
       expect send("coach", "PRESCRIBED ann 2027-01-07") == "PRESCRIBED {thursday_workout}"
       expect send("coach", "CAP ann 1.3") == "OK"
       send_sigterm()
-      close("coach")
-      start([])
-      sign_in("coach")
+      start_again()
     }
+  })
+}
+
+test "a spike in old data can be voided, and leaves no negative load" {
+  with_old_data(() => {
+    send_all("coach", ["AMEND bob 1 void"])
+    expect send("coach", "STATUS bob").contains(" fitness=1.79 fatigue=9.43 ")
+    send_all("coach", ["AMEND bob 2 void"])
+    expect send("coach", "STATUS bob")
+      == "STATUS 2027-01-07 fitness=0.00 fatigue=0.00 cap=1.30 rides=2"
   })
 }

@@ -6,7 +6,7 @@ import ./load { Cap, Load, Ratio, Stress }
 import ./refusal { Refusal }
 import ./rider { Obstacle, Prescription, Ride, RideNumber, Weekday }
 import ./session { Intensity, Planned, PositiveSeconds, Repeats, Seconds, Session }
-import ./team { Change, Name, Question, Reply }
+import ./team { Change, ListedRide, Name, Question, Reply }
 
 pub type Login = coach(token: Text) | rider(token: Text)
 
@@ -31,6 +31,7 @@ pub fn parse_request(line: [u8]) -> Request fails Refusal {
     "CAP" => parse_set_cap(arguments)
     "PLAN" => parse_plan(arguments)
     "RIDE" => parse_ride(arguments)
+    "AMEND" => parse_amend(arguments)
     "SKIP" => parse_skip(arguments)
     "NEXT" => parse_next(arguments)
     "RECOUNT" => parse_recount(arguments)
@@ -84,8 +85,16 @@ fn parse_planned(words: [Str]) -> Planned? {
 
 fn parse_ride(arguments: [Str]) -> Action? {
   [number, date, stress] = arguments else return none
-  ride = Ride { date: try Date.parse(date), stress: try parse_stress(stress) }
-  :change(:record(try RideNumber.of(try number.parse_digits(10)), ride))
+  :change(:record(try parse_ride_number(number), try parse_figures(date, stress)))
+}
+
+fn parse_amend(arguments: [Str]) -> Action? {
+  number = try parse_ride_number(try arguments.first())
+  match arguments[1..] {
+    ["void"] => :change(:amend(number, :void))
+    [date, stress] => :change(:amend(number, :ridden(try parse_figures(date, stress))))
+    else => none
+  }
 }
 
 fn parse_skip(arguments: [Str]) -> Action? {
@@ -105,13 +114,19 @@ fn parse_recount(arguments: [Str]) -> Action? {
 
 fn parse_rides(arguments: [Str]) -> Action? {
   [first] = arguments else return none
-  :ask(:rides(try RideNumber.of(try first.parse_digits(10))))
+  :ask(:rides(try parse_ride_number(first)))
 }
 
 fn parse_prescribed(arguments: [Str]) -> Action? {
   [date] = arguments else return none
   :ask(:prescription(try Date.parse(date)))
 }
+
+fn parse_figures(date: Str, stress: Str) -> Ride? {
+  Ride { date: try Date.parse(date), stress: try parse_stress(stress) }
+}
+
+fn parse_ride_number(word: Str) -> RideNumber? { RideNumber.of(try word.parse_digits(10)) }
 
 fn parse_cap(word: Str) -> Cap? { Cap.of(try Ratio.read(word)) }
 
@@ -129,8 +144,8 @@ pub fn format_reply(reply: Reply) -> Text {
     :plan(:workout(planned)) => "PLAN {format_session(planned.session)} {planned.minimum}"
     :rides(earlier_count, page) => {
       var listing = "RIDES {page.size}"
-      for index, ride in page {
-        listing.add("\n{earlier_count + index + 1} {ride.date} {ride.stress}")
+      for index, listed in page {
+        listing.add("\n{earlier_count + index + 1} {format_ride(listed)}")
       }
 
       listing
@@ -138,6 +153,15 @@ pub fn format_reply(reply: Reply) -> Text {
     :prescription(prescription) => "PRESCRIBED {format_prescription(prescription)}"
     :next(:prescribed(prescription)) => format_prescription(prescription)
     :next(:wait(obstacle)) => format_obstacle(obstacle)
+  }
+}
+
+fn format_ride(listed: ListedRide) -> Text {
+  uploaded = "{listed.uploaded.date} {listed.uploaded.stress}"
+  match listed.standing {
+    :ridden(ride) if ride == listed.uploaded => uploaded
+    :ridden(ride) => "{ride.date} {ride.stress} was {uploaded}"
+    :void => "void was {uploaded}"
   }
 }
 

@@ -29,6 +29,14 @@ test "an argument that's missing, malformed or out of range is refused" {
     "RIDE ann 1 2027-02-29 50",
     "RIDE ann 1 2027-01-04 100001",
     "RIDE ann 99999999999999999999 2027-01-04 50",
+    "AMEND ann",
+    "AMEND ann 1",
+    "AMEND ann 0 void",
+    "AMEND ann 1 void 50",
+    "AMEND ann 1 2027-01-04",
+    "AMEND ann 1 2027-02-29 50",
+    "AMEND ann 1 2027-01-04 100001",
+    "AMEND ann 1 2027-01-04 50 50",
   )
   expect parse_request(line) fails :bad
 }
@@ -38,7 +46,8 @@ expect parse_request([0xff]) fails :unknown
 
 test "no line makes a parser panic" (line: List<u8>) {
   _ = parse_login(line)
-  _ = parse_request(concat([each("", "PLAN ann mon ", "RIDE ann ", "CAP ann "), line])) catch _ {}
+  prefix = each("", "PLAN ann mon ", "RIDE ann ", "CAP ann ", "AMEND ann ")
+  _ = parse_request(concat([prefix, line])) catch _ {}
 }
 
 test "each word of a request reaches its own field" (
@@ -61,6 +70,11 @@ test "each word of a request reaches its own field" (
       "RIDE bob {number} 2027-02-03 {first}",
       :change(:record(number, Ride { date, stress: first })),
     ),
+    (
+      "AMEND bob {number} 2027-02-03 {first}",
+      :change(:amend(number, :ridden(Ride { date, stress: first }))),
+    ),
+    ("AMEND bob {number} void", :change(:amend(number, :void))),
     ("SKIP bob 2027-02-03", :change(:skip(date))),
     ("NEXT bob {finished_rides}", :change(:next(finished_rides))),
     ("RECOUNT bob {finished_rides}", :change(:recount(finished_rides))),
@@ -99,6 +113,7 @@ test "the values at each end of a range are accepted" {
     "ENROLL ann 0.01 0 0",
     "ENROLL ann 100 100000 100000",
     "RIDE ann 1 2028-02-29 100000",
+    "AMEND ann 1 2028-02-29 100000",
     "PLAN ann mon 0 1 1 1 0 0 1",
     "PLAN ann mon 0 1 86400 500 0 0 86400",
     "PLAN ann mon 0 1000 1 100 0 0 1",

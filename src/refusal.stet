@@ -1,5 +1,5 @@
 // Why a request was refused. The client gets "ERR" and the case's name. Nothing has changed, except
-// that a rider's own `gap` or `future` has counted that ride as finished.
+// that a rider's own upload, refused with `gap` or `future`, has counted that ride as finished.
 pub type Refusal =
   | unknown   // There's no such command.
   | token     // The first line wasn't a LOGIN with a known token.
@@ -7,7 +7,7 @@ pub type Refusal =
   | denied    // The caller may not do that.
   | bad       // An argument is missing, malformed or out of range.
   | exists    // A rider already has that name.
-  | missing   // There's no such rider, or nothing for that day.
+  | missing   // There's no such rider or ride, or nothing for that day.
   | gap       // A ride with a lower number has to be uploaded first.
   | conflict  // A different ride already has that number.
   | future    // The ride is dated after today.

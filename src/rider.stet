@@ -19,6 +19,11 @@ pub type RideCount = Int where it >= 0
 
 pub data Ride { date: Date, stress: Stress }
 
+// A recorded ride as it now stands. A void one never happened, so it has no date.
+pub type Standing = ridden(Ride) | void
+
+pub type Amendments = Map<RideNumber, Standing>
+
 // The load that a rider's rides are added to.
 pub type Start = enrolled(load: Load, date: Date)
 
@@ -46,9 +51,10 @@ pub type Rider {
   pub readonly cap: Cap,
   pub readonly plan: Map<Weekday, DayPlan> = Map(),  // It repeats each week.
   pub readonly start: Start,
-  pub readonly load: Load,  // The load on `load_date`, with every recorded ride in it.
+  pub readonly load: Load,  // The load on `load_date`, with every ride that counts in it.
   pub readonly load_date: Date,
-  pub readonly rides: List<Ride> = [],
+  pub readonly rides: List<Ride> = [],          // As they were first uploaded.
+  pub readonly amendments: Amendments = Map(),  // The latest, for each ride that has had one.
   pub readonly prescriptions: List<Prescription> = [],
   pub readonly awaits_ride: Bool = false,  // The last prescription is a workout that's still open.
   pub readonly was_skipped: Bool = false,  // The last prescription has been skipped, open or not.
@@ -56,6 +62,9 @@ pub type Rider {
 }
   // **One a day.** Each prescription is for a later date than the one before it.
   claim every i in 1..@prescriptions.size { @prescriptions[i - 1].date < @prescriptions[i].date }
+
+  // Only a recorded ride can have an amendment.
+  claim every number, _ in @amendments { number <= @rides.size }
 
   // Only `next` prescribes, and only a ride or a skip closes a workout.
   claim every method except [next] { @prescriptions == old @prescriptions }
@@ -72,13 +81,14 @@ pub type Rider {
   // The starting load is never changed.
   claim every method { identical(@start, old @start) }
 
-  // A recorded ride is never changed or removed.
+  // A first upload is never changed or removed, and only `amend` changes how a ride stands.
+  claim every method except [amend] { identical(@amendments, old @amendments) }
   claim every method {
     @rides.size >= old @rides.size and @rides[..old @rides.size] == old @rides
   }
 
-  // **Each ride counts once.** Nothing but a new ride changes the load.
-  claim every method { counts_new_rides(old self, self) }
+  // **Each ride counts once.** Nothing but a new ride or a correction changes the load.
+  claim every method except [amend] { counts_new_rides(old self, self) }
 
 pub Rider is Bytes {
   is_saved = true
@@ -91,6 +101,7 @@ pub fn Rider.new(cap: Cap, starting_load: Load, today: Date) -> Rider {
   claim identical(result.start, :enrolled(starting_load, today))
   claim result.cap == cap and result.plan.is_empty()
   claim result.rides.is_empty() and result.prescriptions.is_empty() and not result.awaits_ride
+  claim result.amendments.is_empty()
   claim result.counted_rides == 0 and not result.was_skipped
 
   Rider { cap, start: :enrolled(starting_load, today), load: starting_load, load_date: today }
@@ -113,11 +124,43 @@ fn add_ride(edit total: Load, edit date: Date, ride: Ride) {
   date = latest
 }
 
-// What a load becomes when these rides are added to it, one at a time. It's the load on the latest
-// of their dates and its own. `decayed(0)` changes nothing, but the prover can't see that.
-pub spec fn with_rides(start: (Load, Date), rides: [Ride]) -> (Load, Date) {
-  ride = rides.last() else return start
-  (earlier, date) = with_rides(start, rides[..rides.size - 1])
+// A correction works the load out afresh, since subtracting a spike would leave its rounding
+// errors.
+fn load_from(start: Start, rides: [Ride], amendments: Amendments) -> (Load, Date) {
+  claim identical(result, with_rides(start.opening(), rides, amendments))
+
+  (starting_load, first_date) = start.opening()
+  var total = starting_load, date = first_date
+  for index, uploaded in rides {
+    invariant identical((total, date), with_rides(start.opening(), rides[..index], amendments))
+
+    if standing_of(index + 1, uploaded, amendments) is :ridden(ride) {
+      add_ride(edit total, edit date, ride)
+    }
+  }
+
+  (total, date)
+}
+
+// The first day that has a load, and that load before any ride is added.
+pub fn Start.opening(self) -> (Load, Date) {
+  match self {
+    :enrolled(starting_load, date) => (starting_load, date)
+  }
+}
+
+// What a load becomes when these rides are added to it, one at a time, as they now stand. It's the
+// load on the latest of their dates and its own. `decayed(0)` changes nothing, but the prover can't
+// see that.
+pub spec fn with_rides(start: (Load, Date), rides: [Ride], amendments: Amendments) -> (Load, Date) {
+  uploaded = rides.last() else return start
+  (earlier, date) = with_rides(start, rides[..rides.size - 1], amendments)
+  ride = match amendments.get(rides.size) {
+    none => uploaded
+    some(:ridden(amended)) => amended
+    some(:void) => return (earlier, date)
+  }
+
   days_later = ride.date.day_number() - date.day_number()
   added = Load.of_ride(ride.stress)
   if days_later > 0 {
@@ -127,9 +170,9 @@ pub spec fn with_rides(start: (Load, Date), rides: [Ride]) -> (Load, Date) {
   }
 }
 
-// Whether the load is this starting load, plus each recorded ride exactly once.
+// Whether the load is this starting load, plus each ride that counts exactly once.
 pub spec fn Rider.has_load_from(self, start: (Load, Date)) -> Bool {
-  identical((@load, @load_date), with_rides(start, @rides))
+  identical((@load, @load_date), with_rides(start, @rides, @amendments))
 }
 
 // This says that whichever starting load explained the load still does. That needn't be `start`,
@@ -160,18 +203,37 @@ pub fn Rider.set_plan(edit self, weekday: Weekday, take day_plan: DayPlan) {
 
 // ## Rides
 
-// Uploading the same ride again changes nothing, so a device that missed its reply can retry.
+fn standing_of(number: RideNumber, uploaded: Ride, amendments: Amendments) -> Standing {
+  amendments.get(number) else :ridden(uploaded)
+}
+
+// Returns none if that ride isn't recorded.
+pub fn Rider.standing(self, number: RideNumber) -> Standing? {
+  claim (result is none) == (number > @rides.size)
+  claim if result is some(found) {
+    found == (@amendments.get(number) else :ridden(@rides[number - 1]))
+  }
+
+  standing_of(number, try @rides.get(number - 1), @amendments)
+}
+
+// Uploading the same ride again changes nothing, so a device that missed its reply can retry, even
+// after an amendment.
 pub fn Rider.record(edit self, number: RideNumber, ride: Ride, today: Date) fails Refusal {
   claim if fails or number <= old @rides.size { identical(self, old self) }
-  claim if succeeds {
-    @rides.get(number - 1) == ride and @rides.size == max(old @rides.size, number)
+  claim if succeeds { @rides.size == max(old @rides.size, number) }
+  claim if succeeds and number > old @rides.size {
+    @rides.get(number - 1) == ride and @standing(number) == :ridden(ride)
   }
 
   claim if number == old @rides.size + 1 <= max_rides and ride.date <= today { succeeds }
   claim if @awaits_ride != old @awaits_ride { (old self).open_workout() == ride.date }
 
   // A retry is confirmed. A new ride is never dated after today, or past the limit.
-  claim if number <= old @rides.size { succeeds == (old @rides[number - 1] == ride) }
+  claim if number <= old @rides.size {
+    succeeds == (old @rides[number - 1] == ride or (old self).standing(number) == :ridden(ride))
+  }
+
   claim if @rides.size > old @rides.size { ride.date <= today and @rides.size <= 50_000 }
 
   // These two refusals tell of a ride that's missing, so it matters just when they're given.
@@ -184,7 +246,7 @@ pub fn Rider.record(edit self, number: RideNumber, ride: Ride, today: Date) fail
   }
 
   if @rides.get(number - 1) is some(recorded) {
-    if recorded != ride { fail Refusal.conflict }
+    if recorded != ride and @standing(number) != :ridden(ride) { fail Refusal.conflict }
     return
   }
 
@@ -195,6 +257,31 @@ pub fn Rider.record(edit self, number: RideNumber, ride: Ride, today: Date) fail
   add_ride(edit @load, edit @load_date, ride)
   @rides.push(ride)
   if @open_workout() == ride.date { @awaits_ride = false }
+}
+
+// Replaces a recorded ride's figures, or voids it. It may be repeated.
+pub fn Rider.amend(edit self, number: RideNumber, amended: Standing, today: Date) fails Refusal {
+  claim if fails { identical(self, old self) }
+  claim (fails Refusal(:missing)) == (number > old @rides.size)
+  claim (fails Refusal(:future))
+    == (number <= old @rides.size and amended is :ridden(ride) and ride.date > today)
+  claim succeeds or fails Refusal(:missing | :future)
+
+  // That ride now stands as amended, and the others as they did.
+  claim @rides == old @rides
+  claim if succeeds { @standing(number) == amended }
+  claim every other: RideNumber {
+    other == number or @amendments.get(other) == (old @amendments).get(other)
+  }
+
+  // **No trace.** The load depends only on the start and on how the rides now stand.
+  claim if succeeds { @has_load_from(@start.opening()) }
+
+  if number > @rides.size { fail Refusal.missing }
+  if amended is :ridden(ride) and ride.date > today { fail Refusal.future }
+
+  @amendments[number] = amended
+  (@load, @load_date) = load_from(@start, @rides, @amendments)
 }
 
 // Says that a day's workout won't be ridden, so there's no ride to wait for. It may be repeated.

@@ -8,7 +8,7 @@ import time { Date }
 import server/state_machine
 import ./load { Cap, Load }
 import ./refusal { Refusal }
-import ./rider { Answer, DayPlan, Prescription, Ride, RideNumber, Rider, Weekday }
+import ./rider { Answer, DayPlan, Prescription, Ride, RideNumber, Rider, Standing, Weekday }
 
 const max_riders = 1_000
 const rides_per_page = 100
@@ -28,6 +28,7 @@ pub type Change =
   | skip(Date)
   | next(finished_rides: Size)
   | recount(finished_rides: Size)
+  | amend(RideNumber, Standing)
 
 pub data Command {
   rider: Name,
@@ -49,11 +50,13 @@ pub data Query { rider: Name, today: Date, question: Question }
 
 pub data Status { date: Date, load: Load, cap: Cap, ride_count: Size }
 
+pub data ListedRide { uploaded: Ride, standing: Standing }
+
 pub type Reply =
   | ok
   | status(Status)
   | plan(DayPlan)
-  | rides(earlier_count: Size, page: List<Ride>)
+  | rides(earlier_count: Size, page: List<ListedRide>)
   | prescription(Prescription)
   | next(Answer)
 
@@ -66,9 +69,10 @@ pub fn new() -> Team { Team {} }
 // before a refusal is kept.
 pub fn Team.execute(edit self, command: Command) -> Reply fails Refusal {
   // A rider's own upload that comes too soon raises their count. No other refusal changes anything.
-  claim if (fails Refusal(:gap | :future)) and command.is_from_rider {
-    command.change is :record(number, _)
-      and (old @riders).get(command.rider) is some(before)
+  claim if (fails Refusal(:gap | :future))
+      and command.is_from_rider
+      and command.change is :record(number, _) {
+    (old @riders).get(command.rider) is some(before)
       and @riders.get(command.rider) is some(after)
       and after.counted_rides == max(before.counted_rides, number)
       and rider.differs_only_in_count(before, after)
@@ -81,14 +85,20 @@ pub fn Team.execute(edit self, command: Command) -> Reply fails Refusal {
     @riders.get(name) is some(after) and keeps_history(before, after)
   }
 
-  // A rider's load is always the one that they were enrolled with, plus each recorded ride once.
+  // A rider's load is always the one that they were enrolled with, plus each ride that counts once.
   claim if succeeds and command.change is :enroll(_, starting_load) {
     @riders.get(command.rider) is some(newcomer)
+      and identical(newcomer.start, :enrolled(starting_load, command.today))
       and newcomer.has_load_from((starting_load, command.today))
   }
 
   claim every name, before in old @riders {
-    @riders.get(name) is some(after) and rider.counts_new_rides(before, after)
+    @riders.get(name) is some(after)
+      and if succeeds and name == command.rider and command.change is :amend(_, _) {
+        after.has_load_from(after.start.opening())
+      } else {
+        rider.counts_new_rides(before, after)
+      }
   }
 
   // A cap changes only when it's set, and a weekday's plan only when that weekday's is set.
@@ -131,6 +141,7 @@ pub fn Team.execute(edit self, command: Command) -> Reply fails Refusal {
       and adds_nothing_else(command.change, before, after)
       and tracks_open_workout(command.change, before, after)
       and tracks_counted_rides(command.change, before, after)
+      and corrects_nothing_else(command.change, before, after)
   }
 
   Command { rider: name, today, change, is_from_rider } = command
@@ -143,6 +154,7 @@ pub fn Team.execute(edit self, command: Command) -> Reply fails Refusal {
       if is_from_rider and reason is :gap | :future { @rider_named(name).raise_count(number) }
       fail reason
     }
+    :amend(number, amended) => @rider_named(name).amend(number, amended, today)
     :skip(date) => @rider_named(name).skip(date)
     :recount(finished_rides) => @rider_named(name).recount(finished_rides)
     :next(finished_rides) => return :next(@rider_named(name).next(today, finished_rides))
@@ -176,7 +188,13 @@ fn Team.answer(self, query: Query) -> Reply fails Refusal {
     :plan(weekday) => :plan(subject.plan.get(weekday) else fail Refusal.missing)
     :rides(first) => {
       earlier_count = min(first - 1, subject.rides.size)
-      :rides(earlier_count, subject.rides[earlier_count..].first_items(rides_per_page))
+      var page = List<ListedRide>()
+      for index, uploaded in subject.rides[earlier_count..].first_items(rides_per_page) {
+        standing = subject.standing(earlier_count + index + 1) else panic("that ride is recorded")
+        page.push(ListedRide { uploaded, standing })
+      }
+
+      :rides(earlier_count, page)
     }
     :prescription(date) => :prescription(subject.prescription_on(date) else fail Refusal.missing)
     :preview_next(finished_rides) => :next(subject.answer(query.today, finished_rides))
@@ -205,7 +223,10 @@ spec fn is_valid(command: Command, subject: Rider) -> Bool {
     :enroll(_, _) => false
     :set_cap(_) | :set_plan(_, _) | :next(_) | :recount(_) => true
     :record(number, ride) => subject.rides.get(number - 1) == ride
+      or subject.standing(number) == :ridden(ride)
       or (number == subject.rides.size + 1 <= 50_000 and ride.date <= command.today)
+    :amend(number, amended) =>
+      number <= subject.rides.size and not (amended is :ridden(ride) and ride.date > command.today)
     :skip(date) =>
       subject.prescriptions.any(given => given.date == date and given.advice is :workout(_))
   }
@@ -216,7 +237,12 @@ spec fn carries_out(command: Command, before: Rider, after: Rider, reply: Reply)
     :enroll(_, _) => false
     :set_cap(cap) => after.cap == cap
     :set_plan(weekday, day_plan) => after.plan.get(weekday) == day_plan
-    :record(number, ride) => after.rides.get(number - 1) == ride
+    :record(number, ride) => if number <= before.rides.size {
+      identical(after, before)
+    } else {
+      after.rides.get(number - 1) == ride and after.standing(number) == :ridden(ride)
+    }
+    :amend(number, amended) => after.standing(number) == amended
     :skip(date) => after.open_workout() != date
     :recount(_) => rider.differs_only_in_count(before, after)
     :next(finished_rides) => reply is :next(answer)
@@ -263,5 +289,13 @@ spec fn tracks_counted_rides(change: Change, before: Rider, after: Rider) -> Boo
     :next(finished_rides) => max(before.counted_rides, finished_rides)
     :recount(finished_rides) => finished_rides
     else => before.counted_rides
+  }
+}
+
+// A ride stands as it did unless it's the one that's amended, and the start stays as it was.
+spec fn corrects_nothing_else(change: Change, before: Rider, after: Rider) -> Bool {
+  identical(after.start, before.start) and every number: RideNumber {
+    after.amendments.get(number) == before.amendments.get(number)
+      or (change is :amend(amended, _) and amended == number)
   }
 }
