@@ -1144,6 +1144,50 @@ test "an amendment doesn't replace a rest day" {
   })
 }
 
+test "moving a ride onto the open workout's date closes it" {
+  with_two_days(() => {
+    expect send("ann", "NEXT ann 0") == thursday_workout
+    move_clock(day)
+    send_all("ann", ["RIDE ann 1 2027-01-01 50"])
+    expect send("ann", "NEXT ann 1") == "WAIT workout 2027-01-07"
+
+    send_all("coach", ["AMEND ann 1 2027-01-07 50"])
+    expect receive("ann") == friday_workout
+    expect send("ann", "STATUS ann") == ann_status("2027-01-08", "fitness=42.16 fatigue=48.12", 1)
+  })
+}
+
+test "voiding a workout's only ride opens it again" {
+  with_two_days(() => {
+    expect send("ann", "NEXT ann 0") == thursday_workout
+    send_all("ann", ["RIDE ann 1 2027-01-07 50"])
+    expect send("ann", "NEXT ann 1") == "WAIT tomorrow"
+
+    send_all("coach", ["AMEND ann 1 void"])
+    expect receive("ann") == thursday_workout
+    move_clock(day)
+    expect send("ann", "NEXT ann 1") == "WAIT workout 2027-01-07"
+  })
+}
+
+test "a workout that was skipped after its ride stays closed when that ride is voided" {
+  with_two_days(() => {
+    expect send("ann", "NEXT ann 0") == thursday_workout
+    send_all("ann", ["RIDE ann 1 2027-01-07 50", "SKIP ann 2027-01-07"])
+    if each(false, true) {
+      send_sigterm()
+      start_again()
+    }
+
+    expect send("ann", "NEXT ann 1") == "WAIT tomorrow"
+    send_all("coach", ["AMEND ann 1 void"])
+    expect receive("ann") == "WAIT tomorrow"
+    move_clock(day)
+    wait(1m)
+    expect receive("ann") == friday_workout
+  })
+}
+
 test "a ride that was uploaded under a clock that was far ahead can be put right" {
   with_two_days(() => {
     set_clock("2037-01-07T06:00:00Z")
@@ -1215,5 +1259,18 @@ test "a spike in old data can be voided, and leaves no negative load" {
     send_all("coach", ["AMEND bob 2 void"])
     expect send("coach", "STATUS bob")
       == "STATUS 2027-01-07 fitness=0.00 fatigue=0.00 cap=1.30 rides=2"
+  })
+}
+
+test "in old data, a workout that was ridden can be opened again, and one that was skipped can't" {
+  with_old_data(() => {
+    send_all("coach", ["AMEND ann 1 void", "AMEND cy 1 2027-01-07 20", "AMEND cy 1 void"])
+    expect send("ann", "NEXT ann 1") == thursday_workout
+
+    send_sigterm()
+    start(["RIDER_TOKENS=cy:the-secret-token-of-cy"])
+    sign_in("cy")
+    expect send("cy", "STATUS cy").contains(" fitness=42.00 fatigue=49.00 ")
+    expect send("cy", "NEXT cy 1") == "WAIT tomorrow"
   })
 }

@@ -22,6 +22,15 @@ pub data Ride { date: Date, stress: Stress }
 // A recorded ride as it now stands. A void one never happened, so it has no date.
 pub type Standing = ridden(Ride) | void
 
+pub fn Standing.date(self) -> Date? {
+  claim match self {
+    :ridden(ride) => result == ride.date
+    :void => result is none
+  }
+
+  if self is :ridden(ride) { ride.date } else { none }
+}
+
 pub type Amendments = Map<RideNumber, Standing>
 
 // The load that a rider's rides are added to.
@@ -66,9 +75,9 @@ pub type Rider {
   // Only a recorded ride can have an amendment.
   claim every number, _ in @amendments { number <= @rides.size }
 
-  // Only `next` prescribes, and only a ride or a skip closes a workout.
+  // Only `next` prescribes, and only a ride, an amendment or a skip changes what's open.
   claim every method except [next] { @prescriptions == old @prescriptions }
-  claim every method except [next, record, skip] { @awaits_ride == old @awaits_ride }
+  claim every method except [next, record, amend, skip] { @awaits_ride == old @awaits_ride }
   claim every method except [next, skip] { @was_skipped == old @was_skipped }
 
   // Only a device's word or a correction changes the count of finished rides.
@@ -277,11 +286,52 @@ pub fn Rider.amend(edit self, number: RideNumber, amended: Standing, today: Date
   // **No trace.** The load depends only on the start and on how the rides now stand.
   claim if succeeds { @has_load_from(@start.opening()) }
 
-  if number > @rides.size { fail Refusal.missing }
+  claim if succeeds { amends_open_workout(old self, self, number) }
+
+  previous = @standing(number) else fail Refusal.missing
   if amended is :ridden(ride) and ride.date > today { fail Refusal.future }
 
   @amendments[number] = amended
   (@load, @load_date) = load_from(@start, @rides, @amendments)
+
+  last = @prescriptions.last() else return
+  if amended.date() == previous.date() { return }
+  if amended.date() == last.date {
+    @awaits_ride = false
+  } else if previous.date() == last.date and @can_reopen(last) {
+    @awaits_ride = true
+  }
+}
+
+fn Rider.can_reopen(self, last: Prescription) -> Bool {
+  last.advice is :workout(_) and not @was_skipped and not @has_ride_on(last.date)
+}
+
+pub fn Rider.has_ride_on(self, date: Date) -> Bool {
+  claim result == any number in 1..@rides.size + 1 { @standing(number)?.date() == date }
+
+  for index, uploaded in @rides {
+    if standing_of(index + 1, uploaded, @amendments).date() == date { return true }
+  }
+
+  false
+}
+
+// Moving a ride onto the open workout's date closes it. Moving or voiding the only ride of the
+// latest workout's date opens it, unless it has been skipped. No other amendment does either.
+pub spec fn amends_open_workout(before: Rider, after: Rider, number: RideNumber) -> Bool {
+  last = before.prescriptions.last() else return after.awaits_ride == before.awaits_ride
+  was_on_its_date = before.standing(number)?.date() == last.date
+  is_on_its_date = after.standing(number)?.date() == last.date
+  after.awaits_ride
+    == if before.awaits_ride {
+      was_on_its_date or not is_on_its_date
+    } else {
+      last.advice is :workout(_)
+        and not before.was_skipped
+        and was_on_its_date
+        and not after.has_ride_on(last.date)
+    }
 }
 
 // Says that a day's workout won't be ridden, so there's no ride to wait for. It may be repeated.

@@ -191,6 +191,64 @@ test "a full history refuses a new ride, and still confirms a retry" {
   expect ann.rides.size == 50_000
 }
 
+// ## Corrections
+
+fn ridden(number: Int, stress: Stress) -> Standing { :ridden(Ride { date: day(number), stress }) }
+
+test "changing only a ride's stress doesn't close a workout, but moving it back does" {
+  var ann = rider_with_plan()
+  ann.record(1, Ride { date: monday, stress: 2 }, monday)
+  _ = ann.next(monday, 1)
+  ann.amend(1, ridden(0, 3), monday)
+  expect ann.open_workout() == monday
+
+  ann.amend(1, each(Standing.void, ridden(-1, 3)), monday)
+  expect ann.open_workout() == monday
+  ann.amend(1, ridden(0, 3), monday)
+  expect ann.open_workout() is none
+}
+
+test "a workout is open again only once no ride is left on its date" {
+  var ann = rider_with_plan()
+  _ = ann.next(monday, 0)
+  for number in [1, 2] { ann.record(number, Ride { date: monday, stress: 2 }, monday) }
+
+  ann.amend(1, :void, day(1))
+  ann.record(1, Ride { date: monday, stress: 2 }, day(1))
+  expect ann.open_workout() is none
+  ann.amend(2, ridden(1, 2), day(1))
+  expect ann.open_workout() == monday
+  ann.record(2, Ride { date: monday, stress: 2 }, day(1))
+  expect ann.open_workout() == monday
+}
+
+test "an earlier workout stays closed, and a rest day never opens" {
+  var ann = rider_with_plan()
+  if each(false, true) { ann.set_plan(:tue, :rest) }
+  for number in 0..2 {
+    _ = ann.next(day(number), 0)
+    ann.record(number + 1, Ride { date: day(number), stress: 2 }, day(number))
+  }
+
+  ann.amend(1, :void, day(1))
+  expect ann.open_workout() is none
+  ann.amend(2, :void, day(1))
+  expect (ann.open_workout() == day(1)) == (ann.plan[:tue] is :workout(_))
+  expect ann.awaits_ride == (ann.plan[:tue] is :workout(_))
+}
+
+test "skipping an earlier workout doesn't keep the latest one closed" {
+  var ann = rider_with_plan()
+  _ = ann.next(monday, 0)
+  ann.skip(monday)
+  _ = ann.next(day(1), 0)
+  ann.record(1, Ride { date: day(1), stress: 2 }, day(1))
+  ann.skip(monday)
+
+  ann.amend(1, :void, day(1))
+  expect ann.open_workout() == day(1)
+}
+
 // ## Riders who were saved before rides could be corrected
 
 fn saved_and_upgraded(subject: Rider) -> Rider {

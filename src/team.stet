@@ -140,6 +140,7 @@ pub fn Team.execute(edit self, command: Command) -> Reply fails Refusal {
       and carries_out(command, before, after, result)
       and adds_nothing_else(command.change, before, after)
       and tracks_open_workout(command.change, before, after)
+      and tracks_skip(command.change, before, after)
       and tracks_counted_rides(command.change, before, after)
       and corrects_nothing_else(command.change, before, after)
   }
@@ -268,11 +269,13 @@ spec fn adds_nothing_else(change: Change, before: Rider, after: Rider) -> Bool {
 }
 
 // A workout is open from when it's prescribed until a ride of its date is uploaded, or it's
-// skipped.
+// skipped. An amendment can close it too, or open it again.
 spec fn tracks_open_workout(change: Change, before: Rider, after: Rider) -> Bool {
   if after.prescriptions.size > before.prescriptions.size {
     return after.awaits_ride == (after.prescriptions.last()?.advice is some(:workout(_)))
   }
+
+  if change is :amend(number, _) { return rider.amends_open_workout(before, after, number) }
 
   is_closed = match change {
     :record(_, ride) => after.rides.size > before.rides.size and before.open_workout() == ride.date
@@ -281,6 +284,14 @@ spec fn tracks_open_workout(change: Change, before: Rider, after: Rider) -> Bool
   }
 
   after.awaits_ride == (before.awaits_ride and not is_closed)
+}
+
+// A skip of the latest prescription is remembered until there's a new one.
+spec fn tracks_skip(change: Change, before: Rider, after: Rider) -> Bool {
+  if after.prescriptions.size > before.prescriptions.size { return not after.was_skipped }
+
+  is_skipped = change is :skip(date) and before.prescriptions.last()?.date == date
+  after.was_skipped == (before.was_skipped or is_skipped)
 }
 
 // The highest count that a device has given is kept until it's corrected.
