@@ -52,8 +52,8 @@ fn owner_of(socket: net.Conn, token: Str, tokens: config.Tokens) -> Text fails R
 
 pub fn is_allowed(caller: Caller, request: Request) -> Bool {
   // Only a coach enrolls a rider, sets a cap or a plan, or corrects the records.
-  spec is_for_coaches =
-    request.action is :change(:enroll(_, _) | :set_cap(_) | :set_plan(_, _) | :amend(_, _))
+  spec is_for_coaches = request.action
+    is :change(:enroll(_, _) | :set_cap(_) | :set_plan(_, _) | :amend(_, _) | :set_baseline(_))
   claim if result and is_for_coaches { caller is :coach }
 
   // A rider reaches nobody else's records.
@@ -75,13 +75,14 @@ pub fn is_allowed(caller: Caller, request: Request) -> Bool {
 type Roles = coaches | the_rider | both
 
 table roles_for(action: Action) -> Roles {
-  :change(:enroll(_, _))   => :coaches
-  :change(:set_cap(_))     => :coaches
-  :change(:set_plan(_, _)) => :coaches
-  :change(:amend(_, _))    => :coaches
-  :change(:record(_, _))   => :both
-  :change(:skip(_))        => :both
-  :change(:recount(_))     => :both
-  :change(:next(_))        => :the_rider
-  :ask(_)                  => :both
+  :change(:enroll(_, _))    => :coaches
+  :change(:set_cap(_))      => :coaches
+  :change(:set_plan(_, _))  => :coaches
+  :change(:amend(_, _))     => :coaches
+  :change(:set_baseline(_)) => :coaches
+  :change(:record(_, _))    => :both
+  :change(:skip(_))         => :both
+  :change(:recount(_))      => :both
+  :change(:next(_))         => :the_rider
+  :ask(_)                   => :both
 }

@@ -437,6 +437,7 @@ test "nothing that's done for Ann changes Bob's records, or closes his workout" 
       ("ann", "RECOUNT ann 5", "OK"),
       ("coach", "CAP ann 1.1", "OK"),
       ("coach", "AMEND ann 1 void", "OK"),
+      ("coach", "BASELINE ann 2027-01-03 60 50", "OK"),
       ("coach", "PLAN ann mon rest", "OK"),
       ("coach", "ENROLL cy 2 10 10", "OK"),
     ] {
@@ -471,6 +472,8 @@ test "Bob gets the same replies whether or not Ann is enrolled, and whatever she
       "SKIP ann 2027-01-04",
       "RECOUNT ann 0",
       "AMEND ann 1 void",
+      "BASELINE ann 2027-01-03 60 50",
+      "BASELINE ann",
       "STATUS ann",
       "RIDES ann 1",
       "PRESCRIBED ann 2027-01-04",
@@ -1106,12 +1109,18 @@ test "a void ride adds no load, still counts as recorded, and can be brought bac
 
 test "a refused correction changes nothing, and holds nobody up" {
   with_two_days(() => {
+    sign_in("bob")
     send_all("ann", ["RIDE ann 1 2027-01-06 0"])
     for (connection, request, reply) in [
       ("ann", "AMEND ann 1 void", "ERR denied"),
+      ("ann", "BASELINE ann 2027-01-06 90 10", "ERR denied"),
+      ("bob", "BASELINE ann", "ERR denied"),
+      ("ann", "BASELINE ann", "ERR missing"),
       ("coach", "AMEND ann 2 2027-01-08 5", "ERR missing"),
       ("coach", "AMEND cat 1 void", "ERR missing"),
       ("coach", "AMEND ann 1 2027-01-08 5", "ERR future"),
+      ("coach", "BASELINE ann 2027-01-07 60 50", "ERR future"),
+      ("coach", "BASELINE cat 2027-01-06 60 50", "ERR missing"),
       ("coach", "AMEND ann 0 void", "ERR bad"),
       ("coach", "AMEND ann 1 2027-01-06 100001", "ERR bad"),
     ] {
@@ -1203,6 +1212,46 @@ test "a ride that was uploaded under a clock that was far ahead can be put right
   })
 }
 
+test "a baseline replaces the rides up to its date, and an earlier one brings them back" {
+  with_two_days(() => {
+    send_all("ann", ["RIDE ann 1 2027-01-04 80", "RIDE ann 2 2027-01-06 70"])
+    send_all("coach", ["BASELINE ann 2027-01-05 60 50"])
+    expect send("ann", "STATUS ann") == ann_status("2027-01-07", "fitness=58.80 fatigue=45.31", 2)
+    send_all("ann", ["RIDE ann 3 2027-01-05 200"])
+    expect send("ann", "STATUS ann") == ann_status("2027-01-07", "fitness=58.80 fatigue=45.31", 3)
+    send_all("coach", ["AMEND ann 3 2027-01-06 200"])
+    expect send("ann", "STATUS ann").contains(" fitness=63.45 fatigue=69.80 ")
+
+    send_all("coach", ["BASELINE ann 2027-01-03 60 50"])
+    if each(true, false) { send_sigterm() } else { power_loss() }
+    start_again()
+    expect send("ann", "STATUS ann").contains(" fitness=62.53 fatigue=67.25 ")
+    expect send("ann", "BASELINE ann") == "BASELINE 2027-01-03 60 50"
+  })
+}
+
+test "a workout is sent again just while it fits the baseline, which wakes the device" {
+  with_two_days(() => {
+    expect send("ann", "NEXT ann 0") == thursday_workout
+    send_all("coach", ["BASELINE ann 2027-01-06 42 90"])
+    expect send("ann", "NEXT ann 0") == "WAIT tomorrow"
+    send_all("coach", ["BASELINE ann 2027-01-06 90 10"])
+    expect receive("ann") == thursday_workout
+  })
+}
+
+test "the day after a baseline takes the place of an enrollment under a wrong clock" {
+  with_two_days(() => {
+    set_clock("2026-12-31T06:00:00Z")  // It's the Thursday before Ann was enrolled.
+    expect send("ann", "NEXT ann 0") == "WAIT tomorrow"
+    send_all("coach", ["BASELINE ann 2026-12-30 84 49"])
+    expect receive("ann") == "WORKOUT 2026-12-31 600 5 240 110 180 600 54"
+
+    move_clock(day * -1)
+    expect send("ann", "STATUS ann") == ann_status("2026-12-31", "fitness=82.00 fatigue=42.00", 0)
+  })
+}
+
 // ## Data from before rides could be corrected
 
 // That build wrote this snapshot on Thursday, 2027-01-07. Bob was enrolled at 0 and 0, and has
@@ -1272,5 +1321,16 @@ test "in old data, a workout that was ridden can be opened again, and one that w
     sign_in("cy")
     expect send("cy", "STATUS cy").contains(" fitness=42.00 fatigue=49.00 ")
     expect send("cy", "NEXT cy 1") == "WAIT tomorrow"
+  })
+}
+
+test "in old data, a ride and an enrollment that are ahead of the clock can be put right" {
+  with_old_data(() => {
+    set_clock("2027-01-05T06:00:00Z")
+    send_all("coach", ["AMEND bob 2 void"])
+    expect send("coach", "STATUS bob").starts_with("STATUS 2027-01-07 ")  // He was enrolled then.
+    send_all("coach", ["BASELINE bob 2027-01-04 42 49"])
+    expect send("coach", "STATUS bob")
+      == "STATUS 2027-01-05 fitness=41.00 fatigue=42.00 cap=1.30 rides=2"
   })
 }

@@ -4,7 +4,7 @@ must only panic explicitly
 import time { Date }
 import ./load { Cap, Load, Ratio, Stress }
 import ./refusal { Refusal }
-import ./rider { Obstacle, Prescription, Ride, RideNumber, Weekday }
+import ./rider { Baseline, Obstacle, Prescription, Ride, RideNumber, Weekday }
 import ./session { Intensity, Planned, PositiveSeconds, Repeats, Seconds, Session }
 import ./team { Change, ListedRide, Name, Question, Reply }
 
@@ -32,6 +32,7 @@ pub fn parse_request(line: [u8]) -> Request fails Refusal {
     "PLAN" => parse_plan(arguments)
     "RIDE" => parse_ride(arguments)
     "AMEND" => parse_amend(arguments)
+    "BASELINE" => parse_baseline(arguments)
     "SKIP" => parse_skip(arguments)
     "NEXT" => parse_next(arguments)
     "RECOUNT" => parse_recount(arguments)
@@ -97,6 +98,17 @@ fn parse_amend(arguments: [Str]) -> Action? {
   }
 }
 
+fn parse_baseline(arguments: [Str]) -> Action? {
+  if arguments.is_empty() { return :ask(:baseline) }
+
+  [date, fitness, fatigue] = arguments else return none
+  :change(:set_baseline(Baseline {
+    date: try Date.parse(date),
+    fitness: try parse_stress(fitness),
+    fatigue: try parse_stress(fatigue),
+  }))
+}
+
 fn parse_skip(arguments: [Str]) -> Action? {
   [date] = arguments else return none
   :change(:skip(try Date.parse(date)))
@@ -140,6 +152,7 @@ pub fn format_reply(reply: Reply) -> Text {
         "fitness={status.load.fitness.to_fixed(2)} fatigue={status.load.fatigue.to_fixed(2)}"
       "STATUS {status.date} {averages} cap={status.cap} rides={status.ride_count}"
     }
+    :baseline(given) => "BASELINE {given.date} {given.fitness} {given.fatigue}"
     :plan(:rest) => "PLAN rest"
     :plan(:workout(planned)) => "PLAN {format_session(planned.session)} {planned.minimum}"
     :rides(earlier_count, page) => {

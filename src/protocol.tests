@@ -37,6 +37,13 @@ test "an argument that's missing, malformed or out of range is refused" {
     "AMEND ann 1 2027-02-29 50",
     "AMEND ann 1 2027-01-04 100001",
     "AMEND ann 1 2027-01-04 50 50",
+    "BASELINE",
+    "BASELINE ann 2027-01-04 60",
+    "BASELINE ann 2027-02-29 60 50",
+    "BASELINE ann 2027-01-04 60.5 50",
+    "BASELINE ann 2027-01-04 60 -1",
+    "BASELINE ann 2027-01-04 100001 50",
+    "BASELINE ann 2027-01-04 60 50 40",
   )
   expect parse_request(line) fails :bad
 }
@@ -46,7 +53,7 @@ expect parse_request([0xff]) fails :unknown
 
 test "no line makes a parser panic" (line: List<u8>) {
   _ = parse_login(line)
-  prefix = each("", "PLAN ann mon ", "RIDE ann ", "CAP ann ", "AMEND ann ")
+  prefix = each("", "PLAN ann mon ", "RIDE ann ", "CAP ann ", "AMEND ann ", "BASELINE ann ")
   _ = parse_request(concat([prefix, line])) catch _ {}
 }
 
@@ -75,6 +82,11 @@ test "each word of a request reaches its own field" (
       :change(:amend(number, :ridden(Ride { date, stress: first }))),
     ),
     ("AMEND bob {number} void", :change(:amend(number, :void))),
+    (
+      "BASELINE bob 2027-02-03 {first} {second}",
+      :change(:set_baseline(Baseline { date, fitness: first, fatigue: second })),
+    ),
+    ("BASELINE bob", :ask(:baseline)),
     ("SKIP bob 2027-02-03", :change(:skip(date))),
     ("NEXT bob {finished_rides}", :change(:next(finished_rides))),
     ("RECOUNT bob {finished_rides}", :change(:recount(finished_rides))),
@@ -114,6 +126,7 @@ test "the values at each end of a range are accepted" {
     "ENROLL ann 100 100000 100000",
     "RIDE ann 1 2028-02-29 100000",
     "AMEND ann 1 2028-02-29 100000",
+    "BASELINE ann 0000-01-01 0 100000",
     "PLAN ann mon 0 1 1 1 0 0 1",
     "PLAN ann mon 0 1 86400 500 0 0 86400",
     "PLAN ann mon 0 1000 1 100 0 0 1",

@@ -7,8 +7,8 @@ pub type Refusal =
   | denied    // The caller may not do that.
   | bad       // An argument is missing, malformed or out of range.
   | exists    // A rider already has that name.
-  | missing   // There's no such rider or ride, or nothing for that day.
+  | missing   // There's no such rider, ride or baseline, or nothing for that day.
   | gap       // A ride with a lower number has to be uploaded first.
   | conflict  // A different ride already has that number.
-  | future    // The ride is dated after today.
+  | future    // The ride is dated after today, or the baseline isn't dated before today.
   | full      // There's no room for more.

@@ -33,8 +33,11 @@ pub fn Standing.date(self) -> Date? {
 
 pub type Amendments = Map<RideNumber, Standing>
 
+// A rider's load at the end of a date, in whole points.
+pub data Baseline { date: Date, fitness: Stress, fatigue: Stress }
+
 // The load that a rider's rides are added to.
-pub type Start = enrolled(load: Load, date: Date)
+pub type Start = enrolled(load: Load, date: Date) | baseline(Baseline)
 
 pub type Weekday = mon | tue | wed | thu | fri | sat | sun
 
@@ -87,8 +90,8 @@ pub type Rider {
   claim every method except [set_cap] { @cap == old @cap }
   claim every method except [set_plan] { identical(@plan, old @plan) }
 
-  // The starting load is never changed.
-  claim every method { identical(@start, old @start) }
+  // Only a baseline replaces the starting load.
+  claim every method except [set_baseline] { identical(@start, old @start) }
 
   // A first upload is never changed or removed, and only `amend` changes how a ride stands.
   claim every method except [amend] { identical(@amendments, old @amendments) }
@@ -97,7 +100,7 @@ pub type Rider {
   }
 
   // **Each ride counts once.** Nothing but a new ride or a correction changes the load.
-  claim every method except [amend] { counts_new_rides(old self, self) }
+  claim every method except [amend, set_baseline] { counts_new_rides(old self, self) }
 
 pub Rider is Bytes {
   is_saved = true
@@ -136,14 +139,17 @@ fn add_ride(edit total: Load, edit date: Date, ride: Ride) {
 // A correction works the load out afresh, since subtracting a spike would leave its rounding
 // errors.
 fn load_from(start: Start, rides: [Ride], amendments: Amendments) -> (Load, Date) {
-  claim identical(result, with_rides(start.opening(), rides, amendments))
+  claim identical(result, with_rides(start.opening(), rides, amendments, start))
 
   (starting_load, first_date) = start.opening()
   var total = starting_load, date = first_date
   for index, uploaded in rides {
-    invariant identical((total, date), with_rides(start.opening(), rides[..index], amendments))
+    invariant identical(
+      (total, date),
+      with_rides(start.opening(), rides[..index], amendments, start),
+    )
 
-    if standing_of(index + 1, uploaded, amendments) is :ridden(ride) {
+    if standing_of(index + 1, uploaded, amendments) is :ridden(ride) and not start.replaces(ride) {
       add_ride(edit total, edit date, ride)
     }
   }
@@ -153,22 +159,43 @@ fn load_from(start: Start, rides: [Ride], amendments: Amendments) -> (Load, Date
 
 // The first day that has a load, and that load before any ride is added.
 pub fn Start.opening(self) -> (Load, Date) {
+  claim match self {
+    :enrolled(starting_load, date) => identical(result, (starting_load, date))
+    :baseline(given) => result.1.day_number() == given.date.day_number() + 1
+      and identical(result.0.fitness, F64(given.fitness) * (41.0 / 42.0).powi(1))
+      and identical(result.0.fatigue, F64(given.fatigue) * (6.0 / 7.0).powi(1))
+  }
+
   match self {
     :enrolled(starting_load, date) => (starting_load, date)
+    :baseline(Baseline { date, fitness, fatigue }) => {
+      next_day = date.plus_days(1) else panic("a baseline is dated before the day it was set")
+      (Load { fitness: F64(fitness), fatigue: F64(fatigue) }.decayed(1), next_day)
+    }
   }
 }
 
-// What a load becomes when these rides are added to it, one at a time, as they now stand. It's the
-// load on the latest of their dates and its own. `decayed(0)` changes nothing, but the prover can't
-// see that.
-pub spec fn with_rides(start: (Load, Date), rides: [Ride], amendments: Amendments) -> (Load, Date) {
-  uploaded = rides.last() else return start
-  (earlier, date) = with_rides(start, rides[..rides.size - 1], amendments)
+// A baseline stands for the rides up to its date. A starting load stands for none that's uploaded.
+fn Start.replaces(self, ride: Ride) -> Bool { self is :baseline(given) and ride.date <= given.date }
+
+// What an opening load becomes when these rides are added to it, one at a time, as they now stand,
+// leaving out any that are void or that a baseline in `start` replaces. It's the load on the latest
+// of their dates and its own. `decayed(0)` changes nothing, but the prover can't see that.
+pub spec fn with_rides(
+  opening: (Load, Date),
+  rides: [Ride],
+  amendments: Amendments,
+  start: Start,
+) -> (Load, Date) {
+  uploaded = rides.last() else return opening
+  (earlier, date) = with_rides(opening, rides[..rides.size - 1], amendments, start)
   ride = match amendments.get(rides.size) {
     none => uploaded
     some(:ridden(amended)) => amended
     some(:void) => return (earlier, date)
   }
+
+  if start is :baseline(given) and ride.date <= given.date { return (earlier, date) }
 
   days_later = ride.date.day_number() - date.day_number()
   added = Load.of_ride(ride.stress)
@@ -180,15 +207,15 @@ pub spec fn with_rides(start: (Load, Date), rides: [Ride], amendments: Amendment
 }
 
 // Whether the load is this starting load, plus each ride that counts exactly once.
-pub spec fn Rider.has_load_from(self, start: (Load, Date)) -> Bool {
-  identical((@load, @load_date), with_rides(start, @rides, @amendments))
+pub spec fn Rider.has_load_from(self, opening: (Load, Date)) -> Bool {
+  identical((@load, @load_date), with_rides(opening, @rides, @amendments, @start))
 }
 
 // This says that whichever starting load explained the load still does. That needn't be `start`,
 // which is only right to within rounding for a rider who was upgraded.
 pub spec fn counts_new_rides(before: Rider, after: Rider) -> Bool {
-  every start: (Load, Date) {
-    not before.has_load_from(start) or after.has_load_from(start)
+  every opening: (Load, Date) {
+    not before.has_load_from(opening) or after.has_load_from(opening)
   }
 }
 
@@ -208,6 +235,22 @@ pub fn Rider.set_plan(edit self, weekday: Weekday, take day_plan: DayPlan) {
   }
 
   @plan[weekday] = day_plan
+}
+
+// Wholly replaces the starting load or the last baseline, whatever their dates.
+pub fn Rider.set_baseline(edit self, baseline: Baseline, today: Date) fails Refusal {
+  claim if baseline.date < today { succeeds } else { fails Refusal(:future) }
+  claim if fails { identical(self, old self) }
+  claim if succeeds {
+    identical(@start, :baseline(baseline)) and @has_load_from(@start.opening())
+  }
+
+  claim @rides == old @rides
+
+  if baseline.date >= today { fail Refusal.future }
+
+  @start = :baseline(baseline)
+  (@load, @load_date) = load_from(@start, @rides, @amendments)
 }
 
 // ## Rides
@@ -263,7 +306,7 @@ pub fn Rider.record(edit self, number: RideNumber, ride: Ride, today: Date) fail
   if ride.date > today { fail Refusal.future }
   if @rides.size >= max_rides { fail Refusal.full }
 
-  add_ride(edit @load, edit @load_date, ride)
+  if not @start.replaces(ride) { add_ride(edit @load, edit @load_date, ride) }
   @rides.push(ride)
   if @open_workout() == ride.date { @awaits_ride = false }
 }

@@ -249,6 +249,34 @@ test "skipping an earlier workout doesn't keep the latest one closed" {
   expect ann.open_workout() == day(1)
 }
 
+test "a baseline opens and closes nothing, and a ride that it replaces still does" {
+  var ann = rider_with_plan()
+  baseline = Baseline { date: monday, fitness: 42, fatigue: 49 }
+  _ = ann.next(monday, 0)
+  ann.set_baseline(baseline, day(1))
+  expect ann.open_workout() == monday
+
+  ann.record(1, Ride { date: monday, stress: 500 }, day(1))
+  ann.set_baseline(baseline, day(1))
+  expect ann.open_workout() is none
+  expect_near(ann.load_on(day(1)), Load { fitness: 41.0, fatigue: 42.0 })
+
+  ann.amend(1, :void, day(1))
+  expect ann.open_workout() == monday
+}
+
+test "a baseline can have any date in the calendar but its last" {
+  var ann = new_rider()
+  last_day = Date { year: 9999, month: 12, day: 31 }
+  baseline = Baseline { date: last_day, fitness: 42, fatigue: 49 }
+  expect ann.set_baseline(baseline, last_day) fails :future
+
+  ann.set_baseline(Baseline { ..baseline, date: last_day.with_day(30) }, last_day)
+  expect_near(ann.load_on(last_day), Load { fitness: 41.0, fatigue: 42.0 })
+  ann.set_baseline(Baseline { ..baseline, date: Date { year: 0, month: 1, day: 1 } }, monday)
+  expect ann.load_on(monday) == Load { fitness: 0.0, fatigue: 0.0 }
+}
+
 // ## Riders who were saved before rides could be corrected
 
 fn saved_and_upgraded(subject: Rider) -> Rider {
@@ -277,7 +305,7 @@ test "an upgrade keeps the load, and finds what's left of the starting load" (
   reopened = saved_and_upgraded(ann)
   expect Rider { ..reopened, start: ann.start } == ann
 
-  :enrolled(left, date) = reopened.start
+  :enrolled(left, date) = reopened.start else panic("old data has no baseline")
   expect date == ann.load_date and left.fitness >= 0.0 and left.fatigue >= 0.0
   expect_near(left, newcomer.load_on(date))
 }
@@ -292,4 +320,15 @@ test "an upgrade takes a workout as skipped just when it's closed and has no rid
 
   expect ann.was_skipped == is_skipped
   expect saved_and_upgraded(ann).was_skipped == (is_skipped and not is_ridden)
+}
+
+test "after an upgrade, a ride that was far ahead holds the rider up until there's a baseline too" {
+  var ann = rider_with_plan()
+  ann.record(1, Ride { date: day(400), stress: 90 }, day(400))
+  ann = saved_and_upgraded(ann)
+
+  ann.amend(1, :void, monday)
+  expect ann.next(monday, 1) == :wait(:tomorrow)
+  ann.set_baseline(Baseline { date: day(-1), fitness: 60, fatigue: 50 }, monday)
+  expect ann.next(monday, 1) == prescribed(0, :workout(hour))
 }

@@ -8,7 +8,9 @@ import time { Date }
 import server/state_machine
 import ./load { Cap, Load }
 import ./refusal { Refusal }
-import ./rider { Answer, DayPlan, Prescription, Ride, RideNumber, Rider, Standing, Weekday }
+import ./rider {
+  Answer, Baseline, DayPlan, Prescription, Ride, RideNumber, Rider, Standing, Weekday,
+}
 
 const max_riders = 1_000
 const rides_per_page = 100
@@ -29,6 +31,7 @@ pub type Change =
   | next(finished_rides: Size)
   | recount(finished_rides: Size)
   | amend(RideNumber, Standing)
+  | set_baseline(Baseline)
 
 pub data Command {
   rider: Name,
@@ -41,6 +44,7 @@ pub Command is Bytes
 
 pub type Question =
   | status
+  | baseline
   | plan(Weekday)
   | rides(first: RideNumber)
   | prescription(Date)
@@ -55,6 +59,7 @@ pub data ListedRide { uploaded: Ride, standing: Standing }
 pub type Reply =
   | ok
   | status(Status)
+  | baseline(Baseline)
   | plan(DayPlan)
   | rides(earlier_count: Size, page: List<ListedRide>)
   | prescription(Prescription)
@@ -85,7 +90,8 @@ pub fn Team.execute(edit self, command: Command) -> Reply fails Refusal {
     @riders.get(name) is some(after) and keeps_history(before, after)
   }
 
-  // A rider's load is always the one that they were enrolled with, plus each ride that counts once.
+  // A rider's load is always the one that they were enrolled with, or their latest baseline, plus
+  // each ride that counts once.
   claim if succeeds and command.change is :enroll(_, starting_load) {
     @riders.get(command.rider) is some(newcomer)
       and identical(newcomer.start, :enrolled(starting_load, command.today))
@@ -94,11 +100,13 @@ pub fn Team.execute(edit self, command: Command) -> Reply fails Refusal {
 
   claim every name, before in old @riders {
     @riders.get(name) is some(after)
-      and if succeeds and name == command.rider and command.change is :amend(_, _) {
-        after.has_load_from(after.start.opening())
-      } else {
-        rider.counts_new_rides(before, after)
-      }
+      and if succeeds
+          and name == command.rider
+          and command.change is :amend(_, _) | :set_baseline(_) {
+            after.has_load_from(after.start.opening())
+          } else {
+            rider.counts_new_rides(before, after)
+          }
   }
 
   // A cap changes only when it's set, and a weekday's plan only when that weekday's is set.
@@ -156,6 +164,7 @@ pub fn Team.execute(edit self, command: Command) -> Reply fails Refusal {
       fail reason
     }
     :amend(number, amended) => @rider_named(name).amend(number, amended, today)
+    :set_baseline(baseline) => @rider_named(name).set_baseline(baseline, today)
     :skip(date) => @rider_named(name).skip(date)
     :recount(finished_rides) => @rider_named(name).recount(finished_rides)
     :next(finished_rides) => return :next(@rider_named(name).next(today, finished_rides))
@@ -185,6 +194,10 @@ fn Team.answer(self, query: Query) -> Reply fails Refusal {
         cap: subject.cap,
         ride_count: subject.rides.size,
       })
+    }
+    :baseline => {
+      :baseline(given) = subject.start else fail Refusal.missing
+      :baseline(given)
     }
     :plan(weekday) => :plan(subject.plan.get(weekday) else fail Refusal.missing)
     :rides(first) => {
@@ -228,6 +241,7 @@ spec fn is_valid(command: Command, subject: Rider) -> Bool {
       or (number == subject.rides.size + 1 <= 50_000 and ride.date <= command.today)
     :amend(number, amended) =>
       number <= subject.rides.size and not (amended is :ridden(ride) and ride.date > command.today)
+    :set_baseline(baseline) => baseline.date < command.today
     :skip(date) =>
       subject.prescriptions.any(given => given.date == date and given.advice is :workout(_))
   }
@@ -244,6 +258,7 @@ spec fn carries_out(command: Command, before: Rider, after: Rider, reply: Reply)
       after.rides.get(number - 1) == ride and after.standing(number) == :ridden(ride)
     }
     :amend(number, amended) => after.standing(number) == amended
+    :set_baseline(baseline) => identical(after.start, :baseline(baseline))
     :skip(date) => after.open_workout() != date
     :recount(_) => rider.differs_only_in_count(before, after)
     :next(finished_rides) => reply is :next(answer)
@@ -303,10 +318,12 @@ spec fn tracks_counted_rides(change: Change, before: Rider, after: Rider) -> Boo
   }
 }
 
-// A ride stands as it did unless it's the one that's amended, and the start stays as it was.
+// A ride stands as it did unless it's the one that's amended, and only a baseline changes the
+// start.
 spec fn corrects_nothing_else(change: Change, before: Rider, after: Rider) -> Bool {
-  identical(after.start, before.start) and every number: RideNumber {
-    after.amendments.get(number) == before.amendments.get(number)
-      or (change is :amend(amended, _) and amended == number)
-  }
+  (identical(after.start, before.start) or change is :set_baseline(_))
+    and every number: RideNumber {
+      after.amendments.get(number) == before.amendments.get(number)
+        or (change is :amend(amended, _) and amended == number)
+    }
 }
