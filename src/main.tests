@@ -1252,6 +1252,50 @@ test "the day after a baseline takes the place of an enrollment under a wrong cl
   })
 }
 
+test "whatever fails, a confirmed correction is kept, and repeating it changes nothing" {
+  with_ann(() => {
+    send_all("ann", ["RIDE ann 1 2027-01-03 9500"])
+    (request, load) = each(
+      ("AMEND ann 1 2027-01-04 84", "fitness=44.00 fatigue=61.00"),
+      ("BASELINE ann 2027-01-03 42 49", "fitness=41.00 fatigue=42.00"),
+    )
+    reply = simulate(() => send("coach", request))
+
+    power_loss()
+    start([])
+    sign_in("coach-again")
+    corrected = ann_status("2027-01-04", load, 1)
+    if reply == "OK" { expect send("coach-again", "STATUS ann") == corrected }
+    send_all("coach-again", [request])
+    expect send("coach-again", "STATUS ann") == corrected
+  })
+}
+
+test "corrections that race with uploads all take effect, in any order" {
+  with_two_days(() => {
+    sign_in("coach-2")
+    send_all("ann", ["RIDE ann 1 2027-01-06 9500"])
+    requests = [
+      ("coach", "AMEND ann 1 2027-01-06 70"),
+      ("coach-2", "BASELINE ann 2027-01-05 60 50"),
+      ("ann", "RIDE ann 1 2027-01-06 9500"),
+      ("ann-phone", "RIDE ann 2 2027-01-04 80"),
+    ]
+    replies = simulate(only: [], () => tasks.map(requests, ((from, line)) => send(from, line)))
+    expect replies == ["OK", "OK", "OK", "OK"]
+    expect send("ann", "STATUS ann") == ann_status("2027-01-07", "fitness=58.80 fatigue=45.31", 2)
+  })
+}
+
+test "a correction leaves the count of finished rides alone" {
+  with_two_days(() => {
+    send_all("ann", ["RIDE ann 1 2027-01-06 0"])
+    expect send("ann-phone", "RIDE ann 3 2027-01-06 0") == "ERR gap"
+    send_all("coach", ["AMEND ann 1 void", "BASELINE ann 2027-01-06 60 50"])
+    expect send("ann", "NEXT ann 0") == "WAIT ride 2"
+  })
+}
+
 // ## Data from before rides could be corrected
 
 // That build wrote this snapshot on Thursday, 2027-01-07. Bob was enrolled at 0 and 0, and has

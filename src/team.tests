@@ -7,6 +7,7 @@ type DaysAgo = Int where 0 <= it <= 2
 type CapPercent = Int where 80 <= it <= 160
 type Unsent = Int where 0 <= it <= 1
 
+type RidesAgo = Int where 0 <= it <= 2
 type DayOfWeek = Int where 0 <= it <= 6
 type Work = Int where 200 <= it <= 900
 
@@ -20,6 +21,9 @@ type Step =
   | set_plan(DayOfWeek, Work?)
   | ask(Unsent)
   | recount(Unsent)
+  | amend(RidesAgo, (DaysAgo, Points)?)
+  | upload_as_amended
+  | set_baseline(DaysAgo, fitness: Points, fatigue: Points)  // It's counted back from yesterday.
 
 // Day 0 is a Monday.
 fn date_of(day: Int) -> Date {
@@ -42,21 +46,32 @@ type Model {
   cap_percent: Int = 130,
   plan: List<Int> = [600, 600, 600, 600, 600, 600, 0],  // Interval lengths, from Monday. 0 is rest.
   planned_rests: List<Int> = [],
-  rides: List<(Int, Int)> = [],  // Each has a day and its stress.
+  uploads: List<(Int, Int)> = [],     // Each has a day and its stress.
+  rides: List<(Int, Int)?> = [],      // The same rides as they now stand, or none if they're void.
+  baseline: (Int, Int, Int)? = none,  // A day, and the fitness and fatigue at its end.
+  skipped_days: List<Int> = [],
   works: Map<Int, Int> = Map(),  // Each prescribed day's interval length, which is 0 for a rest.
   open_days: List<Int> = [],
   counts: List<Int> = [],  // Every number of finished rides that's been given and still stands.
 }
 
+fn Model.stresses_on(self, day: Int) -> List<Int> {
+  @rides.filter_map(ride => if ride is some((on, stress)) and on == day { stress } else { none })
+}
+
 // Today's fitness and fatigue, after one more ride.
 fn Model.load_after(self, extra_stress: Int) -> (F64, F64) {
   var fitness = 0.0, fatigue = 0.0
-  for day in -2..=@today {
-    var stress = @rides.filter(ride => ride.0 == day).sum(ride => ride.1)
+  for day in -3..=@today {
+    var stress = @stresses_on(day).sum()
     if day == @today { stress += extra_stress }
     fitness += (F64(stress) - fitness) / 42.0
     fatigue += (F64(stress) - fatigue) / 7.0
-    if day == 0 {
+    if @baseline is some((on, given_fitness, given_fatigue)) {
+      if day == on {
+        (fitness, fatigue) = (F64(given_fitness), F64(given_fatigue))
+      }
+    } else if day == 0 {
       fitness += 41.3
       fatigue += 43.7
     }
@@ -68,6 +83,32 @@ fn Model.load_after(self, extra_stress: Int) -> (F64, F64) {
 fn Model.fits(self, work: Int) -> Bool {
   (fitness, fatigue) = @load_after(stress_with(work))
   fatigue * 100.0 <= fitness * F64(@cap_percent)
+}
+
+// A session that lands exactly on the cap may go either way. A baseline's whole points allow that.
+fn Model.may_tie(self) -> Bool {
+  if @baseline is none { return false }
+
+  for stress in stress_with(200)..=stress_with(900) {
+    (fitness, fatigue) = @load_after(stress)
+    if (fatigue * 100.0 - fitness * F64(@cap_percent)).abs() < 1e-9 { return true }
+  }
+
+  false
+}
+
+fn Model.amend(edit self, index: Int, figures: (Int, Int)?) {
+  latest = @works.keys().max()
+  had_ride = latest is some(day) and not @stresses_on(day).is_empty()
+  if figures is some((day, _)) and @rides[index]?.0 != day {
+    @open_days.retain(open => open != day)
+  }
+
+  @rides[index] = figures
+
+  if latest is some(day) and @works[day] > 0 and not @skipped_days.has(day) {
+    if had_ride and @stresses_on(day).is_empty() { @open_days.push_unique(day) }
+  }
 }
 
 fn Model.ask(edit self, finished_rides: Int) -> Answer {
@@ -118,7 +159,7 @@ fn Team.send_plan(edit self, model: Model, day_of_week: Int) {
 }
 
 fn Team.send_last_ride(edit self, model: Model) {
-  (day, stress) = model.rides.last() else return
+  (day, stress) = model.uploads.last() else return
   _ = @send(model, :record(model.rides.size, Ride { date: date_of(day), stress }))
 }
 
@@ -147,6 +188,7 @@ fn take_step(edit team: Team, edit model: Model, step: Step) {
     :sleep => model.today += 1
     :upload(days_ago, stress) => {
       day = model.today - days_ago
+      model.uploads.push((day, stress))
       model.rides.push((day, stress))
       model.open_days.retain(open => open != day)
       team.send_last_ride(model)
@@ -163,6 +205,7 @@ fn take_step(edit team: Team, edit model: Model, step: Step) {
       day = model.today - days_ago
       model.open_days.retain(open => open != day)
       if model.works.get(day) is some(work) and work > 0 {
+        model.skipped_days.push(day)
         _ = team.send(model, :skip(date_of(day)))
       } else {
         expect team.send(model, :skip(date_of(day))) fails :missing
@@ -181,7 +224,32 @@ fn take_step(edit team: Team, edit model: Model, step: Step) {
       model.counts = [finished_rides]
       _ = team.send(model, :recount(finished_rides))
     }
+    :amend(rides_ago, given) => {
+      number = max(model.rides.size - rides_ago, 1)
+      figures = given.map(((days_ago, stress)) => (model.today - days_ago, Int(stress)))
+      amended: Standing = match figures {
+        some((day, stress)) => :ridden(Ride { date: date_of(day), stress })
+        none => :void
+      }
+
+      if model.rides.is_empty() {
+        expect team.send(model, :amend(number, amended)) fails :missing
+      } else {
+        model.amend(number - 1, figures)
+        _ = team.send(model, :amend(number, amended))
+      }
+    }
+    :upload_as_amended => if model.rides.last() is some(some((day, stress))) {
+      _ = team.send(model, :record(model.rides.size, Ride { date: date_of(day), stress }))
+    }
+    :set_baseline(days_ago, fitness, fatigue) => {
+      day = model.today - 1 - days_ago
+      model.baseline = (day, fitness, fatigue)
+      _ = team.send(model, :set_baseline(Baseline { date: date_of(day), fitness, fatigue }))
+    }
     :ask(unsent) => {
+      if model.may_tie() { return }
+
       finished_rides = model.rides.size + unsent
       expect team.send(model, :next(finished_rides)) == :next(model.ask(finished_rides))
     }
@@ -215,11 +283,32 @@ test "two riders on one team each get their own model's answers and load" (days:
 
       if model.open_days.first() is some(day) and day < model.today {
         model.open_days.clear()
+        model.skipped_days.push(day)
         _ = team.send(model, :skip(date_of(day)))
       }
 
       for step in [Step.ask(0), :sleep] { take_step(edit team, edit model, step) }
     }
+  }
+}
+
+// These steps crowd around one workout, which steps of every kind seldom close and open again.
+type WorkoutStep = ask | upload(Unsent) | amend(RidesAgo, Unsent?) | skip(Unsent) | sleep
+
+test "a workout is open just when the model's is" (steps: List<WorkoutStep>) {
+  var model = Model { name: "ann" }
+  var team = team_of([model])
+  for step in [WorkoutStep.ask] + steps {
+    take_step(edit team, edit model, match step {
+      :ask => :ask(0)
+      :upload(days_ago) => :upload(days_ago, 3)
+      :amend(rides_ago, none) => :amend(rides_ago, none)
+      :amend(rides_ago, some(days_ago)) => :amend(rides_ago, (days_ago, 5))
+      :skip(days_ago) => :skip(days_ago)
+      :sleep => :sleep
+    })
+
+    expect team.riders["ann"].open_workout() == model.open_days.first().map(day => date_of(day))
   }
 }
 
