@@ -18,6 +18,7 @@ FEW_FILES = 1_024  # With this many open files, the server has no room for the w
 NOW = datetime.datetime.now(datetime.timezone.utc)
 ZONE = f"Etc/GMT{NOW.hour - 12:+d}"
 TODAY = NOW.date()
+YESTERDAY = TODAY - datetime.timedelta(days=1)
 WEEKDAY = ["mon", "tue", "wed", "thu", "fri", "sat", "sun"][TODAY.weekday()]
 
 # The longest session that a plan may have. Scaling it down this far is the slowest sizing.
@@ -125,6 +126,27 @@ def check_records(name):
     expect(device.ask("x" * 513), "ERR long")
 
 
+def correct_history(name):
+    """Each correction goes through all of the rider's rides."""
+    coach = Client("coach")
+    expect(coach.ask(f"BASELINE {name} 0000-01-01 100000 100000"), "OK")
+    for number in range(RIDES - 99, RIDES + 1):
+        expect(coach.ask(f"AMEND {name} {number} {TODAY} 100000"), "OK")
+        expect(coach.ask(f"AMEND {name} {number} void"), "OK")
+    expect(coach.ask(f"AMEND {name} {RIDES + 1} void"), "ERR missing")
+    expect(coach.ask(f"BASELINE {name} {YESTERDAY} 42 49"), "OK")
+
+
+def check_corrections(name):
+    device = Client(name)
+    status = f"STATUS {TODAY} fitness=42.00 fatigue=48.00 cap=1.30 rides={RIDES}"
+    expect(device.ask(f"STATUS {name}"), status)
+    expect(device.ask(f"BASELINE {name}"), f"BASELINE {YESTERDAY} 42 49")
+    expect(device.ask(f"RIDES {name} {RIDES - 99}"), "RIDES 100")
+    for number in range(RIDES - 99, RIDES + 1):
+        expect(device.receive(), f"{number} void was 2000-01-01 100000")
+
+
 def flood_as_one_rider(name, other):
     """The rider tries for more connections than the server has files, and never closes one."""
     devices = [Client(name) for _ in range(16)]
@@ -167,6 +189,15 @@ with running_server():
 for _ in range(2):
     with running_server() as server:
         check_records(RIDERS[0])
+        server.terminate()
+        expect(server.wait(30), 0)
+
+with running_server():
+    correct_history(RIDERS[0])
+
+for _ in range(2):
+    with running_server() as server:
+        check_corrections(RIDERS[0])
         server.terminate()
         expect(server.wait(30), 0)
 
