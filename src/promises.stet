@@ -44,6 +44,30 @@ pub fn rider_changes_no_settings(
   )
 }
 
+// Whatever a rider sends, even a first upload again, nobody's starting load or baseline
+// changes, and every ride that was recorded stands as it did.
+pub fn rider_corrects_nothing(
+  edit state: Team,
+  sender: Name,
+  request: Request,
+  today: Date,
+) -> ProofOnly<Bool> fails nothing {
+  claim result
+
+  spec earlier = state.riders
+  _ = serve_rider(edit state, sender, request, today)
+  proof_only(
+    every name,
+    before in earlier {
+      state.riders.get(name) is some(after)
+        and identical(after.start, before.start)
+        and every number in 1..before.rides.size + 1 {
+          after.standing(number) == before.standing(number)
+        }
+    },
+  )
+}
+
 // Take two teams that have the same records for the sender, or none, and differ in any other way.
 // The sender gets the same reply or refusal from both, and still has the same records in both, so
 // no later request can tell them apart either.

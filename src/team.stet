@@ -202,17 +202,23 @@ fn Team.answer(self, query: Query) -> Reply fails Refusal {
     :plan(weekday) => :plan(subject.plan.get(weekday) else fail Refusal.missing)
     :rides(first) => {
       earlier_count = min(first - 1, subject.rides.size)
-      var page = List<ListedRide>()
-      for index, uploaded in subject.rides[earlier_count..].first_items(rides_per_page) {
-        standing = subject.standing(earlier_count + index + 1) else panic("that ride is recorded")
-        page.push(ListedRide { uploaded, standing })
-      }
-
-      :rides(earlier_count, page)
+      :rides(earlier_count, page_of_rides(subject, earlier_count))
     }
     :prescription(date) => :prescription(subject.prescription_on(date) else fail Refusal.missing)
     :preview_next(finished_rides) => :next(subject.answer(query.today, finished_rides))
   }
+}
+
+fn page_of_rides(subject: Rider, earlier_count: Size) -> List<ListedRide> {
+  proved require earlier_count <= subject.rides.size
+
+  var page = List<ListedRide>()
+  for index, uploaded in subject.rides[earlier_count..].first_items(rides_per_page) {
+    standing = subject.standing(earlier_count + index + 1) else panic("that ride is recorded")
+    page.push(ListedRide { uploaded, standing })
+  }
+
+  page
 }
 
 fn Team.rider_named(self, name: Name) -> edit Rider fails Refusal {
