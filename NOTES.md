@@ -20,7 +20,7 @@ There are none.
 - The coach sets a minimum length for each planned session, and it counts the whole session.
 - A session that would land exactly on the cap may be refused.
 - The coach gives a new rider a starting fitness and fatigue, since with no fitness no session would ever fit. That load stands for rides that won't be uploaded. A ride from before the enrollment is accepted, and adds to it.
-- A baseline replaces the starting load, any earlier-set baseline, and every ride dated on or before it, whenever uploaded. Those rides add nothing, but still open and close workouts.
+- A baseline replaces the starting load or the last baseline, and every ride dated on or before it, whenever uploaded. Those rides add nothing, but still open and close workouts.
 - The server waits for a missing ride on either of two signs. One is that any of the rider's devices has told of it (rule 4). The other is an open workout, which stays open until a ride of its date is uploaded, a ride is moved onto its date, or it's skipped. A ride that shows neither sign isn't waited for.
 - Any ride of a workout's date that's uploaded after it was prescribed closes it, however small. So after a 2-point commute, the workout's own ride is waited for only if a device tells of it.
 - Moving a ride onto the open workout's date, from another date or from void, closes it. Changing only a ride's stress doesn't.
@@ -39,4 +39,4 @@ There are none.
 - After months without a ride, fitness can be too low for any planned session to fit. The coach then sets a baseline, raises the cap or lowers the minimum, or the rider uploads rides of their own.
 - A rider's 16 connections are counted by name, whichever tokens they use, and whether or not the rider is enrolled.
 - A connection that isn't waiting is closed after a minute of silence.
-- There's room for 1,000 riders, with 50,000 rides each, which takes about 3 GB of memory. A name has up to 64 bytes, a cap is from 0.01 to 100, and a ride's stress, a starting load or a baseline is a whole number up to 100,000. A session has up to 1,000 repeats at up to 500%, and must last from its own minimum to 24 hours.
+- There's room for 1,000 riders, with 50,000 rides each, which takes about 3 GB of memory, and more for each ride that's amended. A name has up to 64 bytes, a cap is from 0.01 to 100, and a ride's stress, a starting load or a baseline is a whole number up to 100,000. A session has up to 1,000 repeats at up to 500%, and must last from its own minimum to 24 hours.

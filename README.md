@@ -11,7 +11,7 @@ Build it with `stet build`. Give each person a token of at least 16 random bytes
 
 `--zone` sets the team's calendar, and is UTC by default. Tokens are read at startup. Nothing is encrypted, so put a VPN or a TLS proxy in front of a server on the Internet. Stop it with SIGTERM before you change builds.
 
-**Keep the server's clock right.** A clock that's set far ahead holds up every rider who is prescribed for meanwhile, until that date really comes, and nothing undoes it. The same goes for a rider who is enrolled meanwhile, or uploads a ride of that date.
+**Keep the server's clock right.** A clock that's set far ahead holds up every rider who is prescribed for meanwhile, until that date really comes, and nothing undoes it. It also holds up a rider who uploads a ride of that date, until the coach amends it, and one who is enrolled or given a baseline meanwhile, until the coach sets a baseline under the right clock.
 
 Here a coach enrolls Ann and plans her Thursdays, and on a Thursday her device asks. Her intervals are cut from 240 seconds to 218.
 
@@ -45,11 +45,14 @@ A rider may have 16 signed-in connections at once, waiting or not, and a further
 | `PLAN rider weekday SESSION minimum` or `PLAN rider weekday rest` | coach | `OK`. A weekday is `mon` to `sun` |
 | `NEXT rider finished_rides` | rider | Any number of `WAIT` lines, and then `WORKOUT date SESSION stress`, `REST date planned` or `REST date cap` |
 | `RIDE rider number date stress` | both | `OK`. Rides are numbered from 1, in the order of upload |
+| `AMEND rider number date stress` or `AMEND rider number void` | coach | `OK`. It replaces a recorded ride's figures, or says that it never happened |
+| `BASELINE rider date fitness fatigue` | coach | `OK`. The two loads are those at the end of that date, which must be before today |
 | `SKIP rider date` | both | `OK`. That day's workout wasn't ridden |
 | `RECOUNT rider finished_rides` | both | `OK`. It replaces the count that the server kept, if a device gave a wrong one |
 | `STATUS rider` | both | `STATUS date fitness=… fatigue=… cap=… rides=…` |
 | `PLAN rider weekday` | both | `PLAN SESSION minimum` or `PLAN rest` |
-| `RIDES rider first_number` | both | `RIDES n`, and then n lines of `number date stress`, 100 at most |
+| `BASELINE rider` | both | `BASELINE date fitness fatigue`, or `ERR missing` if none was set |
+| `RIDES rider first_number` | both | `RIDES n`, and then n lines of `number date stress` or `number void`, 100 at most. A line ends with ` was date stress` if the ride differs from its first upload |
 | `PRESCRIBED rider date` | both | `PRESCRIBED`, followed by that day's `WORKOUT …` or `REST …` |
 
 SESSION is six numbers: `warm_up repeats work intensity recovery cool_down`. Intensity is a percentage of threshold power, and times are in seconds. The minimum is for the whole session.
@@ -59,13 +62,24 @@ SESSION is six numbers: `warm_up repeats work intensity recovery cool_down`. Int
 | Line | It waits for |
 |-|-|
 | `WAIT ride n` | that ride's upload, or a `RECOUNT` if another request counted it by mistake |
-| `WAIT workout date` | a ride of that date, or a `SKIP` |
+| `WAIT workout date` | a ride of that date, uploaded or moved there, or a `SKIP` |
 | `WAIT plan` | the coach to plan today's weekday |
 | `WAIT tomorrow` | the next day, since today's workout was ridden or skipped, or no longer fits |
 
 A waiting connection runs no other request, so upload on a second one, or hang up and ask again. A device should also hang up before a new ride, which its waiting request didn't count.
 
 A refusal is `ERR word`, and changes nothing but that count. src/refusal.stet explains the words, apart from `long` (a line over 512 bytes) and `down` (the server couldn't save or read, and a change may or may not have been made). The connection closes after `token`, `busy`, `unknown`, `long` and `down`. It's safe to repeat a request whose reply was lost.
+
+## Corrections
+A ride can be amended any number of times. A void ride adds no load, but keeps its number and still counts as recorded. A repeated `RIDE` gets `OK` if it matches the first upload or the ride as it now stands, and never undoes a correction.
+
+A baseline replaces the starting load or the last baseline, and every ride dated on or before it, whenever uploaded. Later rides add to it.
+
+Neither changes a prescription or the count of finished rides. Moving a ride onto the open workout's date closes that workout. Moving or voiding the last ride of the latest prescription's date opens it again, if it's a workout that has never been skipped.
+
+**Data from before corrections** opens with the same loads, and an earlier build can't open it afterward. That build didn't save the starting load, the date of enrollment or the skips, so:
+- A rider counts as enrolled on the date of their latest ride, if that's after their real enrollment, with what was left of their starting load by then. That gives the same loads from that date on. But if that ride was dated ahead by a wrong clock, amending it isn't enough, and the rider waits until the coach sets a baseline too.
+- The latest workout counts as skipped just when it's closed and no ride has its date. So one that was both ridden and skipped can open again, and then needs another `SKIP`.
 
 ## The model
 Each day, fitness moves 1/42 of the way toward that day's total stress, and fatigue 1/7. A session's stress is 100 × hours × intensity², rounded up, with everything but the work counted at 50%. It fits if fatigue ÷ fitness, with that stress added to today's load, is at most the cap.
@@ -78,19 +92,20 @@ The proofs hold for every state of the records and every parsed request, and tak
 - A session's length is the sum of its parts. Its stress is never underestimated, and is over by less than a point.
 - A newly sized workout is the one planned for that date's weekday, with its intervals as long as the cap allows, and is never empty or under its minimum. The cap causes a rest day only if no length of interval would do.
 - A rider never has two prescriptions for one date. A device that asks again, with no ride missing, gets the same one, unless it's a workout that's closed or no longer fits. On a full disk, even that gets `ERR down`.
-- Nothing is prescribed while a ride that any of the rider's devices has told of is missing, or an earlier day's workout is open. A device tells of one by a count, or by an upload that's refused with `gap` or `future`. Only a `RECOUNT` takes a count back. A workout stays open until a ride of its date is uploaded, or it's skipped. With nothing outstanding, a new day that has a plan is prescribed without a wait.
+- Nothing is prescribed while a ride that any of the rider's devices has told of is missing, or an earlier day's workout is open. A device tells of one by a count, or by an upload that's refused with `gap` or `future`. Only a `RECOUNT` takes a count back. A workout stays open until a ride of its date is uploaded, a ride is moved onto its date, or it's skipped. It opens again just when it's the latest prescription, hasn't been skipped, and an amendment moves or voids the last ride of its date. With nothing outstanding, a new day that has a plan is prescribed without a wait.
 
 **Records** (src/load.stet, src/rider.stet and src/team.stet)
-- A rider's load is their starting load plus each recorded ride exactly once, each decayed by powers of 41/42 and 6/7 for the days since. Nothing else changes it. The proof follows the float operations, so their accuracy is only tested, against a day-by-day average.
-- A recorded ride or prescription is never changed or removed. Uploading a ride again changes nothing, and nor does a refused command, except that a rider's own `gap` or `future` raises their count to that ride's number, if it was lower.
-- A command for one rider leaves every other rider as they were. A cap changes only by `CAP`, and a weekday's plan only by a `PLAN` for that weekday.
+- A rider's load is their starting load or latest baseline, plus each ride exactly once as it now stands, leaving out those that are void or that the baseline replaces. Each is decayed by powers of 41/42 and 6/7 for the days since. Nothing else changes it, so a corrected figure leaves no trace. The proof follows the float operations, so their accuracy is only tested, against a day-by-day average, and so is that a load is never negative.
+- A rider from older data keeps their load and their other records exactly as they were saved. Working out their starting load and their skip is only tested.
+- A first upload or a prescription is never changed or removed. Uploading a ride again changes nothing, even after an amendment, and nor does a refused command, except that a rider's own upload that gets `gap` or `future` raises their count to that ride's number, if it was lower.
+- A command for one rider leaves every other rider as they were. A cap changes only by `CAP`, a weekday's plan only by a `PLAN` for that weekday, a recorded ride only by an `AMEND` of that ride, and the starting load or baseline only by `BASELINE`. Neither correction changes the count of finished rides.
 - The rules accept every valid command, up to 1,000 riders and 50,000 rides each, and it does what it says. The server can still refuse one that it can't save.
 
 **Who may do what** (src/access.stet, src/talk.stet, src/main.stet and src/promises.stet)
 - A caller is a coach only by a coach's token, and otherwise is the rider who owns the token. Comparing tokens is left to Stet's library.
-- A coach may do anything but `NEXT`. A rider may do anything with their own records but enroll or set a cap or a plan, and nothing with anyone else's.
+- A coach may do anything but `NEXT`. A rider may do anything with their own records but enroll, amend, or set a cap, a plan or a baseline, and nothing with anyone else's.
 - Every request is checked before it reaches the records. A denied one reads and changes nothing, and always gets the same refusal. An allowed one reaches only the rider that it names.
-- Nothing that a rider sends changes a cap or a plan, even their own, and no reply or refusal from the rules depends on another rider's records. That's proved of a short copy of how a request is handled, without the engine and the waiting. It doesn't cover timing, or `ERR down` when the team has filled the disk or the memory.
+- Nothing that a rider sends changes a cap, a plan, a recorded ride, a starting load or a baseline, even their own, and no reply or refusal from the rules depends on another rider's records. That's proved of a short copy of how a request is handled, without the engine and the waiting. It doesn't cover timing, or `ERR down` when the team has filled the disk or the memory.
 - A change is confirmed, a prescription is sent, and a device is first told to wait, only after the engine has run the command, which it saves first. Each confirmed change but a prescription is then announced to the rider's waiting devices.
 
 **Connections** (src/places.stet and src/talk.stet)
@@ -99,13 +114,14 @@ The proofs hold for every state of the records and every parsed request, and tak
 
 ## What's only tested
 - That a rider who gets a place is let in, and that each way for a connection to end frees its own place.
-- Parsing requests and printing replies, and what `STATUS`, `PLAN`, `RIDES` and `PRESCRIBED` show.
+- Parsing requests and printing replies, and what `STATUS`, `PLAN`, `BASELINE`, `RIDES` and `PRESCRIBED` show.
 - Reading the tokens at startup, and finding today's date in the team's time zone.
 - That an announcement, or a new day, wakes a waiting device, and which reason a `WAIT` or an `ERR` gives, apart from an upload's `gap` and `future`.
+- That repeating a correction changes nothing, and that an earlier build's snapshot opens.
 - That main gives the engine these rules, and that confirmed changes and the counts of refused uploads survive a crash, a power failure or a new build.
 - Requests that race, a full disk, and the limits on a connection.
 - That a full server closes a new client, and has room again after a hang-up.
 
 Two riders are also compared with a plain model, and test/run.py has 1,000 devices wait on the built server at once. It also floods that server as one rider, and fills it with many.
 
-The ranges of a request's numbers are checked at run time, as it's parsed. Saved records are checked as they're loaded, for one prescription a day and for those ranges, apart from a load and a session's whole length.
+The ranges of a request's numbers are checked at run time, as it's parsed. Saved records are checked as they're loaded, for one prescription a day, for amendments only of recorded rides, and for those ranges, apart from a load and a session's whole length.

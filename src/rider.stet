@@ -83,7 +83,7 @@ pub type Rider {
   claim every method except [next, record, amend, skip] { @awaits_ride == old @awaits_ride }
   claim every method except [next, skip] { @was_skipped == old @was_skipped }
 
-  // Only a device's word or a correction changes the count of finished rides.
+  // Only a device's word or a recount changes the count of finished rides.
   claim every method except [next, raise_count, recount] { @counted_rides == old @counted_rides }
 
   // Only the coach's settings change the cap and the plan.
