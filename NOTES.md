@@ -13,12 +13,17 @@ There are none.
 7. I never have more than 16 signed-in connections, and I'm never refused for that limit while I have fewer.
 8. My load is always my starting load or latest baseline, plus each ride that counts, once, as it now stands. A corrected figure leaves no trace in it beyond rounding, and it's never negative.
 9. Only a coach corrects my records. What I first uploaded is never lost, and uploading it again never undoes a correction.
+10. A step changes nothing about my prescription but the length of intervals that had to be shortened anyway, and the stress that follows from it.
+11. A plan without a step is never rounded: my intervals are as long as the cap allows, to the second.
 
 ## Other rules
 - Every coach may manage every rider.
 - The calendar day is the team's, in one time zone that the operator chooses.
 - The coach sets a minimum length for each planned session, and it counts the whole session.
 - A session that would land exactly on the cap may be refused.
+- A planned session may have a step, from 1 second to its `work`. It belongs to that weekday's plan, so a new plan replaces or removes it. A session that fits whole is sent as planned, even if its `work` isn't a multiple.
+- Shortened intervals are rounded down to a multiple of the step, even when the multiple above is nearer, since that one would break the cap (rule 1) or be longer than planned.
+- If no multiple of the step both fits and meets the minimum, the intervals keep the length that they'd have without a step (rules 2 and 10).
 - The coach gives a new rider a starting fitness and fatigue, since with no fitness no session would ever fit. That load stands for rides that won't be uploaded. A ride from before the enrollment is accepted, and adds to it.
 - A baseline replaces the starting load or the last baseline, and every ride dated on or before it, whenever uploaded. Those rides add nothing, but still open and close workouts.
 - The server waits for a missing ride on either of two signs. One is that any of the rider's devices has told of it (rule 4). The other is an open workout, which stays open until a ride of its date is uploaded, a ride is moved onto its date, or it's skipped. A ride that shows neither sign isn't waited for.
