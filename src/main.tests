@@ -1311,9 +1311,11 @@ const old_snapshot: List<Str> = [
   "AisI+twZWVHBfkGGaWD4iavhaeoR7en8GG4Y2hi0GVgCBRlYAgoKMjE4NDIxMzQ5NiAxIAo=",
 ]
 
+fn with_old_data(scenario: fn()) { with_snapshot(old_snapshot, scenario) }
+
 // "coach" and "ann" are signed in.
-fn with_old_data(scenario: fn()) {
-  snapshot = codec.from_base64(old_snapshot.join("")) else panic("that's base64")
+fn with_snapshot(base64_lines: [Str], scenario: fn()) {
+  snapshot = codec.from_base64(base64_lines.join("")) else panic("that's base64")
   emptied = "\n{"-".repeat(62)}\n"
   files: List<(Str, [u8])> = [
     ("data/state_machine.0", emptied.bytes),
@@ -1376,5 +1378,58 @@ test "in old data, a ride and an enrollment that are ahead of the clock can be p
     send_all("coach", ["BASELINE bob 2027-01-04 42 49"])
     expect send("coach", "STATUS bob")
       == "STATUS 2027-01-05 fitness=41.00 fatigue=42.00 cap=1.30 rides=2"
+  })
+}
+
+// ## Steps
+
+const intervals_plan = "600 5 240 110 180 600 2400"
+
+test "a step belongs to one weekday's plan, and a new plan replaces or removes it" {
+  with_two_days(() => {
+    for ending in [" step 30", " step 1", ""] {
+      send_all("coach", ["PLAN ann thu {intervals_plan}{ending}"])
+      if each(true, false) { kill() } else { send_sigterm() }
+      start_again()
+      expect send("ann", "PLAN ann thu") == "PLAN {intervals_plan}{ending}"
+      expect send("ann", "PLAN ann fri") == "PLAN {intervals_plan}"
+    }
+
+    expect send("ann", "NEXT ann 0") == thursday_workout
+  })
+}
+
+test "a step that's malformed, too long or a rider's own leaves the plan as it was" {
+  with_two_days(() => {
+    send_all("coach", ["PLAN ann thu {intervals_plan} step 240"])
+    for ending in ["step 0", "step 241", "step", "30", "step 30 30"] {
+      expect send("coach", "PLAN ann thu {intervals_plan} {ending}") == "ERR bad"
+    }
+
+    expect send("coach", "PLAN ann thu rest step 30") == "ERR bad"
+    expect send("ann", "PLAN ann thu {intervals_plan} step 30") == "ERR denied"
+    expect send("ann", "PLAN ann thu") == "PLAN {intervals_plan} step 240"
+  })
+}
+
+// The last build without steps wrote this on Thursday, 2027-01-07. Ann was enrolled at 42 and 49,
+// and given that day's plan.
+const snapshot_before_steps: List<Str> = [
+  "CgoKCgoKCgoKCgoKCgoKCgoKCgoKCgoKCgoKCgoKCgoKCgoKCgoKCgoKCgoKCjE1NTE2NTc1NDIgIzIgMjMzCgoy",
+  "Mjk0NDk2MzcyIDAgU4ErtmJDYW5ujAAAp0XPVwBZ9GFvb9lwBYd8nDav7r+B0AJgGIIZWVHCj92CfQIHmOIAAAAA",
+  "AABFQOIAAAAAAIBIQBlZUQBiwOI8wX5BgqiPdrGGaWD4iavhaeoR7en8GG4Y8Bi0GVgCBRlYAhlgCWAAAIJ9AgeY",
+  "4gAAAAAAAEVA4gAAAAAAgEhAYAoKMjE4NDIxMzQ5NiAxIAo=",
+]
+
+test "a plan from before steps opens with none, and is sized as it was" {
+  with_snapshot(snapshot_before_steps, () => {
+    expect send("ann", "PLAN ann thu") == "PLAN {intervals_plan}"
+    expect send("ann", "NEXT ann 0") == thursday_workout
+  })
+}
+
+test "a plan from before corrections has no step either" {
+  with_old_data(() => {
+    expect send("ann", "PLAN ann thu") == "PLAN {intervals_plan}"
   })
 }

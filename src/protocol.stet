@@ -71,7 +71,13 @@ fn parse_plan(arguments: [Str]) -> Action? {
 }
 
 fn parse_planned(words: [Str]) -> Planned? {
-  [warm_up, repeats, work, intensity, recovery, cool_down, minimum] = words else return none
+  [warm_up, repeats, work, intensity, recovery, cool_down, minimum, ..] = words else return none
+  step: PositiveSeconds? = match words[7..] {
+    [] => none
+    ["step", seconds] => try PositiveSeconds.of(try seconds.parse_digits(10))
+    else => return none
+  }
+
   requested = Session {
     warm_up: try Seconds.of(try warm_up.parse_digits(10)),
     repeats: try Repeats.of(try repeats.parse_digits(10)),
@@ -81,7 +87,7 @@ fn parse_planned(words: [Str]) -> Planned? {
     cool_down: try Seconds.of(try cool_down.parse_digits(10)),
   }
 
-  Planned.checked(requested, try PositiveSeconds.of(try minimum.parse_digits(10)))
+  Planned.checked(requested, try PositiveSeconds.of(try minimum.parse_digits(10)), step)
 }
 
 fn parse_ride(arguments: [Str]) -> Action? {
@@ -154,7 +160,7 @@ pub fn format_reply(reply: Reply) -> Text {
     }
     :baseline(given) => "BASELINE {given.date} {given.fitness} {given.fatigue}"
     :plan(:rest) => "PLAN rest"
-    :plan(:workout(planned)) => "PLAN {format_session(planned.session)} {planned.minimum}"
+    :plan(:workout(planned)) => "PLAN {format_planned(planned)}"
     :rides(earlier_count, page) => {
       var listing = "RIDES {page.size}"
       for index, listed in page {
@@ -167,6 +173,11 @@ pub fn format_reply(reply: Reply) -> Text {
     :next(:prescribed(prescription)) => format_prescription(prescription)
     :next(:wait(obstacle)) => format_obstacle(obstacle)
   }
+}
+
+fn format_planned(planned: Planned) -> Text {
+  words = "{format_session(planned.session)} {planned.minimum}"
+  if planned.step is some(seconds) { "{words} step {seconds}" } else { words }
 }
 
 fn format_ride(listed: ListedRide) -> Text {

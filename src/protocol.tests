@@ -20,6 +20,14 @@ test "an argument that's missing, malformed or out of range is refused" {
     "PLAN ann mon 0 1001 1 100 0 0 1",
     "PLAN ann mon 0 1 60 501 0 0 1",
     "PLAN ann mon 0 1 60 0 0 0 1",
+    "PLAN ann mon 600 5 240 110 180 600 step 30",
+    "PLAN ann mon 600 5 240 110 180 600 3121 step 30",
+    "PLAN ann mon 600 5 240 110 180 600 2400 STEP 30",
+    "PLAN ann mon 600 5 240 110 180 600 2400 step -30",
+    "PLAN ann mon 600 5 240 110 180 600 2400 step 7.5",
+    "PLAN ann mon 600 5 240 110 180 600 2400 step 99999999999999999999",
+    "PLAN ann mon 600 5 240 110 180 600 2400 step 30 step 30",
+    "PLAN ann mon step 30",
     "NEXT ann",
     "NEXT ann -1",
     "RECOUNT ann",
@@ -119,6 +127,22 @@ test "a session is read and sent in the order that README.md gives" (
   expect format_reply(:next(:prescribed(workout))) == "WORKOUT 2027-02-03 {words} {given.stress()}"
 }
 
+test "a step is read and shown just when it's no longer than the work" (
+  work: PositiveSeconds,
+  step: PositiveSeconds,
+) {
+  words = "0 1 {work} 100 0 0 1 step {step}"
+  given = Session { warm_up: 0, repeats: 1, work, intensity: 100, recovery: 0, cool_down: 0 }
+  planned = Planned { session: given, minimum: 1, step }
+  if step <= work {
+    expect parse_request("PLAN ann sat {words}").action
+      == :change(:set_plan(:sat, :workout(planned)))
+    expect format_reply(:plan(:workout(planned))) == "PLAN {words}"
+  } else {
+    expect parse_request("PLAN ann sat {words}") fails :bad
+  }
+}
+
 test "the values at each end of a range are accepted" {
   line = each(
     "STATUS {"a".repeat(64)}",
@@ -130,6 +154,8 @@ test "the values at each end of a range are accepted" {
     "PLAN ann mon 0 1 1 1 0 0 1",
     "PLAN ann mon 0 1 86400 500 0 0 86400",
     "PLAN ann mon 0 1000 1 100 0 0 1",
+    "PLAN ann mon 0 1 1 1 0 0 1 step 1",
+    "PLAN ann mon 0 1 86400 500 0 0 86400 step 86400",
   )
   expect parse_request(line) succeeds
 }

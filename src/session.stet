@@ -24,7 +24,11 @@ pub data Session {
 }
 
 // What a coach asks for. The minimum is for the whole session's length.
-pub data Planned { session: Session, minimum: PositiveSeconds }
+pub data Planned {
+  session: Session,
+  minimum: PositiveSeconds,
+  step: PositiveSeconds? = none,  // What shortened intervals should be a multiple of.
+}
 
 // A stretch of a session that's ridden at one intensity.
 pub spec data Part { seconds: Int, percent: Int }
@@ -87,12 +91,25 @@ pub fn Session.with_work(self, work: PositiveSeconds) -> Session {
   Session { ..self, work }
 }
 
-// Returns none unless the session fits in a day, and meets its own minimum.
-pub fn Planned.checked(session: Session, minimum: PositiveSeconds) -> Planned? {
-  claim (result is not none) == (minimum <= session.length() <= 24 * 3_600)
-  claim if result is some(planned) { planned.session == session and planned.minimum == minimum }
+// Returns none unless the session fits in a day and meets its own minimum, and any step fits in one
+// of its intervals.
+pub fn Planned.checked(
+  session: Session,
+  minimum: PositiveSeconds,
+  step: PositiveSeconds? = none,
+) -> Planned? {
+  spec is_step_valid = if step is some(seconds) { 1 <= seconds <= session.work } else { true }
+  claim (result is not none) == (minimum <= session.length() <= 24 * 3_600 and is_step_valid)
+  claim if result is some(planned) {
+    planned.session == session and planned.minimum == minimum and planned.step == step
+  }
 
-  if minimum <= session.length() <= seconds_per_day { Planned { session, minimum } } else { none }
+  if step is some(seconds) and seconds > session.work { return none }
+  if minimum <= session.length() <= seconds_per_day {
+    Planned { session, minimum, step }
+  } else {
+    none
+  }
 }
 
 // Shortens the intervals as little as possible. Returns none if no session is both long enough and
