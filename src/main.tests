@@ -1384,6 +1384,7 @@ test "in old data, a ride and an enrollment that are ahead of the clock can be p
 // ## Steps
 
 const intervals_plan = "600 5 240 110 180 600 2400"
+const rounded_workout = "WORKOUT 2027-01-07 600 5 210 110 180 600 49"
 
 test "a step belongs to one weekday's plan, and a new plan replaces or removes it" {
   with_two_days(() => {
@@ -1396,6 +1397,59 @@ test "a step belongs to one weekday's plan, and a new plan replaces or removes i
     }
 
     expect send("ann", "NEXT ann 0") == thursday_workout
+  })
+}
+
+test "a rounded workout follows a restart, and outlasts the step's removal" {
+  with_two_days(() => {
+    send_all("coach", ["PLAN ann thu {intervals_plan} step 30"])
+    kill()
+    start_again()
+    expect send("ann", "NEXT ann 0") == rounded_workout
+
+    send_all("coach", ["PLAN ann thu {intervals_plan}"])
+    expect send("ann", "NEXT ann 0") == rounded_workout
+    expect send("ann", "PRESCRIBED ann 2027-01-07") == "PRESCRIBED {rounded_workout}"
+  })
+}
+
+test "a step doesn't round a prescription that was already made" {
+  with_two_days(() => {
+    expect send("ann", "NEXT ann 0") == thursday_workout
+    send_all("coach", ["PLAN ann thu {intervals_plan} step 30"])
+    expect send("ann", "NEXT ann 0") == thursday_workout
+  })
+}
+
+test "a length that's already a multiple is kept, and a tie goes to the shorter" {
+  with_two_days(() => {
+    (step, work) = each((1, 218), (2, 218), (4, 216))
+    send_all("coach", ["PLAN ann thu {intervals_plan} step {step}"])
+    expect send("ann", "NEXT ann 0") == "WORKOUT 2027-01-07 600 5 {work} 110 180 600 50"
+  })
+}
+
+test "a long block is rounded, and a session that fits whole isn't" {
+  with_server(() => {
+    (load, plan, sent) = each(
+      ("45 45", "900 1 10800 72 0 600 3600 step 300", "900 1 7500 72 0 600 119"),
+      ("45 45", "900 1 10800 72 0 600 3600", "900 1 7609 72 0 600 120"),
+      ("60 50", "600 5 250 110 180 600 2400 step 60", "600 5 250 110 180 600 56"),
+    )
+    set_clock("2027-01-07T06:00:00Z")
+    for connection in ["coach", "bob"] { sign_in(connection) }
+    send_all("coach", ["ENROLL bob 1.3 {load}", "PLAN bob thu {plan}"])
+    expect send("bob", "NEXT bob 0") == "WORKOUT 2027-01-07 {sent}"
+  })
+}
+
+test "a rounded workout counts the last ride, which can still call for a rest" {
+  with_two_days(() => {
+    (stress, reply) =
+      each((10, "WORKOUT 2027-01-07 600 5 160 110 180 600 41"), (1_000, "REST 2027-01-07 cap"))
+    send_all("coach", ["PLAN ann thu {intervals_plan} step 20"])
+    send_all("ann", ["RIDE ann 1 2027-01-06 {stress}"])
+    expect send("ann", "NEXT ann 1") == reply
   })
 }
 

@@ -112,8 +112,8 @@ pub fn Planned.checked(
   }
 }
 
-// Shortens the intervals as little as possible. Returns none if no session is both long enough and
-// within the cap.
+// Shortens the intervals as little as possible, and then rounds them down to a multiple of any
+// step, if one would do. Returns none if no session is both long enough and within the cap.
 pub fn Planned.sized_for(self, today_load: Load, cap: Cap) -> Session? {
   // Only the intervals' length changes, and it never grows.
   claim if result is some(sized) {
@@ -125,16 +125,67 @@ pub fn Planned.sized_for(self, today_load: Load, cap: Cap) -> Session? {
     today_load.has_room_for(sized.stress(), cap) and sized.length() >= @minimum
   }
 
-  // **No needless rest.** If any scaling would do, the rider gets that one or a longer one.
+  // A session that fits whole is sent as planned.
+  spec fits_whole = @would_do(@session.work, today_load, cap)
+  claim if fits_whole { result == @session }
+
+  // **Round where it can be.** Otherwise it's the longest multiple of the step that would do.
+  claim if not fits_whole and @step is some(step) {
+    every work in 1..=@session.work {
+      if work % step == 0 and @would_do(work, today_load, cap) {
+        result is some(sized) and sized.work % step == 0 and sized.work >= work
+      }
+    }
+  }
+
+  // **No needless rest.** If any scaling would do, the rider gets that one or a longer one, unless
+  // it's rounded to a step.
   claim every work in 1..=@session.work {
-    scaled = @session.with_work(work)
-    if scaled.length() >= @minimum and today_load.has_room_for(scaled.stress(), cap) {
-      result is some(sized) and sized.work >= work
+    if @would_do(work, today_load, cap) {
+      result is some(sized)
+        and (sized.work >= work or (@step is some(step) and sized.work % step == 0))
+    }
+  }
+
+  longest = try @longest_multiple(1, @session.work, today_load, cap)
+  step = @step else return longest
+  if longest == @session { return longest }
+
+  // Rounding up is never a choice, since nothing longer would do.
+  @longest_multiple(step, longest.work, today_load, cap) else longest
+}
+
+// Whether intervals of this length make a session that's long enough and within the cap.
+pub spec fn Planned.would_do(self, work: PositiveSeconds, today_load: Load, cap: Cap) -> Bool {
+  scaled = @session.with_work(work)
+  scaled.length() >= @minimum and today_load.has_room_for(scaled.stress(), cap)
+}
+
+// The longest session that would do, of those whose work is a multiple of `step`, up to `most`.
+fn Planned.longest_multiple(
+  self,
+  step: PositiveSeconds,
+  most: PositiveSeconds,
+  today_load: Load,
+  cap: Cap,
+) -> Session? {
+  claim if result is some(found) {
+    found == @session.with_work(found.work)
+      and found.work <= most
+      and found.work % step == 0
+      and @would_do(found.work, today_load, cap)
+  }
+
+  claim every work in 1..=most {
+    if work % step == 0 and @would_do(work, today_load, cap) {
+      result is some(found) and found.work >= work
     }
   }
 
   // This isn't a binary search, because a longer ride can also lower a ratio that's above 6.
-  for work in reverse 1..@session.work + 1 {
+  for work in reverse 1..most + 1 {
+    if work % step != 0 { continue }
+
     candidate = @session.with_work(work)
     if candidate.length() >= @minimum and today_load.has_room_for(candidate.stress(), cap) {
       return candidate

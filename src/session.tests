@@ -83,3 +83,30 @@ test "a session may reach the cap, and may be exactly the minimum length" {
     == steady.with_work(1_512)
   expect Planned { session: steady, minimum: 1_513 }.sized_for(today_load, 1.5) is none
 }
+
+// ## Steps
+
+// At a cap of 1.3, this leaves room for intervals of 218 seconds.
+const tired = Load { fitness: 42.0, fatigue: 49.0 }
+
+test "intervals are rounded down, even when the multiple above is nearer" {
+  (step, work) = each((20, 200), (60, 180), (73, 146), (109, 218), (218, 218))
+  expect Planned { ..planned, step }.sized_for(tired, 1.3) == intervals.with_work(work)
+}
+
+test "intervals aren't rounded to below the minimum, and that's no reason to rest" {
+  // Intervals of 210 seconds make a session of 2,970, and those of 218 one of 3,010.
+  (minimum, work) = each((2_970, 210), (2_971, 218), (3_010, 218))
+  expect Planned { ..planned, minimum, step: 30 }.sized_for(tired, 1.3) == intervals.with_work(work)
+  expect Planned { ..planned, minimum: 3_011, step: 30 }.sized_for(tired, 1.3) is none
+}
+
+test "intervals that are shorter than the step aren't rounded to nothing" {
+  stepped = Planned { ..planned, minimum: 1, step: each(219, 240) }
+  expect stepped.sized_for(tired, 1.3) == intervals.with_work(218)
+}
+
+test "a whole session isn't rounded, even where a longer one would lower the ratio" {
+  stepped = Planned { ..planned, step: 70 }
+  expect stepped.sized_for(Load { fitness: 1.0, fatigue: 8.0 }, 7) == intervals
+}
