@@ -194,3 +194,27 @@ fn Planned.longest_multiple(
 
   none
 }
+
+// Compares what a rider gets from a plan that has a step with what they'd get without it.
+pub proof fn step_only_rounds(plan: Planned, step: PositiveSeconds, today_load: Load, cap: Cap) {
+  spec plain = Planned { ..plan, step: none }.sized_for(today_load, cap)
+  spec stepped = Planned { ..plan, step }.sized_for(today_load, cap)
+
+  // It never causes a rest day or prevents one, and never touches a whole session.
+  claim (stepped is none) == (plain is none)
+  claim if plain == plan.session { stepped == plain }
+
+  // Only the intervals' length can differ, and only to be a multiple of the step.
+  claim if plain is some(exact) and stepped is some(sent) {
+    sent == exact.with_work(sent.work) and (sent == exact or sent.work % step == 0)
+  }
+
+  // No other multiple that would do is nearer, or as near and shorter.
+  claim if plain is some(exact) and stepped is some(sent) {
+    every work in 1..=plan.session.work {
+      if work != sent.work and work % step == 0 and plan.would_do(work, today_load, cap) {
+        ((sent.work - exact.work).abs(), sent.work) < ((work - exact.work).abs(), work)
+      }
+    }
+  }
+}
