@@ -1453,6 +1453,32 @@ test "a rounded workout counts the last ride, which can still call for a rest" {
   })
 }
 
+test "whatever fails, a step that was confirmed is kept, and the workout follows the plan" {
+  with_two_days(() => {
+    reply = simulate(() => send("coach", "PLAN ann thu {intervals_plan} step 30"))
+
+    power_loss()
+    start([])
+    sign_in("ann-again")
+    seen = (send("ann-again", "PLAN ann thu"), send("ann-again", "NEXT ann 0"))
+    expect seen == ("PLAN {intervals_plan} step 30", rounded_workout)
+      or (seen == ("PLAN {intervals_plan}", thursday_workout) and reply != "OK")
+  })
+}
+
+test "two devices that race with a new step get the same workout" {
+  with_two_days(() => {
+    requests: List<(Str, Text)> = [
+      ("ann", "NEXT ann 0"),
+      ("coach", "PLAN ann thu {intervals_plan} step 30"),
+      ("ann-phone", "NEXT ann 0"),
+    ]
+    replies = simulate(only: [], () => tasks.map(requests, ((from, line)) => send(from, line)))
+    expect replies[0] == thursday_workout or replies[0] == rounded_workout
+    expect replies[1] == "OK" and replies[2] == replies[0]
+  })
+}
+
 test "a step that's malformed, too long or a rider's own leaves the plan as it was" {
   with_two_days(() => {
     send_all("coach", ["PLAN ann thu {intervals_plan} step 240"])

@@ -10,6 +10,7 @@ type Unsent = Int where 0 <= it <= 1
 type RidesAgo = Int where 0 <= it <= 2
 type DayOfWeek = Int where 0 <= it <= 6
 type Work = Int where 200 <= it <= 900
+type PlanStep = Int where 1 <= it <= 900
 
 type Step =
   | sleep
@@ -18,7 +19,8 @@ type Step =
   | upload_ahead(is_from_rider: Bool, skipped: Unsent)  // It's dated tomorrow if it skips no ride.
   | skip(DaysAgo)
   | set_cap(CapPercent)
-  | set_plan(DayOfWeek, Work?)
+  // A step that's too long stands for one of the whole work.
+  | set_plan(DayOfWeek, Work?, PlanStep?)
   | ask(Unsent)
   | recount(Unsent)
   | amend(RidesAgo, (DaysAgo, Points)?)
@@ -45,6 +47,7 @@ type Model {
   today: Int = 0,
   cap_percent: Int = 130,
   plan: List<Int> = [600, 600, 600, 600, 600, 600, 0],  // Interval lengths, from Monday. 0 is rest.
+  plan_steps: List<PlanStep?> = [none, 30, none, 140, none, 450, none],
   planned_rests: List<Int> = [],
   uploads: List<(Int, Int)> = [],     // Each has a day and its stress.
   rides: List<(Int, Int)?> = [],      // The same rides as they now stand, or none if they're void.
@@ -97,6 +100,17 @@ fn Model.may_tie(self) -> Bool {
   false
 }
 
+// The multiple of today's step that's nearest to a shortened length, of all that make a session.
+fn Model.rounded(self, shortened: Int) -> Int {
+  step = @plan_steps[@today % 7] else return shortened
+  var choices = List<Int>()
+  for work in 200..=@plan[@today % 7] {
+    if work % step == 0 and @fits(work) { choices.push(work) }
+  }
+
+  choices.min_by(work => ((work - shortened).abs(), work)) else shortened
+}
+
 fn Model.amend(edit self, index: Int, figures: (Int, Int)?) {
   latest = @works.keys().max()
   had_ride = latest is some(day) and not @stresses_on(day).is_empty()
@@ -125,6 +139,7 @@ fn Model.ask(edit self, finished_rides: Int) -> Answer {
       longest = if longest == 200 { 0 } else { longest - 1 }
     }
 
+    if 0 < longest < @plan[@today % 7] { longest = @rounded(longest) }
     @works[@today] = longest
     if longest > 0 { @open_days.push(@today) }
   }
@@ -152,7 +167,8 @@ fn Team.send_plan(edit self, model: Model, day_of_week: Int) {
   day_plan: DayPlan = if work == 0 {
     :rest
   } else {
-    :workout(Planned { session: session_with(work), minimum: 1_800 })
+    step = model.plan_steps[day_of_week]
+    :workout(Planned { session: session_with(work), minimum: 1_800, step })
   }
 
   _ = @send(model, :set_plan(weekdays[day_of_week], day_plan))
@@ -215,8 +231,9 @@ fn take_step(edit team: Team, edit model: Model, step: Step) {
       model.cap_percent = percent
       _ = team.send(model, :set_cap(load.Ratio.units(percent)))
     }
-    :set_plan(day_of_week, work) => {
+    :set_plan(day_of_week, work, seconds) => {
       model.plan[day_of_week] = work else 0
+      model.plan_steps[day_of_week] = seconds.map(given => min(given, work else given))
       team.send_plan(model, day_of_week)
     }
     :recount(unsent) => {
@@ -309,6 +326,15 @@ test "a workout is open just when the model's is" (steps: List<WorkoutStep>) {
     })
 
     expect team.riders["ann"].open_workout() == model.open_days.first().map(day => date_of(day))
+  }
+}
+
+// The cap decides whether Monday's session is sent whole, shortened or not at all.
+test "a shortened workout is rounded as the model's is" (step: PlanStep, percent: CapPercent) {
+  var model = Model { name: "ann" }
+  var team = team_of([model])
+  for next in [Step.set_plan(0, 900, step), :set_cap(percent), :ask(0)] {
+    take_step(edit team, edit model, next)
   }
 }
 

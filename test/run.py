@@ -6,6 +6,7 @@ import os
 import resource
 import socket
 import subprocess
+import tempfile
 from concurrent.futures import ThreadPoolExecutor
 
 PORT = int(os.environ["PORT"])
@@ -31,12 +32,12 @@ def token_of(name):
 
 
 @contextlib.contextmanager
-def running_server(max_files=None):
+def running_server(max_files=None, data="data"):
     def limit_files():
         if max_files:
             resource.setrlimit(resource.RLIMIT_NOFILE, (max_files, max_files))
 
-    command = [os.environ["PROGRAM"], "--listen", f"127.0.0.1:{PORT}", "--zone", ZONE]
+    command = [os.environ["PROGRAM"], "--listen", f"127.0.0.1:{PORT}", "--zone", ZONE, "--data", data]
     tokens = {
         "COACH_TOKENS": f"coach:{token_of('coach')}",
         "RIDER_TOKENS": ",".join(f"{name}:{token_of(name)}" for name in RIDERS),
@@ -147,6 +148,15 @@ def check_corrections(name):
         expect(device.receive(), f"{number} void was 2000-01-01 100000")
 
 
+def round_longest_session(name, step, work):
+    """This starting load leaves room for 3,312 seconds."""
+    coach = Client("coach")
+    expect(coach.ask(f"ENROLL {name} 1.3 51 56"), "OK")
+    expect(coach.ask(f"PLAN {name} {WEEKDAY} {PLAN} step {step}"), "OK")
+    expect(coach.ask(f"PLAN {name} {WEEKDAY}"), f"PLAN {PLAN} step {step}")
+    expect(Client(name).ask(f"NEXT {name} 0"), f"WORKOUT {TODAY} 0 1 {work} 100 0 0 92")
+
+
 def flood_as_one_rider(name, other):
     """The rider tries for more connections than the server has files, and never closes one."""
     devices = [Client(name) for _ in range(16)]
@@ -179,6 +189,11 @@ def fill_server():
 
 _, most_files = resource.getrlimit(resource.RLIMIT_NOFILE)
 resource.setrlimit(resource.RLIMIT_NOFILE, (most_files, most_files))
+
+with tempfile.TemporaryDirectory() as folder, running_server(data=folder):
+    round_longest_session(RIDERS[0], step=1, work=3_312)
+    round_longest_session(RIDERS[1], step=300, work=3_300)
+    round_longest_session(RIDERS[2], step=86_400, work=3_312)
 
 with running_server():
     fill_team()
