@@ -42,7 +42,7 @@ A rider may have 16 signed-in connections at once, waiting or not, and a further
 |-|-|-|
 | `ENROLL rider cap fitness fatigue` | coach | `OK`. The two loads are today's, in whole points |
 | `CAP rider cap` | coach | `OK` |
-| `PLAN rider weekday SESSION minimum` or `PLAN rider weekday rest` | coach | `OK`. A weekday is `mon` to `sun` |
+| `PLAN rider weekday SESSION minimum` or `PLAN rider weekday rest` | coach | `OK`. A weekday is `mon` to `sun`. The minimum may be followed by `step seconds` |
 | `NEXT rider finished_rides` | rider | Any number of `WAIT` lines, and then `WORKOUT date SESSION stress`, `REST date planned` or `REST date cap` |
 | `RIDE rider number date stress` | both | `OK`. Rides are numbered from 1, in the order of upload |
 | `AMEND rider number date stress` or `AMEND rider number void` | coach | `OK`. It replaces a recorded ride's figures, or says that it never happened |
@@ -50,7 +50,7 @@ A rider may have 16 signed-in connections at once, waiting or not, and a further
 | `SKIP rider date` | both | `OK`. That day's workout wasn't ridden |
 | `RECOUNT rider finished_rides` | both | `OK`. It replaces the count that the server kept, if a device gave a wrong one |
 | `STATUS rider` | both | `STATUS date fitness=… fatigue=… cap=… rides=…` |
-| `PLAN rider weekday` | both | `PLAN SESSION minimum` or `PLAN rest` |
+| `PLAN rider weekday` | both | `PLAN SESSION minimum`, with `step seconds` if it has a step, or `PLAN rest` |
 | `BASELINE rider` | both | `BASELINE date fitness fatigue`, or `ERR missing` if none was set |
 | `RIDES rider first_number` | both | `RIDES n`, and then n lines of `number date stress` or `number void`, 100 at most. A line ends with ` was date stress` if the ride differs from its first upload |
 | `PRESCRIBED rider date` | both | `PRESCRIBED`, followed by that day's `WORKOUT …` or `REST …` |
@@ -69,6 +69,13 @@ SESSION is six numbers: `warm_up repeats work intensity recovery cool_down`. Int
 A waiting connection runs no other request, so upload on a second one, or hang up and ask again. A device should also hang up before a new ride, which its waiting request didn't count.
 
 A refusal is `ERR word`, and changes nothing but that count. src/refusal.stet explains the words, apart from `long` (a line over 512 bytes) and `down` (the server couldn't save or read, and a change may or may not have been made). The connection closes after `token`, `busy`, `unknown`, `long` and `down`. It's safe to repeat a request whose reply was lost.
+
+## Round lengths
+A plan that ends with `step seconds` has its shortened intervals rounded down to a multiple of that step, which is from 1 to the session's `work`. With `PLAN ann thu 600 5 240 110 180 600 2400 step 30`, Ann's 218 seconds become 210, and the stress is that of the session as sent. They're never rounded up, since a longer interval wouldn't fit under the cap.
+
+If every multiple that fits would leave the session under its minimum, or none fits, the intervals are as long as they'd be without a step. A session that fits whole is sent as planned. A new `PLAN` for the weekday replaces or removes the step, but doesn't change a prescription that was already made.
+
+**Data from before steps** opens with none in its plans. An earlier build can't open it afterward, even if no step has been set.
 
 ## Corrections
 A ride can be amended any number of times. A void ride adds no load, but keeps its number and still counts as recorded. A repeated `RIDE` gets `OK` if it matches the first upload or the ride as it now stands, and never undoes a correction.
@@ -90,7 +97,8 @@ The proofs hold for every state of the records and every parsed request, and tak
 **Workouts** (src/session.stet and src/rider.stet)
 - A workout that `NEXT` gives to a device, for the first time or again, keeps the ratio within the cap, by the rider's load for that day. The comparison is in 64-bit floats, so a session that would land exactly on the cap may count as over it.
 - A session's length is the sum of its parts. Its stress is never underestimated, and is over by less than a point.
-- A newly sized workout is the one planned for that date's weekday, with its intervals as long as the cap allows, and is never empty or under its minimum. The cap causes a rest day only if no length of interval would do.
+- A newly sized workout is the one planned for that date's weekday, and is never empty or under its minimum. It's whole if that fits, and without a step its intervals are as long as the cap allows. The cap causes a rest day only if no length of interval would do.
+- With a step, shortened intervals are the multiple of it that's nearest to their length without one, of those that fit, meet the minimum and are no longer than planned. If there's none, they keep that length. A step changes nothing else about the session, and never causes or prevents a rest day.
 - A rider never has two prescriptions for one date. A device that asks again, with no ride missing, gets the same one, unless it's a workout that's closed or no longer fits. On a full disk, even that gets `ERR down`.
 - Nothing is prescribed while a ride that any of the rider's devices has told of is missing, or an earlier day's workout is open. A device tells of one by a count, or by an upload that's refused with `gap` or `future`. Only a `RECOUNT` takes a count back. A workout stays open until a ride of its date is uploaded, a ride is moved onto its date, or it's skipped. It opens again just when it's the latest prescription, hasn't been skipped, and an amendment moves or voids the last ride of its date. With nothing outstanding, a new day that has a plan is prescribed without a wait.
 
@@ -117,11 +125,11 @@ The proofs hold for every state of the records and every parsed request, and tak
 - Parsing requests and printing replies, and what `STATUS`, `PLAN`, `BASELINE`, `RIDES` and `PRESCRIBED` show.
 - Reading the tokens at startup, and finding today's date in the team's time zone.
 - That an announcement, or a new day, wakes a waiting device, and which reason a `WAIT` or an `ERR` gives, apart from an upload's `gap` and `future`.
-- That repeating a correction changes nothing, and that an earlier build's snapshot opens.
+- That repeating a correction changes nothing, and that an earlier build's snapshot opens, with no steps in its plans.
 - That main gives the engine these rules, and that confirmed changes and the counts of refused uploads survive a crash, a power failure or a new build.
 - Requests that race, a full disk, and the limits on a connection.
 - That a full server closes a new client, and has room again after a hang-up.
 
 Two riders are also compared with a plain model, and test/run.py has 1,000 devices wait on the built server at once. It also floods that server as one rider, and fills it with many.
 
-The ranges of a request's numbers are checked at run time, as it's parsed. Saved records are checked as they're loaded, for one prescription a day, for amendments only of recorded rides, and for those ranges, apart from a load and a session's whole length.
+The ranges of a request's numbers are checked at run time, as it's parsed. Saved records are checked as they're loaded, for one prescription a day, for amendments only of recorded rides, and for those ranges, apart from a load, a session's whole length, and whether a step is longer than its `work`.
