@@ -92,20 +92,22 @@ Neither changes a prescription or the count of finished rides. Moving a ride ont
 Each day, fitness moves 1/42 of the way toward that day's total stress, and fatigue 1/7. A session's stress is 100 × hours × intensity², rounded up, with everything but the work counted at 50%. It fits if fatigue ÷ fitness, with that stress added to today's load, is at most the cap.
 
 ## What's proved
-The proofs hold for every state of the records and every parsed request, and take today's date as given. They assume Stet's libraries.
+The proofs hold for every state of the records and every parsed request, and take today's date as given. They assume Stet's libraries. They cover which reply is chosen, and not how it's printed and sent.
 
 **Workouts** (src/session.stet and src/rider.stet)
 - A workout that `NEXT` gives to a device, for the first time or again, keeps the ratio within the cap, by the rider's load for that day. The comparison is in 64-bit floats, so a session that would land exactly on the cap may count as over it.
 - A session's length is the sum of its parts. Its stress is never underestimated, and is over by less than a point.
 - A newly sized workout is the one planned for that date's weekday, and is never empty or under its minimum. It's whole if that fits, and without a step its intervals are as long as the cap allows. The cap causes a rest day only if no length of interval would do.
-- With a step, shortened intervals are the multiple of it that's nearest to their length without one, of those that fit, meet the minimum and are no longer than planned. If there's none, they keep that length. A step changes nothing else about the session, and never causes or prevents a rest day.
-- A rider never has two prescriptions for one date. A device that asks again, with no ride missing, gets the same one, unless it's a workout that's closed or no longer fits. On a full disk, even that gets `ERR down`.
-- Nothing is prescribed while a ride that any of the rider's devices has told of is missing, or an earlier day's workout is open. A device tells of one by a count, or by an upload that's refused with `gap` or `future`. Only a `RECOUNT` takes a count back. A workout stays open until a ride of its date is uploaded, a ride is moved onto its date, or it's skipped. It opens again just when it's the latest prescription, hasn't been skipped, and an amendment moves or voids the last ride of its date. With nothing outstanding, a new day that has a plan is prescribed without a wait.
+- With a step, shortened intervals are rounded down to the nearest multiple of it that fits and meets the minimum. If there's none, they aren't rounded. A step changes nothing else about the session, and never causes or prevents a rest day.
+- A rider never has two prescriptions for one date.
+- Nothing is prescribed while a ride that any of the rider's devices has told of is missing. A device tells of one by the count in its `NEXT`, or by an upload that's refused with `gap` or `future`, and only a `RECOUNT` takes that back. An upload that's refused with `conflict` or `bad` isn't waited for, and the ratio counts only the rides that are recorded.
+- Nothing is prescribed while an earlier day's workout is open. It's open until it's skipped, or any ride of its date is uploaded or moved there. It opens again just when it's the latest prescription, hasn't been skipped, and an amendment moves or voids the last ride of its date.
+- With nothing to wait for, a new day that has a plan is prescribed at once. A device that asks again that day gets the same prescription, unless it's a workout that's closed or no longer fits. But the device waits if the clock is behind the rider's records, and gets `ERR down` if the disk is full.
 
 **Records** (src/load.stet, src/rider.stet and src/team.stet)
 - A rider's load is their starting load or latest baseline, plus each ride exactly once as it now stands, leaving out those that are void or that the baseline replaces. Each is decayed by powers of 41/42 and 6/7 for the days since. Nothing else changes it, so a corrected figure leaves no trace. The proof follows the float operations, so their accuracy is only tested, against a day-by-day average, and so is that a load is never negative.
-- A rider from older data keeps their load and their other records exactly as they were saved. Working out their starting load and their skip is only tested.
-- A first upload or a prescription is never changed or removed. Uploading a ride again changes nothing, even after an amendment, and nor does a refused command, except that a rider's own upload that gets `gap` or `future` raises their count to that ride's number, if it was lower.
+- Converting a rider from before corrections keeps their load and their other records exactly. Reading any earlier build's files is only tested, and so is working out that rider's skip and starting load. A later amendment works their load out afresh from that starting load.
+- A first upload or a prescription is never changed or removed. Uploading a ride again changes nothing, even after an amendment. Nor does a refused command, apart from telling of a missing ride, as above.
 - A command for one rider leaves every other rider as they were. A cap changes only by `CAP`, a weekday's plan only by a `PLAN` for that weekday, a recorded ride only by an `AMEND` of that ride, and the starting load or baseline only by `BASELINE`. Neither correction changes the count of finished rides.
 - The rules accept every valid command, up to 1,000 riders and 50,000 rides each, and it does what it says. The server can still refuse one that it can't save.
 
@@ -113,11 +115,11 @@ The proofs hold for every state of the records and every parsed request, and tak
 - A caller is a coach only by a coach's token, and otherwise is the rider who owns the token. Comparing tokens is left to Stet's library.
 - A coach may do anything but `NEXT`. A rider may do anything with their own records but enroll, amend, or set a cap, a plan or a baseline, and nothing with anyone else's.
 - Every request is checked before it reaches the records. A denied one reads and changes nothing, and always gets the same refusal. An allowed one reaches only the rider that it names.
-- Nothing that a rider sends changes a cap, a plan, a recorded ride, a starting load or a baseline, even their own, and no reply or refusal from the rules depends on another rider's records. That's proved of a short copy of how a request is handled, without the engine and the waiting. It doesn't cover timing, or `ERR down` when the team has filled the disk or the memory.
-- A change is confirmed, a prescription is sent, and a device is first told to wait, only after the engine has run the command, which it saves first. Each confirmed change but a prescription is then announced to the rider's waiting devices.
+- Nothing that a rider sends changes a cap, a plan, a recorded ride, a starting load or a baseline, even their own, and no reply or refusal from the rules depends on another rider's records. That's proved of a short copy of how a request is handled, which leaves out saving and waiting. It doesn't cover timing, or `ERR down` when the team has filled the disk or the memory.
+- A change is confirmed, a prescription is sent, and a device is first told to wait, only after that request has been saved and carried out. Each confirmed change, apart from a `NEXT`, is then announced to the rider's waiting devices.
 
 **Connections** (src/places.stet and src/talk.stet)
-- A rider's requests are served only on a connection that holds one of that rider's places, and a rider never holds more than 16. A place is refused only to a rider who holds 16, and a coach needs none.
+- A rider has 16 places, and is served only on a connection that holds one of them. A place is refused only to a rider who holds all 16, and a coach needs none.
 - When the listener reports that the server is full, the client is sent `ERR busy`, once.
 
 ## What's only tested
@@ -126,7 +128,7 @@ The proofs hold for every state of the records and every parsed request, and tak
 - Reading the tokens at startup, and finding today's date in the team's time zone.
 - That an announcement, or a new day, wakes a waiting device, and which reason a `WAIT` or an `ERR` gives, apart from an upload's `gap` and `future`.
 - That repeating a correction changes nothing, and that an earlier build's snapshot opens, with no steps in its plans.
-- That main gives the engine these rules, and that confirmed changes and the counts of refused uploads survive a crash, a power failure or a new build.
+- That the server is started with these rules, and that confirmed changes and the counts of refused uploads survive a crash, a power failure or a new build.
 - Requests that race, a full disk, and the limits on a connection.
 - That a full server closes a new client, and has room again after a hang-up.
 
