@@ -1513,3 +1513,72 @@ test "a plan from before corrections has no step either" {
     expect send("ann", "PLAN ann thu") == "PLAN {intervals_plan}"
   })
 }
+
+// ## Uploads that conflict or are malformed
+
+const workout_after_ten = "WORKOUT 2027-01-07 600 5 164 110 180 600 41"
+
+test "a second ride under a number that's taken is waited for once, even after a kill" {
+  with_two_days(() => {
+    send_all("ann", ["RIDE ann 1 2027-01-06 10"])
+    for _ in 0..2 {
+      expect send("ann", "RIDE ann 1 2027-01-06 200") == "ERR conflict"
+    }
+
+    kill()
+    start_again()
+    sign_in("ann-trainer")
+    expect send("ann-trainer", "NEXT ann 1") == "WAIT ride 2"
+    send_all("ann", ["RIDE ann 2 2027-01-06 200"])
+    expect receive("ann-trainer") == "REST 2027-01-07 cap"
+
+    expect send("ann", "RIDE ann 1 2027-01-06 200") == "ERR conflict"
+    expect send("ann", "NEXT ann 2") == "REST 2027-01-07 cap"
+  })
+}
+
+test "a conflict counts only if it's the rider's own and could be a ride, and until a recount" {
+  with_two_days(() => {
+    send_all("ann", ["RIDE ann 1 2027-01-06 10"])
+    expect send("coach", "RIDE ann 1 2027-01-06 12") == "ERR conflict"
+    for date in ["1970-01-01", "2027-01-08"] {
+      expect send("ann", "RIDE ann 1 {date} 10") == "ERR conflict"
+    }
+
+    expect send("ann", "NEXT ann 1") == workout_after_ten
+
+    expect send("ann", "RIDE ann 1 2027-01-06 12") == "ERR conflict"
+    expect send("ann", "NEXT ann 1") == "WAIT ride 2"
+    send_all("ann-phone", ["RECOUNT ann 1"])
+    expect receive("ann") == workout_after_ten
+  })
+}
+
+test "a malformed upload holds nobody up if it's someone else's, or has no valid number" {
+  with_two_days(() => {
+    sign_in("bob")
+    for (connection, request) in [
+      ("coach", "RIDE ann 1 2027-01-06 200.5"),
+      ("bob", "RIDE ann 1 2027-01-06 200.5"),
+      ("ann", "RIDE ann x 2027-01-06 200"),
+      ("ann", "RIDE ann 0 2027-01-06 200"),
+    ] {
+      expect send(connection, request) == "ERR bad"
+    }
+
+    for name in ["ann", "bob"] { expect send(name, "NEXT {name} 0") == thursday_workout }
+  })
+}
+
+test "a rider's own malformed upload is waited for, even after a kill" {
+  with_two_days(() => {
+    expect send("ann", "RIDE ann 1 2027-01-06 200.5") == "ERR bad"
+
+    kill()
+    start_again()
+    sign_in("ann-trainer")
+    expect send("ann-trainer", "NEXT ann 0") == "WAIT ride 1"
+    send_all("ann", ["RIDE ann 1 2027-01-06 200"])
+    expect receive("ann-trainer") == "REST 2027-01-07 cap"
+  })
+}
