@@ -550,11 +550,35 @@ test "a ride that one device counted holds up the rider's other device too" {
 
 type RideCount = Int where 0 <= it <= 3
 
+table Age     | days: Int {
+  tomorrow    | -1
+  today       | 0
+  yesterday   | 1
+  a_year      | 365
+  over_a_year | 366
+}
+
+fn days_before(today: time.Date, age: Age) -> time.Date {
+  today.plus_days(-age.days) else panic("that's a date")
+}
+
+// What follows a ride's number.
+table Flaw    | figures: Str {
+  no_figures  | ""
+  no_stress   | "2027-01-04"
+  bad_date    | "2027-02-30 50"
+  bad_stress  | "2027-01-04 50.5"
+  huge_stress | "2027-01-04 100001"
+  extra_word  | "2027-01-04 50 50"
+}
+
 type Event =
   | ask(RideCount)
   | ask_and_hang_up(RideCount)
   | upload
   | upload_ahead(is_coach: Bool, skipped: RideCount)  // It's dated far ahead if it skips no ride.
+  | upload_as_first(is_coach: Bool, Age, is_harder: Bool)
+  | upload_malformed(is_coach: Bool, number: RideCount, Flaw)
   | recount(RideCount)
   | sleep
   | stop
@@ -570,10 +594,14 @@ test "a device is answered just when every ride that any device has told of is i
       expect send("coach", "PLAN ann {weekday} rest") == "OK"
     }
 
-    var most_counted = 0, uploaded = 0, day_of_month = 4
+    var most_counted = 0, ride_dates = List<time.Date>(), day_of_month = 4
     for index, event in events + [Event.ask(0)] {
-      device = if event is :upload_ahead(true, _) { "coach-{index}" } else { "ann-{index}" }
-      today = "2027-01-{day_of_month.zero_pad(2)}"
+      is_from_coach = event is :upload_ahead(true, _)
+        | :upload_as_first(true, _, _)
+        | :upload_malformed(true, _, _)
+      device = if is_from_coach { "coach-{index}" } else { "ann-{index}" }
+      today = time.Date.of(2027, 1, day_of_month) else panic("that's a date")
+      uploaded = ride_dates.size
       sign_in(device)
       match event {
         :ask(count) | :ask_and_hang_up(count) => {
@@ -588,8 +616,8 @@ test "a device is answered just when every ride that any device has told of is i
           if event is :ask_and_hang_up(_) { close(device) }
         }
         :upload => {
-          uploaded += 1
-          expect send(device, "RIDE ann {uploaded} {today} 50") == "OK"
+          ride_dates.push(today)
+          expect send(device, "RIDE ann {uploaded + 1} {today} 50") == "OK"
         }
         :upload_ahead(is_coach, skipped) => {
           number = uploaded + skipped + 1
@@ -599,6 +627,23 @@ test "a device is answered just when every ride that any device has told of is i
           } else {
             expect send(device, "RIDE ann {number} {today} 50") == "ERR gap"
           }
+        }
+        :upload_as_first(is_coach, age, is_harder) => {
+          if uploaded == 0 {
+            ride_dates.push(today)
+            expect send(device, "RIDE ann 1 {today} 50") == "OK"
+          }
+
+          date = days_before(today, age)
+          expect send(device, "RIDE ann 1 {date} {if is_harder { 51 } else { 50 }}")
+            == if date == ride_dates[0] and not is_harder { "OK" } else { "ERR conflict" }
+          if not is_coach and 0 <= age.days <= 365 and (is_harder or not ride_dates.has(date)) {
+            most_counted = max(most_counted, ride_dates.size + 1)
+          }
+        }
+        :upload_malformed(is_coach, number, flaw) => {
+          if not is_coach { most_counted = max(most_counted, number) }
+          expect send(device, "RIDE ann {number} {flaw.figures}") == "ERR bad"
         }
         :recount(count) => {
           most_counted = count

@@ -4,6 +4,7 @@ import time { Date }
 import ./access
 import ./protocol { Action, Request }
 import ./refusal { Refusal }
+import ./rider { Ride, Rider }
 import ./team { Command, Name, Outcome, Query, Team }
 
 // Handles a rider's request as talk.stet does, without the engine in between.
@@ -91,13 +92,24 @@ pub fn rider_learns_nothing_of_others(
   )
 }
 
-// The last ride that a device has told the server of, going by what it sent and what it got back.
-fn ride_told_of(action: Action, outcome: Outcome) -> Int? {
+// The last ride that a device has told the server of, going by what it sent and by the records that
+// it found. The reason for a refusal makes no difference, unless there's no room for the ride.
+fn ride_told_of(action: Action, outcome: Outcome, subject: Rider, today: Date) -> Int? {
   match action {
-    :change(:next(finished_rides)) if outcome is :answered(_) => finished_rides
-    :change(:record(number, _)) if outcome is :answered(_) | :refused(:gap | :future) => number
+    :change(:next(finished_rides)) => finished_rides
+    :change(:record(_, _)) if outcome is :refused(:full) => none
+    :change(:record(number, _)) if number > subject.rides.size => number
+    :change(:record(_, ride)) if is_unheard_of(ride, subject, today) => subject.rides.size + 1
     else => none
   }
+}
+
+// It could have been ridden in the last year, and it's like no ride that's recorded.
+fn is_unheard_of(ride: Ride, subject: Rider, today: Date) -> Bool {
+  0 <= today.day_number() - ride.date.day_number() <= 365
+    and every number in 1..subject.rides.size + 1 {
+      subject.rides[number - 1] != ride and subject.standing(number) != :ridden(ride)
+    }
 }
 
 // Once a device has told the server of a ride, no request gets a prescription until that ride is
@@ -113,8 +125,11 @@ pub fn counted_rides_come_first(
 ) -> ProofOnly<Bool> fails nothing {
   claim result
 
+  if first.rider != sender { return proof_only(true) }
+
+  found = state.riders.get(sender) else return proof_only(true)
   outcome = serve_rider(edit state, sender, first, today)
-  counted = ride_told_of(first.action, outcome) else return proof_only(true)
+  counted = ride_told_of(first.action, outcome, found, today) else return proof_only(true)
   for command in between {
     invariant state.riders.get(sender) is some(subject)
       and max(subject.counted_rides, subject.rides.size) >= counted
