@@ -7,7 +7,7 @@ There are none.
 1. My workout never takes my ratio of fatigue to fitness above my cap.
 2. My workout is never shorter than its minimum length, and never empty. If nothing that long fits, I get a rest day, and if something does, I get it.
 3. I get at most one prescription for a calendar day, even across a restart.
-4. My workout is sized only after all my earlier rides are recorded. Once any of my devices has told the server of a ride, by a count or by an upload refused with `ERR gap` or `ERR future`, I get no prescription until that ride is recorded or the count is corrected.
+4. My workout is sized only after all my earlier rides are recorded. Once any of my devices has told the server of a ride, by a count or by a refused upload that raised my count, I get no prescription until that many rides are recorded or the count is corrected.
 5. A ride that the server confirmed is never lost, and never counted twice.
 6. Only a coach sets my plan and my cap, and no other rider can read or change my records.
 7. I never have more than 16 signed-in connections, and I'm never refused for that limit while I have fewer.
@@ -32,7 +32,8 @@ There are none.
 - The latest prescription, if it's a workout that has never been skipped, is open again once an amendment moves or voids the last ride of its date. Any ride left on that date keeps it closed, even one from before it was prescribed. Earlier workouts stay closed, and a baseline opens and closes nothing.
 - A ride can't be dated after today, and a baseline must be dated before today. If a counted ride is lost, upload an estimate under its number.
 - A coach can amend or void a recorded ride any number of times. A void ride has no date and adds no load, but keeps its number and still counts as recorded. Neither an amendment nor a baseline changes the count of finished rides.
-- A repeated upload is confirmed if it matches the ride as first uploaded or as it now stands. The figures of an amendment that was itself replaced aren't kept.
+- A repeated upload is confirmed if it matches the ride as first uploaded or as it now stands. The figures of an amendment that was itself replaced aren't kept, so uploading them is a conflict that counts one more ride.
+- A rider's own malformed upload gets `ERR down` in place of `ERR bad` if its number can't be saved. From a rider who isn't enrolled, it gets `ERR bad` and counts nothing.
 - After a `RECOUNT`, a device that's already waiting still waits for the rides that it counted itself. If it asks again with the wrong count, or is refused the same upload again, that's kept again.
 - A device that's already waiting also waits for an upload that's refused meanwhile, but gets no extra `WAIT` line for it.
 - A workout that's ridden on a later day needs a `SKIP` too.

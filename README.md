@@ -57,7 +57,7 @@ A rider may have 16 signed-in connections at once, waiting or not, and a further
 
 SESSION is six numbers: `warm_up repeats work intensity recovery cool_down`. Intensity is a percentage of threshold power, and times are in seconds. The minimum is for the whole session.
 
-`finished_rides` is the number of the last ride that the device knows of, uploaded or not. The server keeps the highest count, and all of that rider's devices wait for those rides, even after a hang-up or a restart. The number of a rider's own `RIDE` counts in the same way if it's refused with `ERR gap` or `ERR future`, though a coach's doesn't. While `NEXT` waits, it says why at least once a minute:
+`finished_rides` is the number of the last ride that the device knows of, uploaded or not. The server keeps the highest count, and all of that rider's devices wait for those rides, even after a hang-up or a restart. A refused upload can raise that count too, as the next section says. While `NEXT` waits, it says why at least once a minute:
 
 | Line | It waits for |
 |-|-|
@@ -69,6 +69,21 @@ SESSION is six numbers: `warm_up repeats work intensity recovery cool_down`. Int
 A waiting connection runs no other request, so upload on a second one, or hang up and ask again. A device should also hang up before a new ride, which its waiting request didn't count.
 
 A refusal is `ERR word`, and changes nothing but that count. src/refusal.stet explains the words, apart from `long` (a line over 512 bytes) and `down` (the server couldn't save or read, and a change may or may not have been made). The connection closes after `token`, `busy`, `unknown`, `long` and `down`. It's safe to repeat a request whose reply was lost.
+
+## Refused uploads
+A rider's own refused `RIDE` raises their count of finished rides, which is saved before the refusal is sent. A coach's never does.
+
+| Refusal | What it counts |
+|-|-|
+| `ERR gap` or `ERR future` | The ride's number |
+| `ERR bad` | The ride's number, if the name is the rider's own and the number is valid |
+| `ERR conflict` | One ride more than are recorded. It counts nothing if any recorded ride has that date and stress, as first uploaded or as it now stands, or if the date is after today or over 365 days old |
+
+After a conflict, upload the ride under the next number. The server can't tell everything from a refusal:
+- A false alarm, such as a recorded ride that's sent again with another stress, needs a `RECOUNT`.
+- Several conflicts count as one ride, until another ride is recorded.
+- Two rides with the same number, date and stress pass for one.
+- An upload that gets `ERR down` may not be waited for. Nor is one with a refusal that isn't in the table, or a malformed one whose number is already recorded.
 
 ## Round lengths
 A plan that ends with `step seconds` has its shortened intervals rounded down to a multiple of that step, which is from 1 to the session's `work`. With `PLAN ann thu 600 5 240 110 180 600 2400 step 30`, Ann's 218 seconds become 210, and the stress is that of the session as sent. They're never rounded up, since a longer interval wouldn't fit under the cap.
@@ -100,7 +115,7 @@ The proofs hold for every state of the records and every parsed request, and tak
 - A newly sized workout is the one planned for that date's weekday, and is never empty or under its minimum. It's whole if that fits, and without a step its intervals are as long as the cap allows. The cap causes a rest day only if no length of interval would do.
 - With a step, shortened intervals are rounded down to the nearest multiple of it that fits and meets the minimum. If there's none, they aren't rounded. A step changes nothing else about the session, and never causes or prevents a rest day.
 - A rider never has two prescriptions for one date.
-- Nothing is prescribed while a ride that any of the rider's devices has told of is missing. A device tells of one by the count in its `NEXT`, or by an upload that's refused with `gap` or `future`, and only a `RECOUNT` takes that back. An upload that's refused with `conflict` or `bad` isn't waited for, and the ratio counts only the rides that are recorded.
+- Nothing is prescribed while a ride that any of the rider's devices has told of is missing. A device tells of one by the count in its `NEXT`, or by an upload that's refused as in the table above, and only a `RECOUNT` takes that back. Finding the number in a malformed upload is only tested, and the ratio counts only the rides that are recorded.
 - Nothing is prescribed while an earlier day's workout is open. It's open until it's skipped, or any ride of its date is uploaded or moved there. It opens again just when it's the latest prescription, hasn't been skipped, and an amendment moves or voids the last ride of its date.
 - With nothing to wait for, a new day that has a plan is prescribed at once. A device that asks again that day gets the same prescription, unless it's a workout that's closed or no longer fits. But the device waits if the clock is behind the rider's records, and gets `ERR down` if the disk is full.
 
@@ -113,8 +128,8 @@ The proofs hold for every state of the records and every parsed request, and tak
 
 **Who may do what** (src/access.stet, src/talk.stet, src/main.stet and src/promises.stet)
 - A caller is a coach only by a coach's token, and otherwise is the rider who owns the token. Comparing tokens is left to Stet's library.
-- A coach may do anything but `NEXT`. A rider may do anything with their own records but enroll, amend, or set a cap, a plan or a baseline, and nothing with anyone else's.
-- Every request is checked before it reaches the records. A denied one reads and changes nothing, and always gets the same refusal. An allowed one reaches only the rider that it names.
+- A coach may do anything but `NEXT`, and their refused uploads count nothing. A rider may do anything with their own records but enroll, amend, or set a cap, a plan or a baseline, and nothing with anyone else's.
+- Every request is checked before it reaches the records. A denied one reads and changes nothing, and always gets the same refusal, which is `bad` for a malformed upload. An allowed one reaches only the rider that it names.
 - Nothing that a rider sends changes a cap, a plan, a recorded ride, a starting load or a baseline, even their own, and no reply or refusal from the rules depends on another rider's records. That's proved of a short copy of how a request is handled, which leaves out saving and waiting. It doesn't cover timing, or `ERR down` when the team has filled the disk or the memory.
 - A change is confirmed, a prescription is sent, and a device is first told to wait, only after that request has been saved and carried out. Each confirmed change, apart from a `NEXT`, is then announced to the rider's waiting devices.
 
@@ -126,7 +141,7 @@ The proofs hold for every state of the records and every parsed request, and tak
 - That a rider who gets a place is let in, and that each way for a connection to end frees its own place.
 - Parsing requests and printing replies, and what `STATUS`, `PLAN`, `BASELINE`, `RIDES` and `PRESCRIBED` show.
 - Reading the tokens at startup, and finding today's date in the team's time zone.
-- That an announcement, or a new day, wakes a waiting device, and which reason a `WAIT` or an `ERR` gives, apart from an upload's `gap` and `future`.
+- That an announcement, or a new day, wakes a waiting device, and which reason a `WAIT` or an `ERR` gives, apart from an enrolled rider's uploads.
 - That repeating a correction changes nothing, and that an earlier build's snapshot opens, with no steps in its plans.
 - That the server is started with these rules, and that confirmed changes and the counts of refused uploads survive a crash, a power failure or a new build.
 - Requests that race, a full disk, and the limits on a connection.

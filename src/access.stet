@@ -62,8 +62,10 @@ pub fn is_allowed(caller: Caller, request: Request) -> Bool {
   // A rider may do everything else with their own records.
   claim if caller is :rider(name) and name == request.rider { result or is_for_coaches }
 
-  // A coach may do anything for any rider, except ask for their workout.
-  claim if caller is :coach { result == (request.action is not :change(:next(_))) }
+  // A coach may do anything for any rider, except ask for their workout, or have a slip counted.
+  claim if caller is :coach {
+    result == (request.action is not :change(:next(_) | :malformed_upload(_)))
+  }
 
   roles = roles_for(request.action)
   match caller {
@@ -72,17 +74,23 @@ pub fn is_allowed(caller: Caller, request: Request) -> Bool {
   }
 }
 
+// What a caller who isn't allowed is told. A malformed line gets `bad`, whoever sends it.
+pub fn refusal_for(request: Request) -> Refusal {
+  if request.action is :change(:malformed_upload(_)) { :bad } else { :denied }
+}
+
 type Roles = coaches | the_rider | both
 
 table roles_for(action: Action) -> Roles {
-  :change(:enroll(_, _))    => :coaches
-  :change(:set_cap(_))      => :coaches
-  :change(:set_plan(_, _))  => :coaches
-  :change(:amend(_, _))     => :coaches
-  :change(:set_baseline(_)) => :coaches
-  :change(:record(_, _))    => :both
-  :change(:skip(_))         => :both
-  :change(:recount(_))      => :both
-  :change(:next(_))         => :the_rider
-  :ask(_)                   => :both
+  :change(:enroll(_, _))        => :coaches
+  :change(:set_cap(_))          => :coaches
+  :change(:set_plan(_, _))      => :coaches
+  :change(:amend(_, _))         => :coaches
+  :change(:set_baseline(_))     => :coaches
+  :change(:record(_, _))        => :both
+  :change(:skip(_))             => :both
+  :change(:recount(_))          => :both
+  :change(:next(_))             => :the_rider
+  :change(:malformed_upload(_)) => :the_rider
+  :ask(_)                       => :both
 }

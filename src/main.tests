@@ -275,6 +275,7 @@ test "nothing is confirmed or prescribed while the disk is full" {
       "RIDE ann 1 2027-01-04 84",
       "RIDE ann 2 2027-01-04 84",
       "RIDE ann 1 2027-01-05 84",
+      "RIDE ann 1 2027-01-04 84.5",
     )
     reply = write_bytes("ann", "{request}\n", 10s)
     expect reply.bytes() == "ERR down\n" and reply.is_closed()
@@ -846,13 +847,13 @@ test "a ride that was dated tomorrow isn't recorded, but is waited for, even aft
   })
 }
 
-test "a coach's refused upload holds nobody up, and nor does one that's denied or malformed" {
+test "a coach's refused upload holds nobody up, and nor does one that's denied" {
   with_two_riders(() => {
     for connection in ["ann", "bob"] { sign_in(connection) }
     expect send("coach", "RIDE ann 12 2027-01-07 90") == "ERR gap"
     expect send("coach", "RIDE ann 1 2027-01-08 90") == "ERR future"
     expect send("bob", "RIDE ann 3 2027-01-07 90") == "ERR denied"
-    expect send("ann", "RIDE ann 3 2027-01-07 lots") == "ERR bad"
+    expect send("coach", "RIDE ann 3 2027-01-07 lots") == "ERR bad"
     expect send("ann", "NEXT ann 0") == thursday_workout
   })
 }
@@ -1128,10 +1129,15 @@ test "an amendment outlasts a restart, and uploading the ride again doesn't undo
 
     if each(true, false) { kill() } else { send_sigterm() }
     start_again()
+    sign_in("ann-trainer")
     send_all("ann", ["RIDE ann 1 2027-01-06 1000", "RIDE ann 1 2027-01-06 10"])
     expect send("ann", "RIDE ann 1 2027-01-06 500") == "ERR conflict"
     expect send("ann", "STATUS ann") == ann_status("2027-01-07", "fitness=42.23 fatigue=50.22", 1)
     expect send("ann", "RIDES ann 1") == "RIDES 1\n1 2027-01-06 10 was 2027-01-06 1000"
+
+    // The figures of the amendment that was replaced aren't kept, so they passed for another ride.
+    expect send("ann-trainer", "NEXT ann 1") == "WAIT ride 2"
+    send_all("coach", ["RECOUNT ann 1"])
     expect send("ann", "NEXT ann 1") == "WORKOUT 2027-01-07 600 5 164 110 180 600 41"
   })
 }
@@ -1625,5 +1631,14 @@ test "a rider's own malformed upload is waited for, even after a kill" {
     expect send("ann-trainer", "NEXT ann 0") == "WAIT ride 1"
     send_all("ann", ["RIDE ann 1 2027-01-06 200"])
     expect receive("ann-trainer") == "REST 2027-01-07 cap"
+  })
+}
+
+test "a malformed upload is `bad` from a rider who isn't enrolled, and isn't held against them" {
+  with_ann(() => {
+    sign_in("bob")
+    expect send("bob", "RIDE bob 1 2027-01-04 200.5") == "ERR bad"
+    send_all("coach", ["ENROLL bob 1.3 42 49"])
+    expect send("bob", "NEXT bob 0") == "WAIT plan"
   })
 }

@@ -3,17 +3,23 @@
 import time { Date }
 import ./access
 import ./protocol { Action, Request }
-import ./refusal { Refusal }
 import ./rider { Ride, Rider }
 import ./team { Command, Name, Outcome, Query, Team }
 
 // Handles a rider's request as talk.stet does, without the engine in between.
 fn serve_rider(edit state: Team, sender: Name, request: Request, today: Date) -> Outcome {
-  if not access.is_allowed(:rider(sender), request) { return :refused(Refusal.denied) }
+  if not access.is_allowed(:rider(sender), request) { return :refused(access.refusal_for(request)) }
 
   match request.action {
     :change(change) => {
-      command = Command { rider: request.rider, today, change, is_from_rider: true }
+      command = Command {
+        rider: request.rider,
+        today,
+        change,
+        is_from_rider: true,
+        is_strict: true,
+      }
+
       :answered(state.execute(command) catch reason { return :refused(reason) })
     }
     :ask(question) => state.look_up(Query { rider: request.rider, today, question })
@@ -97,6 +103,7 @@ pub fn rider_learns_nothing_of_others(
 fn ride_told_of(action: Action, outcome: Outcome, subject: Rider, today: Date) -> Int? {
   match action {
     :change(:next(finished_rides)) => finished_rides
+    :change(:malformed_upload(number)) => number
     :change(:record(_, _)) if outcome is :refused(:full) => none
     :change(:record(number, _)) if number > subject.rides.size => number
     :change(:record(_, ride)) if is_unheard_of(ride, subject, today) => subject.rides.size + 1
@@ -130,6 +137,10 @@ pub fn counted_rides_come_first(
   found = state.riders.get(sender) else return proof_only(true)
   outcome = serve_rider(edit state, sender, first, today)
   counted = ride_told_of(first.action, outcome, found, today) else return proof_only(true)
+  prove if first.action is :change(:record(_, ride)) {
+    is_unheard_of(ride, found, today) == found.may_be_missing(ride, today)
+  }
+
   for command in between {
     invariant state.riders.get(sender) is some(subject)
       and max(subject.counted_rides, subject.rides.size) >= counted

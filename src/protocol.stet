@@ -91,8 +91,12 @@ fn parse_planned(words: [Str]) -> Planned? {
 }
 
 fn parse_ride(arguments: [Str]) -> Action? {
-  [number, date, stress] = arguments else return none
-  :change(:record(try parse_ride_number(number), try parse_figures(date, stress)))
+  number = try parse_ride_number(try arguments.first())
+  if arguments is [_, date, stress] and parse_figures(date, stress) is some(ride) {
+    :change(:record(number, ride))
+  } else {
+    :change(:malformed_upload(number))
+  }
 }
 
 fn parse_amend(arguments: [Str]) -> Action? {

@@ -34,8 +34,9 @@ test "an argument that's missing, malformed or out of range is refused" {
     "RECOUNT ann -1",
     "SKIP ann today",
     "RIDE ann 0 2027-01-04 50",
-    "RIDE ann 1 2027-02-29 50",
-    "RIDE ann 1 2027-01-04 100001",
+    "RIDE ann",
+    "RIDE ann x 2027-01-04 50.5",
+    "RIDE {"a".repeat(65)} 1 2027-01-04 50.5",
     "RIDE ann 99999999999999999999 2027-01-04 50",
     "AMEND ann",
     "AMEND ann 1",
@@ -54,6 +55,12 @@ test "an argument that's missing, malformed or out of range is refused" {
     "BASELINE ann 2027-01-04 60 50 40",
   )
   expect parse_request(line) fails :bad
+}
+
+test "a malformed upload keeps its number" {
+  figures = each("", "2027-01-04", "2027-02-29 50", "2027-01-04 100001", "2027-01-04 50 50")
+  expect parse_request("RIDE ann 7 {figures}")
+    == Request { rider: "ann", action: :change(:malformed_upload(7)) }
 }
 
 expect parse_request("") fails :unknown

@@ -1,5 +1,5 @@
 // Why a request was refused. The client gets "ERR" and the case's name. Nothing has changed, except
-// that a rider's own upload, refused with `gap` or `future`, has counted that ride as finished.
+// that a rider's own upload may have counted that ride as finished, as README.md describes.
 pub type Refusal =
   | unknown   // There's no such command.
   | token     // The first line wasn't a LOGIN with a known token.

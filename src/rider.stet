@@ -11,6 +11,9 @@ import ./session { Planned, Session }
 
 const max_rides = 50_000
 
+// In days. A device that dates a ride any earlier has probably had its clock reset.
+const max_ride_age = 365
+
 // A rider's rides are numbered from 1, so that a repeat and a gap can both be recognized.
 pub type RideNumber = Int where it >= 1
 
@@ -288,7 +291,8 @@ pub fn Rider.record(edit self, number: RideNumber, ride: Ride, today: Date) fail
 
   claim if @rides.size > old @rides.size { ride.date <= today and @rides.size <= 50_000 }
 
-  // These two refusals tell of a ride that's missing, so it matters just when they're given.
+  // These refusals can tell of a ride that's missing, so it matters just when they're given.
+  claim if fails and number <= old @rides.size { fails Refusal(:conflict) }
   claim (fails Refusal(:gap)) == (number > old @rides.size + 1)
   claim (fails Refusal(:future)) == (number == old @rides.size + 1 and ride.date > today)
 
@@ -309,6 +313,22 @@ pub fn Rider.record(edit self, number: RideNumber, ride: Ride, today: Date) fail
   if not @start.replaces(ride) { add_ride(edit @load, edit @load_date, ride) }
   @rides.push(ride)
   if @open_workout() == ride.date { @awaits_ride = false }
+}
+
+// Whether an upload whose number was taken could be a ride that's still to be recorded.
+pub fn Rider.may_be_missing(self, ride: Ride, today: Date) -> Bool {
+  claim result
+    == (0 <= today.day_number() - ride.date.day_number() <= 365
+      and every number in 1..@rides.size + 1 {
+        @rides[number - 1] != ride and @standing(number) != :ridden(ride)
+      })
+
+  prove every number, amended in @amendments { @standing(number) == amended }
+  prove if @rides.find(ride) is some(index) { @standing(index + 1) is not none }
+
+  0 <= time.days_between(ride.date, today) <= max_ride_age
+    and not @rides.has(ride)
+    and not @amendments.any((_, amended) => amended == :ridden(ride))
 }
 
 // Replaces a recorded ride's figures, or voids it. It may be repeated.

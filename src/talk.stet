@@ -92,14 +92,21 @@ fn respond(
     state_machine.execute never called and state_machine.look_up never called
   }
 
-  // The refusal is always the same, so it doesn't even show whether that rider is enrolled.
-  claim if not access.is_allowed(caller, request) { fails Refusal(:denied) }
+  // The refusal depends only on the line, so it doesn't even show whether that rider is enrolled.
+  claim if not access.is_allowed(caller, request) {
+    if request.action is :change(:malformed_upload(_)) {
+      fails Refusal(:bad)
+    } else {
+      fails Refusal(:denied)
+    }
+  }
 
   // The engine gets the request that was allowed, and no other.
   claim before state_machine.execute<Team, Command, Query, Reply>(_, command) {
     command.rider == request.rider
       and identical(request.action, :change(command.change))
       and command.is_from_rider == (caller is :rider(_))
+      and command.is_strict
   }
 
   claim before state_machine.look_up<Team, Command, Query, Reply, Refusal, Outcome>(_, query) {
@@ -114,7 +121,8 @@ fn respond(
   }
 
   // An allowed upload isn't refused before it reaches the engine, which may have to count it.
-  claim if access.is_allowed(caller, request) and request.action is :change(:record(_, _)) {
+  claim if access.is_allowed(caller, request)
+      and request.action is :change(:record(_, _) | :malformed_upload(_)) {
     state_machine.execute called
   }
 
@@ -126,7 +134,7 @@ fn respond(
   // A device that was woken any sooner could ask too early, and go back to waiting.
   claim before Lobby.announce_change(_) { state_machine.execute returned _ }
 
-  if not access.is_allowed(caller, request) { fail Refusal.denied }
+  if not access.is_allowed(caller, request) { fail access.refusal_for(request) }
 
   Request { rider, action } = request
   match action {
@@ -134,7 +142,14 @@ fn respond(
       wait_for_prescription(edit connection, rider, finished_rides, team_zone)
     :change(change) => {
       is_from_rider = caller is :rider(_)
-      command = Command { rider, today: today_in(team_zone), change, is_from_rider }
+      command = Command {
+        rider,
+        today: today_in(team_zone),
+        change,
+        is_from_rider,
+        is_strict: true,
+      }
+
       reply = state_machine.execute(Engine, command)
       Lobby.announce_change(rider)
       reply
@@ -190,7 +205,14 @@ fn try_next(rider: Name, finished_rides: Size, today: Date, is_retry: Bool) -> R
     if preview is :next(:wait(_)) { return preview }
   }
 
-  command = Command { rider, today, change: :next(finished_rides), is_from_rider: true }
+  command = Command {
+    rider,
+    today,
+    change: :next(finished_rides),
+    is_from_rider: true,
+    is_strict: true,
+  }
+
   state_machine.execute(Engine, command)
 }
 

@@ -32,12 +32,16 @@ pub type Change =
   | recount(finished_rides: Size)
   | amend(RideNumber, Standing)
   | set_baseline(Baseline)
+  | malformed_upload(RideNumber)  // Only its number could be read, so it's always refused.
 
 pub data Command {
   rider: Name,
   today: Date,
   change: Change,
-  is_from_rider: Bool = false,  // An earlier build's commands don't say, and so run as they did.
+
+  // An earlier build's logged commands lack one or both of these, and so run as they did.
+  is_from_rider: Bool = false,
+  is_strict: Bool = false,  // A rider's own upload may be counted after a `conflict`.
 }
 
 pub Command is Bytes
@@ -73,16 +77,22 @@ pub fn new() -> Team { Team {} }
 // The engine rolls nothing back, and saves a refused command like any other. So whatever is edited
 // before a refusal is kept.
 pub fn Team.execute(edit self, command: Command) -> Reply fails Refusal {
-  // A rider's own upload that comes too soon raises their count. No other refusal changes anything.
-  claim if (fails Refusal(:gap | :future))
-      and command.is_from_rider
-      and command.change is :record(number, _) {
-    (old @riders).get(command.rider) is some(before)
-      and @riders.get(command.rider) is some(after)
+  // A rider's own upload may raise their count. No other refusal changes anything.
+  claim if (fails Refusal(reason))
+      and (old @riders).get(command.rider) is some(before)
+      and count_from_refusal(command, reason, before) is some(number) {
+    @riders.get(command.rider) is some(after)
       and after.counted_rides == max(before.counted_rides, number)
       and rider.differs_only_in_count(before, after)
   } else {
     succeeds or identical(self, old self)
+  }
+
+  // The reason that an upload is refused decides what it counts, so it has to be the right one.
+  claim if (fails Refusal(reason))
+      and (old @riders).get(command.rider) is some(before)
+      and command.change is :record(number, ride) {
+    reason == upload_refusal(command, number, ride, before)
   }
 
   // No command loses any of a rider's history, as enrolling them a second time would.
@@ -153,15 +163,26 @@ pub fn Team.execute(edit self, command: Command) -> Reply fails Refusal {
       and corrects_nothing_else(command.change, before, after)
   }
 
-  Command { rider: name, today, change, is_from_rider } = command
+  Command { rider: name, today, change, is_from_rider, is_strict } = command
   match change {
     :enroll(cap, starting_load) => @enroll(name, Rider.new(cap, starting_load, today))
     :set_cap(cap) => @rider_named(name).set_cap(cap)
     :set_plan(weekday, day_plan) => @rider_named(name).set_plan(weekday, day_plan)
     :record(number, ride) => @rider_named(name).record(number, ride, today) catch reason {
       // A coach types by hand, and a slip mustn't hold the rider up.
-      if is_from_rider and reason is :gap | :future { @rider_named(name).raise_count(number) }
+      if not is_from_rider { fail reason }
+
+      edit sender = @riders.get(name) else fail reason
+      if reason is :gap | :future { sender.raise_count(number) }
+      if reason is :conflict and is_strict and sender.may_be_missing(ride, today) {
+        sender.raise_count(sender.rides.size + 1)
+      }
+
       fail reason
+    }
+    :malformed_upload(number) => {
+      if is_from_rider and edit @riders.get(name) is some(sender) { sender.raise_count(number) }
+      fail Refusal.bad
     }
     :amend(number, amended) => @rider_named(name).amend(number, amended, today)
     :set_baseline(baseline) => @rider_named(name).set_baseline(baseline, today)
@@ -238,9 +259,35 @@ spec fn keeps_history(before: Rider, after: Rider) -> Bool {
     and after.prescriptions[..before.prescriptions.size] == before.prescriptions
 }
 
+spec fn upload_refusal(
+  command: Command,
+  number: RideNumber,
+  ride: Ride,
+  subject: Rider,
+) -> Refusal {
+  if number <= subject.rides.size { return :conflict }
+  if number > subject.rides.size + 1 { return :gap }
+  if ride.date > command.today { :future } else { :full }
+}
+
+// How many finished rides a refused command tells of, if any.
+spec fn count_from_refusal(command: Command, reason: Refusal, subject: Rider) -> Int? {
+  if not command.is_from_rider { return none }
+
+  match command.change {
+    :malformed_upload(number) => number
+    :record(number, _) if reason is :gap | :future => number
+    :record(_, ride)
+      if reason is :conflict
+        and command.is_strict
+        and subject.may_be_missing(ride, command.today) => subject.rides.size + 1
+    else => none
+  }
+}
+
 spec fn is_valid(command: Command, subject: Rider) -> Bool {
   match command.change {
-    :enroll(_, _) => false
+    :enroll(_, _) | :malformed_upload(_) => false
     :set_cap(_) | :set_plan(_, _) | :next(_) | :recount(_) => true
     :record(number, ride) => subject.rides.get(number - 1) == ride
       or subject.standing(number) == :ridden(ride)
@@ -255,7 +302,7 @@ spec fn is_valid(command: Command, subject: Rider) -> Bool {
 
 spec fn carries_out(command: Command, before: Rider, after: Rider, reply: Reply) -> Bool {
   match command.change {
-    :enroll(_, _) => false
+    :enroll(_, _) | :malformed_upload(_) => false
     :set_cap(cap) => after.cap == cap
     :set_plan(weekday, day_plan) => after.plan.get(weekday) == day_plan
     :record(number, ride) => if number <= before.rides.size {
