@@ -186,7 +186,7 @@ test "a ride raises both averages, which then decay" {
   })
 }
 
-test "when two different rides are uploaded under one number at once, only one is recorded" {
+test "when two different rides are uploaded under one number at once, the second is waited for" {
   with_ann(() => {
     for i in 0..2 { sign_in("ann-{i}") }
     replies = simulate(
@@ -194,6 +194,7 @@ test "when two different rides are uploaded under one number at once, only one i
       () => tasks.map_index(2, i => send("ann-{i}", "RIDE ann 1 2027-01-04 {i}")),
     )
     expect replies.sorted() == ["ERR conflict", "OK"]
+    expect send("ann", "NEXT ann 1") == "WAIT ride 2"
   })
 }
 
@@ -1640,5 +1641,36 @@ test "a malformed upload is `bad` from a rider who isn't enrolled, and isn't hel
     expect send("bob", "RIDE bob 1 2027-01-04 200.5") == "ERR bad"
     send_all("coach", ["ENROLL bob 1.3 42 49"])
     expect send("bob", "NEXT bob 0") == "WAIT plan"
+  })
+}
+
+test "whatever fails, an upload that was refused as a conflict or as malformed is waited for" {
+  with_two_days(() => {
+    send_all("ann", ["RIDE ann 1 2027-01-06 10"])
+    (request, refusal) =
+      each(("RIDE ann 1 2027-01-06 200", "ERR conflict"), ("RIDE ann 2 2027-01-06", "ERR bad"))
+    reply = simulate(() => send("ann", request))
+
+    power_loss()
+    start([])
+    sign_in("ann-trainer")
+    answer = send("ann-trainer", "NEXT ann 1")
+    expect answer == "WAIT ride 2" or (answer == workout_after_ten and reply != refusal)
+  })
+}
+
+test "conflicts that race count as one ride" {
+  with_two_days(() => {
+    send_all("ann", ["RIDE ann 1 2027-01-06 10"])
+    senders = ["ann", "ann-phone"]
+    replies = simulate(
+      only: [],
+      () => tasks.map_index(2, i => send(senders[i], "RIDE ann 1 2027-01-05 {i}")),
+    )
+    expect replies == ["ERR conflict", "ERR conflict"]
+
+    expect send("ann", "NEXT ann 1") == "WAIT ride 2"
+    send_all("ann-phone", ["RIDE ann 2 2027-01-05 0"])
+    expect receive("ann") == workout_after_ten
   })
 }

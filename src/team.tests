@@ -12,11 +12,14 @@ type DayOfWeek = Int where 0 <= it <= 6
 type Work = Int where 200 <= it <= 900
 type PlanStep = Int where 1 <= it <= 900
 
+type Figures = given(DaysAgo, Points) | as_uploaded(RidesAgo) | as_it_stands(RidesAgo)
+
 type Step =
   | sleep
   | upload(DaysAgo, Points)
   | upload_again
   | upload_ahead(is_from_rider: Bool, skipped: Unsent)  // It's dated tomorrow if it skips no ride.
+  | upload_as_first(is_from_rider: Bool, Figures)
   | skip(DaysAgo)
   | set_cap(CapPercent)
   // A step that's too long stands for one of the whole work.
@@ -158,7 +161,8 @@ fn Model.ask(edit self, finished_rides: Int) -> Answer {
 }
 
 fn Team.send(edit self, model: Model, change: Change, is_from_rider: Bool = false) -> Reply {
-  @execute(Command { rider: model.name, today: date_of(model.today), change, is_from_rider })
+  today = date_of(model.today)
+  @execute(Command { rider: model.name, today, change, is_from_rider, is_strict: true })
 }
 
 fn Team.send_plan(edit self, model: Model, day_of_week: Int) {
@@ -216,6 +220,27 @@ fn take_step(edit team: Team, edit model: Model, step: Step) {
       ride = Ride { date: date_of(model.today + 1 - skipped), stress: 90 }
       expect team.send(model, :record(number, ride), is_from_rider) fails reason
         and reason == if skipped == 0 { Refusal.future } else { Refusal.gap }
+    }
+    :upload_as_first(is_from_rider, figures) => {
+      if model.rides.is_empty() { return }
+
+      sent: (Int, Int) = match figures {
+        :given(days_ago, stress) => (model.today - days_ago, stress)
+        :as_uploaded(rides_ago) => model.uploads[max(model.rides.size - 1 - rides_ago, 0)]
+        :as_it_stands(rides_ago) =>
+          model.rides[max(model.rides.size - 1 - rides_ago, 0)] else return
+      }
+
+      change: Change = :record(1, Ride { date: date_of(sent.0), stress: sent.1 })
+      if model.uploads[0] == sent or model.rides[0] == sent {
+        _ = team.send(model, change, is_from_rider)
+      } else {
+        expect team.send(model, change, is_from_rider) fails :conflict
+      }
+
+      if is_from_rider and not model.uploads.has(sent) and not model.rides.has(sent) {
+        model.counts.push(model.rides.size + 1)
+      }
     }
     :skip(days_ago) => {
       day = model.today - days_ago
@@ -326,6 +351,24 @@ test "a workout is open just when the model's is" (steps: List<WorkoutStep>) {
     })
 
     expect team.riders["ann"].open_workout() == model.open_days.first().map(day => date_of(day))
+  }
+}
+
+type TwoRides = List<(DaysAgo, Points)?> where it.size <= 2
+
+test "a conflict is waited for just when the model's is, however the rides were amended" (
+  amendments: TwoRides,
+  figures: Figures,
+) {
+  var model = Model { name: "ann" }
+  var team = team_of([model])
+  for stress in [10, 20, 30] { take_step(edit team, edit model, :upload(1, stress)) }
+  for rides_ago, amended in amendments {
+    take_step(edit team, edit model, :amend(rides_ago, amended))
+  }
+
+  for step in [Step.upload_as_first(true, figures), :ask(0)] {
+    take_step(edit team, edit model, step)
   }
 }
 
