@@ -1674,3 +1674,32 @@ test "conflicts that race count as one ride" {
     expect receive("ann") == workout_after_ten
   })
 }
+
+// ## Rides that are dated too early
+
+test "a ride from a device whose clock was reset isn't recorded, but is waited for" {
+  with_two_days(() => {
+    expect send("ann", "RIDE ann 1 1970-01-01 200") == "ERR past"
+    if each(false, true) {
+      kill()
+      start_again()
+    }
+
+    expect send("ann", "STATUS ann") == ann_status("2027-01-07", "fitness=42.00 fatigue=49.00", 0)
+    expect send("ann", "NEXT ann 0") == "WAIT ride 1"
+    send_all("coach", ["RIDE ann 1 2027-01-06 200"])
+    expect receive("ann") == "REST 2027-01-07 cap"
+    expect send("ann", "RIDE ann 3 1970-01-01 200") == "ERR gap"
+  })
+}
+
+test "only a coach can date a ride over 365 days back, and the rider can then repeat it" {
+  with_two_days(() => {
+    send_all("ann", ["RIDE ann 1 2026-01-07 0"])
+    expect send("ann", "RIDE ann 2 2026-01-06 0") == "ERR past"
+    for connection in ["coach", "ann"] { send_all(connection, ["RIDE ann 2 2026-01-06 0"]) }
+    send_all("coach", ["AMEND ann 1 1970-01-01 0"])
+    send_all("ann", ["RIDE ann 1 1970-01-01 0"])
+    expect send("ann", "NEXT ann 2") == thursday_workout
+  })
+}
