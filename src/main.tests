@@ -578,6 +578,7 @@ type Event =
   | ask(RideCount)
   | ask_and_hang_up(RideCount)
   | upload
+  | upload_dated(is_coach: Bool, Age)
   | upload_ahead(is_coach: Bool, skipped: RideCount)  // It's dated far ahead if it skips no ride.
   | upload_as_first(is_coach: Bool, Age, is_harder: Bool)
   | upload_malformed(is_coach: Bool, number: RideCount, Flaw)
@@ -591,6 +592,20 @@ type Events = List<Event> where it.size <= 8
 test "a device is answered just when every ride that any device has told of is in" (
   events: Events,
 ) {
+  expect_waits(events)
+}
+
+test "an upload of any age, new or not, is confirmed or counted as it should be" {
+  (is_coach, age) = (each(false, true), each(Age.all))
+  event = each(
+    Event.upload_dated(is_coach, age),
+    :upload_as_first(is_coach, age, false),
+    :upload_as_first(is_coach, age, true),
+  )
+  expect_waits([event])
+}
+
+fn expect_waits(events: List<Event>) {
   with_ann(() => {
     for weekday in ["mon", "tue", "wed", "thu", "fri", "sat", "sun"] {
       expect send("coach", "PLAN ann {weekday} rest") == "OK"
@@ -598,7 +613,8 @@ test "a device is answered just when every ride that any device has told of is i
 
     var most_counted = 0, ride_dates = List<time.Date>(), day_of_month = 4
     for index, event in events + [Event.ask(0)] {
-      is_from_coach = event is :upload_ahead(true, _)
+      is_from_coach = event is :upload_dated(true, _)
+        | :upload_ahead(true, _)
         | :upload_as_first(true, _, _)
         | :upload_malformed(true, _, _)
       device = if is_from_coach { "coach-{index}" } else { "ann-{index}" }
@@ -620,6 +636,18 @@ test "a device is answered just when every ride that any device has told of is i
         :upload => {
           ride_dates.push(today)
           expect send(device, "RIDE ann {uploaded + 1} {today} 50") == "OK"
+        }
+        :upload_dated(is_coach, age) => {
+          date = days_before(today, age)
+          reply = match age {
+            :tomorrow => "ERR future"
+            :over_a_year if not is_coach => "ERR past"
+            else => "OK"
+          }
+
+          expect send(device, "RIDE ann {uploaded + 1} {date} 50") == reply
+          if reply == "OK" { ride_dates.push(date) }
+          if not is_coach { most_counted = max(most_counted, uploaded + 1) }
         }
         :upload_ahead(is_coach, skipped) => {
           number = uploaded + skipped + 1

@@ -98,6 +98,26 @@ pub fn rider_learns_nothing_of_others(
   )
 }
 
+// Whatever a rider sends, it records no ride that's dated after today, or over 365 days before.
+pub fn rider_records_only_recent_rides(
+  edit state: Team,
+  sender: Name,
+  request: Request,
+  today: Date,
+) -> ProofOnly<Bool> fails nothing {
+  claim result
+
+  spec earlier = state.riders
+  _ = serve_rider(edit state, sender, request, today)
+  proof_only(
+    if earlier.get(sender) is some(before) and state.riders.get(sender) is some(after) {
+      every index in before.rides.size..after.rides.size {
+        0 <= today.day_number() - after.rides[index].date.day_number() <= 365
+      }
+    }
+  )
+}
+
 // The last ride that a device has told the server of, going by what it sent and by the records that
 // it found. The reason for a refusal makes no difference, unless there's no room for the ride.
 fn ride_told_of(action: Action, outcome: Outcome, subject: Rider, today: Date) -> Int? {
