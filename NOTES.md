@@ -30,7 +30,7 @@ There are none.
 - Any ride of a workout's date that's uploaded after it was prescribed closes it, however small. So after a 2-point commute, the workout's own ride is waited for only if a device tells of it.
 - Moving a ride onto the open workout's date, from another date or from void, closes it. Changing only a ride's stress doesn't.
 - The latest prescription, if it's a workout that has never been skipped, is open again once an amendment moves or voids the last ride of its date. Any ride left on that date keeps it closed, even one from before it was prescribed. Earlier workouts stay closed, and a baseline opens and closes nothing.
-- A ride can't be dated after today, and a baseline must be dated before today. If a counted ride is lost, upload an estimate under its number.
+- A ride can't be dated after today, and a baseline must be dated before today. A ride over 365 days old has to come from a coach, even if its date is right. If a counted ride is lost, upload an estimate under its number.
 - A coach can amend or void a recorded ride any number of times. A void ride has no date and adds no load, but keeps its number and still counts as recorded. Neither an amendment nor a baseline changes the count of finished rides.
 - A repeated upload is confirmed if it matches the ride as first uploaded or as it now stands. The figures of an amendment that was itself replaced aren't kept, so uploading them is a conflict that counts one more ride.
 - A rider's own malformed upload gets `ERR down` in place of `ERR bad` if its number can't be saved. From a rider who isn't enrolled, it gets `ERR bad` and counts nothing.

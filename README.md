@@ -75,14 +75,17 @@ A rider's own refused `RIDE` raises their count of finished rides, which is save
 
 | Refusal | What it counts |
 |-|-|
-| `ERR gap` or `ERR future` | The ride's number |
+| `ERR gap`, `ERR future` or `ERR past` | The ride's number |
 | `ERR bad` | The ride's number, if the name is the rider's own and the number is valid |
 | `ERR conflict` | One ride more than are recorded. It counts nothing if any recorded ride has that date and stress, as first uploaded or as it now stands, or if the date is after today or over 365 days old |
 
-After a conflict, upload the ride under the next number. The server can't tell everything from a refusal:
+A rider's own new ride gets `ERR past` if it's dated more than 365 days before today, as after a device's clock is reset. A coach may upload or amend with any earlier date, and repeating a recorded ride gets `OK` however old it is.
+
+After a conflict, upload the ride under the next number. The server can't notice everything:
 - A false alarm, such as a recorded ride that's sent again with another stress, needs a `RECOUNT`.
 - Several conflicts count as one ride, until another ride is recorded.
 - Two rides with the same number, date and stress pass for one.
+- A wrong date within the 365 days goes unnoticed, and the ride adds only what would be left of it since that date.
 - An upload that gets `ERR down` may not be waited for. Nor is one with a refusal that isn't in the table, or a malformed one whose number is already recorded.
 
 ## Round lengths
@@ -124,6 +127,7 @@ The proofs hold for every state of the records and every parsed request, and tak
 - Converting a rider from before corrections keeps their load and their other records exactly. Reading any earlier build's files is only tested, and so is working out that rider's skip and starting load. A later amendment works their load out afresh from that starting load.
 - A first upload or a prescription is never changed or removed. Uploading a ride again changes nothing, even after an amendment. Nor does a refused command, apart from telling of a missing ride, as above.
 - A command for one rider leaves every other rider as they were. A cap changes only by `CAP`, a weekday's plan only by a `PLAN` for that weekday, a recorded ride only by an `AMEND` of that ride, and the starting load or baseline only by `BASELINE`. Neither correction changes the count of finished rides.
+- Nothing that a rider sends records a ride that's dated after today, or more than 365 days before.
 - The rules accept every valid command, up to 1,000 riders and 50,000 rides each, and it does what it says. The server can still refuse one that it can't save.
 
 **Who may do what** (src/access.stet, src/talk.stet, src/main.stet and src/promises.stet)

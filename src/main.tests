@@ -1731,3 +1731,48 @@ test "only a coach can date a ride over 365 days back, and the rider can then re
     expect send("ann", "NEXT ann 2") == thursday_workout
   })
 }
+
+// The last build without `past` wrote these on Thursday, 2027-01-07. Ann was enrolled at 42 and 49,
+// given that day's plan, and sent "RIDE ann 1 1970-01-01 200". A clean stop then left the snapshot.
+const snapshot_before_past: List<Str> = [
+  "CgoKCgoKCgoKCgoKCgoKCgoKCgoKCgoKCgoKCgoKCgoKCgoKCgoKCgoKCgoKCjQwNzQ0ODk4MzIgIzIgMjQ0Cgo0",
+  "MjUxOTExODI3IDAgU4ErtmJDYW5ujAAAp0XPVwBZ9GFvb9lwBYd8nDav7r+B0AKhAisI92YAGMgYghlZUcKP3YJ9",
+  "AgeY4gAAAAAAAEVA4gAAAAAAgEhAGVlRAGLA4jzBfkGDqI92sUvdhmlg+Imr4WnqEe3p/BhuGPAYtBlYAgUZWAIZ",
+  "YAngYAAAgn0CB5jiAAAAAAAARUDiAAAAAACASEBgCgoyMTg0MjEzNDk2IDEgCg==",
+]
+
+// In this run she went on to get a conflict for "RIDE ann 1 2027-01-06 200", and then her workout,
+// and the server was killed.
+const log_before_past: List<Str> = [
+  "CjIxODQyMTM0OTYgMSAKCjE1MTcyNzc4MzMgMTUgU4ErtmAKCjUzNjQ1ODk1OCAzNiBUYnVpbGT2IRCnxALu1AoK",
+  "MjM4MDI0NzYxMyAzNiBDhL0wVEqLXSBzGVlRQ2FubgDCY84YgoJ9AgeY4gAAAAAAAEVA4gAAAAAAgEhACgozOTgz",
+  "MjUwMzE5IDEyNyBDhL0wVEqLXSBzGVlRQ2FubgDCklrA4jzBfkGDqI92sUvdhmlg+Imr4WnqEe3p/BhuGPAYtBlY",
+  "AgUZWAIZYAngCgo3MTkxMjg2NjggMjA4IEOEvTBUSotdIHMZWVFDYW5uAcL8AQGCKwj3ZgAYyAoKMTQ0ODczMDg5",
+  "NCAyNTQgRoS9MFRKi10gcxlZUUNhbm4BwvwBAYIrCPdmGVhRGMgKCjMyNDQwNTQyMjAgMzAzIEOEvTBUSotdIHMZ",
+  "WVFDYW5uAcFe0QEK",
+]
+
+test "a ride from 1970 that an earlier build confirmed is kept, and can be repeated" {
+  with_snapshot(snapshot_before_past, () => {
+    expect send("ann", "RIDES ann 1") == "RIDES 1\n1 1970-01-01 200"
+    send_all("ann", ["RIDE ann 1 1970-01-01 200"])
+    expect send("ann", "NEXT ann 1") == thursday_workout
+  })
+}
+
+test "an earlier build's logged uploads run as they did, so its ride and its workout are kept" {
+  log = codec.from_base64(log_before_past.join("")) else panic("that's base64")
+  files: List<(Str, [u8])> = [("data/state_machine.0", log), ("data/state_machine.1", [])]
+  scenarios.run(main, autostart: false, settings, files, () => {
+    set_clock("2027-01-07T06:00:00Z")
+    since = checkpoint()
+    start([])
+    expect since.exit_codes() == [2] and since.was_logged("DATA_NEW_RULES")
+
+    start(["DATA_NEW_RULES=1"])
+    sign_in("ann")
+    expect send("ann", "RIDES ann 1") == "RIDES 1\n1 1970-01-01 200"
+    expect send("ann", "PRESCRIBED ann 2027-01-07") == "PRESCRIBED {thursday_workout}"
+    expect send("ann", "NEXT ann 1") == thursday_workout
+  })
+}

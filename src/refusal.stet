@@ -11,4 +11,5 @@ pub type Refusal =
   | gap       // A ride with a lower number has to be uploaded first.
   | conflict  // A different ride already has that number.
   | future    // The ride is dated after today, or the baseline isn't dated before today.
+  | past      // A rider's own new ride is dated over 365 days before today.
   | full      // There's no room for more.

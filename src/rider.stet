@@ -273,15 +273,26 @@ pub fn Rider.standing(self, number: RideNumber) -> Standing? {
 }
 
 // Uploading the same ride again changes nothing, so a device that missed its reply can retry, even
-// after an amendment.
-pub fn Rider.record(edit self, number: RideNumber, ride: Ride, today: Date) fails Refusal {
+// after an amendment, and however old the ride is by then.
+pub fn Rider.record(
+  edit self,
+  number: RideNumber,
+  ride: Ride,
+  today: Date,
+  must_be_recent: Bool = false,
+) fails Refusal {
+  spec is_too_old = must_be_recent and today.day_number() - ride.date.day_number() > 365
+
   claim if fails or number <= old @rides.size { identical(self, old self) }
   claim if succeeds { @rides.size == max(old @rides.size, number) }
   claim if succeeds and number > old @rides.size {
     @rides.get(number - 1) == ride and @standing(number) == :ridden(ride)
   }
 
-  claim if number == old @rides.size + 1 <= max_rides and ride.date <= today { succeeds }
+  claim if number == old @rides.size + 1 <= max_rides and ride.date <= today and not is_too_old {
+    succeeds
+  }
+
   claim if @awaits_ride != old @awaits_ride { (old self).open_workout() == ride.date }
 
   // A retry is confirmed. A new ride is never dated after today, or past the limit.
@@ -295,6 +306,7 @@ pub fn Rider.record(edit self, number: RideNumber, ride: Ride, today: Date) fail
   claim if fails and number <= old @rides.size { fails Refusal(:conflict) }
   claim (fails Refusal(:gap)) == (number > old @rides.size + 1)
   claim (fails Refusal(:future)) == (number == old @rides.size + 1 and ride.date > today)
+  claim (fails Refusal(:past)) == (number == old @rides.size + 1 and is_too_old)
 
   // A new ride of the open workout's date closes it.
   claim if @rides.size > old @rides.size and (old self).open_workout() == ride.date {
@@ -308,11 +320,16 @@ pub fn Rider.record(edit self, number: RideNumber, ride: Ride, today: Date) fail
 
   if number > @rides.size + 1 { fail Refusal.gap }
   if ride.date > today { fail Refusal.future }
+  if must_be_recent and not is_recent(ride, today) { fail Refusal.past }
   if @rides.size >= max_rides { fail Refusal.full }
 
   if not @start.replaces(ride) { add_ride(edit @load, edit @load_date, ride) }
   @rides.push(ride)
   if @open_workout() == ride.date { @awaits_ride = false }
+}
+
+fn is_recent(ride: Ride, today: Date) -> Bool {
+  0 <= time.days_between(ride.date, today) <= max_ride_age
 }
 
 // Whether an upload whose number was taken could be a ride that's still to be recorded.
@@ -326,7 +343,7 @@ pub fn Rider.may_be_missing(self, ride: Ride, today: Date) -> Bool {
   prove every number, amended in @amendments { @standing(number) == amended }
   prove if @rides.find(ride) is some(index) { @standing(index + 1) is not none }
 
-  0 <= time.days_between(ride.date, today) <= max_ride_age
+  is_recent(ride, today)
     and not @rides.has(ride)
     and not @amendments.any((_, amended) => amended == :ridden(ride))
 }

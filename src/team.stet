@@ -41,7 +41,7 @@ pub data Command {
 
   // An earlier build's logged commands lack one or both of these, and so run as they did.
   is_from_rider: Bool = false,
-  is_strict: Bool = false,  // A rider's own upload may be counted after a `conflict`.
+  is_strict: Bool = false,  // A rider's own upload can get `past`, and a `conflict` can count.
 }
 
 pub Command is Bytes
@@ -168,17 +168,24 @@ pub fn Team.execute(edit self, command: Command) -> Reply fails Refusal {
     :enroll(cap, starting_load) => @enroll(name, Rider.new(cap, starting_load, today))
     :set_cap(cap) => @rider_named(name).set_cap(cap)
     :set_plan(weekday, day_plan) => @rider_named(name).set_plan(weekday, day_plan)
-    :record(number, ride) => @rider_named(name).record(number, ride, today) catch reason {
-      // A coach types by hand, and a slip mustn't hold the rider up.
-      if not is_from_rider { fail reason }
+    :record(number, ride) => {
+      edit subject = @rider_named(name)
+      subject.record(
+        number,
+        ride,
+        today,
+        must_be_recent: is_from_rider and is_strict,
+      ) catch reason {
+        // A coach types by hand, and a slip mustn't hold the rider up.
+        if not is_from_rider { fail reason }
 
-      edit sender = @riders.get(name) else fail reason
-      if reason is :gap | :future { sender.raise_count(number) }
-      if reason is :conflict and is_strict and sender.may_be_missing(ride, today) {
-        sender.raise_count(sender.rides.size + 1)
+        if reason is :gap | :future | :past { subject.raise_count(number) }
+        if reason is :conflict and is_strict and subject.may_be_missing(ride, today) {
+          subject.raise_count(subject.rides.size + 1)
+        }
+
+        fail reason
       }
-
-      fail reason
     }
     :malformed_upload(number) => {
       if is_from_rider and edit @riders.get(name) is some(sender) { sender.raise_count(number) }
@@ -267,7 +274,14 @@ spec fn upload_refusal(
 ) -> Refusal {
   if number <= subject.rides.size { return :conflict }
   if number > subject.rides.size + 1 { return :gap }
-  if ride.date > command.today { :future } else { :full }
+  if ride.date > command.today { return :future }
+  if is_too_old(command, ride) { :past } else { :full }
+}
+
+spec fn is_too_old(command: Command, ride: Ride) -> Bool {
+  command.is_from_rider
+    and command.is_strict
+    and command.today.day_number() - ride.date.day_number() > 365
 }
 
 // How many finished rides a refused command tells of, if any.
@@ -276,7 +290,7 @@ spec fn count_from_refusal(command: Command, reason: Refusal, subject: Rider) ->
 
   match command.change {
     :malformed_upload(number) => number
-    :record(number, _) if reason is :gap | :future => number
+    :record(number, _) if reason is :gap | :future | :past => number
     :record(_, ride)
       if reason is :conflict
         and command.is_strict
@@ -291,7 +305,9 @@ spec fn is_valid(command: Command, subject: Rider) -> Bool {
     :set_cap(_) | :set_plan(_, _) | :next(_) | :recount(_) => true
     :record(number, ride) => subject.rides.get(number - 1) == ride
       or subject.standing(number) == :ridden(ride)
-      or (number == subject.rides.size + 1 <= 50_000 and ride.date <= command.today)
+      or (number == subject.rides.size + 1 <= 50_000
+        and ride.date <= command.today
+        and not is_too_old(command, ride))
     :amend(number, amended) =>
       number <= subject.rides.size and not (amended is :ridden(ride) and ride.date > command.today)
     :set_baseline(baseline) => baseline.date < command.today

@@ -110,9 +110,10 @@ def wake_whole_team():
 
 
 def fill_history(name):
-    device = Client(name)
+    coach = Client("coach")  # Only a coach can upload rides that are too old to add any load.
     for number in range(2, RIDES + 1):
-        expect(device.ask(f"RIDE {name} {number} 2000-01-01 100000"), "OK")
+        expect(coach.ask(f"RIDE {name} {number} 2000-01-01 100000"), "OK")
+    device = Client(name)
     if RIDES == MAX_RIDES:
         expect(device.ask(f"RIDE {name} {RIDES + 1} {TODAY} 1"), "ERR full")
 
