@@ -1776,3 +1776,40 @@ test "an earlier build's logged uploads run as they did, so its ride and its wor
     expect send("ann", "NEXT ann 1") == thursday_workout
   })
 }
+
+// ## The team's time zone
+
+// Stops the server if it's running. Returns the point just before it started again.
+fn start_in(zone_name: Str?) -> scenarios.Checkpoint {
+  if scenarios.program_is_running() { send_sigterm() }
+
+  var arguments: List<Text> = ["--listen", "127.0.0.1:8090"]
+  if zone_name is some(name) { arguments += ["--zone", name] }
+  since = checkpoint()
+  start(arguments)
+  since
+}
+
+test "a start without --zone keeps the team's calendar, and one with another says so" {
+  scenarios.run(main, autostart: false, settings, () => {
+    set_clock("2027-01-07T15:30:00Z")
+    _ = start_in("Pacific/Auckland")
+    for connection in ["coach", "ann"] { sign_in(connection) }
+    send_all("coach", ["ENROLL ann 1.3 42 49", "PLAN ann fri {intervals_plan}"])
+    workout = "WORKOUT 2027-01-08 600 5 218 110 180 600 50"
+    expect send("ann", "NEXT ann 0") == workout
+
+    kill()
+    expect start_in("Mars/Olympus").exit_codes() == [2]
+    _ = start_in(none)
+    sign_in("ann-2")
+    expect send("ann-2", "NEXT ann 0") == workout
+    send_all("ann-2", ["RIDE ann 1 2027-01-08 50"])
+
+    logged = start_in("UTC").log_lines()
+    expect logged.any(line => line.contains("Pacific/Auckland") and line.contains("UTC"))
+    _ = start_in(none)
+    sign_in("ann-3")
+    expect send("ann-3", "RIDE ann 2 2027-01-08 5") == "ERR future"
+  })
+}
