@@ -1813,3 +1813,56 @@ test "a start without --zone keeps the team's calendar, and one with another say
     expect send("ann-3", "RIDE ann 2 2027-01-08 5") == "ERR future"
   })
 }
+
+// At 10:30 UTC on the 7th, each of these has a date of its own.
+table Region | zone_name: Str       | date: Str {
+  west       | "Pacific/Pago_Pago"  | "2027-01-06"
+  greenwich  | "UTC"                | "2027-01-07"
+  east       | "Pacific/Kiritimati" | "2027-01-08"
+}
+
+// Finds the server's date by enrolling a rider, so each call needs a number of its own.
+fn team_date(number: Int) -> Text {
+  coach = "coach-{number}"
+  sign_in(coach)
+  send_all(coach, ["ENROLL rider-{number} 1.3 42 49"])
+  send(coach, "STATUS rider-{number}").words().get(1) else panic("a status has a date")
+}
+
+type ZoneOption = left_out | named(Region) | unknown
+type Ending = stopped | killed | power_lost
+type Runs = List<(ZoneOption, Ending)> where it.size <= 6
+
+test "the team's time zone changes just when a start names another, which is reported" (
+  runs: Runs,
+) {
+  scenarios.run(main, autostart: false, settings, () => {
+    set_clock("2027-01-07T10:30:00Z")
+    var current: Region? = none
+    for index, (option, ending) in runs + [(ZoneOption.left_out, Ending.stopped)] {
+      if option is :unknown {
+        expect start_in("Mars/Olympus").exit_codes() == [2]
+        continue
+      }
+
+      named: Region? = if option is :named(region) { region } else { none }
+      expected = named else current else Region.greenwich
+      logged = start_in(named?.zone_name).log_lines()
+      expect team_date(index) == expected.date
+
+      reports = logged.filter(line => line.contains(expected.zone_name))
+      if current is some(previous) and previous != expected {
+        expect reports.size == 1 and reports[0].contains(previous.zone_name)
+      } else {
+        expect reports.is_empty()
+      }
+
+      current = expected
+      match ending {
+        :stopped => send_sigterm()
+        :killed => kill()
+        :power_lost => power_loss()
+      }
+    }
+  })
+}
