@@ -15,10 +15,12 @@ There are none.
 9. Only a coach corrects my records. What I first uploaded is never lost, and uploading it again never undoes a correction.
 10. A step changes nothing about my prescription but the length of intervals that had to be shortened anyway, and the stress that follows from it.
 11. A plan without a step is never rounded: my intervals are as long as the cap allows, to the second.
+12. The team's time zone changes only when a start names another.
 
 ## Other rules
 - Every coach may manage every rider.
-- The calendar day is the team's, in one time zone that the operator chooses.
+- The calendar day is the team's, in one time zone that the operator chooses. The default of UTC is saved like any other, so a later `--zone` is reported as a change. With no saved zone, nothing is reported.
+- The server doesn't start if it can't save a new zone, or if the saved one is damaged and `--zone` isn't given.
 - The coach sets a minimum length for each planned session, and it counts the whole session.
 - A session that would land exactly on the cap may be refused.
 - A planned session may have a step, from 1 second to its `work`. It belongs to that weekday's plan, so a new plan replaces or removes it. A session that fits whole is sent as planned, even if its `work` isn't a multiple.

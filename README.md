@@ -9,7 +9,9 @@ Build it with `stet build`. Give each person a token of at least 16 random bytes
     export RIDER_TOKENS=ann:change-this-rider-token,bob:change-this-other-token
     tmp/main --listen 127.0.0.1:7000 --data data --zone Europe/Paris
 
-`--zone` sets the team's calendar, and is UTC by default. Tokens are read at startup. Nothing is encrypted, so put a VPN or a TLS proxy in front of a server on the Internet. Stop it with SIGTERM before you change builds.
+`--zone` sets the team's calendar, and is saved with the data before any request is served. A start without it uses the saved zone, or UTC if there's none. A start with another zone uses and saves that one, and names both on standard error. An unknown zone is refused, and changes nothing. **Data from before the zone was saved** has none, so give `--zone` at its first start.
+
+Tokens are read at startup. Nothing is encrypted, so put a VPN or a TLS proxy in front of a server on the Internet. Stop it with SIGTERM before you change builds.
 
 **Keep the server's clock right.** A clock that's set far ahead holds up every rider who is prescribed for meanwhile, until that date really comes, and nothing undoes it. It also holds up a rider who uploads a ride of that date, until the coach amends it, and one who is enrolled or given a baseline meanwhile, until the coach sets a baseline under the right clock.
 
@@ -145,6 +147,7 @@ The proofs hold for every state of the records and every parsed request, and tak
 - That a rider who gets a place is let in, and that each way for a connection to end frees its own place.
 - Parsing requests and printing replies, and what `STATUS`, `PLAN`, `BASELINE`, `RIDES` and `PRESCRIBED` show.
 - Reading the tokens at startup, and finding today's date in the team's time zone.
+- That the team's time zone is saved before any request is served, and changes only when a start names another.
 - That an announcement, or a new day, wakes a waiting device, and which reason a `WAIT` or an `ERR` gives, apart from an enrolled rider's uploads.
 - That repeating a correction changes nothing, and that an earlier build's snapshot opens, with no steps in its plans.
 - That the server is started with these rules, and that confirmed changes and the counts of refused uploads survive a crash, a power failure or a new build.

@@ -3,6 +3,7 @@
 // Prescribes each cyclist's daily workout over TCP. README.md describes the protocol.
 // COACH_TOKENS and RIDER_TOKENS each hold name:token pairs, with commas between them.
 import cli
+import io
 import net
 import system
 import tasks
@@ -11,6 +12,7 @@ import zone { Zone }
 import server/listener
 import server/state_machine
 import ./access { Tokens }
+import ./calendar
 import ./lobby { Lobby }
 import ./places { Places }
 import ./promises
@@ -20,7 +22,7 @@ import ./team { Engine, Team }
 data Options is cli.Cli {
   listen: net.Address,  // where devices and coaches connect
   data: cli.File?,      // the folder that holds the records (data by default)
-  zone: Text = "UTC",   // the time zone of the team's calendar, such as Europe/Paris
+  zone: Text?,          // the team's time zone, such as Europe/Paris (the saved one by default)
 }
 
 // The records can only be reached through the function that checks who's asking.
@@ -47,8 +49,10 @@ fn run_listener(address: net.Address, tokens: Tokens, team_zone: Zone) {
 fn main() {
   system.private_file_modes()  // so that this machine's other users can't read what it saves
   options = cli.read<Options>("workouts")
-  team_zone =
-    tzdata.load(options.zone) else fail cli.invalid("workouts", "--zone isn't a time zone")
+  if options.zone is some(name) and tzdata.load(name) is none {
+    fail cli.invalid("workouts", "--zone isn't a time zone")
+  }
+
   tokens = access.tokens_from_env()
   folder: Path = options.data?.path() else "data"
   with Engine = state_machine.new(), Lobby = lobby.new(), Places = places.new() {
@@ -58,7 +62,10 @@ fn main() {
       team.new,
       execute: Team.execute,
       look_up: Team.look_up,
-      serve: () => run_listener(options.listen, tokens, team_zone),
+      serve: () => {
+        team_zone = calendar.open(folder, options.zone) catch io.Error(e) { fail e.error() }
+        run_listener(options.listen, tokens, team_zone)
+      },
     )
   }
 }

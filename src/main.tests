@@ -1866,3 +1866,59 @@ test "the team's time zone changes just when a start names another, which is rep
     }
   })
 }
+
+test "whatever fails as the zone is changed, one that was served is kept" {
+  with_server(() => {
+    set_clock("2027-01-07T10:30:00Z")
+    _ = start_in(Region.west.zone_name)
+    send_sigterm()
+    simulate(() => { _ = start_in(Region.east.zone_name) })
+    sign_in("coach")
+
+    power_loss()
+    _ = start_in(none)
+    expect team_date(1) == Region.east.date
+  })
+}
+
+test "on a full disk, the server starts in its saved zone, but not in one that it can't save" {
+  with_ann(() => {
+    set_clock("2027-01-07T10:30:00Z")
+    _ = start_in(Region.east.zone_name)
+    send_sigterm()
+    set_disk_fault(:full)
+    refused = start_in(Region.west.zone_name)
+    expect refused.exit_codes() == [1] and not refused.output().contains("listening")
+
+    _ = start_in(each(none, some(Region.east.zone_name)))
+    sign_in("ann-2")
+    expect send("ann-2", "STATUS ann").starts_with("STATUS {Region.east.date} ")
+  })
+}
+
+test "a saved zone that's damaged stops a start, until one is named" {
+  with_server(() => {
+    set_clock("2027-01-07T10:30:00Z")
+    send_sigterm()
+    damaged: List<u8> = each([], concat(["Pacific/Ki"]), [0xff])
+    scenarios.write_file("data/zone", damaged)
+    expect start_in(none).exit_codes() == [4]
+
+    _ = start_in(Region.east.zone_name)
+    expect team_date(1) == Region.east.date
+  })
+}
+
+test "data that has no saved zone opens in UTC, or in the zone that's named" {
+  region = each(Region.greenwich, :east)
+  with_snapshot(snapshot_before_past, () => {
+    set_clock("2027-01-07T10:30:00Z")
+    expect team_date(1) == Region.greenwich.date
+
+    send_sigterm()
+    scenarios.remove_file("data/zone")
+    _ = start_in(region.zone_name)
+    _ = start_in(none)
+    expect team_date(2) == region.date
+  })
+}
