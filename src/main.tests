@@ -1922,3 +1922,28 @@ test "data that has no saved zone opens in UTC, or in the zone that's named" {
     expect team_date(2) == region.date
   })
 }
+
+// ## A workout that's over the cap
+
+fn expect_prescribed(workout: Str, ending: Str) {
+  date = workout.words().get(1) else panic("a workout has a date")
+  for connection in ["ann", "coach"] {
+    expect send(connection, "PRESCRIBED ann {date}") == "PRESCRIBED {workout}{ending}"
+  }
+}
+
+test "today's open workout is shown as over while it doesn't fit" {
+  with_two_days(() => {
+    expect send("ann", "NEXT ann 0") == thursday_workout
+    expect_prescribed(thursday_workout, "")
+    for (connection, request, ending) in [
+      ("ann", "RIDE ann 1 2027-01-06 200", " over"),
+      ("coach", "CAP ann 2", ""),
+      ("coach", "CAP ann 1.3", " over"),
+      ("ann", "SKIP ann 2027-01-07", ""),
+    ] {
+      send_all(connection, [request])
+      expect_prescribed(thursday_workout, ending)
+    }
+  })
+}
