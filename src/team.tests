@@ -1,5 +1,6 @@
 // Compares the server's rules with a slow model, which is written from the spec and calls none of
 // the code. It works out the load from the whole history each time, a day at a time.
+import ./protocol
 import ./session { Planned, Session }
 
 type Points = Int where 0 <= it <= 250
@@ -203,6 +204,25 @@ fn expect_status(team: Team, model: Model) {
     and (status.load.fatigue - fatigue).abs() < 1e-9
 }
 
+// Yesterday's and today's prescriptions are shown as they were made. Only today's can be over.
+fn expect_prescribed(team: Team, model: Model) {
+  for day in model.today - 1..=model.today {
+    work = model.works.get(day) else continue
+    date = date_of(day)
+    query = Query { rider: model.name, today: date_of(model.today), question: :prescription(date) }
+    :answered(reply) = team.look_up(query) else panic("that day has a prescription")
+    shown = protocol.format_reply(reply)
+    if work == 0 {
+      reason = if model.planned_rests.has(day) { "planned" } else { "cap" }
+      expect shown == "PRESCRIBED REST {date} {reason}"
+    } else if not model.may_tie() {
+      is_over = day == model.today and model.open_days.has(day) and not model.fits(work)
+      workout = "WORKOUT {date} 500 3 {work} 120 200 300 {stress_with(work)}"
+      expect shown == "PRESCRIBED {workout}{if is_over { " over" } else { "" }}"
+    }
+  }
+}
+
 fn take_step(edit team: Team, edit model: Model, step: Step) {
   match step {
     :sleep => model.today += 1
@@ -302,6 +322,17 @@ test "every answer is the model's" (steps: List<Step>) {
   var model = Model { name: "ann" }
   var team = team_of([model])
   for step in steps { take_step(edit team, edit model, step) }
+}
+
+type FewSteps = List<Step> where it.size <= 6
+
+test "whatever follows a workout, it's shown as over just when the model's is" (steps: FewSteps) {
+  var model = Model { name: "ann" }
+  var team = team_of([model])
+  for step in [Step.ask(0)] + steps {
+    take_step(edit team, edit model, step)
+    expect_prescribed(team, model)
+  }
 }
 
 // Each day, either rider takes a few steps, and then both catch up and ask. So runs get through
