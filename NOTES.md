@@ -41,7 +41,8 @@ There are none.
 - A workout that's ridden on a later day needs a `SKIP` too.
 - A day on which no device asks has no prescription, and leaves nothing open.
 - A change of plan or cap, an amendment or a baseline doesn't replace a prescription that was already made, even a rest day.
-- A workout that stops fitting, after a lower cap, a late ride or a correction, isn't sent again until it fits, and isn't replaced, shortened or withdrawn. `PRESCRIBED` still shows it, and it holds up the next day until it's ridden or skipped.
+- A workout that stops fitting, after a lower cap, a late ride or a correction, isn't sent again until it fits, and isn't replaced, shortened or withdrawn. `PRESCRIBED` still shows it, with ` over` on its own day, and it holds up the next day until it's ridden or skipped.
+- ` over` goes by the load that `STATUS` shows. That leaves out a ride that's counted but not recorded, and is a later day's load if the clock or the zone was set back behind the rider's records.
 - A waiting device notices a new day within a minute of midnight.
 - If the clock is set back before a rider's enrollment, latest ride or latest prescription, that rider's device waits until the date has caught up, even if it's a year off. Rides count at their corrected dates, and the day after a baseline takes the place of the enrollment date. Nothing undoes a prescription that was made under a wrong clock.
 - After months without a ride, fitness can be too low for any planned session to fit. The coach then sets a baseline, raises the cap or lowers the minimum, or the rider uploads rides of their own.

@@ -55,7 +55,7 @@ A rider may have 16 signed-in connections at once, waiting or not, and a further
 | `PLAN rider weekday` | both | `PLAN SESSION minimum`, with `step seconds` if it has a step, or `PLAN rest` |
 | `BASELINE rider` | both | `BASELINE date fitness fatigue`, or `ERR missing` if none was set |
 | `RIDES rider first_number` | both | `RIDES n`, and then n lines of `number date stress` or `number void`, 100 at most. A line ends with ` was date stress` if the ride differs from its first upload |
-| `PRESCRIBED rider date` | both | `PRESCRIBED`, followed by that day's `WORKOUT …` or `REST …` |
+| `PRESCRIBED rider date` | both | `PRESCRIBED`, followed by that day's `WORKOUT …` or `REST …`. It ends with ` over` just when the workout is today's, is still open, and doesn't fit under the present load and cap, so it shouldn't be ridden |
 
 SESSION is six numbers: `warm_up repeats work intensity recovery cool_down`. Intensity is a percentage of threshold power, and times are in seconds. The minimum is for the whole session.
 
@@ -116,6 +116,7 @@ The proofs hold for every state of the records and every parsed request, and tak
 
 **Workouts** (src/session.stet and src/rider.stet)
 - A workout that `NEXT` gives to a device, for the first time or again, keeps the ratio within the cap, by the rider's load for that day. The comparison is in 64-bit floats, so a session that would land exactly on the cap may count as over it.
+- `PRESCRIBED` shows a prescription as it was made. It's marked as over just when it's today's workout, is still open, and doesn't fit under the cap by the recorded rides.
 - A session's length is the sum of its parts. Its stress is never underestimated, and is over by less than a point.
 - A newly sized workout is the one planned for that date's weekday, and is never empty or under its minimum. It's whole if that fits, and without a step its intervals are as long as the cap allows. The cap causes a rest day only if no length of interval would do.
 - With a step, shortened intervals are rounded down to the nearest multiple of it that fits and meets the minimum. If there's none, they aren't rounded. A step changes nothing else about the session, and never causes or prevents a rest day.
@@ -145,7 +146,7 @@ The proofs hold for every state of the records and every parsed request, and tak
 
 ## What's only tested
 - That a rider who gets a place is let in, and that each way for a connection to end frees its own place.
-- Parsing requests and printing replies, and what `STATUS`, `PLAN`, `BASELINE`, `RIDES` and `PRESCRIBED` show.
+- Parsing requests and printing replies, and what `STATUS`, `PLAN`, `BASELINE` and `RIDES` show.
 - Reading the tokens at startup, and finding today's date in the team's time zone.
 - That the team's time zone is saved before any request is served, and changes only when a start names another.
 - That an announcement, or a new day, wakes a waiting device, and which reason a `WAIT` or an `ERR` gives, apart from an enrolled rider's uploads.

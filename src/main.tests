@@ -321,9 +321,10 @@ test "a workout that no longer fits isn't sent again, but stays open and on reco
     expect send("ann", "NEXT ann 0") == monday_workout
     expect send("coach", each("CAP ann 1.29", "RIDE ann 1 2027-01-03 10")) == "OK"
     expect send("ann", "NEXT ann 0") == "WAIT tomorrow"
-    expect send("coach", "PRESCRIBED ann 2027-01-04") == "PRESCRIBED {monday_workout}"
+    expect send("coach", "PRESCRIBED ann 2027-01-04") == "PRESCRIBED {monday_workout} over"
 
     move_clock(day)
+    expect send("coach", "PRESCRIBED ann 2027-01-04") == "PRESCRIBED {monday_workout}"
     sign_in("ann-2")
     expect send("ann-2", "NEXT ann 0") == "WAIT workout 2027-01-04"
   })
@@ -1945,5 +1946,16 @@ test "today's open workout is shown as over while it doesn't fit" {
       send_all(connection, [request])
       expect_prescribed(thursday_workout, ending)
     }
+  })
+}
+
+test "when the clock is set back behind a ride, a workout is judged by the load that STATUS shows" {
+  with_two_days(() => {
+    (stress, ending) = each((200, " over"), (1, ""))
+    expect send("ann", "NEXT ann 0") == thursday_workout
+    move_clock(day)
+    send_all("ann", ["RIDE ann 1 2027-01-08 {stress}"])
+    move_clock(day * -1)
+    expect_prescribed(thursday_workout, ending)
   })
 }

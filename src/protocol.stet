@@ -173,7 +173,8 @@ pub fn format_reply(reply: Reply) -> Text {
 
       listing
     }
-    :prescription(prescription) => "PRESCRIBED {format_prescription(prescription)}"
+    :prescription(prescription, false) => "PRESCRIBED {format_prescription(prescription)}"
+    :prescription(prescription, true) => "PRESCRIBED {format_prescription(prescription)} over"
     :next(:prescribed(prescription)) => format_prescription(prescription)
     :next(:wait(obstacle)) => format_obstacle(obstacle)
   }

@@ -578,6 +578,29 @@ fn Rider.can_repeat(self, prescription: Prescription) -> Bool {
   }
 }
 
+// Whether a prescription is today's open workout, and no longer fits. If the clock was set back,
+// it's judged by the load on the records' latest date, which is the one that a status shows.
+pub fn Rider.is_over_cap(self, prescription: Prescription, today: Date) -> Bool {
+  // A coach isn't warned off a workout that a device would be sent, and is warned off an open one
+  // that's being withheld from it.
+  claim if @prescriptions.last() == prescription
+      and @answer(today, 0) == :prescribed(prescription) {
+    not result
+  }
+
+  claim if @prescriptions.last() == prescription
+      and @open_workout() == today
+      and today >= @load_date
+      and @answer(today, 0) is :wait(:tomorrow) {
+    result
+  }
+
+  prescription.date == today
+    and @open_workout() == today
+    and prescription.advice is :workout(sent)
+    and not @load_on(max(today, @load_date)).has_room_for(sent.stress(), @cap)
+}
+
 fn advise(day_plan: DayPlan, today_load: Load, cap: Cap) -> Advice {
   claim (result is :planned_rest) == (day_plan is :rest)
   claim if day_plan is :workout(planned) {

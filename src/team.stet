@@ -66,7 +66,7 @@ pub type Reply =
   | baseline(Baseline)
   | plan(DayPlan)
   | rides(earlier_count: Size, page: List<ListedRide>)
-  | prescription(Prescription)
+  | prescription(Prescription, is_over_cap: Bool)
   | next(Answer)
 
 // The engine's queries can't fail, so a refusal comes back as a value.
@@ -208,6 +208,21 @@ pub fn Team.look_up(self, query: Query) -> Outcome {
     result is :answered(:next(preview)) and preview == subject.answer(query.today, finished_rides)
   }
 
+  // A prescription is shown as it was made, and marked just when it's today's workout, is still
+  // open, and doesn't fit.
+  claim if query.question is :prescription(date)
+      and @riders.get(query.rider) is some(subject)
+      and subject.prescription_on(date) is some(given) {
+    result is :answered(:prescription(shown, is_over_cap))
+      and shown == given
+      and is_over_cap
+        == (date == query.today
+          and subject.open_workout() == date
+          and given.advice is :workout(sent)
+          and not subject.load_on(max(date, subject.load_date))
+            .has_room_for(sent.stress(), subject.cap))
+  }
+
   :answered(@answer(query) catch reason { return :refused(reason) })
 }
 
@@ -232,7 +247,10 @@ fn Team.answer(self, query: Query) -> Reply fails Refusal {
       earlier_count = min(first - 1, subject.rides.size)
       :rides(earlier_count, page_of_rides(subject, earlier_count))
     }
-    :prescription(date) => :prescription(subject.prescription_on(date) else fail Refusal.missing)
+    :prescription(date) => {
+      given = subject.prescription_on(date) else fail Refusal.missing
+      :prescription(given, subject.is_over_cap(given, query.today))
+    }
     :preview_next(finished_rides) => :next(subject.answer(query.today, finished_rides))
   }
 }
