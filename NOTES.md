@@ -17,6 +17,8 @@ There are none.
 11. A plan without a step is never rounded: my intervals are as long as the cap allows, to the second.
 12. The team's time zone changes only when a start names another.
 
+Rules 3, 4, 5, 9 and 12 can't cover what a restore or a damaged log loses, which README.md describes.
+
 ## Other rules
 - Every coach may manage every rider.
 - The calendar day is the team's, in one time zone that the operator chooses. The default of UTC is saved like any other, so a later `--zone` is reported as a change. With no saved zone, nothing is reported.

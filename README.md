@@ -11,7 +11,7 @@ Build it with `stet build`. Give each person a token of at least 16 random bytes
 
 `--zone` sets the team's calendar, and is saved with the data before any request is served. A start without it uses the saved zone, or UTC if there's none. A start with another zone uses and saves that one, and names both on standard error. An unknown zone is refused, and changes nothing. **Data from before the zone was saved** has none, so give `--zone` at its first start.
 
-Tokens are read at startup. Nothing is encrypted, so put a VPN or a TLS proxy in front of a server on the Internet. Stop it with SIGTERM before you change builds.
+Tokens are read at startup. Nothing is encrypted, so put a VPN or a TLS proxy in front of a server on the Internet.
 
 **Keep the server's clock right.** A clock that's set far ahead holds up every rider who is prescribed for meanwhile, until that date really comes, and nothing undoes it. It also holds up a rider who uploads a ride of that date, until the coach amends it, and one who is enrolled or given a baseline meanwhile, until the coach sets a baseline under the right clock.
 
@@ -34,6 +34,33 @@ Here a coach enrolls Ann and plans her Thursdays, and on a Thursday her device a
     STATUS 2027-01-07 fitness=43.19 fatigue=56.14 cap=1.30 rides=1
     > NEXT ann 1
     WAIT tomorrow
+
+## Keeping the data safe
+Everything that's saved is in the data folder, which is `data` in these steps. The tokens aren't.
+
+**Make it refuse to start without its data.** If the folder is missing or empty, the server starts with no riders, and only warns. So set this for every start after the first, and it exits with 2 instead:
+
+    export DATA_THERE=1
+
+**To back up,** stop the server with SIGTERM, and wait until it has exited with 0. Set `BACKUP` to the name of a new file on another disk, run this, and start the server again. If it fails, remove what it wrote.
+
+    (umask 077 && set -C && tar -cz -C data . > "$BACKUP") &&
+      gzip -t "$BACKUP" &&
+      sync
+
+**To restore,** stop the server first, since one that's running can confirm rides into the folder that's being replaced. Set `BACKUP` to the backup's name, run this as the server's user, and start the server again. It keeps any old folder as `data.replaced.…`, and leaves `data` alone if the backup is damaged.
+
+    restored=$(mktemp -d data.restored.XXXXXX) &&
+      tar -xzf "$BACKUP" -C "$restored" &&
+      if [ -e data ]; then mv -T data "$(mktemp -d data.replaced.XXXXXX)"; fi &&
+      mv -T "$restored" data &&
+      sync
+
+**A restore loses everything since the backup,** even what was confirmed: rides, counts of finished rides, prescriptions, skips, corrections, enrollments, plans, caps and a change of time zone. So a rider may get a second prescription for a day, and a workout may be sized without the lost rides. A device whose `NEXT` counts them does wait for them. Before anyone rides, compare `RIDES` with each rider's devices, upload what's missing, and repeat the coach's changes.
+
+**A damaged log** usually makes the server exit with 4, and then you have to restore. But after a kill or a power failure, damage at the log's end looks like an unfinished write. The server then starts without the records from there on, even confirmed ones, so treat it as a restore. It says so on standard error, naming `state_machine.torn`, unless the log was cut exactly between two records, which goes unnoticed.
+
+**Before you change builds,** stop the server with SIGTERM. After a kill or a power failure, another build exits with 2 until the old one has been started and stopped. Or set `DATA_NEW_RULES=1` for one start, which keeps every ride, even one that would now get `ERR past`.
 
 ## The protocol
 A request is one line of words. The first is `LOGIN coach TOKEN` or `LOGIN rider TOKEN`. A rider may name only themselves.
@@ -152,6 +179,7 @@ The proofs hold for every state of the records and every parsed request, and tak
 - That an announcement, or a new day, wakes a waiting device, and which reason a `WAIT` or an `ERR` gives, apart from an enrolled rider's uploads.
 - That repeating a correction changes nothing, and that an earlier build's snapshot opens, with no steps in its plans.
 - That the server is started with these rules, and that confirmed changes and the counts of refused uploads survive a crash, a power failure or a new build.
+- The steps for keeping the data safe, which test/data_safety.py reads from this file and runs, and what a restore or a damaged log loses.
 - Requests that race, a full disk, and the limits on a connection.
 - That a full server closes a new client, and has room again after a hang-up.
 
