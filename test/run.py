@@ -149,6 +149,30 @@ def check_corrections(name):
         expect(device.receive(), f"{number} void was 2000-01-01 100000")
 
 
+def refuse_uploads(name):
+    """A conflict is compared with all of the rider's rides, and with their amendments."""
+    device = Client(name)
+    for request, refusal in [
+        (f"RIDE {name} 2 {YESTERDAY} 7", "ERR conflict"),
+        (f"RIDE {name} {RIDES + 1} 1970-01-01 7", "ERR past"),
+        (f"RIDE {name} {RIDES + 1} {YESTERDAY} ".ljust(512, "7"), "ERR bad"),
+    ]:
+        expect(device.ask(request), refusal)
+        waiting = Client(name)
+        expect(waiting.ask(f"NEXT {name} 0"), f"WAIT ride {RIDES + 1}")
+        expect(device.ask(f"RECOUNT {name} {RIDES}"), "OK")
+        expect(waiting.receive(), "WAIT tomorrow")  # The corrections closed today's workout.
+        waiting.hang_up()
+
+
+def reopen_over_cap(name):
+    coach = Client("coach")
+    expect(coach.ask(f"CAP {name} 1.2"), "OK")
+    expect(coach.ask(f"PRESCRIBED {name} {TODAY}"), f"PRESCRIBED {WORKOUT}")
+    expect(coach.ask(f"AMEND {name} 1 void"), "OK")
+    expect(coach.ask(f"PRESCRIBED {name} {TODAY}"), f"PRESCRIBED {WORKOUT} over")
+
+
 def round_longest_session(name, step, work):
     """This starting load leaves room for 3,312 seconds."""
     coach = Client("coach")
@@ -216,6 +240,10 @@ for _ in range(2):
         check_corrections(RIDERS[0])
         server.terminate()
         expect(server.wait(30), 0)
+
+with running_server():
+    refuse_uploads(RIDERS[0])
+    reopen_over_cap(RIDERS[0])
 
 with running_server(max_files=FEW_FILES):
     flood_as_one_rider(RIDERS[1], RIDERS[2])
