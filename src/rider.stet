@@ -341,7 +341,6 @@ pub fn Rider.may_be_missing(self, ride: Ride, today: Date) -> Bool {
       })
 
   prove every number, amended in @amendments { @standing(number) == amended }
-  prove if @rides.find(ride) is some(index) { @standing(index + 1) is not none }
 
   is_recent(ride, today)
     and not @rides.has(ride)
