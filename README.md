@@ -36,13 +36,13 @@ Here a coach enrolls Ann and plans her Thursdays, and on a Thursday her device a
     WAIT tomorrow
 
 ## Keeping the data safe
-Everything that's saved is in the data folder, which is `data` in these steps. The tokens aren't.
+Everything that's saved is in the data folder, which is `data` in these steps. The tokens aren't. Keep the folder whole, since without its file `zone` it has no saved time zone.
 
-**Make it refuse to start without its data.** If the folder is missing or empty, the server starts with no riders, and only warns. So set this for every start after the first, and it exits with 2 instead:
+**Make it refuse to start without its data.** By default, a server whose folder is missing or empty starts with no riders, and only warns. So set this for every start after the first, and it exits with 2 instead:
 
     export DATA_THERE=1
 
-**To back up,** stop the server with SIGTERM, and wait until it has exited with 0. Set `BACKUP` to the name of a new file on another disk, run this, and start the server again. If it fails, remove what it wrote.
+**To back up,** stop the server with SIGTERM, and wait until it has exited with 0. Set `BACKUP` to the name of a new file on another disk, run this, and start the server again. If it fails, there's no new backup. It never overwrites an old one.
 
     (umask 077 && set -C && tar -cz -C data . > "$BACKUP") &&
       gzip -t "$BACKUP" &&
@@ -100,7 +100,7 @@ A waiting connection runs no other request, so upload on a second one, or hang u
 A refusal is `ERR word`, and changes nothing but that count. src/refusal.stet explains the words, apart from `long` (a line over 512 bytes) and `down` (the server couldn't save or read, and a change may or may not have been made). The connection closes after `token`, `busy`, `unknown`, `long` and `down`. It's safe to repeat a request whose reply was lost.
 
 ## Refused uploads
-A rider's own refused `RIDE` raises their count of finished rides, which is saved before the refusal is sent. A coach's never does.
+A rider's own refused `RIDE` can raise their count of finished rides, which is saved before the refusal is sent. A coach's never does.
 
 | Refusal | What it counts |
 |-|-|
@@ -176,7 +176,7 @@ The proofs hold for every state of the records and every parsed request, and tak
 - Parsing requests and printing replies, and what `STATUS`, `PLAN`, `BASELINE` and `RIDES` show.
 - Reading the tokens at startup, and finding today's date in the team's time zone.
 - That the team's time zone is saved before any request is served, and changes only when a start names another.
-- That an announcement, or a new day, wakes a waiting device, and which reason a `WAIT` or an `ERR` gives, apart from an enrolled rider's uploads.
+- That an announcement, or a new day, wakes a waiting device, and which reason a `WAIT` or an `ERR` gives, apart from the refusals of a well-formed upload for an enrolled rider.
 - That repeating a correction changes nothing, and that an earlier build's snapshot opens, with no steps in its plans.
 - That the server is started with these rules, and that confirmed changes and the counts of refused uploads survive a crash, a power failure or a new build.
 - The steps for keeping the data safe, which test/data_safety.py reads from this file and runs, and what a restore or a damaged log loses.

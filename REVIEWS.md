@@ -1,4 +1,5 @@
 # Reviews
+Gaps 1, 5, 8, 10, 15 and 16 have since been settled, as README.md describes. It gives 2 and 11 as limits.
 
 ## 2027-01-07, at c725920
 **No bug found.**
