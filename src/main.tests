@@ -20,18 +20,95 @@ const settings: List<Str> = [
   "RIDER_TOKENS=ann:the-secret-token-of-ann,bob:the-secret-token-of-bob",
 ]
 
-// The scenario begins on a Monday morning.
-fn with_server(scenario: fn()) {
+const intervals_plan = "600 5 240 110 180 600 2400"
+
+// What the server holds when a scene begins. Each rider is enrolled at 42 and 49 with a cap of 1.3,
+// and one who is planned has `intervals_plan` for that day and the next. "Both" are Ann and Bob.
+type Records = empty | ann_enrolled | ann_planned | both_planned
+
+// It's 06:00 UTC on 2027-01-04.
+fn on_monday(records: Records, signed_in: [Str] = [], scene: fn()) {
   scenarios.run(main, settings: settings, () => {
     set_clock("2027-01-04T06:00:00Z")
-    scenario()
+    set_up(records, ["mon", "tue"], signed_in)
+    scene()
   })
+}
+
+// It's 06:00 UTC on 2027-01-05. Ann got Monday's workout, and has neither uploaded nor skipped it.
+fn on_tuesday_with_monday_open(signed_in: [Str], scene: fn()) {
+  on_monday(:ann_planned, signed_in: ["ann-monday"], () => {
+    expect send("ann-monday", "NEXT ann 0") == monday_workout
+    close("ann-monday")
+    move_clock(day)
+    for connection in signed_in { sign_in(connection) }
+    scene()
+  })
+}
+
+// It's 06:00 UTC on 2027-01-07.
+fn on_thursday(records: Records, signed_in: [Str] = [], scene: fn()) {
+  scenarios.run(main, settings: settings, () => {
+    set_clock("2027-01-07T06:00:00Z")
+    set_up(records, ["thu", "fri"], signed_in)
+    scene()
+  })
+}
+
+// It's the same Thursday morning, but the server isn't running, and the disk has only these files.
+fn on_thursday_before_start(files: [(Str, [u8])] = [], scene: fn()) {
+  scenarios.run(main, autostart: false, settings, files, () => {
+    set_clock("2027-01-07T06:00:00Z")
+    scene()
+  })
+}
+
+// It's the same Thursday morning, and the server has started from an earlier build's snapshot.
+fn on_thursday_from(base64_lines: [Str], signed_in: [Str] = [], scene: fn()) {
+  snapshot = codec.from_base64(base64_lines.join("")) else panic("that's base64")
+  emptied = "\n{"-".repeat(62)}\n"
+  files: List<(Str, [u8])> = [
+    ("data/state_machine.0", emptied.bytes),
+    ("data/state_machine.1", snapshot),
+  ]
+  on_thursday_before_start(files, () => {
+    start([])
+    for connection in signed_in { sign_in(connection) }
+    scene()
+  })
+}
+
+fn set_up(records: Records, planned_days: [Str], signed_in: [Str]) {
+  names: List<Str> = match records {
+    :empty => []
+    :ann_enrolled | :ann_planned => ["ann"]
+    :both_planned => ["ann", "bob"]
+  }
+
+  for name in names {
+    sign_in("coach-setup")
+    send_all("coach-setup", ["ENROLL {name} 1.3 42 49"])
+    if records is :ann_planned | :both_planned {
+      for weekday in planned_days {
+        send_all("coach-setup", ["PLAN {name} {weekday} {intervals_plan}"])
+      }
+    }
+
+    close("coach-setup")
+  }
+
+  for connection in signed_in { sign_in(connection) }
 }
 
 // Sends a request on the named connection, which stays open. Returns the reply, which is empty if
 // there wasn't one.
 fn send(connection: Str, request: Str) -> Text {
   write_bytes(connection, "{request}\n", 10s).bytes().utf8_lossy().trim_end()
+}
+
+// Sends each request in turn, and expects OK.
+fn send_all(connection: Str, requests: [Str]) {
+  for request in requests { expect send(connection, request) == "OK" }
 }
 
 // Returns what has arrived on a connection, or arrives within half a second.
@@ -46,17 +123,8 @@ fn sign_in(connection: Str) {
   expect send(connection, "LOGIN {role} the-secret-token-of-{name}") == "OK"
 }
 
-// Signs in "coach" and "ann", and enrolls Ann.
-fn with_ann(scenario: fn()) {
-  with_server(() => {
-    for connection in ["coach", "ann"] { sign_in(connection) }
-    expect send("coach", "ENROLL ann 1.3 42 49") == "OK"
-    scenario()
-  })
-}
-
 test "a client that doesn't begin with a valid token is turned away" {
-  with_server(() => {
+  on_monday(:empty, () => {
     first_line = each(
       "STATUS ann",
       "LOGIN rider guess",
@@ -71,7 +139,7 @@ test "a client that doesn't begin with a valid token is turned away" {
 }
 
 test "the server won't start if a rider has a coach's token" {
-  scenarios.run(main, autostart: false, settings, () => {
+  on_thursday_before_start(() => {
     since = checkpoint()
     start(["RIDER_TOKENS=ann:the-secret-token-of-coach"])
     expect since.exit_codes() == [2] and since.was_logged("have the same token")
@@ -79,7 +147,7 @@ test "the server won't start if a rider has a coach's token" {
 }
 
 test "the server won't start with a time zone that it doesn't know" {
-  scenarios.run(main, autostart: false, settings, () => {
+  on_thursday_before_start(() => {
     since = checkpoint()
     start(["--listen", "127.0.0.1:8090", "--zone", "Europe/Atlantis"])
     expect since.exit_codes() == [2]
@@ -87,8 +155,7 @@ test "the server won't start with a time zone that it doesn't know" {
 }
 
 test "a rider can't act as a coach, or as another rider" {
-  with_ann(() => {
-    sign_in("bob")
+  on_monday(:ann_enrolled, signed_in: ["bob"], () => {
     for request in [
       "ENROLL bob 9 50 50",
       "CAP bob 9",
@@ -104,7 +171,7 @@ test "a rider can't act as a coach, or as another rider" {
 }
 
 test "a rider's own requests leave their cap and their plan alone" {
-  with_plan(() => {
+  on_monday(:ann_planned, signed_in: ["ann"], () => {
     for (request, reply) in [
       ("CAP ann 9", "ERR denied"),
       ("PLAN ann mon rest", "ERR denied"),
@@ -122,7 +189,7 @@ test "a rider's own requests leave their cap and their plan alone" {
 }
 
 test "a rider is enrolled once, and stays enrolled through a power failure" {
-  with_ann(() => {
+  on_monday(:ann_enrolled, signed_in: ["coach"], () => {
     expect send("coach", "ENROLL ann 1.5 60 60") == "ERR exists"
 
     power_loss()
@@ -133,8 +200,7 @@ test "a rider is enrolled once, and stays enrolled through a power failure" {
 }
 
 test "a line that isn't a command closes the connection, and a bad argument doesn't" {
-  with_server(() => {
-    for connection in ["coach", "coach-2"] { sign_in(connection) }
+  on_monday(:empty, signed_in: ["coach", "coach-2"], () => {
     reply = write_bytes("coach-2", "ENROLL ann 0 50 50\nHELLO\nENROLL ann 1.3 50 50\n", 1s)
     expect reply.bytes() == "ERR bad\nERR unknown\n"
     expect reply.is_closed()
@@ -143,7 +209,7 @@ test "a line that isn't a command closes the connection, and a bad argument does
 }
 
 test "no part of a line that's over 512 bytes runs as a command" {
-  with_ann(() => {
+  on_monday(:ann_enrolled, signed_in: ["coach", "ann"], () => {
     expect send("coach", "CAP ann 1.4".pad_end(512)) == "OK"
     reply = write_bytes("coach", "{"CAP ann 1.5".pad_end(513)}\nCAP ann 1.6\n", 1s)
     expect reply.bytes() == "ERR long\n" and reply.is_closed()
@@ -152,7 +218,7 @@ test "no part of a line that's over 512 bytes runs as a command" {
 }
 
 test "a connection that isn't waiting is closed after a minute of silence" {
-  with_ann(() => {
+  on_monday(:ann_enrolled, signed_in: ["ann"], () => {
     wait(55s)
     expect not write_bytes("ann", "", 1s).is_closed()
     wait(5s)
@@ -161,7 +227,7 @@ test "a connection that isn't waiting is closed after a minute of silence" {
 }
 
 test "a shutdown doesn't wait for an idle client" {
-  with_ann(() => {
+  on_monday(:ann_enrolled, signed_in: ["coach", "ann"], () => {
     since = checkpoint()
     send_sigterm()
     expect since.exit_codes() == [0]
@@ -171,7 +237,7 @@ test "a shutdown doesn't wait for an idle client" {
 }
 
 test "a ride raises both averages, which then decay" {
-  with_ann(() => {
+  on_monday(:ann_enrolled, signed_in: ["ann"], () => {
     expect send("ann", "RIDE ann 1 2027-01-04 84") == "OK"
     expect send("ann", "STATUS ann")
       == "STATUS 2027-01-04 fitness=44.00 fatigue=61.00 cap=1.30 rides=1"
@@ -187,7 +253,7 @@ test "a ride raises both averages, which then decay" {
 }
 
 test "when two different rides are uploaded under one number at once, the second is waited for" {
-  with_ann(() => {
+  on_monday(:ann_enrolled, signed_in: ["ann"], () => {
     for i in 0..2 { sign_in("ann-{i}") }
     replies = simulate(
       only: [],
@@ -199,7 +265,7 @@ test "when two different rides are uploaded under one number at once, the second
 }
 
 test "whatever fails, a confirmed ride is kept, and a retry doesn't count it twice" {
-  with_ann(() => {
+  on_monday(:ann_enrolled, signed_in: ["ann"], () => {
     reply = simulate(() => send("ann", "RIDE ann 1 2027-01-04 84"))
 
     sign_in("ann-again")
@@ -215,7 +281,7 @@ test "whatever fails, a confirmed ride is kept, and a retry doesn't count it twi
 }
 
 test "a coach sets a plan and a cap, which the rider can read" {
-  with_ann(() => {
+  on_monday(:ann_enrolled, signed_in: ["coach", "ann"], () => {
     expect send("ann", "PLAN ann mon") == "ERR missing"
     for request in [
       "PLAN ann mon 600 5 240 110 180 300 2400",
@@ -235,19 +301,8 @@ test "a coach sets a plan and a cap, which the rider can read" {
 // Ann starts at 42 and 49 with a cap of 1.3, which leaves room for 50 of the planned 54 points.
 const monday_workout = "WORKOUT 2027-01-04 600 5 218 110 180 600 50"
 
-// Ann has the same session planned for Monday and Tuesday.
-fn with_plan(scenario: fn()) {
-  with_ann(() => {
-    for weekday in ["mon", "tue"] {
-      expect send("coach", "PLAN ann {weekday} 600 5 240 110 180 600 2400") == "OK"
-    }
-
-    scenario()
-  })
-}
-
 test "two devices that ask at once get the same workout, and a coach can't ask" {
-  with_plan(() => {
+  on_monday(:ann_planned, signed_in: ["coach"], () => {
     expect send("coach", "NEXT ann 0") == "ERR denied"
     for i in 0..2 { sign_in("ann-{i}") }
     replies = simulate(only: [], () => tasks.map_index(2, i => send("ann-{i}", "NEXT ann 0")))
@@ -256,7 +311,7 @@ test "two devices that ask at once get the same workout, and a coach can't ask" 
 }
 
 test "whatever fails, a workout that was sent is the day's only one" {
-  with_plan(() => {
+  on_monday(:ann_planned, signed_in: ["ann"], () => {
     reply = simulate(() => send("ann", "NEXT ann 0"))
 
     for connection in ["coach-again", "ann-again"] { sign_in(connection) }
@@ -268,7 +323,7 @@ test "whatever fails, a workout that was sent is the day's only one" {
 }
 
 test "nothing is confirmed or prescribed while the disk is full" {
-  with_plan(() => {
+  on_monday(:ann_planned, signed_in: ["ann"], () => {
     set_disk_fault(:full)
     request = each(
       "NEXT ann 0",
@@ -292,7 +347,7 @@ test "nothing is confirmed or prescribed while the disk is full" {
 }
 
 test "whatever fails, a lower cap that was confirmed holds" {
-  with_plan(() => {
+  on_monday(:ann_planned, signed_in: ["coach"], () => {
     reply = simulate(() => send("coach", "CAP ann 1.1"))
 
     power_loss()
@@ -304,7 +359,7 @@ test "whatever fails, a lower cap that was confirmed holds" {
 }
 
 test "two devices that race with a change of plan get the same prescription" {
-  with_plan(() => {
+  on_monday(:ann_planned, signed_in: ["coach"], () => {
     for i in 0..2 { sign_in("ann-{i}") }
     replies = simulate(only: [], () => tasks.map_index(3, i => {
       if i == 1 { send("coach", "PLAN ann mon rest") } else { send("ann-{i / 2}", "NEXT ann 0") }
@@ -317,7 +372,7 @@ test "two devices that race with a change of plan get the same prescription" {
 }
 
 test "a workout that no longer fits isn't sent again, but stays open and on record" {
-  with_plan(() => {
+  on_monday(:ann_planned, signed_in: ["coach", "ann"], () => {
     expect send("ann", "NEXT ann 0") == monday_workout
     expect send("coach", each("CAP ann 1.29", "RIDE ann 1 2027-01-03 10")) == "OK"
     expect send("ann", "NEXT ann 0") == "WAIT tomorrow"
@@ -331,7 +386,7 @@ test "a workout that no longer fits isn't sent again, but stays open and on reco
 }
 
 test "a day on which no device asks has no prescription, and leaves nothing open" {
-  with_plan(() => {
+  on_monday(:ann_planned, signed_in: ["ann"], () => {
     move_clock(day)
     expect send("ann", "NEXT ann 0") == tuesday_workout
     expect send("ann", "PRESCRIBED ann 2027-01-04") == "ERR missing"
@@ -339,7 +394,7 @@ test "a day on which no device asks has no prescription, and leaves nothing open
 }
 
 test "each weekday gets its own plan, week after week" {
-  with_ann(() => {
+  on_monday(:ann_enrolled, signed_in: ["coach", "ann"], () => {
     // Each day's plan is a minute longer than the day before's, and they're all light enough to
     // fit.
     weekdays = ["mon", "tue", "wed", "thu", "fri", "sat", "sun"]
@@ -360,7 +415,7 @@ test "each weekday gets its own plan, week after week" {
 }
 
 test "the day is the one in the team's time zone" {
-  with_plan(() => {
+  on_monday(:ann_planned, () => {
     send_sigterm()
     start(["--listen", "127.0.0.1:8090", "--zone", "Pacific/Auckland"])
     set_clock("2027-01-04T11:30:00Z")
@@ -370,7 +425,7 @@ test "the day is the one in the team's time zone" {
 }
 
 test "a ride's date is in the future until the team's midnight, in summer time too" {
-  with_ann(() => {
+  on_monday(:ann_enrolled, () => {
     send_sigterm()
     start(["--listen", "127.0.0.1:8090", "--zone", "Europe/Paris"])
     set_clock("2027-07-01T21:59:30Z")
@@ -382,7 +437,7 @@ test "a ride's date is in the future until the team's midnight, in summer time t
 }
 
 test "rides and prescriptions can be read back after any kind of restart" {
-  with_plan(() => {
+  on_monday(:ann_planned, signed_in: ["ann"], () => {
     expect send("ann", "NEXT ann 0") == monday_workout
     expect send("ann", "RIDE ann 1 2027-01-04 48") == "OK"
     expect send("ann", "RIDE ann 2 2026-12-31 90") == "OK"
@@ -402,7 +457,7 @@ test "rides and prescriptions can be read back after any kind of restart" {
 }
 
 test "after a clean stop, a new build has the same records" {
-  with_plan(() => {
+  on_monday(:ann_planned, signed_in: ["coach", "ann"], () => {
     expect send("ann", "NEXT ann 0") == monday_workout
     expect send("ann", "RIDE ann 1 2027-01-04 48") == "OK"
     before = records_of("ann")
@@ -425,8 +480,7 @@ fn records_of(name: Str) -> List<Text> {
 }
 
 test "nothing that's done for Ann changes Bob's records, or closes his workout" {
-  with_plan(() => {
-    sign_in("bob")
+  on_monday(:ann_planned, signed_in: ["coach", "ann", "bob"], () => {
     expect send("coach", "ENROLL bob 1.6 70 60") == "OK"
     expect send("coach", "PLAN bob mon 0 1 3600 100 0 0 1800") == "OK"
     bob_workout = "WORKOUT 2027-01-04 0 1 3600 100 0 0 100"
@@ -452,8 +506,7 @@ test "nothing that's done for Ann changes Bob's records, or closes his workout" 
 }
 
 test "Bob gets the same replies whether or not Ann is enrolled, and whatever she has done" {
-  with_server(() => {
-    for connection in ["coach", "ann", "bob"] { sign_in(connection) }
+  on_monday(:empty, signed_in: ["coach", "ann", "bob"], () => {
     history = [
       ("coach", "ENROLL ann 1.3 42 49"),
       ("coach", "PLAN ann mon 600 5 240 110 180 600 2400"),
@@ -508,19 +561,10 @@ test "Bob gets the same replies whether or not Ann is enrolled, and whatever she
 
 // ## Waiting
 
-// Ann got Monday's workout, and it's now Tuesday.
-fn with_open_workout(scenario: fn()) {
-  with_plan(() => {
-    expect send("ann", "NEXT ann 0") == monday_workout
-    move_clock(day)
-    scenario()
-  })
-}
-
 const tuesday_workout = "WORKOUT 2027-01-05 600 5 240 110 180 600 54"
 
 test "a device waits until yesterday's ride arrives, and its workout counts that ride" {
-  with_open_workout(() => {
+  on_tuesday_with_monday_open(signed_in: ["ann"], () => {
     expect send("ann", "NEXT ann 0") == "WAIT workout 2027-01-04"
     expect receive("ann") == ""
 
@@ -531,7 +575,7 @@ test "a device waits until yesterday's ride arrives, and its workout counts that
 }
 
 test "a device waits for each ride that it counted" {
-  with_plan(() => {
+  on_monday(:ann_planned, signed_in: ["coach", "ann"], () => {
     expect send("ann", "NEXT ann 2") == "WAIT ride 1"
     expect send("coach", "RIDE ann 1 2027-01-04 0") == "OK"
     expect receive("ann") == "WAIT ride 2"
@@ -541,7 +585,7 @@ test "a device waits for each ride that it counted" {
 }
 
 test "a ride that one device counted holds up the rider's other device too" {
-  with_plan(() => {
+  on_monday(:ann_planned, signed_in: ["coach", "ann"], () => {
     expect send("ann", "NEXT ann 1") == "WAIT ride 1"
     sign_in("ann-trainer")
     expect send("ann-trainer", "NEXT ann 0") == "WAIT ride 1"
@@ -607,7 +651,7 @@ test "an upload of any age, new or not, is confirmed or counted as it should be"
 }
 
 fn expect_waits(events: List<Event>) {
-  with_ann(() => {
+  on_monday(:ann_enrolled, signed_in: ["coach"], () => {
     for weekday in ["mon", "tue", "wed", "thu", "fri", "sat", "sun"] {
       expect send("coach", "PLAN ann {weekday} rest") == "OK"
     }
@@ -694,7 +738,7 @@ fn expect_waits(events: List<Event>) {
 }
 
 test "whatever fails, a count that a device was told to wait for is kept" {
-  with_plan(() => {
+  on_monday(:ann_planned, signed_in: ["ann"], () => {
     reply = simulate(() => send("ann", "NEXT ann 1"))
 
     power_loss()
@@ -706,7 +750,7 @@ test "whatever fails, a count that a device was told to wait for is kept" {
 }
 
 test "when two devices with different counts ask at once, the higher count is kept" {
-  with_plan(() => {
+  on_monday(:ann_planned, signed_in: ["coach", "ann"], () => {
     for i in 0..2 { sign_in("ann-{i}") }
     replies = simulate(only: [], () => tasks.map_index(2, i => send("ann-{i}", "NEXT ann {i}")))
 
@@ -719,8 +763,7 @@ test "when two devices with different counts ask at once, the higher count is ke
 }
 
 test "a wrong count can be corrected, even while the device that gave it still waits" {
-  with_plan(() => {
-    for connection in ["ann-faulty", "ann-phone"] { sign_in(connection) }
+  on_monday(:ann_planned, signed_in: ["coach", "ann", "ann-faulty", "ann-phone"], () => {
     expect send("ann-faulty", "NEXT ann 999999") == "WAIT ride 1"
     expect send("ann", "NEXT ann 0") == "WAIT ride 1"
 
@@ -736,7 +779,7 @@ test "a wrong count can be corrected, even while the device that gave it still w
 }
 
 test "a device waits until the coach has planned the day" {
-  with_ann(() => {
+  on_monday(:ann_enrolled, signed_in: ["coach", "ann"], () => {
     expect send("ann", "NEXT ann 0") == "WAIT plan"
     expect send("coach", "PLAN ann mon rest") == "OK"
     expect receive("ann") == "REST 2027-01-04 planned"
@@ -744,7 +787,7 @@ test "a device waits until the coach has planned the day" {
 }
 
 test "a skip wakes the device that's waiting for that workout" {
-  with_open_workout(() => {
+  on_tuesday_with_monday_open(signed_in: ["coach", "ann"], () => {
     expect send("ann", "NEXT ann 0") == "WAIT workout 2027-01-04"
     expect send("coach", "SKIP ann 2027-01-04") == "OK"
     expect receive("ann") == tuesday_workout
@@ -752,7 +795,7 @@ test "a skip wakes the device that's waiting for that workout" {
 }
 
 test "a higher cap wakes the device whose workout had stopped fitting" {
-  with_plan(() => {
+  on_monday(:ann_planned, signed_in: ["coach", "ann"], () => {
     expect send("ann", "NEXT ann 0") == monday_workout
     expect send("coach", "CAP ann 1.2") == "OK"
     expect send("ann", "NEXT ann 0") == "WAIT tomorrow"
@@ -762,7 +805,7 @@ test "a higher cap wakes the device whose workout had stopped fitting" {
 }
 
 test "once today's workout is done, a device waits for tomorrow's, and is told so each minute" {
-  with_plan(() => {
+  on_monday(:ann_planned, signed_in: ["ann"], () => {
     set_clock("2027-01-04T23:57:30Z")
     expect send("ann", "NEXT ann 0") == monday_workout
     expect send("ann", "RIDE ann 1 2027-01-04 50") == "OK"
@@ -775,7 +818,7 @@ test "once today's workout is done, a device waits for tomorrow's, and is told s
 }
 
 test "an upload that races with waiting devices wakes them all at once" {
-  with_open_workout(() => {
+  on_tuesday_with_monday_open(signed_in: ["coach"], () => {
     for i in 0..3 { sign_in("ann-{i}") }
     expect send("ann-0", "NEXT ann 1") == "WAIT ride 1"
 
@@ -794,7 +837,7 @@ test "an upload that races with waiting devices wakes them all at once" {
 }
 
 test "a device that hangs up while it waits doesn't use up the day's prescription" {
-  with_open_workout(() => {
+  on_tuesday_with_monday_open(signed_in: ["coach", "ann"], () => {
     expect send("ann", "NEXT ann 0") == "WAIT workout 2027-01-04"
     close("ann")
     expect send("coach", "SKIP ann 2027-01-04") == "OK"
@@ -806,7 +849,7 @@ test "a device that hangs up while it waits doesn't use up the day's prescriptio
 }
 
 test "a device waits while the clock is behind its rider's records" {
-  with_plan(() => {
+  on_monday(:ann_planned, signed_in: ["ann"], () => {
     move_clock(day * -6)  // It's the Tuesday before Ann was enrolled.
     expect send("ann", "NEXT ann 0") == "WAIT tomorrow"
     move_clock(day * 6)
@@ -816,7 +859,7 @@ test "a device waits while the clock is behind its rider's records" {
 }
 
 test "a shutdown ends a wait, and the workout is still open after the restart" {
-  with_open_workout(() => {
+  on_tuesday_with_monday_open(signed_in: ["ann"], () => {
     expect send("ann", "NEXT ann 0") == "WAIT workout 2027-01-04"
     since = checkpoint()
     send_sigterm()
@@ -834,23 +877,8 @@ test "a shutdown ends a wait, and the workout is still open after the restart" {
 
 const thursday_workout = "WORKOUT 2027-01-07 600 5 218 110 180 600 50"
 
-// It's Thursday, and Ann and Bob are both enrolled and have a plan. Only "coach" is signed in.
-fn with_two_riders(scenario: fn()) {
-  with_server(() => {
-    set_clock("2027-01-07T06:00:00Z")
-    sign_in("coach")
-    for name in ["ann", "bob"] {
-      expect send("coach", "ENROLL {name} 1.3 42 49") == "OK"
-      expect send("coach", "PLAN {name} thu 600 5 240 110 180 600 2400") == "OK"
-    }
-
-    scenario()
-  })
-}
-
 test "a ride that was uploaded out of order holds up the rider's other device" {
-  with_two_riders(() => {
-    for connection in ["ann", "ann-trainer"] { sign_in(connection) }
+  on_thursday(:ann_planned, signed_in: ["ann", "ann-trainer"], () => {
     expect send("ann", "RIDE ann 2 2027-01-07 90") == "ERR gap"
     expect send("ann-trainer", "NEXT ann 0") == "WAIT ride 1"
 
@@ -862,8 +890,7 @@ test "a ride that was uploaded out of order holds up the rider's other device" {
 }
 
 test "a ride that was dated tomorrow isn't recorded, but is waited for, even after a kill" {
-  with_two_riders(() => {
-    sign_in("ann")
+  on_thursday(:ann_planned, signed_in: ["ann"], () => {
     expect send("ann", "RIDE ann 1 2027-01-08 5") == "ERR future"
 
     kill()
@@ -878,8 +905,7 @@ test "a ride that was dated tomorrow isn't recorded, but is waited for, even aft
 }
 
 test "a coach's refused upload holds nobody up, and nor does one that's denied" {
-  with_two_riders(() => {
-    for connection in ["ann", "bob"] { sign_in(connection) }
+  on_thursday(:both_planned, signed_in: ["coach", "ann", "bob"], () => {
     expect send("coach", "RIDE ann 12 2027-01-07 90") == "ERR gap"
     expect send("coach", "RIDE ann 1 2027-01-08 90") == "ERR future"
     expect send("bob", "RIDE ann 3 2027-01-07 90") == "ERR denied"
@@ -889,8 +915,7 @@ test "a coach's refused upload holds nobody up, and nor does one that's denied" 
 }
 
 test "the highest refused number is waited for, until it's corrected" {
-  with_two_riders(() => {
-    sign_in("ann")
+  on_thursday(:ann_planned, signed_in: ["coach", "ann"], () => {
     for number in [5, 2] {
       expect send("ann", "RIDE ann {number} 2027-01-07 0") == "ERR gap"
     }
@@ -904,7 +929,7 @@ test "the highest refused number is waited for, until it's corrected" {
 }
 
 test "the largest number that an upload can have is counted, and kept through a restart" {
-  with_plan(() => {
+  on_monday(:ann_planned, signed_in: ["ann"], () => {
     expect send("ann", "RIDE ann 9223372036854775807 2027-01-04 0") == "ERR gap"
 
     if each(true, false) { send_sigterm() } else { power_loss() }
@@ -917,8 +942,7 @@ test "the largest number that an upload can have is counted, and kept through a 
 }
 
 test "a device that's already waiting also waits for an upload that's refused meanwhile" {
-  with_plan(() => {
-    sign_in("ann-phone")
+  on_monday(:ann_planned, signed_in: ["ann", "ann-phone"], () => {
     expect send("ann", "NEXT ann 1") == "WAIT ride 1"
     expect send("ann-phone", "RIDE ann 2 2027-01-04 0") == "ERR gap"
     expect receive("ann") == ""
@@ -929,7 +953,7 @@ test "a device that's already waiting also waits for an upload that's refused me
 }
 
 test "whatever fails, an upload that a rider was refused is waited for" {
-  with_plan(() => {
+  on_monday(:ann_planned, signed_in: ["ann"], () => {
     reply = simulate(() => send("ann", "RIDE ann 2 2027-01-04 84"))
 
     power_loss()
@@ -941,8 +965,7 @@ test "whatever fails, an upload that a rider was refused is waited for" {
 }
 
 test "when refused uploads race, the rider's highest number is kept, and the coach's isn't" {
-  with_plan(() => {
-    sign_in("ann-phone")
+  on_monday(:ann_planned, signed_in: ["coach", "ann", "ann-phone"], () => {
     senders = ["ann", "ann-phone", "coach"]
     replies = simulate(
       only: [],
@@ -977,7 +1000,7 @@ fn sign_in_and_wait(device: Str) {
 }
 
 test "a rider's 17th connection is refused, and the 16 and everyone else are served" {
-  with_two_riders(() => {
+  on_thursday(:both_planned, signed_in: ["coach"], () => {
     for i in 0..16 { sign_in_and_wait("ann-{i}") }
     expect_no_place_for_ann()
 
@@ -990,7 +1013,7 @@ test "a rider's 17th connection is refused, and the 16 and everyone else are ser
 }
 
 test "a place is free again after a hang-up, a wrong line or a minute of silence" {
-  with_two_riders(() => {
+  on_thursday(:ann_planned, () => {
     for i in 0..13 { sign_in_and_wait("ann-{i}") }
     for device in ["ann-unknown", "ann-long", "ann-silent"] { sign_in(device) }
 
@@ -1007,7 +1030,7 @@ test "a place is free again after a hang-up, a wrong line or a minute of silence
 }
 
 test "of 40 logins at once, just 16 are accepted, and as many again once they've ended" {
-  with_two_riders(() => {
+  on_thursday(:ann_planned, () => {
     replies = simulate(only: [], () => tasks.map_index(40, i => send("ann-{i}", ann_login)))
     expect replies.count(reply => reply == "OK") == 16
     expect replies.count(reply => reply == "ERR busy") == 24
@@ -1019,7 +1042,7 @@ test "of 40 logins at once, just 16 are accepted, and as many again once they've
 }
 
 test "a rider who isn't enrolled has the limit, and a coach of the same name doesn't" {
-  with_server(() => {
+  on_monday(:empty, () => {
     send_sigterm()
     start(["COACH_TOKENS=ann:the-secret-token-of-coach"])
     for i in 0..17 { sign_in("coach-{i}") }
@@ -1030,7 +1053,7 @@ test "a rider who isn't enrolled has the limit, and a coach of the same name doe
 }
 
 test "a rider who has two tokens has 16 connections in all" {
-  with_server(() => {
+  on_monday(:empty, () => {
     send_sigterm()
     start(["RIDER_TOKENS=ann:the-secret-token-of-ann,ann:the-secret-token-of-phone"])
     for i in 0..16 { sign_in("phone-{i}") }
@@ -1070,7 +1093,7 @@ fn log_in(edit connected: List<Device>, name: Str, owner: Owner, sequel: Sequel)
 test "a rider's login is refused just when they have 16 connections that haven't ended" (
   visits: Visits,
 ) {
-  with_two_riders(() => {
+  on_thursday(:both_planned, () => {
     var connected = List<Device>()
     for owner in Owner.all {
       for i in 0..14 {
@@ -1102,7 +1125,7 @@ test "a rider's login is refused just when they have 16 connections that haven't
 }
 
 test "a place is free again after a failed save, or a line that's never finished" {
-  with_two_riders(() => {
+  on_thursday(:ann_planned, () => {
     for i in 0..16 { sign_in("ann-{i}") }
     match each("full disk", "stalled line", "cut-off line") {
       "full disk" => {
@@ -1125,19 +1148,6 @@ test "a place is free again after a failed save, or a line that's never finished
 
 const friday_workout = "WORKOUT 2027-01-08 600 5 240 110 180 600 54"
 
-// It's Thursday, and Ann has a plan for Friday too. "coach", "ann" and "ann-phone" are signed in.
-fn with_two_days(scenario: fn()) {
-  with_two_riders(() => {
-    expect send("coach", "PLAN ann fri 600 5 240 110 180 600 2400") == "OK"
-    for connection in ["ann", "ann-phone"] { sign_in(connection) }
-    scenario()
-  })
-}
-
-fn send_all(connection: Str, requests: [Str]) {
-  for request in requests { expect send(connection, request) == "OK" }
-}
-
 // Starts a server that has stopped, and signs in "coach" and "ann" afresh.
 fn start_again() {
   start([])
@@ -1152,7 +1162,7 @@ fn ann_status(date: Str, load: Str, ride_count: Int) -> Text {
 }
 
 test "an amendment outlasts a restart, and uploading the ride again doesn't undo it" {
-  with_two_days(() => {
+  on_thursday(:ann_planned, signed_in: ["coach", "ann", "ann-phone"], () => {
     send_all("ann", ["RIDE ann 1 2027-01-06 1000"])
     expect send("ann", "STATUS ann").contains(" fitness=65.24 fatigue=171.45 ")
     for stress in [500, 10, 10] { send_all("coach", ["AMEND ann 1 2027-01-06 {stress}"]) }
@@ -1173,7 +1183,7 @@ test "an amendment outlasts a restart, and uploading the ride again doesn't undo
 }
 
 test "a void ride adds no load, still counts as recorded, and can be brought back" {
-  with_two_days(() => {
+  on_thursday(:ann_planned, signed_in: ["coach", "ann"], () => {
     send_all("ann", ["RIDE ann 1 2027-01-05 20", "RIDE ann 2 2027-01-05 20"])
     send_all("coach", ["AMEND ann 2 void"])
     send_all("ann", ["RIDE ann 2 2027-01-05 20"])
@@ -1189,8 +1199,7 @@ test "a void ride adds no load, still counts as recorded, and can be brought bac
 }
 
 test "a refused correction changes nothing, and holds nobody up" {
-  with_two_days(() => {
-    sign_in("bob")
+  on_thursday(:both_planned, signed_in: ["coach", "ann", "bob"], () => {
     send_all("ann", ["RIDE ann 1 2027-01-06 0"])
     for (connection, request, reply) in [
       ("ann", "AMEND ann 1 void", "ERR denied"),
@@ -1214,7 +1223,7 @@ test "a refused correction changes nothing, and holds nobody up" {
 }
 
 test "an amendment wakes the device whose workout fits again" {
-  with_two_days(() => {
+  on_thursday(:ann_planned, signed_in: ["coach", "ann"], () => {
     expect send("ann", "NEXT ann 0") == thursday_workout
     send_all("ann", ["RIDE ann 1 2027-01-06 90"])
     expect send("ann", "NEXT ann 1") == "WAIT tomorrow"
@@ -1224,7 +1233,7 @@ test "an amendment wakes the device whose workout fits again" {
 }
 
 test "an amendment doesn't replace a rest day" {
-  with_two_days(() => {
+  on_thursday(:ann_planned, signed_in: ["coach", "ann"], () => {
     send_all("ann", ["RIDE ann 1 2027-01-06 1000"])
     expect send("ann", "NEXT ann 1") == "REST 2027-01-07 cap"
     send_all("coach", ["AMEND ann 1 void"])
@@ -1235,7 +1244,7 @@ test "an amendment doesn't replace a rest day" {
 }
 
 test "moving a ride onto the open workout's date closes it" {
-  with_two_days(() => {
+  on_thursday(:ann_planned, signed_in: ["coach", "ann"], () => {
     expect send("ann", "NEXT ann 0") == thursday_workout
     move_clock(day)
     send_all("ann", ["RIDE ann 1 2027-01-01 50"])
@@ -1248,7 +1257,7 @@ test "moving a ride onto the open workout's date closes it" {
 }
 
 test "voiding a workout's only ride opens it again" {
-  with_two_days(() => {
+  on_thursday(:ann_planned, signed_in: ["coach", "ann"], () => {
     expect send("ann", "NEXT ann 0") == thursday_workout
     send_all("ann", ["RIDE ann 1 2027-01-07 50"])
     expect send("ann", "NEXT ann 1") == "WAIT tomorrow"
@@ -1261,7 +1270,7 @@ test "voiding a workout's only ride opens it again" {
 }
 
 test "a workout that was skipped after its ride stays closed when that ride is voided" {
-  with_two_days(() => {
+  on_thursday(:ann_planned, signed_in: ["coach", "ann", "ann-phone"], () => {
     expect send("ann", "NEXT ann 0") == thursday_workout
     send_all("ann", ["RIDE ann 1 2027-01-07 50", "SKIP ann 2027-01-07"])
     if each(false, true) {
@@ -1279,7 +1288,7 @@ test "a workout that was skipped after its ride stays closed when that ride is v
 }
 
 test "a ride that was uploaded under a clock that was far ahead can be put right" {
-  with_two_days(() => {
+  on_thursday(:ann_planned, signed_in: ["coach", "ann", "ann-phone"], () => {
     set_clock("2037-01-07T06:00:00Z")
     send_all("ann", ["RIDE ann 1 2037-01-07 0"])
     send_sigterm()
@@ -1294,7 +1303,7 @@ test "a ride that was uploaded under a clock that was far ahead can be put right
 }
 
 test "a baseline replaces the rides up to its date, and an earlier one brings them back" {
-  with_two_days(() => {
+  on_thursday(:ann_planned, signed_in: ["coach", "ann", "ann-phone"], () => {
     send_all("ann", ["RIDE ann 1 2027-01-04 80", "RIDE ann 2 2027-01-06 70"])
     send_all("coach", ["BASELINE ann 2027-01-05 60 50"])
     expect send("ann", "STATUS ann") == ann_status("2027-01-07", "fitness=58.80 fatigue=45.31", 2)
@@ -1312,7 +1321,7 @@ test "a baseline replaces the rides up to its date, and an earlier one brings th
 }
 
 test "a workout is sent again just while it fits the baseline, which wakes the device" {
-  with_two_days(() => {
+  on_thursday(:ann_planned, signed_in: ["coach", "ann"], () => {
     expect send("ann", "NEXT ann 0") == thursday_workout
     send_all("coach", ["BASELINE ann 2027-01-06 42 90"])
     expect send("ann", "NEXT ann 0") == "WAIT tomorrow"
@@ -1322,7 +1331,7 @@ test "a workout is sent again just while it fits the baseline, which wakes the d
 }
 
 test "the day after a baseline takes the place of an enrollment under a wrong clock" {
-  with_two_days(() => {
+  on_thursday(:ann_planned, signed_in: ["coach", "ann"], () => {
     set_clock("2026-12-31T06:00:00Z")  // It's the Thursday before Ann was enrolled.
     expect send("ann", "NEXT ann 0") == "WAIT tomorrow"
     send_all("coach", ["BASELINE ann 2026-12-30 84 49"])
@@ -1334,7 +1343,7 @@ test "the day after a baseline takes the place of an enrollment under a wrong cl
 }
 
 test "whatever fails, a confirmed correction is kept, and repeating it changes nothing" {
-  with_ann(() => {
+  on_monday(:ann_enrolled, signed_in: ["coach", "ann"], () => {
     send_all("ann", ["RIDE ann 1 2027-01-03 9500"])
     (request, load) = each(
       ("AMEND ann 1 2027-01-04 84", "fitness=44.00 fatigue=61.00"),
@@ -1353,8 +1362,7 @@ test "whatever fails, a confirmed correction is kept, and repeating it changes n
 }
 
 test "corrections that race with uploads all take effect, in any order" {
-  with_two_days(() => {
-    sign_in("coach-2")
+  on_thursday(:ann_planned, signed_in: ["coach", "ann", "ann-phone", "coach-2"], () => {
     send_all("ann", ["RIDE ann 1 2027-01-06 9500"])
     requests = [
       ("coach", "AMEND ann 1 2027-01-06 70"),
@@ -1369,7 +1377,7 @@ test "corrections that race with uploads all take effect, in any order" {
 }
 
 test "a correction leaves the count of finished rides alone" {
-  with_two_days(() => {
+  on_thursday(:ann_planned, signed_in: ["coach", "ann", "ann-phone"], () => {
     send_all("ann", ["RIDE ann 1 2027-01-06 0"])
     expect send("ann-phone", "RIDE ann 3 2027-01-06 0") == "ERR gap"
     send_all("coach", ["AMEND ann 1 void", "BASELINE ann 2027-01-06 60 50"])
@@ -1382,7 +1390,7 @@ test "a correction leaves the count of finished rides alone" {
 // That build wrote this snapshot on Thursday, 2027-01-07. Bob was enrolled at 0 and 0, and has
 // rides of 100,000 on the 1st and 77 on the 6th. Ann and Cy were enrolled at 42 and 49, and got
 // Thursday's workout. Ann rode it for 50, while Cy skipped it and uploaded a ride of 20 on the 5th.
-const old_snapshot: List<Str> = [
+const snapshot_before_corrections: List<Str> = [
   "CgoKCgoKCgoKCgoKCgoKCgoKCgoKCgoKCgoKCgoKCgoKCgoKCgoKCgoKCgoKCjI2MjE2MDMxMTYgIzIgNDQ5Cgo4",
   "Njk4MzQzMDkgMCBTgSu2ZkNib2KIp0XPVwBZb2/ZcHyc7r+B0KICKwj3ZhlTURqghgEZWFEYTRiCGVlRAGAAgn0C",
   "B5jiPTZKEXEcoEDipIiv3rQqtkBgQ2FuboinRc9XAFlvb9lwfJzuv4HQoQIrCPdmGVlRGDIYghlZUQBiwOI8wX5B",
@@ -1392,25 +1400,8 @@ const old_snapshot: List<Str> = [
   "AisI+twZWVHBfkGGaWD4iavhaeoR7en8GG4Y2hi0GVgCBRlYAgoKMjE4NDIxMzQ5NiAxIAo=",
 ]
 
-fn with_old_data(scenario: fn()) { with_snapshot(old_snapshot, scenario) }
-
-// "coach" and "ann" are signed in.
-fn with_snapshot(base64_lines: [Str], scenario: fn()) {
-  snapshot = codec.from_base64(base64_lines.join("")) else panic("that's base64")
-  emptied = "\n{"-".repeat(62)}\n"
-  files: List<(Str, [u8])> = [
-    ("data/state_machine.0", emptied.bytes),
-    ("data/state_machine.1", snapshot),
-  ]
-  scenarios.run(main, settings: settings, files: files, () => {
-    set_clock("2027-01-07T06:00:00Z")
-    for connection in ["coach", "ann"] { sign_in(connection) }
-    scenario()
-  })
-}
-
 test "old data opens with the same loads, and keeps them once it's saved again" {
-  with_old_data(() => {
+  on_thursday_from(snapshot_before_corrections, signed_in: ["coach", "ann"], () => {
     for _ in 0..2 {
       for (name, figures) in [
         ("ann", "fitness=43.19 fatigue=56.14 cap=1.30 rides=1"),
@@ -1429,7 +1420,7 @@ test "old data opens with the same loads, and keeps them once it's saved again" 
 }
 
 test "a spike in old data can be voided, and leaves no negative load" {
-  with_old_data(() => {
+  on_thursday_from(snapshot_before_corrections, signed_in: ["coach"], () => {
     send_all("coach", ["AMEND bob 1 void"])
     expect send("coach", "STATUS bob").contains(" fitness=1.79 fatigue=9.43 ")
     send_all("coach", ["AMEND bob 2 void"])
@@ -1439,7 +1430,7 @@ test "a spike in old data can be voided, and leaves no negative load" {
 }
 
 test "in old data, a workout that was ridden can be opened again, and one that was skipped can't" {
-  with_old_data(() => {
+  on_thursday_from(snapshot_before_corrections, signed_in: ["coach", "ann"], () => {
     send_all("coach", ["AMEND ann 1 void", "AMEND cy 1 2027-01-07 20", "AMEND cy 1 void"])
     expect send("ann", "NEXT ann 1") == thursday_workout
 
@@ -1452,7 +1443,7 @@ test "in old data, a workout that was ridden can be opened again, and one that w
 }
 
 test "in old data, a ride and an enrollment that are ahead of the clock can be put right" {
-  with_old_data(() => {
+  on_thursday_from(snapshot_before_corrections, signed_in: ["coach"], () => {
     set_clock("2027-01-05T06:00:00Z")
     send_all("coach", ["AMEND bob 2 void"])
     expect send("coach", "STATUS bob").starts_with("STATUS 2027-01-07 ")  // He was enrolled then.
@@ -1464,11 +1455,10 @@ test "in old data, a ride and an enrollment that are ahead of the clock can be p
 
 // ## Steps
 
-const intervals_plan = "600 5 240 110 180 600 2400"
 const rounded_workout = "WORKOUT 2027-01-07 600 5 210 110 180 600 49"
 
 test "a step belongs to one weekday's plan, and a new plan replaces or removes it" {
-  with_two_days(() => {
+  on_thursday(:ann_planned, signed_in: ["coach", "ann", "ann-phone"], () => {
     for ending in [" step 30", " step 1", ""] {
       send_all("coach", ["PLAN ann thu {intervals_plan}{ending}"])
       if each(true, false) { kill() } else { send_sigterm() }
@@ -1482,7 +1472,7 @@ test "a step belongs to one weekday's plan, and a new plan replaces or removes i
 }
 
 test "a rounded workout follows a restart, and outlasts the step's removal" {
-  with_two_days(() => {
+  on_thursday(:ann_planned, signed_in: ["coach", "ann", "ann-phone"], () => {
     send_all("coach", ["PLAN ann thu {intervals_plan} step 30"])
     kill()
     start_again()
@@ -1495,7 +1485,7 @@ test "a rounded workout follows a restart, and outlasts the step's removal" {
 }
 
 test "a step doesn't round a prescription that was already made" {
-  with_two_days(() => {
+  on_thursday(:ann_planned, signed_in: ["coach", "ann"], () => {
     expect send("ann", "NEXT ann 0") == thursday_workout
     send_all("coach", ["PLAN ann thu {intervals_plan} step 30"])
     expect send("ann", "NEXT ann 0") == thursday_workout
@@ -1503,7 +1493,7 @@ test "a step doesn't round a prescription that was already made" {
 }
 
 test "a length that's already a multiple is kept, and a tie goes to the shorter" {
-  with_two_days(() => {
+  on_thursday(:ann_planned, signed_in: ["coach", "ann"], () => {
     (step, work) = each((1, 218), (2, 218), (4, 216))
     send_all("coach", ["PLAN ann thu {intervals_plan} step {step}"])
     expect send("ann", "NEXT ann 0") == "WORKOUT 2027-01-07 600 5 {work} 110 180 600 50"
@@ -1511,21 +1501,19 @@ test "a length that's already a multiple is kept, and a tie goes to the shorter"
 }
 
 test "a long block is rounded, and a session that fits whole isn't" {
-  with_server(() => {
+  on_thursday(:empty, signed_in: ["coach", "bob"], () => {
     (load, plan, sent) = each(
       ("45 45", "900 1 10800 72 0 600 3600 step 300", "900 1 7500 72 0 600 119"),
       ("45 45", "900 1 10800 72 0 600 3600", "900 1 7609 72 0 600 120"),
       ("60 50", "600 5 250 110 180 600 2400 step 60", "600 5 250 110 180 600 56"),
     )
-    set_clock("2027-01-07T06:00:00Z")
-    for connection in ["coach", "bob"] { sign_in(connection) }
     send_all("coach", ["ENROLL bob 1.3 {load}", "PLAN bob thu {plan}"])
     expect send("bob", "NEXT bob 0") == "WORKOUT 2027-01-07 {sent}"
   })
 }
 
 test "a rounded workout counts the last ride, which can still call for a rest" {
-  with_two_days(() => {
+  on_thursday(:ann_planned, signed_in: ["coach", "ann"], () => {
     (stress, reply) =
       each((10, "WORKOUT 2027-01-07 600 5 160 110 180 600 41"), (1_000, "REST 2027-01-07 cap"))
     send_all("coach", ["PLAN ann thu {intervals_plan} step 20"])
@@ -1535,7 +1523,7 @@ test "a rounded workout counts the last ride, which can still call for a rest" {
 }
 
 test "whatever fails, a step that was confirmed is kept, and the workout follows the plan" {
-  with_two_days(() => {
+  on_thursday(:ann_planned, signed_in: ["coach"], () => {
     reply = simulate(() => send("coach", "PLAN ann thu {intervals_plan} step 30"))
 
     power_loss()
@@ -1548,7 +1536,7 @@ test "whatever fails, a step that was confirmed is kept, and the workout follows
 }
 
 test "two devices that race with a new step get the same workout" {
-  with_two_days(() => {
+  on_thursday(:ann_planned, signed_in: ["coach", "ann", "ann-phone"], () => {
     requests: List<(Str, Text)> = [
       ("ann", "NEXT ann 0"),
       ("coach", "PLAN ann thu {intervals_plan} step 30"),
@@ -1561,7 +1549,7 @@ test "two devices that race with a new step get the same workout" {
 }
 
 test "a step that's malformed, too long or a rider's own leaves the plan as it was" {
-  with_two_days(() => {
+  on_thursday(:ann_planned, signed_in: ["coach", "ann"], () => {
     send_all("coach", ["PLAN ann thu {intervals_plan} step 240"])
     for ending in ["step 0", "step 241", "step", "30", "step 30 30"] {
       expect send("coach", "PLAN ann thu {intervals_plan} {ending}") == "ERR bad"
@@ -1583,14 +1571,14 @@ const snapshot_before_steps: List<Str> = [
 ]
 
 test "a plan from before steps opens with none, and is sized as it was" {
-  with_snapshot(snapshot_before_steps, () => {
+  on_thursday_from(snapshot_before_steps, signed_in: ["ann"], () => {
     expect send("ann", "PLAN ann thu") == "PLAN {intervals_plan}"
     expect send("ann", "NEXT ann 0") == thursday_workout
   })
 }
 
 test "a plan from before corrections has no step either" {
-  with_old_data(() => {
+  on_thursday_from(snapshot_before_corrections, signed_in: ["ann"], () => {
     expect send("ann", "PLAN ann thu") == "PLAN {intervals_plan}"
   })
 }
@@ -1600,7 +1588,7 @@ test "a plan from before corrections has no step either" {
 const workout_after_ten = "WORKOUT 2027-01-07 600 5 164 110 180 600 41"
 
 test "a second ride under a number that's taken is waited for once, even after a kill" {
-  with_two_days(() => {
+  on_thursday(:ann_planned, signed_in: ["coach", "ann", "ann-phone"], () => {
     send_all("ann", ["RIDE ann 1 2027-01-06 10"])
     for _ in 0..2 {
       expect send("ann", "RIDE ann 1 2027-01-06 200") == "ERR conflict"
@@ -1619,7 +1607,7 @@ test "a second ride under a number that's taken is waited for once, even after a
 }
 
 test "a conflict counts only if it's the rider's own and could be a ride, and until a recount" {
-  with_two_days(() => {
+  on_thursday(:ann_planned, signed_in: ["coach", "ann", "ann-phone"], () => {
     send_all("ann", ["RIDE ann 1 2027-01-06 10"])
     expect send("coach", "RIDE ann 1 2027-01-06 12") == "ERR conflict"
     for date in ["1970-01-01", "2027-01-08"] {
@@ -1636,8 +1624,7 @@ test "a conflict counts only if it's the rider's own and could be a ride, and un
 }
 
 test "a malformed upload holds nobody up if it's someone else's, or has no valid number" {
-  with_two_days(() => {
-    sign_in("bob")
+  on_thursday(:both_planned, signed_in: ["coach", "ann", "bob"], () => {
     for (connection, request) in [
       ("coach", "RIDE ann 1 2027-01-06 200.5"),
       ("bob", "RIDE ann 1 2027-01-06 200.5"),
@@ -1652,7 +1639,7 @@ test "a malformed upload holds nobody up if it's someone else's, or has no valid
 }
 
 test "a rider's own malformed upload is waited for, even after a kill" {
-  with_two_days(() => {
+  on_thursday(:ann_planned, signed_in: ["coach", "ann", "ann-phone"], () => {
     expect send("ann", "RIDE ann 1 2027-01-06 200.5") == "ERR bad"
 
     kill()
@@ -1665,8 +1652,7 @@ test "a rider's own malformed upload is waited for, even after a kill" {
 }
 
 test "a malformed upload is `bad` from a rider who isn't enrolled, and isn't held against them" {
-  with_ann(() => {
-    sign_in("bob")
+  on_monday(:ann_enrolled, signed_in: ["coach", "bob"], () => {
     expect send("bob", "RIDE bob 1 2027-01-04 200.5") == "ERR bad"
     send_all("coach", ["ENROLL bob 1.3 42 49"])
     expect send("bob", "NEXT bob 0") == "WAIT plan"
@@ -1674,7 +1660,7 @@ test "a malformed upload is `bad` from a rider who isn't enrolled, and isn't hel
 }
 
 test "whatever fails, an upload that was refused as a conflict or as malformed is waited for" {
-  with_two_days(() => {
+  on_thursday(:ann_planned, signed_in: ["ann"], () => {
     send_all("ann", ["RIDE ann 1 2027-01-06 10"])
     (request, refusal) =
       each(("RIDE ann 1 2027-01-06 200", "ERR conflict"), ("RIDE ann 2 2027-01-06", "ERR bad"))
@@ -1689,7 +1675,7 @@ test "whatever fails, an upload that was refused as a conflict or as malformed i
 }
 
 test "conflicts that race count as one ride" {
-  with_two_days(() => {
+  on_thursday(:ann_planned, signed_in: ["ann", "ann-phone"], () => {
     send_all("ann", ["RIDE ann 1 2027-01-06 10"])
     senders = ["ann", "ann-phone"]
     replies = simulate(
@@ -1707,7 +1693,7 @@ test "conflicts that race count as one ride" {
 // ## Rides that are dated too early
 
 test "a ride from a device whose clock was reset isn't recorded, but is waited for" {
-  with_two_days(() => {
+  on_thursday(:ann_planned, signed_in: ["coach", "ann", "ann-phone"], () => {
     expect send("ann", "RIDE ann 1 1970-01-01 200") == "ERR past"
     if each(false, true) {
       kill()
@@ -1723,7 +1709,7 @@ test "a ride from a device whose clock was reset isn't recorded, but is waited f
 }
 
 test "only a coach can date a ride over 365 days back, and the rider can then repeat it" {
-  with_two_days(() => {
+  on_thursday(:ann_planned, signed_in: ["coach", "ann"], () => {
     send_all("ann", ["RIDE ann 1 2026-01-07 0"])
     expect send("ann", "RIDE ann 2 2026-01-06 0") == "ERR past"
     for connection in ["coach", "ann"] { send_all(connection, ["RIDE ann 2 2026-01-06 0"]) }
@@ -1754,7 +1740,7 @@ const log_before_past: List<Str> = [
 ]
 
 test "a ride from 1970 that an earlier build confirmed is kept, and can be repeated" {
-  with_snapshot(snapshot_before_past, () => {
+  on_thursday_from(snapshot_before_past, signed_in: ["ann"], () => {
     expect send("ann", "RIDES ann 1") == "RIDES 1\n1 1970-01-01 200"
     send_all("ann", ["RIDE ann 1 1970-01-01 200"])
     expect send("ann", "NEXT ann 1") == thursday_workout
@@ -1764,8 +1750,7 @@ test "a ride from 1970 that an earlier build confirmed is kept, and can be repea
 test "an earlier build's logged uploads run as they did, so its ride and its workout are kept" {
   log = codec.from_base64(log_before_past.join("")) else panic("that's base64")
   files: List<(Str, [u8])> = [("data/state_machine.0", log), ("data/state_machine.1", [])]
-  scenarios.run(main, autostart: false, settings, files, () => {
-    set_clock("2027-01-07T06:00:00Z")
+  on_thursday_before_start(files, () => {
     since = checkpoint()
     start([])
     expect since.exit_codes() == [2] and since.was_logged("DATA_NEW_RULES")
@@ -1792,7 +1777,7 @@ fn start_in(zone_name: Str?) -> scenarios.Checkpoint {
 }
 
 test "a start without --zone keeps the team's calendar, and one with another says so" {
-  scenarios.run(main, autostart: false, settings, () => {
+  on_thursday_before_start(() => {
     set_clock("2027-01-07T15:30:00Z")
     _ = start_in("Pacific/Auckland")
     for connection in ["coach", "ann"] { sign_in(connection) }
@@ -1837,7 +1822,7 @@ type Runs = List<(ZoneOption, Ending)> where it.size <= 6
 test "the team's time zone changes just when a start names another, which is reported" (
   runs: Runs,
 ) {
-  scenarios.run(main, autostart: false, settings, () => {
+  on_thursday_before_start(() => {
     set_clock("2027-01-07T10:30:00Z")
     var current: Region? = none
     for index, (option, ending) in runs + [(ZoneOption.left_out, Ending.stopped)] {
@@ -1869,7 +1854,7 @@ test "the team's time zone changes just when a start names another, which is rep
 }
 
 test "whatever fails as the zone is changed, one that was served is kept" {
-  with_server(() => {
+  on_thursday(:empty, () => {
     set_clock("2027-01-07T10:30:00Z")
     _ = start_in(Region.west.zone_name)
     send_sigterm()
@@ -1883,7 +1868,7 @@ test "whatever fails as the zone is changed, one that was served is kept" {
 }
 
 test "on a full disk, the server starts in its saved zone, but not in one that it can't save" {
-  with_ann(() => {
+  on_monday(:ann_enrolled, () => {
     set_clock("2027-01-07T10:30:00Z")
     _ = start_in(Region.east.zone_name)
     send_sigterm()
@@ -1898,7 +1883,7 @@ test "on a full disk, the server starts in its saved zone, but not in one that i
 }
 
 test "a saved zone that's damaged stops a start, until one is named" {
-  with_server(() => {
+  on_thursday(:empty, () => {
     set_clock("2027-01-07T10:30:00Z")
     send_sigterm()
     damaged: List<u8> = each([], concat(["Pacific/Ki"]), [0xff])
@@ -1912,7 +1897,7 @@ test "a saved zone that's damaged stops a start, until one is named" {
 
 test "data that has no saved zone opens in UTC, or in the zone that's named" {
   region = each(Region.greenwich, :east)
-  with_snapshot(snapshot_before_past, () => {
+  on_thursday_from(snapshot_before_past, () => {
     set_clock("2027-01-07T10:30:00Z")
     expect team_date(1) == Region.greenwich.date
 
@@ -1934,7 +1919,7 @@ fn expect_prescribed(workout: Str, ending: Str) {
 }
 
 test "today's open workout is shown as over while it doesn't fit" {
-  with_two_days(() => {
+  on_thursday(:ann_planned, signed_in: ["coach", "ann", "ann-phone"], () => {
     expect send("ann", "NEXT ann 0") == thursday_workout
     expect_prescribed(thursday_workout, "")
     for (connection, request, ending) in [
@@ -1950,7 +1935,7 @@ test "today's open workout is shown as over while it doesn't fit" {
 }
 
 test "when the clock is set back behind a ride, a workout is judged by the load that STATUS shows" {
-  with_two_days(() => {
+  on_thursday(:ann_planned, signed_in: ["coach", "ann", "ann-phone"], () => {
     (stress, ending) = each((200, " over"), (1, ""))
     expect send("ann", "NEXT ann 0") == thursday_workout
     move_clock(day)
