@@ -72,8 +72,7 @@ fn on_thursday_from(base64_lines: [Str], signed_in: [Str] = [], scene: fn()) {
     ("data/state_machine.1", snapshot),
   ]
   on_thursday_before_start(files, () => {
-    start([])
-    for connection in signed_in { sign_in(connection) }
+    start_up(signed_in)
     scene()
   })
 }
@@ -123,6 +122,37 @@ fn sign_in(connection: Str) {
   expect send(connection, "LOGIN {role} the-secret-token-of-{name}") == "OK"
 }
 
+// A clean stop leaves a snapshot, and the others leave logged commands to run again.
+type Ending = stopped | killed | power_lost
+
+fn stop(ending: Ending) {
+  match ending {
+    :stopped => send_sigterm()
+    :killed => kill()
+    :power_lost => power_loss()
+  }
+}
+
+// Starts a server that isn't running, and signs in these connections afresh. `zone` is for this
+// start only, but `variables` apply to later ones too.
+fn start_up(signed_in: [Str] = [], zone: Str? = none, variables: [Text] = []) {
+  for connection in signed_in {
+    // The last run may have had a connection of this name. Once it's found dead, it can be closed.
+    _ = write_bytes(connection, "", 1ms)
+    close(connection)
+  }
+
+  var arguments: List<Text> = ["--listen", "127.0.0.1:8090"]
+  if zone is some(name) { arguments += ["--zone", name] }
+  start(arguments + variables)
+  for connection in signed_in { sign_in(connection) }
+}
+
+fn restart(ending: Ending, signed_in: [Str] = [], zone: Str? = none, variables: [Text] = []) {
+  stop(ending)
+  start_up(signed_in, zone, variables)
+}
+
 test "a client that doesn't begin with a valid token is turned away" {
   on_monday(:empty, () => {
     first_line = each(
@@ -141,7 +171,7 @@ test "a client that doesn't begin with a valid token is turned away" {
 test "the server won't start if a rider has a coach's token" {
   on_thursday_before_start(() => {
     since = checkpoint()
-    start(["RIDER_TOKENS=ann:the-secret-token-of-coach"])
+    start_up(variables: ["RIDER_TOKENS=ann:the-secret-token-of-coach"])
     expect since.exit_codes() == [2] and since.was_logged("have the same token")
   })
 }
@@ -149,7 +179,7 @@ test "the server won't start if a rider has a coach's token" {
 test "the server won't start with a time zone that it doesn't know" {
   on_thursday_before_start(() => {
     since = checkpoint()
-    start(["--listen", "127.0.0.1:8090", "--zone", "Europe/Atlantis"])
+    start_up(zone: "Europe/Atlantis")
     expect since.exit_codes() == [2]
   })
 }
@@ -192,10 +222,8 @@ test "a rider is enrolled once, and stays enrolled through a power failure" {
   on_monday(:ann_enrolled, signed_in: ["coach"], () => {
     expect send("coach", "ENROLL ann 1.5 60 60") == "ERR exists"
 
-    power_loss()
-    start([])
-    sign_in("coach-2")
-    expect send("coach-2", "ENROLL ann 1.5 60 60") == "ERR exists"
+    restart(:power_lost, signed_in: ["coach"])
+    expect send("coach", "ENROLL ann 1.5 60 60") == "ERR exists"
   })
 }
 
@@ -229,7 +257,7 @@ test "a connection that isn't waiting is closed after a minute of silence" {
 test "a shutdown doesn't wait for an idle client" {
   on_monday(:ann_enrolled, signed_in: ["coach", "ann"], () => {
     since = checkpoint()
-    send_sigterm()
+    stop(:stopped)
     expect since.exit_codes() == [0]
     elapsed_ms = checkpoint().at - since.at
     expect elapsed_ms < 1000
@@ -273,10 +301,8 @@ test "whatever fails, a confirmed ride is kept, and a retry doesn't count it twi
     if reply == "OK" { expect send("ann-again", "STATUS ann") == recorded }
     expect send("ann-again", "RIDE ann 1 2027-01-04 84") == "OK"
 
-    power_loss()
-    start([])
-    sign_in("ann-later")
-    expect send("ann-later", "STATUS ann") == recorded
+    restart(:power_lost, signed_in: ["ann"])
+    expect send("ann", "STATUS ann") == recorded
   })
 }
 
@@ -337,12 +363,10 @@ test "nothing is confirmed or prescribed while the disk is full" {
     expect reply.bytes() == "ERR down\n" and reply.is_closed()
 
     set_disk_fault(:ok)
-    power_loss()
-    start([])
-    sign_in("ann-2")
-    expect send("ann-2", "RIDES ann 1") == "RIDES 0"
-    expect send("ann-2", "PRESCRIBED ann 2027-01-04") == "ERR missing"
-    expect send("ann-2", "NEXT ann 0") == monday_workout
+    restart(:power_lost, signed_in: ["ann"])
+    expect send("ann", "RIDES ann 1") == "RIDES 0"
+    expect send("ann", "PRESCRIBED ann 2027-01-04") == "ERR missing"
+    expect send("ann", "NEXT ann 0") == monday_workout
   })
 }
 
@@ -350,10 +374,8 @@ test "whatever fails, a lower cap that was confirmed holds" {
   on_monday(:ann_planned, signed_in: ["coach"], () => {
     reply = simulate(() => send("coach", "CAP ann 1.1"))
 
-    power_loss()
-    start([])
-    sign_in("ann-again")
-    answer = send("ann-again", "NEXT ann 0")
+    restart(:power_lost, signed_in: ["ann"])
+    answer = send("ann", "NEXT ann 0")
     expect answer == "REST 2027-01-04 cap" or (answer == monday_workout and reply != "OK")
   })
 }
@@ -416,23 +438,21 @@ test "each weekday gets its own plan, week after week" {
 
 test "the day is the one in the team's time zone" {
   on_monday(:ann_planned, () => {
-    send_sigterm()
-    start(["--listen", "127.0.0.1:8090", "--zone", "Pacific/Auckland"])
+    restart(:stopped, zone: "Pacific/Auckland")
     set_clock("2027-01-04T11:30:00Z")
-    sign_in("ann-2")
-    expect send("ann-2", "NEXT ann 0") == "WORKOUT 2027-01-05 600 5 240 110 180 600 54"
+    sign_in("ann")
+    expect send("ann", "NEXT ann 0") == "WORKOUT 2027-01-05 600 5 240 110 180 600 54"
   })
 }
 
 test "a ride's date is in the future until the team's midnight, in summer time too" {
   on_monday(:ann_enrolled, () => {
-    send_sigterm()
-    start(["--listen", "127.0.0.1:8090", "--zone", "Europe/Paris"])
+    restart(:stopped, zone: "Europe/Paris")
     set_clock("2027-07-01T21:59:30Z")
-    sign_in("ann-2")
-    expect send("ann-2", "RIDE ann 1 2027-07-02 50") == "ERR future"
+    sign_in("ann")
+    expect send("ann", "RIDE ann 1 2027-07-02 50") == "ERR future"
     wait(30s)
-    expect send("ann-2", "RIDE ann 1 2027-07-02 50") == "OK"
+    expect send("ann", "RIDE ann 1 2027-07-02 50") == "OK"
   })
 }
 
@@ -443,16 +463,13 @@ test "rides and prescriptions can be read back after any kind of restart" {
     expect send("ann", "RIDE ann 2 2026-12-31 90") == "OK"
     status = send("ann", "STATUS ann")
 
-    // A clean stop leaves a snapshot, and a power failure leaves commands to run again.
-    if each(true, false) { send_sigterm() } else { power_loss() }
-    start([])
-    sign_in("coach-2")
-    expect send("coach-2", "STATUS ann") == status
-    expect send("coach-2", "RIDES ann 1") == "RIDES 2\n1 2027-01-04 48\n2 2026-12-31 90"
-    expect send("coach-2", "RIDES ann 2") == "RIDES 1\n2 2026-12-31 90"
-    expect send("coach-2", "RIDES ann 9223372036854775807") == "RIDES 0"
-    expect send("coach-2", "PRESCRIBED ann 2027-01-04") == "PRESCRIBED {monday_workout}"
-    expect send("coach-2", "PRESCRIBED ann 2027-01-03") == "ERR missing"
+    restart(each(Ending.stopped, :power_lost), signed_in: ["coach"])
+    expect send("coach", "STATUS ann") == status
+    expect send("coach", "RIDES ann 1") == "RIDES 2\n1 2027-01-04 48\n2 2026-12-31 90"
+    expect send("coach", "RIDES ann 2") == "RIDES 1\n2 2026-12-31 90"
+    expect send("coach", "RIDES ann 9223372036854775807") == "RIDES 0"
+    expect send("coach", "PRESCRIBED ann 2027-01-04") == "PRESCRIBED {monday_workout}"
+    expect send("coach", "PRESCRIBED ann 2027-01-03") == "ERR missing"
   })
 }
 
@@ -462,7 +479,7 @@ test "after a clean stop, a new build has the same records" {
     expect send("ann", "RIDE ann 1 2027-01-04 48") == "OK"
     before = records_of("ann")
 
-    send_sigterm()
+    stop(:stopped)
     close("coach")
     start_build(1, [])
     sign_in("coach")
@@ -728,10 +745,8 @@ fn expect_waits(events: List<Event>) {
           move_clock(day)
           day_of_month += 1
         }
-        :stop | :lose_power => {
-          if event is :stop { send_sigterm() } else { power_loss() }
-          start([])
-        }
+        :stop => restart(:stopped)
+        :lose_power => restart(:power_lost)
       }
     }
   })
@@ -741,9 +756,7 @@ test "whatever fails, a count that a device was told to wait for is kept" {
   on_monday(:ann_planned, signed_in: ["ann"], () => {
     reply = simulate(() => send("ann", "NEXT ann 1"))
 
-    power_loss()
-    start([])
-    sign_in("ann-trainer")
+    restart(:power_lost, signed_in: ["ann-trainer"])
     answer = send("ann-trainer", "NEXT ann 0")
     expect answer == "WAIT ride 1" or (answer == monday_workout and reply != "WAIT ride 1")
   })
@@ -771,10 +784,8 @@ test "a wrong count can be corrected, even while the device that gave it still w
     expect receive("ann") == monday_workout
     expect receive("ann-faulty") == "WAIT ride 1"
 
-    power_loss()
-    start([])
-    sign_in("ann-later")
-    expect send("ann-later", "NEXT ann 0") == monday_workout
+    restart(:power_lost, signed_in: ["ann"])
+    expect send("ann", "NEXT ann 0") == monday_workout
   })
 }
 
@@ -862,14 +873,13 @@ test "a shutdown ends a wait, and the workout is still open after the restart" {
   on_tuesday_with_monday_open(signed_in: ["ann"], () => {
     expect send("ann", "NEXT ann 0") == "WAIT workout 2027-01-04"
     since = checkpoint()
-    send_sigterm()
+    stop(:stopped)
     elapsed_ms = checkpoint().at - since.at
     expect since.exit_codes() == [0] and elapsed_ms < 1000
     expect write_bytes("ann", "", 1s).is_closed()
 
-    start([])
-    sign_in("ann-2")
-    expect send("ann-2", "NEXT ann 0") == "WAIT workout 2027-01-04"
+    start_up(signed_in: ["ann"])
+    expect send("ann", "NEXT ann 0") == "WAIT workout 2027-01-04"
   })
 }
 
@@ -893,9 +903,7 @@ test "a ride that was dated tomorrow isn't recorded, but is waited for, even aft
   on_thursday(:ann_planned, signed_in: ["ann"], () => {
     expect send("ann", "RIDE ann 1 2027-01-08 5") == "ERR future"
 
-    kill()
-    start([])
-    for connection in ["ann-trainer", "ann-phone"] { sign_in(connection) }
+    restart(:killed, signed_in: ["ann-trainer", "ann-phone"])
     expect send("ann-trainer", "STATUS ann")
       == "STATUS 2027-01-07 fitness=42.00 fatigue=49.00 cap=1.30 rides=0"
     expect send("ann-trainer", "NEXT ann 0") == "WAIT ride 1"
@@ -932,12 +940,10 @@ test "the largest number that an upload can have is counted, and kept through a 
   on_monday(:ann_planned, signed_in: ["ann"], () => {
     expect send("ann", "RIDE ann 9223372036854775807 2027-01-04 0") == "ERR gap"
 
-    if each(true, false) { send_sigterm() } else { power_loss() }
-    start([])
-    for connection in ["ann-later", "coach-2"] { sign_in(connection) }
-    expect send("ann-later", "NEXT ann 0") == "WAIT ride 1"
-    expect send("coach-2", "RECOUNT ann 0") == "OK"
-    expect receive("ann-later") == monday_workout
+    restart(each(Ending.stopped, :power_lost), signed_in: ["ann", "coach"])
+    expect send("ann", "NEXT ann 0") == "WAIT ride 1"
+    expect send("coach", "RECOUNT ann 0") == "OK"
+    expect receive("ann") == monday_workout
   })
 }
 
@@ -956,9 +962,7 @@ test "whatever fails, an upload that a rider was refused is waited for" {
   on_monday(:ann_planned, signed_in: ["ann"], () => {
     reply = simulate(() => send("ann", "RIDE ann 2 2027-01-04 84"))
 
-    power_loss()
-    start([])
-    sign_in("ann-trainer")
+    restart(:power_lost, signed_in: ["ann-trainer"])
     answer = send("ann-trainer", "NEXT ann 0")
     expect answer == "WAIT ride 1" or (answer == monday_workout and reply != "ERR gap")
   })
@@ -1043,8 +1047,7 @@ test "of 40 logins at once, just 16 are accepted, and as many again once they've
 
 test "a rider who isn't enrolled has the limit, and a coach of the same name doesn't" {
   on_monday(:empty, () => {
-    send_sigterm()
-    start(["COACH_TOKENS=ann:the-secret-token-of-coach"])
+    restart(:stopped, variables: ["COACH_TOKENS=ann:the-secret-token-of-coach"])
     for i in 0..17 { sign_in("coach-{i}") }
     for i in 0..16 { sign_in("ann-{i}") }
     expect_no_place_for_ann()
@@ -1054,8 +1057,8 @@ test "a rider who isn't enrolled has the limit, and a coach of the same name doe
 
 test "a rider who has two tokens has 16 connections in all" {
   on_monday(:empty, () => {
-    send_sigterm()
-    start(["RIDER_TOKENS=ann:the-secret-token-of-ann,ann:the-secret-token-of-phone"])
+    tokens = "RIDER_TOKENS=ann:the-secret-token-of-ann,ann:the-secret-token-of-phone"
+    restart(:stopped, variables: [tokens])
     for i in 0..16 { sign_in("phone-{i}") }
     expect_no_place_for_ann()
   })
@@ -1148,28 +1151,17 @@ test "a place is free again after a failed save, or a line that's never finished
 
 const friday_workout = "WORKOUT 2027-01-08 600 5 240 110 180 600 54"
 
-// Starts a server that has stopped, and signs in "coach" and "ann" afresh.
-fn start_again() {
-  start([])
-  for connection in ["coach", "ann"] {
-    close(connection)
-    sign_in(connection)
-  }
-}
-
 fn ann_status(date: Str, load: Str, ride_count: Int) -> Text {
   "STATUS {date} {load} cap=1.30 rides={ride_count}"
 }
 
 test "an amendment outlasts a restart, and uploading the ride again doesn't undo it" {
-  on_thursday(:ann_planned, signed_in: ["coach", "ann", "ann-phone"], () => {
+  on_thursday(:ann_planned, signed_in: ["coach", "ann"], () => {
     send_all("ann", ["RIDE ann 1 2027-01-06 1000"])
     expect send("ann", "STATUS ann").contains(" fitness=65.24 fatigue=171.45 ")
     for stress in [500, 10, 10] { send_all("coach", ["AMEND ann 1 2027-01-06 {stress}"]) }
 
-    if each(true, false) { kill() } else { send_sigterm() }
-    start_again()
-    sign_in("ann-trainer")
+    restart(each(Ending.killed, :stopped), signed_in: ["coach", "ann", "ann-trainer"])
     send_all("ann", ["RIDE ann 1 2027-01-06 1000", "RIDE ann 1 2027-01-06 10"])
     expect send("ann", "RIDE ann 1 2027-01-06 500") == "ERR conflict"
     expect send("ann", "STATUS ann") == ann_status("2027-01-07", "fitness=42.23 fatigue=50.22", 1)
@@ -1270,13 +1262,10 @@ test "voiding a workout's only ride opens it again" {
 }
 
 test "a workout that was skipped after its ride stays closed when that ride is voided" {
-  on_thursday(:ann_planned, signed_in: ["coach", "ann", "ann-phone"], () => {
+  on_thursday(:ann_planned, signed_in: ["coach", "ann"], () => {
     expect send("ann", "NEXT ann 0") == thursday_workout
     send_all("ann", ["RIDE ann 1 2027-01-07 50", "SKIP ann 2027-01-07"])
-    if each(false, true) {
-      send_sigterm()
-      start_again()
-    }
+    if each(false, true) { restart(:stopped, signed_in: ["coach", "ann"]) }
 
     expect send("ann", "NEXT ann 1") == "WAIT tomorrow"
     send_all("coach", ["AMEND ann 1 void"])
@@ -1291,9 +1280,9 @@ test "a ride that was uploaded under a clock that was far ahead can be put right
   on_thursday(:ann_planned, signed_in: ["coach", "ann", "ann-phone"], () => {
     set_clock("2037-01-07T06:00:00Z")
     send_all("ann", ["RIDE ann 1 2037-01-07 0"])
-    send_sigterm()
+    stop(:stopped)
     set_clock("2027-01-07T06:00:00Z")
-    start_again()
+    start_up(signed_in: ["coach", "ann"])
     expect send("ann", "NEXT ann 1") == "WAIT tomorrow"
 
     send_all("coach", [each("AMEND ann 1 void", "AMEND ann 1 2027-01-06 0")])
@@ -1303,7 +1292,7 @@ test "a ride that was uploaded under a clock that was far ahead can be put right
 }
 
 test "a baseline replaces the rides up to its date, and an earlier one brings them back" {
-  on_thursday(:ann_planned, signed_in: ["coach", "ann", "ann-phone"], () => {
+  on_thursday(:ann_planned, signed_in: ["coach", "ann"], () => {
     send_all("ann", ["RIDE ann 1 2027-01-04 80", "RIDE ann 2 2027-01-06 70"])
     send_all("coach", ["BASELINE ann 2027-01-05 60 50"])
     expect send("ann", "STATUS ann") == ann_status("2027-01-07", "fitness=58.80 fatigue=45.31", 2)
@@ -1313,8 +1302,7 @@ test "a baseline replaces the rides up to its date, and an earlier one brings th
     expect send("ann", "STATUS ann").contains(" fitness=63.45 fatigue=69.80 ")
 
     send_all("coach", ["BASELINE ann 2027-01-03 60 50"])
-    if each(true, false) { send_sigterm() } else { power_loss() }
-    start_again()
+    restart(each(Ending.stopped, :power_lost), signed_in: ["ann"])
     expect send("ann", "STATUS ann").contains(" fitness=62.53 fatigue=67.25 ")
     expect send("ann", "BASELINE ann") == "BASELINE 2027-01-03 60 50"
   })
@@ -1351,13 +1339,11 @@ test "whatever fails, a confirmed correction is kept, and repeating it changes n
     )
     reply = simulate(() => send("coach", request))
 
-    power_loss()
-    start([])
-    sign_in("coach-again")
+    restart(:power_lost, signed_in: ["coach"])
     corrected = ann_status("2027-01-04", load, 1)
-    if reply == "OK" { expect send("coach-again", "STATUS ann") == corrected }
-    send_all("coach-again", [request])
-    expect send("coach-again", "STATUS ann") == corrected
+    if reply == "OK" { expect send("coach", "STATUS ann") == corrected }
+    send_all("coach", [request])
+    expect send("coach", "STATUS ann") == corrected
   })
 }
 
@@ -1413,8 +1399,7 @@ test "old data opens with the same loads, and keeps them once it's saved again" 
 
       expect send("coach", "PRESCRIBED ann 2027-01-07") == "PRESCRIBED {thursday_workout}"
       expect send("coach", "CAP ann 1.3") == "OK"
-      send_sigterm()
-      start_again()
+      restart(:stopped, signed_in: ["coach"])
     }
   })
 }
@@ -1434,9 +1419,7 @@ test "in old data, a workout that was ridden can be opened again, and one that w
     send_all("coach", ["AMEND ann 1 void", "AMEND cy 1 2027-01-07 20", "AMEND cy 1 void"])
     expect send("ann", "NEXT ann 1") == thursday_workout
 
-    send_sigterm()
-    start(["RIDER_TOKENS=cy:the-secret-token-of-cy"])
-    sign_in("cy")
+    restart(:stopped, signed_in: ["cy"], variables: ["RIDER_TOKENS=cy:the-secret-token-of-cy"])
     expect send("cy", "STATUS cy").contains(" fitness=42.00 fatigue=49.00 ")
     expect send("cy", "NEXT cy 1") == "WAIT tomorrow"
   })
@@ -1458,11 +1441,10 @@ test "in old data, a ride and an enrollment that are ahead of the clock can be p
 const rounded_workout = "WORKOUT 2027-01-07 600 5 210 110 180 600 49"
 
 test "a step belongs to one weekday's plan, and a new plan replaces or removes it" {
-  on_thursday(:ann_planned, signed_in: ["coach", "ann", "ann-phone"], () => {
+  on_thursday(:ann_planned, signed_in: ["coach", "ann"], () => {
     for ending in [" step 30", " step 1", ""] {
       send_all("coach", ["PLAN ann thu {intervals_plan}{ending}"])
-      if each(true, false) { kill() } else { send_sigterm() }
-      start_again()
+      restart(each(Ending.killed, :stopped), signed_in: ["coach", "ann"])
       expect send("ann", "PLAN ann thu") == "PLAN {intervals_plan}{ending}"
       expect send("ann", "PLAN ann fri") == "PLAN {intervals_plan}"
     }
@@ -1472,10 +1454,9 @@ test "a step belongs to one weekday's plan, and a new plan replaces or removes i
 }
 
 test "a rounded workout follows a restart, and outlasts the step's removal" {
-  on_thursday(:ann_planned, signed_in: ["coach", "ann", "ann-phone"], () => {
+  on_thursday(:ann_planned, signed_in: ["coach", "ann"], () => {
     send_all("coach", ["PLAN ann thu {intervals_plan} step 30"])
-    kill()
-    start_again()
+    restart(:killed, signed_in: ["coach", "ann"])
     expect send("ann", "NEXT ann 0") == rounded_workout
 
     send_all("coach", ["PLAN ann thu {intervals_plan}"])
@@ -1526,10 +1507,8 @@ test "whatever fails, a step that was confirmed is kept, and the workout follows
   on_thursday(:ann_planned, signed_in: ["coach"], () => {
     reply = simulate(() => send("coach", "PLAN ann thu {intervals_plan} step 30"))
 
-    power_loss()
-    start([])
-    sign_in("ann-again")
-    seen = (send("ann-again", "PLAN ann thu"), send("ann-again", "NEXT ann 0"))
+    restart(:power_lost, signed_in: ["ann"])
+    seen = (send("ann", "PLAN ann thu"), send("ann", "NEXT ann 0"))
     expect seen == ("PLAN {intervals_plan} step 30", rounded_workout)
       or (seen == ("PLAN {intervals_plan}", thursday_workout) and reply != "OK")
   })
@@ -1588,15 +1567,13 @@ test "a plan from before corrections has no step either" {
 const workout_after_ten = "WORKOUT 2027-01-07 600 5 164 110 180 600 41"
 
 test "a second ride under a number that's taken is waited for once, even after a kill" {
-  on_thursday(:ann_planned, signed_in: ["coach", "ann", "ann-phone"], () => {
+  on_thursday(:ann_planned, signed_in: ["coach", "ann"], () => {
     send_all("ann", ["RIDE ann 1 2027-01-06 10"])
     for _ in 0..2 {
       expect send("ann", "RIDE ann 1 2027-01-06 200") == "ERR conflict"
     }
 
-    kill()
-    start_again()
-    sign_in("ann-trainer")
+    restart(:killed, signed_in: ["ann", "ann-trainer"])
     expect send("ann-trainer", "NEXT ann 1") == "WAIT ride 2"
     send_all("ann", ["RIDE ann 2 2027-01-06 200"])
     expect receive("ann-trainer") == "REST 2027-01-07 cap"
@@ -1639,12 +1616,10 @@ test "a malformed upload holds nobody up if it's someone else's, or has no valid
 }
 
 test "a rider's own malformed upload is waited for, even after a kill" {
-  on_thursday(:ann_planned, signed_in: ["coach", "ann", "ann-phone"], () => {
+  on_thursday(:ann_planned, signed_in: ["coach", "ann"], () => {
     expect send("ann", "RIDE ann 1 2027-01-06 200.5") == "ERR bad"
 
-    kill()
-    start_again()
-    sign_in("ann-trainer")
+    restart(:killed, signed_in: ["ann", "ann-trainer"])
     expect send("ann-trainer", "NEXT ann 0") == "WAIT ride 1"
     send_all("ann", ["RIDE ann 1 2027-01-06 200"])
     expect receive("ann-trainer") == "REST 2027-01-07 cap"
@@ -1666,9 +1641,7 @@ test "whatever fails, an upload that was refused as a conflict or as malformed i
       each(("RIDE ann 1 2027-01-06 200", "ERR conflict"), ("RIDE ann 2 2027-01-06", "ERR bad"))
     reply = simulate(() => send("ann", request))
 
-    power_loss()
-    start([])
-    sign_in("ann-trainer")
+    restart(:power_lost, signed_in: ["ann-trainer"])
     answer = send("ann-trainer", "NEXT ann 1")
     expect answer == "WAIT ride 2" or (answer == workout_after_ten and reply != refusal)
   })
@@ -1693,12 +1666,9 @@ test "conflicts that race count as one ride" {
 // ## Rides that are dated too early
 
 test "a ride from a device whose clock was reset isn't recorded, but is waited for" {
-  on_thursday(:ann_planned, signed_in: ["coach", "ann", "ann-phone"], () => {
+  on_thursday(:ann_planned, signed_in: ["coach", "ann"], () => {
     expect send("ann", "RIDE ann 1 1970-01-01 200") == "ERR past"
-    if each(false, true) {
-      kill()
-      start_again()
-    }
+    if each(false, true) { restart(:killed, signed_in: ["coach", "ann"]) }
 
     expect send("ann", "STATUS ann") == ann_status("2027-01-07", "fitness=42.00 fatigue=49.00", 0)
     expect send("ann", "NEXT ann 0") == "WAIT ride 1"
@@ -1752,11 +1722,10 @@ test "an earlier build's logged uploads run as they did, so its ride and its wor
   files: List<(Str, [u8])> = [("data/state_machine.0", log), ("data/state_machine.1", [])]
   on_thursday_before_start(files, () => {
     since = checkpoint()
-    start([])
+    start_up()
     expect since.exit_codes() == [2] and since.was_logged("DATA_NEW_RULES")
 
-    start(["DATA_NEW_RULES=1"])
-    sign_in("ann")
+    start_up(signed_in: ["ann"], variables: ["DATA_NEW_RULES=1"])
     expect send("ann", "RIDES ann 1") == "RIDES 1\n1 1970-01-01 200"
     expect send("ann", "PRESCRIBED ann 2027-01-07") == "PRESCRIBED {thursday_workout}"
     expect send("ann", "NEXT ann 1") == thursday_workout
@@ -1765,38 +1734,32 @@ test "an earlier build's logged uploads run as they did, so its ride and its wor
 
 // ## The team's time zone
 
-// Stops the server if it's running. Returns the point just before it started again.
-fn start_in(zone_name: Str?) -> scenarios.Checkpoint {
-  if scenarios.program_is_running() { send_sigterm() }
-
-  var arguments: List<Text> = ["--listen", "127.0.0.1:8090"]
-  if zone_name is some(name) { arguments += ["--zone", name] }
+// Returns the point just before the start, from which its exit code and its log can be read.
+fn watch_start(zone: Str?) -> scenarios.Checkpoint {
   since = checkpoint()
-  start(arguments)
+  start_up(zone: zone)
   since
 }
 
 test "a start without --zone keeps the team's calendar, and one with another says so" {
   on_thursday_before_start(() => {
     set_clock("2027-01-07T15:30:00Z")
-    _ = start_in("Pacific/Auckland")
-    for connection in ["coach", "ann"] { sign_in(connection) }
+    start_up(signed_in: ["coach", "ann"], zone: "Pacific/Auckland")
     send_all("coach", ["ENROLL ann 1.3 42 49", "PLAN ann fri {intervals_plan}"])
     workout = "WORKOUT 2027-01-08 600 5 218 110 180 600 50"
     expect send("ann", "NEXT ann 0") == workout
 
-    kill()
-    expect start_in("Mars/Olympus").exit_codes() == [2]
-    _ = start_in(none)
-    sign_in("ann-2")
-    expect send("ann-2", "NEXT ann 0") == workout
-    send_all("ann-2", ["RIDE ann 1 2027-01-08 50"])
+    stop(:killed)
+    expect watch_start("Mars/Olympus").exit_codes() == [2]
+    start_up(signed_in: ["ann"])
+    expect send("ann", "NEXT ann 0") == workout
+    send_all("ann", ["RIDE ann 1 2027-01-08 50"])
 
-    logged = start_in("UTC").log_lines()
+    stop(:stopped)
+    logged = watch_start("UTC").log_lines()
     expect logged.any(line => line.contains("Pacific/Auckland") and line.contains("UTC"))
-    _ = start_in(none)
-    sign_in("ann-3")
-    expect send("ann-3", "RIDE ann 2 2027-01-08 5") == "ERR future"
+    restart(:stopped, signed_in: ["ann"])
+    expect send("ann", "RIDE ann 2 2027-01-08 5") == "ERR future"
   })
 }
 
@@ -1816,7 +1779,6 @@ fn team_date(number: Int) -> Text {
 }
 
 type ZoneOption = left_out | named(Region) | unknown
-type Ending = stopped | killed | power_lost
 type Runs = List<(ZoneOption, Ending)> where it.size <= 6
 
 test "the team's time zone changes just when a start names another, which is reported" (
@@ -1827,13 +1789,13 @@ test "the team's time zone changes just when a start names another, which is rep
     var current: Region? = none
     for index, (option, ending) in runs + [(ZoneOption.left_out, Ending.stopped)] {
       if option is :unknown {
-        expect start_in("Mars/Olympus").exit_codes() == [2]
+        expect watch_start("Mars/Olympus").exit_codes() == [2]
         continue
       }
 
       named: Region? = if option is :named(region) { region } else { none }
       expected = named else current else Region.greenwich
-      logged = start_in(named?.zone_name).log_lines()
+      logged = watch_start(named?.zone_name).log_lines()
       expect team_date(index) == expected.date
 
       reports = logged.filter(line => line.contains(expected.zone_name))
@@ -1844,11 +1806,7 @@ test "the team's time zone changes just when a start names another, which is rep
       }
 
       current = expected
-      match ending {
-        :stopped => send_sigterm()
-        :killed => kill()
-        :power_lost => power_loss()
-      }
+      stop(ending)
     }
   })
 }
@@ -1856,13 +1814,12 @@ test "the team's time zone changes just when a start names another, which is rep
 test "whatever fails as the zone is changed, one that was served is kept" {
   on_thursday(:empty, () => {
     set_clock("2027-01-07T10:30:00Z")
-    _ = start_in(Region.west.zone_name)
-    send_sigterm()
-    simulate(() => { _ = start_in(Region.east.zone_name) })
+    restart(:stopped, zone: Region.west.zone_name)
+    stop(:stopped)
+    simulate(() => start_up(zone: Region.east.zone_name))
     sign_in("coach")
 
-    power_loss()
-    _ = start_in(none)
+    restart(:power_lost)
     expect team_date(1) == Region.east.date
   })
 }
@@ -1870,27 +1827,26 @@ test "whatever fails as the zone is changed, one that was served is kept" {
 test "on a full disk, the server starts in its saved zone, but not in one that it can't save" {
   on_monday(:ann_enrolled, () => {
     set_clock("2027-01-07T10:30:00Z")
-    _ = start_in(Region.east.zone_name)
-    send_sigterm()
+    restart(:stopped, zone: Region.east.zone_name)
+    stop(:stopped)
     set_disk_fault(:full)
-    refused = start_in(Region.west.zone_name)
+    refused = watch_start(Region.west.zone_name)
     expect refused.exit_codes() == [1] and not refused.output().contains("listening")
 
-    _ = start_in(each(none, some(Region.east.zone_name)))
-    sign_in("ann-2")
-    expect send("ann-2", "STATUS ann").starts_with("STATUS {Region.east.date} ")
+    start_up(signed_in: ["ann"], zone: each(none, some(Region.east.zone_name)))
+    expect send("ann", "STATUS ann").starts_with("STATUS {Region.east.date} ")
   })
 }
 
 test "a saved zone that's damaged stops a start, until one is named" {
   on_thursday(:empty, () => {
     set_clock("2027-01-07T10:30:00Z")
-    send_sigterm()
+    stop(:stopped)
     damaged: List<u8> = each([], concat(["Pacific/Ki"]), [0xff])
     scenarios.write_file("data/zone", damaged)
-    expect start_in(none).exit_codes() == [4]
+    expect watch_start(none).exit_codes() == [4]
 
-    _ = start_in(Region.east.zone_name)
+    start_up(zone: Region.east.zone_name)
     expect team_date(1) == Region.east.date
   })
 }
@@ -1901,10 +1857,10 @@ test "data that has no saved zone opens in UTC, or in the zone that's named" {
     set_clock("2027-01-07T10:30:00Z")
     expect team_date(1) == Region.greenwich.date
 
-    send_sigterm()
+    stop(:stopped)
     scenarios.remove_file("data/zone")
-    _ = start_in(region.zone_name)
-    _ = start_in(none)
+    start_up(zone: region.zone_name)
+    restart(:stopped)
     expect team_date(2) == region.date
   })
 }
