@@ -212,7 +212,7 @@ test "a rider's own requests leave their cap and their plan alone" {
     ] {
       expect send("ann", request) == reply
       expect send("ann", "STATUS ann").contains(" cap=1.30 ")
-      expect send("ann", "PLAN ann mon") == "PLAN 600 5 240 110 180 600 2400"
+      expect send("ann", "PLAN ann mon") == "PLAN {intervals_plan}"
       expect send("ann", "PLAN ann wed") == "ERR missing"
     }
   })
@@ -232,13 +232,13 @@ test "a line that isn't a command closes the connection, and a bad argument does
     reply = write_bytes("coach-2", "ENROLL ann 0 50 50\nHELLO\nENROLL ann 1.3 50 50\n", 1s)
     expect reply.bytes() == "ERR bad\nERR unknown\n"
     expect reply.is_closed()
-    expect send("coach", "ENROLL ann 1.3 50 50") == "OK"
+    send_all("coach", ["ENROLL ann 1.3 50 50"])
   })
 }
 
 test "no part of a line that's over 512 bytes runs as a command" {
   on_monday(:ann_enrolled, signed_in: ["coach", "ann"], () => {
-    expect send("coach", "CAP ann 1.4".pad_end(512)) == "OK"
+    send_all("coach", ["CAP ann 1.4".pad_end(512)])
     reply = write_bytes("coach", "{"CAP ann 1.5".pad_end(513)}\nCAP ann 1.6\n", 1s)
     expect reply.bytes() == "ERR long\n" and reply.is_closed()
     expect send("ann", "STATUS ann").contains(" cap=1.40 ")
@@ -266,7 +266,7 @@ test "a shutdown doesn't wait for an idle client" {
 
 test "a ride raises both averages, which then decay" {
   on_monday(:ann_enrolled, signed_in: ["ann"], () => {
-    expect send("ann", "RIDE ann 1 2027-01-04 84") == "OK"
+    send_all("ann", ["RIDE ann 1 2027-01-04 84"])
     expect send("ann", "STATUS ann")
       == "STATUS 2027-01-04 fitness=44.00 fatigue=61.00 cap=1.30 rides=1"
 
@@ -299,7 +299,7 @@ test "whatever fails, a confirmed ride is kept, and a retry doesn't count it twi
     sign_in("ann-again")
     recorded = "STATUS 2027-01-04 fitness=44.00 fatigue=61.00 cap=1.30 rides=1"
     if reply == "OK" { expect send("ann-again", "STATUS ann") == recorded }
-    expect send("ann-again", "RIDE ann 1 2027-01-04 84") == "OK"
+    send_all("ann-again", ["RIDE ann 1 2027-01-04 84"])
 
     restart(:power_lost, signed_in: ["ann"])
     expect send("ann", "STATUS ann") == recorded
@@ -309,13 +309,8 @@ test "whatever fails, a confirmed ride is kept, and a retry doesn't count it twi
 test "a coach sets a plan and a cap, which the rider can read" {
   on_monday(:ann_enrolled, signed_in: ["coach", "ann"], () => {
     expect send("ann", "PLAN ann mon") == "ERR missing"
-    for request in [
-      "PLAN ann mon 600 5 240 110 180 300 2400",
-      "PLAN ann tue rest",
-      "CAP ann 1.45",
-    ] {
-      expect send("coach", request) == "OK"
-    }
+    send_all("coach", ["PLAN ann mon 600 5 240 110 180 300 2400", "PLAN ann tue rest"])
+    send_all("coach", ["CAP ann 1.45"])
 
     expect send("ann", "PLAN ann mon") == "PLAN 600 5 240 110 180 300 2400"
     expect send("ann", "PLAN ann tue") == "PLAN rest"
@@ -341,7 +336,7 @@ test "whatever fails, a workout that was sent is the day's only one" {
     reply = simulate(() => send("ann", "NEXT ann 0"))
 
     for connection in ["coach-again", "ann-again"] { sign_in(connection) }
-    expect send("coach-again", "PLAN ann mon rest") == "OK"
+    send_all("coach-again", ["PLAN ann mon rest"])
     second = send("ann-again", "NEXT ann 0")
     expect second == monday_workout
       or (second == "REST 2027-01-04 planned" and reply != monday_workout)
@@ -396,7 +391,7 @@ test "two devices that race with a change of plan get the same prescription" {
 test "a workout that no longer fits isn't sent again, but stays open and on record" {
   on_monday(:ann_planned, signed_in: ["coach", "ann"], () => {
     expect send("ann", "NEXT ann 0") == monday_workout
-    expect send("coach", each("CAP ann 1.29", "RIDE ann 1 2027-01-03 10")) == "OK"
+    send_all("coach", [each("CAP ann 1.29", "RIDE ann 1 2027-01-03 10")])
     expect send("ann", "NEXT ann 0") == "WAIT tomorrow"
     expect send("coach", "PRESCRIBED ann 2027-01-04") == "PRESCRIBED {monday_workout} over"
 
@@ -422,7 +417,7 @@ test "each weekday gets its own plan, week after week" {
     weekdays = ["mon", "tue", "wed", "thu", "fri", "sat", "sun"]
     sessions = List.filled_by(7, index => "0 1 {60 * (index + 1)} 20 0 0")
     for index, weekday in weekdays {
-      expect send("coach", "PLAN ann {weekday} {sessions[index]} 1") == "OK"
+      send_all("coach", ["PLAN ann {weekday} {sessions[index]} 1"])
     }
 
     for number in 0..14 {
@@ -430,7 +425,7 @@ test "each weekday gets its own plan, week after week" {
       date = "2027-01-{(4 + number).zero_pad(2)}"
       expect send("ann", "PLAN ann {weekdays[index]}") == "PLAN {sessions[index]} 1"
       expect send("ann", "NEXT ann 0") == "WORKOUT {date} {sessions[index]} 1"
-      expect send("ann", "SKIP ann {date}") == "OK"
+      send_all("ann", ["SKIP ann {date}"])
       move_clock(day)
     }
   })
@@ -452,15 +447,14 @@ test "a ride's date is in the future until the team's midnight, in summer time t
     sign_in("ann")
     expect send("ann", "RIDE ann 1 2027-07-02 50") == "ERR future"
     wait(30s)
-    expect send("ann", "RIDE ann 1 2027-07-02 50") == "OK"
+    send_all("ann", ["RIDE ann 1 2027-07-02 50"])
   })
 }
 
 test "rides and prescriptions can be read back after any kind of restart" {
   on_monday(:ann_planned, signed_in: ["ann"], () => {
     expect send("ann", "NEXT ann 0") == monday_workout
-    expect send("ann", "RIDE ann 1 2027-01-04 48") == "OK"
-    expect send("ann", "RIDE ann 2 2026-12-31 90") == "OK"
+    send_all("ann", ["RIDE ann 1 2027-01-04 48", "RIDE ann 2 2026-12-31 90"])
     status = send("ann", "STATUS ann")
 
     restart(each(Ending.stopped, :power_lost), signed_in: ["coach"])
@@ -476,7 +470,7 @@ test "rides and prescriptions can be read back after any kind of restart" {
 test "after a clean stop, a new build has the same records" {
   on_monday(:ann_planned, signed_in: ["coach", "ann"], () => {
     expect send("ann", "NEXT ann 0") == monday_workout
-    expect send("ann", "RIDE ann 1 2027-01-04 48") == "OK"
+    send_all("ann", ["RIDE ann 1 2027-01-04 48"])
     before = records_of("ann")
 
     stop(:stopped)
@@ -498,8 +492,7 @@ fn records_of(name: Str) -> List<Text> {
 
 test "nothing that's done for Ann changes Bob's records, or closes his workout" {
   on_monday(:ann_planned, signed_in: ["coach", "ann", "bob"], () => {
-    expect send("coach", "ENROLL bob 1.6 70 60") == "OK"
-    expect send("coach", "PLAN bob mon 0 1 3600 100 0 0 1800") == "OK"
+    send_all("coach", ["ENROLL bob 1.6 70 60", "PLAN bob mon 0 1 3600 100 0 0 1800"])
     bob_workout = "WORKOUT 2027-01-04 0 1 3600 100 0 0 100"
     expect send("bob", "NEXT bob 0") == bob_workout
     before = records_of("bob")
@@ -526,7 +519,7 @@ test "Bob gets the same replies whether or not Ann is enrolled, and whatever she
   on_monday(:empty, signed_in: ["coach", "ann", "bob"], () => {
     history = [
       ("coach", "ENROLL ann 1.3 42 49"),
-      ("coach", "PLAN ann mon 600 5 240 110 180 600 2400"),
+      ("coach", "PLAN ann mon {intervals_plan}"),
       ("ann", "NEXT ann 0"),
       ("ann", "RIDE ann 1 2027-01-04 84"),
     ]
@@ -555,7 +548,7 @@ test "Bob gets the same replies whether or not Ann is enrolled, and whatever she
     }
 
     expect send("bob", "STATUS bob") == "ERR missing"
-    expect send("coach", "ENROLL bob 1.6 70 60") == "OK"
+    send_all("coach", ["ENROLL bob 1.6 70 60"])
     for (request, reply) in [
       ("STATUS bob", "STATUS 2027-01-04 fitness=70.00 fatigue=60.00 cap=1.60 rides=0"),
       ("PLAN bob mon", "ERR missing"),
@@ -586,7 +579,7 @@ test "a device waits until yesterday's ride arrives, and its workout counts that
     expect receive("ann") == ""
 
     sign_in("ann-phone")
-    expect send("ann-phone", "RIDE ann 1 2027-01-04 200") == "OK"
+    send_all("ann-phone", ["RIDE ann 1 2027-01-04 200"])
     expect receive("ann") == "REST 2027-01-05 cap"
   })
 }
@@ -594,9 +587,9 @@ test "a device waits until yesterday's ride arrives, and its workout counts that
 test "a device waits for each ride that it counted" {
   on_monday(:ann_planned, signed_in: ["coach", "ann"], () => {
     expect send("ann", "NEXT ann 2") == "WAIT ride 1"
-    expect send("coach", "RIDE ann 1 2027-01-04 0") == "OK"
+    send_all("coach", ["RIDE ann 1 2027-01-04 0"])
     expect receive("ann") == "WAIT ride 2"
-    expect send("coach", "RIDE ann 2 2027-01-04 0") == "OK"
+    send_all("coach", ["RIDE ann 2 2027-01-04 0"])
     expect receive("ann") == monday_workout
   })
 }
@@ -607,7 +600,7 @@ test "a ride that one device counted holds up the rider's other device too" {
     sign_in("ann-trainer")
     expect send("ann-trainer", "NEXT ann 0") == "WAIT ride 1"
 
-    expect send("coach", "RIDE ann 1 2027-01-03 200") == "OK"
+    send_all("coach", ["RIDE ann 1 2027-01-03 200"])
     for device in ["ann", "ann-trainer"] { expect receive(device) == "REST 2027-01-04 cap" }
   })
 }
@@ -670,7 +663,7 @@ test "an upload of any age, new or not, is confirmed or counted as it should be"
 fn expect_waits(events: List<Event>) {
   on_monday(:ann_enrolled, signed_in: ["coach"], () => {
     for weekday in ["mon", "tue", "wed", "thu", "fri", "sat", "sun"] {
-      expect send("coach", "PLAN ann {weekday} rest") == "OK"
+      send_all("coach", ["PLAN ann {weekday} rest"])
     }
 
     var most_counted = 0, ride_dates = List<time.Date>(), day_of_month = 4
@@ -697,7 +690,7 @@ fn expect_waits(events: List<Event>) {
         }
         :upload => {
           ride_dates.push(today)
-          expect send(device, "RIDE ann {uploaded + 1} {today} 50") == "OK"
+          send_all(device, ["RIDE ann {uploaded + 1} {today} 50"])
         }
         :upload_dated(is_coach, age) => {
           date = days_before(today, age)
@@ -723,7 +716,7 @@ fn expect_waits(events: List<Event>) {
         :upload_as_first(is_coach, age, is_harder) => {
           if uploaded == 0 {
             ride_dates.push(today)
-            expect send(device, "RIDE ann 1 {today} 50") == "OK"
+            send_all(device, ["RIDE ann 1 {today} 50"])
           }
 
           date = days_before(today, age)
@@ -739,7 +732,7 @@ fn expect_waits(events: List<Event>) {
         }
         :recount(count) => {
           most_counted = count
-          expect send(device, "RECOUNT ann {count}") == "OK"
+          send_all(device, ["RECOUNT ann {count}"])
         }
         :sleep => {
           move_clock(day)
@@ -780,7 +773,7 @@ test "a wrong count can be corrected, even while the device that gave it still w
     expect send("ann-faulty", "NEXT ann 999999") == "WAIT ride 1"
     expect send("ann", "NEXT ann 0") == "WAIT ride 1"
 
-    expect send(each("coach", "ann-phone"), "RECOUNT ann 0") == "OK"
+    send_all(each("coach", "ann-phone"), ["RECOUNT ann 0"])
     expect receive("ann") == monday_workout
     expect receive("ann-faulty") == "WAIT ride 1"
 
@@ -792,7 +785,7 @@ test "a wrong count can be corrected, even while the device that gave it still w
 test "a device waits until the coach has planned the day" {
   on_monday(:ann_enrolled, signed_in: ["coach", "ann"], () => {
     expect send("ann", "NEXT ann 0") == "WAIT plan"
-    expect send("coach", "PLAN ann mon rest") == "OK"
+    send_all("coach", ["PLAN ann mon rest"])
     expect receive("ann") == "REST 2027-01-04 planned"
   })
 }
@@ -800,7 +793,7 @@ test "a device waits until the coach has planned the day" {
 test "a skip wakes the device that's waiting for that workout" {
   on_tuesday_with_monday_open(signed_in: ["coach", "ann"], () => {
     expect send("ann", "NEXT ann 0") == "WAIT workout 2027-01-04"
-    expect send("coach", "SKIP ann 2027-01-04") == "OK"
+    send_all("coach", ["SKIP ann 2027-01-04"])
     expect receive("ann") == tuesday_workout
   })
 }
@@ -808,9 +801,9 @@ test "a skip wakes the device that's waiting for that workout" {
 test "a higher cap wakes the device whose workout had stopped fitting" {
   on_monday(:ann_planned, signed_in: ["coach", "ann"], () => {
     expect send("ann", "NEXT ann 0") == monday_workout
-    expect send("coach", "CAP ann 1.2") == "OK"
+    send_all("coach", ["CAP ann 1.2"])
     expect send("ann", "NEXT ann 0") == "WAIT tomorrow"
-    expect send("coach", "CAP ann 2") == "OK"
+    send_all("coach", ["CAP ann 2"])
     expect receive("ann") == monday_workout
   })
 }
@@ -819,12 +812,12 @@ test "once today's workout is done, a device waits for tomorrow's, and is told s
   on_monday(:ann_planned, signed_in: ["ann"], () => {
     set_clock("2027-01-04T23:57:30Z")
     expect send("ann", "NEXT ann 0") == monday_workout
-    expect send("ann", "RIDE ann 1 2027-01-04 50") == "OK"
+    send_all("ann", ["RIDE ann 1 2027-01-04 50"])
     expect send("ann", "NEXT ann 1") == "WAIT tomorrow"
 
     wait(185s)
     expect receive("ann") == "WAIT tomorrow\nWAIT tomorrow\n{tuesday_workout}"
-    expect send("ann", "SKIP ann 2027-01-05") == "OK"
+    send_all("ann", ["SKIP ann 2027-01-05"])
   })
 }
 
@@ -851,8 +844,7 @@ test "a device that hangs up while it waits doesn't use up the day's prescriptio
   on_tuesday_with_monday_open(signed_in: ["coach", "ann"], () => {
     expect send("ann", "NEXT ann 0") == "WAIT workout 2027-01-04"
     close("ann")
-    expect send("coach", "SKIP ann 2027-01-04") == "OK"
-    expect send("coach", "PLAN ann tue rest") == "OK"
+    send_all("coach", ["SKIP ann 2027-01-04", "PLAN ann tue rest"])
 
     sign_in("ann")
     expect send("ann", "NEXT ann 0") == "REST 2027-01-05 planned"
@@ -892,9 +884,9 @@ test "a ride that was uploaded out of order holds up the rider's other device" {
     expect send("ann", "RIDE ann 2 2027-01-07 90") == "ERR gap"
     expect send("ann-trainer", "NEXT ann 0") == "WAIT ride 1"
 
-    expect send("ann", "RIDE ann 1 2027-01-06 80") == "OK"
+    send_all("ann", ["RIDE ann 1 2027-01-06 80"])
     expect receive("ann-trainer") == "WAIT ride 2"
-    expect send("ann", "RIDE ann 2 2027-01-07 90") == "OK"
+    send_all("ann", ["RIDE ann 2 2027-01-07 90"])
     expect receive("ann-trainer") == "REST 2027-01-07 cap"
   })
 }
@@ -907,7 +899,7 @@ test "a ride that was dated tomorrow isn't recorded, but is waited for, even aft
     expect send("ann-trainer", "STATUS ann")
       == "STATUS 2027-01-07 fitness=42.00 fatigue=49.00 cap=1.30 rides=0"
     expect send("ann-trainer", "NEXT ann 0") == "WAIT ride 1"
-    expect send("ann-phone", "RIDE ann 1 2027-01-07 5") == "OK"
+    send_all("ann-phone", ["RIDE ann 1 2027-01-07 5"])
     expect receive("ann-trainer") == "WORKOUT 2027-01-07 600 5 188 110 180 600 45"
   })
 }
@@ -928,10 +920,10 @@ test "the highest refused number is waited for, until it's corrected" {
       expect send("ann", "RIDE ann {number} 2027-01-07 0") == "ERR gap"
     }
 
-    for number in [1, 2] { expect send("ann", "RIDE ann {number} 2027-01-07 0") == "OK" }
+    for number in [1, 2] { send_all("ann", ["RIDE ann {number} 2027-01-07 0"]) }
     expect send("ann", "NEXT ann 2") == "WAIT ride 3"
 
-    expect send("coach", "RECOUNT ann 2") == "OK"
+    send_all("coach", ["RECOUNT ann 2"])
     expect receive("ann") == thursday_workout
   })
 }
@@ -942,7 +934,7 @@ test "the largest number that an upload can have is counted, and kept through a 
 
     restart(each(Ending.stopped, :power_lost), signed_in: ["ann", "coach"])
     expect send("ann", "NEXT ann 0") == "WAIT ride 1"
-    expect send("coach", "RECOUNT ann 0") == "OK"
+    send_all("coach", ["RECOUNT ann 0"])
     expect receive("ann") == monday_workout
   })
 }
@@ -953,7 +945,7 @@ test "a device that's already waiting also waits for an upload that's refused me
     expect send("ann-phone", "RIDE ann 2 2027-01-04 0") == "ERR gap"
     expect receive("ann") == ""
 
-    expect send("ann-phone", "RIDE ann 1 2027-01-04 0") == "OK"
+    send_all("ann-phone", ["RIDE ann 1 2027-01-04 0"])
     expect receive("ann") == "WAIT ride 2"
   })
 }
@@ -977,12 +969,10 @@ test "when refused uploads race, the rider's highest number is kept, and the coa
     )
     expect replies == ["ERR gap", "ERR gap", "ERR gap"]
 
-    for number in [1, 2] {
-      expect send("coach", "RIDE ann {number} 2027-01-04 0") == "OK"
-    }
+    for number in [1, 2] { send_all("coach", ["RIDE ann {number} 2027-01-04 0"]) }
 
     expect send("ann", "NEXT ann 0") == "WAIT ride 3"
-    expect send("coach", "RIDE ann 3 2027-01-04 0") == "OK"
+    send_all("coach", ["RIDE ann 3 2027-01-04 0"])
     expect receive("ann") == monday_workout
   })
 }
@@ -1011,7 +1001,7 @@ test "a rider's 17th connection is refused, and the 16 and everyone else are ser
     sign_in("bob")
     expect send("bob", "NEXT bob 0") == thursday_workout
     _ = tasks.map_index(20, i => sign_in("coach-{i}"))
-    expect send("coach", "RIDE ann 1 2027-01-07 0") == "OK"
+    send_all("coach", ["RIDE ann 1 2027-01-07 0"])
     for i in 0..16 { expect receive("ann-{i}") == thursday_workout }
   })
 }
@@ -1398,7 +1388,7 @@ test "old data opens with the same loads, and keeps them once it's saved again" 
       }
 
       expect send("coach", "PRESCRIBED ann 2027-01-07") == "PRESCRIBED {thursday_workout}"
-      expect send("coach", "CAP ann 1.3") == "OK"
+      send_all("coach", ["CAP ann 1.3"])
       restart(:stopped, signed_in: ["coach"])
     }
   })
