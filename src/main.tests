@@ -1,4 +1,5 @@
-// These tests run the real main on a simulated network, disk and clock.
+// What the scenes in src/scenes/ share. A scene is a test that runs the real main on a simulated
+// network, disk and clock.
 import codec
 import tasks
 import time
@@ -9,10 +10,6 @@ import server/scenarios {
 
 with scenarios
 
-fn set_clock(timestamp: Str) {
-  move_clock((time.parse(timestamp) else panic("that's a timestamp")) - Clock.now())
-}
-
 const settings: List<Str> = [
   "--listen",
   "127.0.0.1:8090",
@@ -20,14 +17,29 @@ const settings: List<Str> = [
   "RIDER_TOKENS=ann:the-secret-token-of-ann,bob:the-secret-token-of-bob",
 ]
 
-const intervals_plan = "600 5 240 110 180 600 2400"
+// ## The usual plan, and the workouts that come of it
+
+pub const intervals_plan = "600 5 240 110 180 600 2400"
+
+// On the day that she's enrolled, Ann has room for 50 of the planned 54 points.
+pub const monday_workout = "WORKOUT 2027-01-04 600 5 218 110 180 600 50"
+pub const thursday_workout = "WORKOUT 2027-01-07 600 5 218 110 180 600 50"
+
+// A day later, she has room for them all.
+pub const tuesday_workout = "WORKOUT 2027-01-05 600 5 240 110 180 600 54"
+pub const friday_workout = "WORKOUT 2027-01-08 600 5 240 110 180 600 54"
+
+// Thursday's, if she has uploaded a ride of 10 points from Wednesday.
+pub const lighter_workout = "WORKOUT 2027-01-07 600 5 164 110 180 600 41"
+
+// ## Beginning a scene
 
 // What the server holds when a scene begins. Each rider is enrolled at 42 and 49 with a cap of 1.3,
 // and one who is planned has `intervals_plan` for that day and the next. "Both" are Ann and Bob.
-type Records = empty | ann_enrolled | ann_planned | both_planned
+pub type Records = empty | ann_enrolled | ann_planned | both_planned
 
 // It's 06:00 UTC on 2027-01-04.
-fn on_monday(records: Records, signed_in: [Str] = [], scene: fn()) {
+pub fn on_monday(records: Records, signed_in: [Str] = [], scene: fn()) {
   scenarios.run(main, settings: settings, () => {
     set_clock("2027-01-04T06:00:00Z")
     set_up(records, ["mon", "tue"], signed_in)
@@ -36,7 +48,7 @@ fn on_monday(records: Records, signed_in: [Str] = [], scene: fn()) {
 }
 
 // It's 06:00 UTC on 2027-01-05. Ann got Monday's workout, and has neither uploaded nor skipped it.
-fn on_tuesday_with_monday_open(signed_in: [Str], scene: fn()) {
+pub fn on_tuesday_with_monday_open(signed_in: [Str], scene: fn()) {
   on_monday(:ann_planned, signed_in: ["ann-monday"], () => {
     expect send("ann-monday", "NEXT ann 0") == monday_workout
     close("ann-monday")
@@ -47,7 +59,7 @@ fn on_tuesday_with_monday_open(signed_in: [Str], scene: fn()) {
 }
 
 // It's 06:00 UTC on 2027-01-07.
-fn on_thursday(records: Records, signed_in: [Str] = [], scene: fn()) {
+pub fn on_thursday(records: Records, signed_in: [Str] = [], scene: fn()) {
   scenarios.run(main, settings: settings, () => {
     set_clock("2027-01-07T06:00:00Z")
     set_up(records, ["thu", "fri"], signed_in)
@@ -56,7 +68,7 @@ fn on_thursday(records: Records, signed_in: [Str] = [], scene: fn()) {
 }
 
 // It's the same Thursday morning, but the server isn't running, and the disk has only these files.
-fn on_thursday_before_start(files: [(Str, [u8])] = [], scene: fn()) {
+pub fn on_thursday_before_start(files: [(Str, [u8])] = [], scene: fn()) {
   scenarios.run(main, autostart: false, settings, files, () => {
     set_clock("2027-01-07T06:00:00Z")
     scene()
@@ -64,7 +76,7 @@ fn on_thursday_before_start(files: [(Str, [u8])] = [], scene: fn()) {
 }
 
 // It's the same Thursday morning, and the server has started from an earlier build's snapshot.
-fn on_thursday_from(base64_lines: [Str], signed_in: [Str] = [], scene: fn()) {
+pub fn on_thursday_from(base64_lines: [Str], signed_in: [Str] = [], scene: fn()) {
   snapshot = codec.from_base64(base64_lines.join("")) else panic("that's base64")
   emptied = "\n{"-".repeat(62)}\n"
   files: List<(Str, [u8])> = [
@@ -99,33 +111,52 @@ fn set_up(records: Records, planned_days: [Str], signed_in: [Str]) {
   for connection in signed_in { sign_in(connection) }
 }
 
-// Sends a request on the named connection, which stays open. Returns the reply, which is empty if
-// there wasn't one.
-fn send(connection: Str, request: Str) -> Text {
-  write_bytes(connection, "{request}\n", 10s).bytes().utf8_lossy().trim_end()
+pub fn set_clock(timestamp: Str) {
+  move_clock((time.parse(timestamp) else panic("that's a timestamp")) - Clock.now())
 }
 
-// Sends each request in turn, and expects OK.
-fn send_all(connection: Str, requests: [Str]) {
-  for request in requests { expect send(connection, request) == "OK" }
-}
-
-// Returns what has arrived on a connection, or arrives within half a second.
-fn receive(connection: Str) -> Text {
-  write_bytes(connection, "", 500ms).bytes().utf8_lossy().trim_end()
-}
+// ## Talking to the server
 
 // Opens a connection, as the person whose name it begins with: "ann-2" is one of Ann's.
-fn sign_in(connection: Str) {
+pub fn sign_in(connection: Str) {
   (name, _) = connection.cut('-')
   role = if name == "coach" { "coach" } else { "rider" }
   expect send(connection, "LOGIN {role} the-secret-token-of-{name}") == "OK"
 }
 
-// A clean stop leaves a snapshot, and the others leave logged commands to run again.
-type Ending = stopped | killed | power_lost
+// Sends a request on the named connection, which stays open. Returns the reply, which is empty if
+// there wasn't one.
+pub fn send(connection: Str, request: Str) -> Text {
+  write_bytes(connection, "{request}\n", 10s).bytes().utf8_lossy().trim_end()
+}
 
-fn stop(ending: Ending) {
+// Sends each request in turn, and expects OK.
+pub fn send_all(connection: Str, requests: [Str]) {
+  for request in requests { expect send(connection, request) == "OK" }
+}
+
+// Returns what has arrived on a connection, or arrives within half a second.
+pub fn receive(connection: Str) -> Text {
+  write_bytes(connection, "", 500ms).bytes().utf8_lossy().trim_end()
+}
+
+pub fn ann_status(date: Str, load: Str, ride_count: Int) -> Text {
+  "STATUS {date} {load} cap=1.30 rides={ride_count}"
+}
+
+// All that a coach can read about a rider on the first Monday.
+pub fn records_of(name: Str) -> List<Text> {
+  ["STATUS {name}", "PLAN {name} mon", "RIDES {name} 1", "PRESCRIBED {name} 2027-01-04"].map(
+    request => send("coach", request)
+  )
+}
+
+// ## Stopping and starting it
+
+// A clean stop leaves a snapshot, and the others leave logged commands to run again.
+pub type Ending = stopped | killed | power_lost
+
+pub fn stop(ending: Ending) {
   match ending {
     :stopped => send_sigterm()
     :killed => kill()
@@ -135,7 +166,7 @@ fn stop(ending: Ending) {
 
 // Starts a server that isn't running, and signs in these connections afresh. `zone` is for this
 // start only, but `variables` apply to later ones too.
-fn start_up(signed_in: [Str] = [], zone: Str? = none, variables: [Text] = []) {
+pub fn start_up(signed_in: [Str] = [], zone: Str? = none, variables: [Text] = []) {
   for connection in signed_in {
     // The last run may have had a connection of this name. Once it's found dead, it can be closed.
     _ = write_bytes(connection, "", 1ms)
@@ -148,73 +179,35 @@ fn start_up(signed_in: [Str] = [], zone: Str? = none, variables: [Text] = []) {
   for connection in signed_in { sign_in(connection) }
 }
 
-fn restart(ending: Ending, signed_in: [Str] = [], zone: Str? = none, variables: [Text] = []) {
+pub fn restart(ending: Ending, signed_in: [Str] = [], zone: Str? = none, variables: [Text] = []) {
   stop(ending)
   start_up(signed_in, zone, variables)
 }
 
-test "a client that doesn't begin with a valid token is turned away" {
-  on_monday(:empty, () => {
-    first_line = each(
-      "STATUS ann",
-      "LOGIN rider guess",
-      "LOGIN coach the-secret-token-of-ann",
-      "LOGIN rider the-secret-token-of-coach",
-      "LOGIN coach",
-    )
-    reply = write_bytes("stranger", "{first_line}\nSTATUS ann\n", 1s)
-    expect reply.bytes() == "ERR token\n"
-    expect reply.is_closed()
-  })
+// ## Finding its time zone
+
+// At 10:30 UTC on the 7th, each of these has a date of its own.
+pub table Region | zone_name: Str       | date: Str {
+  west           | "Pacific/Pago_Pago"  | "2027-01-06"
+  greenwich      | "UTC"                | "2027-01-07"
+  east           | "Pacific/Kiritimati" | "2027-01-08"
 }
 
-test "the server won't start if a rider has a coach's token" {
-  on_thursday_before_start(() => {
-    since = checkpoint()
-    start_up(variables: ["RIDER_TOKENS=ann:the-secret-token-of-coach"])
-    expect since.exit_codes() == [2] and since.was_logged("have the same token")
-  })
+// Finds the server's date by enrolling a rider, so each call needs a number of its own.
+pub fn team_date(number: Int) -> Text {
+  coach = "coach-{number}"
+  sign_in(coach)
+  send_all(coach, ["ENROLL rider-{number} 1.3 42 49"])
+  send(coach, "STATUS rider-{number}").words().get(1) else panic("a status has a date")
 }
+
+// ## Scenes
 
 test "the server won't start with a time zone that it doesn't know" {
   on_thursday_before_start(() => {
     since = checkpoint()
     start_up(zone: "Europe/Atlantis")
     expect since.exit_codes() == [2]
-  })
-}
-
-test "a rider can't act as a coach, or as another rider" {
-  on_monday(:ann_enrolled, signed_in: ["bob"], () => {
-    for request in [
-      "ENROLL bob 9 50 50",
-      "CAP bob 9",
-      "PLAN bob mon rest",
-      "STATUS ann",
-      "RIDE ann 1 2027-01-04 84",
-    ] {
-      expect send("bob", request) == "ERR denied"
-    }
-
-    expect send("bob", "STATUS bob") == "ERR missing"
-  })
-}
-
-test "a rider's own requests leave their cap and their plan alone" {
-  on_monday(:ann_planned, signed_in: ["ann"], () => {
-    for (request, reply) in [
-      ("CAP ann 9", "ERR denied"),
-      ("PLAN ann mon rest", "ERR denied"),
-      ("ENROLL ann 9 50 50", "ERR denied"),
-      ("NEXT ann 0", monday_workout),
-      ("SKIP ann 2027-01-04", "OK"),
-      ("RIDE ann 1 2027-01-04 84", "OK"),
-    ] {
-      expect send("ann", request) == reply
-      expect send("ann", "STATUS ann").contains(" cap=1.30 ")
-      expect send("ann", "PLAN ann mon") == "PLAN {intervals_plan}"
-      expect send("ann", "PLAN ann wed") == "ERR missing"
-    }
   })
 }
 
@@ -318,9 +311,6 @@ test "a coach sets a plan and a cap, which the rider can read" {
     expect send("coach", "CAP bob 1.45") == "ERR missing"
   })
 }
-
-// Ann starts at 42 and 49 with a cap of 1.3, which leaves room for 50 of the planned 54 points.
-const monday_workout = "WORKOUT 2027-01-04 600 5 218 110 180 600 50"
 
 test "two devices that ask at once get the same workout, and a coach can't ask" {
   on_monday(:ann_planned, signed_in: ["coach"], () => {
@@ -481,97 +471,7 @@ test "after a clean stop, a new build has the same records" {
   })
 }
 
-// ## Several riders
-
-// All that a coach can read about a rider on the first Monday.
-fn records_of(name: Str) -> List<Text> {
-  ["STATUS {name}", "PLAN {name} mon", "RIDES {name} 1", "PRESCRIBED {name} 2027-01-04"].map(
-    request => send("coach", request)
-  )
-}
-
-test "nothing that's done for Ann changes Bob's records, or closes his workout" {
-  on_monday(:ann_planned, signed_in: ["coach", "ann", "bob"], () => {
-    send_all("coach", ["ENROLL bob 1.6 70 60", "PLAN bob mon 0 1 3600 100 0 0 1800"])
-    bob_workout = "WORKOUT 2027-01-04 0 1 3600 100 0 0 100"
-    expect send("bob", "NEXT bob 0") == bob_workout
-    before = records_of("bob")
-
-    for (connection, request, reply) in [
-      ("ann", "NEXT ann 0", monday_workout),
-      ("ann", "SKIP ann 2027-01-04", "OK"),
-      ("ann", "RIDE ann 1 2027-01-04 84", "OK"),
-      ("ann", "RECOUNT ann 5", "OK"),
-      ("coach", "CAP ann 1.1", "OK"),
-      ("coach", "AMEND ann 1 void", "OK"),
-      ("coach", "BASELINE ann 2027-01-03 60 50", "OK"),
-      ("coach", "PLAN ann mon rest", "OK"),
-      ("coach", "ENROLL cy 2 10 10", "OK"),
-    ] {
-      expect send(connection, request) == reply
-      expect records_of("bob") == before
-      expect send("bob", "NEXT bob 0") == bob_workout
-    }
-  })
-}
-
-test "Bob gets the same replies whether or not Ann is enrolled, and whatever she has done" {
-  on_monday(:empty, signed_in: ["coach", "ann", "bob"], () => {
-    history = [
-      ("coach", "ENROLL ann 1.3 42 49"),
-      ("coach", "PLAN ann mon {intervals_plan}"),
-      ("ann", "NEXT ann 0"),
-      ("ann", "RIDE ann 1 2027-01-04 84"),
-    ]
-    for (connection, request) in history[..each(0..=4)] {
-      expect not send(connection, request).starts_with("ERR")
-    }
-
-    for request in [
-      "ENROLL ann 9 50 50",
-      "CAP ann 9",
-      "PLAN ann mon rest",
-      "PLAN ann mon",
-      "NEXT ann 0",
-      "RIDE ann 1 2027-01-04 84",
-      "RIDE ann 2 2027-01-04 84",
-      "SKIP ann 2027-01-04",
-      "RECOUNT ann 0",
-      "AMEND ann 1 void",
-      "BASELINE ann 2027-01-03 60 50",
-      "BASELINE ann",
-      "STATUS ann",
-      "RIDES ann 1",
-      "PRESCRIBED ann 2027-01-04",
-    ] {
-      expect send("bob", request) == "ERR denied"
-    }
-
-    expect send("bob", "STATUS bob") == "ERR missing"
-    send_all("coach", ["ENROLL bob 1.6 70 60"])
-    for (request, reply) in [
-      ("STATUS bob", "STATUS 2027-01-04 fitness=70.00 fatigue=60.00 cap=1.60 rides=0"),
-      ("PLAN bob mon", "ERR missing"),
-      ("RIDES bob 1", "RIDES 0"),
-      ("PRESCRIBED bob 2027-01-04", "ERR missing"),
-      ("SKIP bob 2027-01-04", "ERR missing"),
-      ("RIDE bob 2 2027-01-04 5", "ERR gap"),
-      ("RIDE bob 1 2027-01-04 5", "OK"),
-      ("RIDE bob 2 2027-01-04 5", "OK"),
-      ("NEXT bob 1", "WAIT plan"),
-    ] {
-      expect send("bob", request) == reply
-    }
-
-    // Nor does a change to Ann's records wake his device, which would repeat what it waits for.
-    _ = send("coach", "CAP ann 1.4")
-    expect receive("bob") == ""
-  })
-}
-
 // ## Waiting
-
-const tuesday_workout = "WORKOUT 2027-01-05 600 5 240 110 180 600 54"
 
 test "a device waits until yesterday's ride arrives, and its workout counts that ride" {
   on_tuesday_with_monday_open(signed_in: ["ann"], () => {
@@ -877,8 +777,6 @@ test "a shutdown ends a wait, and the workout is still open after the restart" {
 
 // ## Refused uploads
 
-const thursday_workout = "WORKOUT 2027-01-07 600 5 218 110 180 600 50"
-
 test "a ride that was uploaded out of order holds up the rider's other device" {
   on_thursday(:ann_planned, signed_in: ["ann", "ann-trainer"], () => {
     expect send("ann", "RIDE ann 2 2027-01-07 90") == "ERR gap"
@@ -1138,12 +1036,6 @@ test "a place is free again after a failed save, or a line that's never finished
 }
 
 // ## Corrections
-
-const friday_workout = "WORKOUT 2027-01-08 600 5 240 110 180 600 54"
-
-fn ann_status(date: Str, load: Str, ride_count: Int) -> Text {
-  "STATUS {date} {load} cap=1.30 rides={ride_count}"
-}
 
 test "an amendment outlasts a restart, and uploading the ride again doesn't undo it" {
   on_thursday(:ann_planned, signed_in: ["coach", "ann"], () => {
@@ -1554,8 +1446,6 @@ test "a plan from before corrections has no step either" {
 
 // ## Uploads that conflict or are malformed
 
-const workout_after_ten = "WORKOUT 2027-01-07 600 5 164 110 180 600 41"
-
 test "a second ride under a number that's taken is waited for once, even after a kill" {
   on_thursday(:ann_planned, signed_in: ["coach", "ann"], () => {
     send_all("ann", ["RIDE ann 1 2027-01-06 10"])
@@ -1581,12 +1471,12 @@ test "a conflict counts only if it's the rider's own and could be a ride, and un
       expect send("ann", "RIDE ann 1 {date} 10") == "ERR conflict"
     }
 
-    expect send("ann", "NEXT ann 1") == workout_after_ten
+    expect send("ann", "NEXT ann 1") == lighter_workout
 
     expect send("ann", "RIDE ann 1 2027-01-06 12") == "ERR conflict"
     expect send("ann", "NEXT ann 1") == "WAIT ride 2"
     send_all("ann-phone", ["RECOUNT ann 1"])
-    expect receive("ann") == workout_after_ten
+    expect receive("ann") == lighter_workout
   })
 }
 
@@ -1633,7 +1523,7 @@ test "whatever fails, an upload that was refused as a conflict or as malformed i
 
     restart(:power_lost, signed_in: ["ann-trainer"])
     answer = send("ann-trainer", "NEXT ann 1")
-    expect answer == "WAIT ride 2" or (answer == workout_after_ten and reply != refusal)
+    expect answer == "WAIT ride 2" or (answer == lighter_workout and reply != refusal)
   })
 }
 
@@ -1649,7 +1539,7 @@ test "conflicts that race count as one ride" {
 
     expect send("ann", "NEXT ann 1") == "WAIT ride 2"
     send_all("ann-phone", ["RIDE ann 2 2027-01-05 0"])
-    expect receive("ann") == workout_after_ten
+    expect receive("ann") == lighter_workout
   })
 }
 
@@ -1751,21 +1641,6 @@ test "a start without --zone keeps the team's calendar, and one with another say
     restart(:stopped, signed_in: ["ann"])
     expect send("ann", "RIDE ann 2 2027-01-08 5") == "ERR future"
   })
-}
-
-// At 10:30 UTC on the 7th, each of these has a date of its own.
-table Region | zone_name: Str       | date: Str {
-  west       | "Pacific/Pago_Pago"  | "2027-01-06"
-  greenwich  | "UTC"                | "2027-01-07"
-  east       | "Pacific/Kiritimati" | "2027-01-08"
-}
-
-// Finds the server's date by enrolling a rider, so each call needs a number of its own.
-fn team_date(number: Int) -> Text {
-  coach = "coach-{number}"
-  sign_in(coach)
-  send_all(coach, ["ENROLL rider-{number} 1.3 42 49"])
-  send(coach, "STATUS rider-{number}").words().get(1) else panic("a status has a date")
 }
 
 type ZoneOption = left_out | named(Region) | unknown
