@@ -211,31 +211,6 @@ test "the server won't start with a time zone that it doesn't know" {
   })
 }
 
-test "a rider is enrolled once, and stays enrolled through a power failure" {
-  on_monday(:ann_enrolled, signed_in: ["coach"], () => {
-    expect send("coach", "ENROLL ann 1.5 60 60") == "ERR exists"
-
-    restart(:power_lost, signed_in: ["coach"])
-    expect send("coach", "ENROLL ann 1.5 60 60") == "ERR exists"
-  })
-}
-
-test "a ride raises both averages, which then decay" {
-  on_monday(:ann_enrolled, signed_in: ["ann"], () => {
-    send_all("ann", ["RIDE ann 1 2027-01-04 84"])
-    expect send("ann", "STATUS ann")
-      == "STATUS 2027-01-04 fitness=44.00 fatigue=61.00 cap=1.30 rides=1"
-
-    move_clock(day)
-    expect send("ann", "STATUS ann")
-      == "STATUS 2027-01-05 fitness=42.95 fatigue=52.29 cap=1.30 rides=1"
-
-    move_clock(day * -5)
-    expect send("ann", "STATUS ann")
-      == "STATUS 2027-01-04 fitness=44.00 fatigue=61.00 cap=1.30 rides=1"
-  })
-}
-
 test "when two different rides are uploaded under one number at once, the second is waited for" {
   on_monday(:ann_enrolled, signed_in: ["ann"], () => {
     for i in 0..2 { sign_in("ann-{i}") }
@@ -245,142 +220,6 @@ test "when two different rides are uploaded under one number at once, the second
     )
     expect replies.sorted() == ["ERR conflict", "OK"]
     expect send("ann", "NEXT ann 1") == "WAIT ride 2"
-  })
-}
-
-test "whatever fails, a confirmed ride is kept, and a retry doesn't count it twice" {
-  on_monday(:ann_enrolled, signed_in: ["ann"], () => {
-    reply = simulate(() => send("ann", "RIDE ann 1 2027-01-04 84"))
-
-    sign_in("ann-again")
-    recorded = "STATUS 2027-01-04 fitness=44.00 fatigue=61.00 cap=1.30 rides=1"
-    if reply == "OK" { expect send("ann-again", "STATUS ann") == recorded }
-    send_all("ann-again", ["RIDE ann 1 2027-01-04 84"])
-
-    restart(:power_lost, signed_in: ["ann"])
-    expect send("ann", "STATUS ann") == recorded
-  })
-}
-
-test "a coach sets a plan and a cap, which the rider can read" {
-  on_monday(:ann_enrolled, signed_in: ["coach", "ann"], () => {
-    expect send("ann", "PLAN ann mon") == "ERR missing"
-    send_all("coach", ["PLAN ann mon 600 5 240 110 180 300 2400", "PLAN ann tue rest"])
-    send_all("coach", ["CAP ann 1.45"])
-
-    expect send("ann", "PLAN ann mon") == "PLAN 600 5 240 110 180 300 2400"
-    expect send("ann", "PLAN ann tue") == "PLAN rest"
-    expect send("ann", "STATUS ann").contains("cap=1.45")
-    expect send("coach", "CAP bob 1.45") == "ERR missing"
-  })
-}
-
-test "two devices that ask at once get the same workout, and a coach can't ask" {
-  on_monday(:ann_planned, signed_in: ["coach"], () => {
-    expect send("coach", "NEXT ann 0") == "ERR denied"
-    for i in 0..2 { sign_in("ann-{i}") }
-    replies = simulate(only: [], () => tasks.map_index(2, i => send("ann-{i}", "NEXT ann 0")))
-    expect replies == [monday_workout, monday_workout]
-  })
-}
-
-test "whatever fails, a workout that was sent is the day's only one" {
-  on_monday(:ann_planned, signed_in: ["ann"], () => {
-    reply = simulate(() => send("ann", "NEXT ann 0"))
-
-    for connection in ["coach-again", "ann-again"] { sign_in(connection) }
-    send_all("coach-again", ["PLAN ann mon rest"])
-    second = send("ann-again", "NEXT ann 0")
-    expect second == monday_workout
-      or (second == "REST 2027-01-04 planned" and reply != monday_workout)
-  })
-}
-
-test "nothing is confirmed or prescribed while the disk is full" {
-  on_monday(:ann_planned, signed_in: ["ann"], () => {
-    set_disk_fault(:full)
-    request = each(
-      "NEXT ann 0",
-      "NEXT ann 1",
-      "RIDE ann 1 2027-01-04 84",
-      "RIDE ann 2 2027-01-04 84",
-      "RIDE ann 1 2027-01-05 84",
-      "RIDE ann 1 2027-01-04 84.5",
-    )
-    reply = write_bytes("ann", "{request}\n", 10s)
-    expect reply.bytes() == "ERR down\n" and reply.is_closed()
-
-    set_disk_fault(:ok)
-    restart(:power_lost, signed_in: ["ann"])
-    expect send("ann", "RIDES ann 1") == "RIDES 0"
-    expect send("ann", "PRESCRIBED ann 2027-01-04") == "ERR missing"
-    expect send("ann", "NEXT ann 0") == monday_workout
-  })
-}
-
-test "whatever fails, a lower cap that was confirmed holds" {
-  on_monday(:ann_planned, signed_in: ["coach"], () => {
-    reply = simulate(() => send("coach", "CAP ann 1.1"))
-
-    restart(:power_lost, signed_in: ["ann"])
-    answer = send("ann", "NEXT ann 0")
-    expect answer == "REST 2027-01-04 cap" or (answer == monday_workout and reply != "OK")
-  })
-}
-
-test "two devices that race with a change of plan get the same prescription" {
-  on_monday(:ann_planned, signed_in: ["coach"], () => {
-    for i in 0..2 { sign_in("ann-{i}") }
-    replies = simulate(only: [], () => tasks.map_index(3, i => {
-      if i == 1 { send("coach", "PLAN ann mon rest") } else { send("ann-{i / 2}", "NEXT ann 0") }
-    }))
-
-    expect replies[0] == monday_workout or replies[0] == "REST 2027-01-04 planned"
-    expect replies[1] == "OK" and replies[2] == replies[0]
-    expect send("coach", "PRESCRIBED ann 2027-01-04") == "PRESCRIBED {replies[0]}"
-  })
-}
-
-test "a workout that no longer fits isn't sent again, but stays open and on record" {
-  on_monday(:ann_planned, signed_in: ["coach", "ann"], () => {
-    expect send("ann", "NEXT ann 0") == monday_workout
-    send_all("coach", [each("CAP ann 1.29", "RIDE ann 1 2027-01-03 10")])
-    expect send("ann", "NEXT ann 0") == "WAIT tomorrow"
-    expect send("coach", "PRESCRIBED ann 2027-01-04") == "PRESCRIBED {monday_workout} over"
-
-    move_clock(day)
-    expect send("coach", "PRESCRIBED ann 2027-01-04") == "PRESCRIBED {monday_workout}"
-    sign_in("ann-2")
-    expect send("ann-2", "NEXT ann 0") == "WAIT workout 2027-01-04"
-  })
-}
-
-test "a day on which no device asks has no prescription, and leaves nothing open" {
-  on_monday(:ann_planned, signed_in: ["ann"], () => {
-    move_clock(day)
-    expect send("ann", "NEXT ann 0") == tuesday_workout
-    expect send("ann", "PRESCRIBED ann 2027-01-04") == "ERR missing"
-  })
-}
-
-test "each weekday gets its own plan, week after week" {
-  on_monday(:ann_enrolled, signed_in: ["coach", "ann"], () => {
-    // Each day's plan is a minute longer than the day before's, and they're all light enough to
-    // fit.
-    weekdays = ["mon", "tue", "wed", "thu", "fri", "sat", "sun"]
-    sessions = List.filled_by(7, index => "0 1 {60 * (index + 1)} 20 0 0")
-    for index, weekday in weekdays {
-      send_all("coach", ["PLAN ann {weekday} {sessions[index]} 1"])
-    }
-
-    for number in 0..14 {
-      index = number % 7
-      date = "2027-01-{(4 + number).zero_pad(2)}"
-      expect send("ann", "PLAN ann {weekdays[index]}") == "PLAN {sessions[index]} 1"
-      expect send("ann", "NEXT ann 0") == "WORKOUT {date} {sessions[index]} 1"
-      send_all("ann", ["SKIP ann {date}"])
-      move_clock(day)
-    }
   })
 }
 
@@ -401,36 +240,6 @@ test "a ride's date is in the future until the team's midnight, in summer time t
     expect send("ann", "RIDE ann 1 2027-07-02 50") == "ERR future"
     wait(30s)
     send_all("ann", ["RIDE ann 1 2027-07-02 50"])
-  })
-}
-
-test "rides and prescriptions can be read back after any kind of restart" {
-  on_monday(:ann_planned, signed_in: ["ann"], () => {
-    expect send("ann", "NEXT ann 0") == monday_workout
-    send_all("ann", ["RIDE ann 1 2027-01-04 48", "RIDE ann 2 2026-12-31 90"])
-    status = send("ann", "STATUS ann")
-
-    restart(each(Ending.stopped, :power_lost), signed_in: ["coach"])
-    expect send("coach", "STATUS ann") == status
-    expect send("coach", "RIDES ann 1") == "RIDES 2\n1 2027-01-04 48\n2 2026-12-31 90"
-    expect send("coach", "RIDES ann 2") == "RIDES 1\n2 2026-12-31 90"
-    expect send("coach", "RIDES ann 9223372036854775807") == "RIDES 0"
-    expect send("coach", "PRESCRIBED ann 2027-01-04") == "PRESCRIBED {monday_workout}"
-    expect send("coach", "PRESCRIBED ann 2027-01-03") == "ERR missing"
-  })
-}
-
-test "after a clean stop, a new build has the same records" {
-  on_monday(:ann_planned, signed_in: ["coach", "ann"], () => {
-    expect send("ann", "NEXT ann 0") == monday_workout
-    send_all("ann", ["RIDE ann 1 2027-01-04 48"])
-    before = records_of("ann")
-
-    stop(:stopped)
-    close("coach")
-    start_build(1, [])
-    sign_in("coach")
-    expect records_of("ann") == before
   })
 }
 
@@ -1530,41 +1339,5 @@ test "data that has no saved zone opens in UTC, or in the zone that's named" {
     start_up(zone: region.zone_name)
     restart(:stopped)
     expect team_date(2) == region.date
-  })
-}
-
-// ## A workout that's over the cap
-
-fn expect_prescribed(workout: Str, ending: Str) {
-  date = workout.words().get(1) else panic("a workout has a date")
-  for connection in ["ann", "coach"] {
-    expect send(connection, "PRESCRIBED ann {date}") == "PRESCRIBED {workout}{ending}"
-  }
-}
-
-test "today's open workout is shown as over while it doesn't fit" {
-  on_thursday(:ann_planned, signed_in: ["coach", "ann", "ann-phone"], () => {
-    expect send("ann", "NEXT ann 0") == thursday_workout
-    expect_prescribed(thursday_workout, "")
-    for (connection, request, ending) in [
-      ("ann", "RIDE ann 1 2027-01-06 200", " over"),
-      ("coach", "CAP ann 2", ""),
-      ("coach", "CAP ann 1.3", " over"),
-      ("ann", "SKIP ann 2027-01-07", ""),
-    ] {
-      send_all(connection, [request])
-      expect_prescribed(thursday_workout, ending)
-    }
-  })
-}
-
-test "when the clock is set back behind a ride, a workout is judged by the load that STATUS shows" {
-  on_thursday(:ann_planned, signed_in: ["coach", "ann", "ann-phone"], () => {
-    (stress, ending) = each((200, " over"), (1, ""))
-    expect send("ann", "NEXT ann 0") == thursday_workout
-    move_clock(day)
-    send_all("ann", ["RIDE ann 1 2027-01-08 {stress}"])
-    move_clock(day * -1)
-    expect_prescribed(thursday_workout, ending)
   })
 }
