@@ -1,0 +1,157 @@
+// Data that earlier builds really wrote still opens. The oldest comes first.
+import codec
+import server/scenarios { checkpoint }
+import ../main {
+  Region, intervals_plan, on_thursday_before_start, on_thursday_from, restart, send, send_all,
+  set_clock, start_up, stop, team_date, thursday_workout,
+}
+
+with scenarios
+
+// ## Before corrections
+
+// That build wrote this snapshot on Thursday, 2027-01-07. Bob was enrolled at 0 and 0, and has
+// rides of 100,000 on the 1st and 77 on the 6th. Ann and Cy were enrolled at 42 and 49, and got
+// Thursday's workout. Ann rode it for 50, while Cy skipped it and uploaded a ride of 20 on the 5th.
+const snapshot_before_corrections: List<Str> = [
+  "CgoKCgoKCgoKCgoKCgoKCgoKCgoKCgoKCgoKCgoKCgoKCgoKCgoKCgoKCgoKCjI2MjE2MDMxMTYgIzIgNDQ5Cgo4",
+  "Njk4MzQzMDkgMCBTgSu2ZkNib2KIp0XPVwBZb2/ZcHyc7r+B0KICKwj3ZhlTURqghgEZWFEYTRiCGVlRAGAAgn0C",
+  "B5jiPTZKEXEcoEDipIiv3rQqtkBgQ2FuboinRc9XAFlvb9lwfJzuv4HQoQIrCPdmGVlRGDIYghlZUQBiwOI8wX5B",
+  "gqiPdrGGaWD4iavhaeoR7en8GG4Y8Bi0GVgCBRlYAhlgCQCCfQIHmOKGYRiGYZhFQOIlSZIkSRJMQKECKwj63BlZ",
+  "UcF+QYZpYPiJq+Fp6hHt6fwYbhjaGLQZWAIFGVgCQmN5iKdFz1cAWW9v2XB8nO6/gdChAisI92YZV1EUGIIZWVEA",
+  "YsDiPMF+QYKoj3axhmlg+Imr4WnqEe3p/BhuGPAYtBlYAgUZWAIZYAkAgn0CB5jicjjenRU6RUDi+jfTI7CMSUCh",
+  "AisI+twZWVHBfkGGaWD4iavhaeoR7en8GG4Y2hi0GVgCBRlYAgoKMjE4NDIxMzQ5NiAxIAo=",
+]
+
+test "old data opens with the same loads, and keeps them once it's saved again" {
+  on_thursday_from(snapshot_before_corrections, signed_in: ["coach", "ann"], () => {
+    for _ in 0..2 {
+      for (name, figures) in [
+        ("ann", "fitness=43.19 fatigue=56.14 cap=1.30 rides=1"),
+        ("bob", "fitness=2062.22 fatigue=5674.71 cap=1.30 rides=2"),
+        ("cy", "fitness=42.45 fatigue=51.10 cap=1.30 rides=1"),
+      ] {
+        expect send("coach", "STATUS {name}") == "STATUS 2027-01-07 {figures}"
+      }
+
+      expect send("coach", "PRESCRIBED ann 2027-01-07") == "PRESCRIBED {thursday_workout}"
+      send_all("coach", ["CAP ann 1.3"])
+      restart(:stopped, signed_in: ["coach"])
+    }
+  })
+}
+
+test "a spike in old data can be voided, and leaves no negative load" {
+  on_thursday_from(snapshot_before_corrections, signed_in: ["coach"], () => {
+    send_all("coach", ["AMEND bob 1 void"])
+    expect send("coach", "STATUS bob").contains(" fitness=1.79 fatigue=9.43 ")
+    send_all("coach", ["AMEND bob 2 void"])
+    expect send("coach", "STATUS bob")
+      == "STATUS 2027-01-07 fitness=0.00 fatigue=0.00 cap=1.30 rides=2"
+  })
+}
+
+test "in old data, a workout that was ridden can be opened again, and one that was skipped can't" {
+  on_thursday_from(snapshot_before_corrections, signed_in: ["coach", "ann"], () => {
+    send_all("coach", ["AMEND ann 1 void", "AMEND cy 1 2027-01-07 20", "AMEND cy 1 void"])
+    expect send("ann", "NEXT ann 1") == thursday_workout
+
+    restart(:stopped, signed_in: ["cy"], variables: ["RIDER_TOKENS=cy:the-secret-token-of-cy"])
+    expect send("cy", "STATUS cy").contains(" fitness=42.00 fatigue=49.00 ")
+    expect send("cy", "NEXT cy 1") == "WAIT tomorrow"
+  })
+}
+
+test "in old data, a ride and an enrollment that are ahead of the clock can be put right" {
+  on_thursday_from(snapshot_before_corrections, signed_in: ["coach"], () => {
+    set_clock("2027-01-05T06:00:00Z")
+    send_all("coach", ["AMEND bob 2 void"])
+    expect send("coach", "STATUS bob").starts_with("STATUS 2027-01-07 ")  // He was enrolled then.
+    send_all("coach", ["BASELINE bob 2027-01-04 42 49"])
+    expect send("coach", "STATUS bob")
+      == "STATUS 2027-01-05 fitness=41.00 fatigue=42.00 cap=1.30 rides=2"
+  })
+}
+
+test "a plan from before corrections has no step either" {
+  on_thursday_from(snapshot_before_corrections, signed_in: ["ann"], () => {
+    expect send("ann", "PLAN ann thu") == "PLAN {intervals_plan}"
+  })
+}
+
+// ## Before steps
+
+// The last build without steps wrote this on Thursday, 2027-01-07. Ann was enrolled at 42 and 49,
+// and given that day's plan.
+const snapshot_before_steps: List<Str> = [
+  "CgoKCgoKCgoKCgoKCgoKCgoKCgoKCgoKCgoKCgoKCgoKCgoKCgoKCgoKCgoKCjE1NTE2NTc1NDIgIzIgMjMzCgoy",
+  "Mjk0NDk2MzcyIDAgU4ErtmJDYW5ujAAAp0XPVwBZ9GFvb9lwBYd8nDav7r+B0AJgGIIZWVHCj92CfQIHmOIAAAAA",
+  "AABFQOIAAAAAAIBIQBlZUQBiwOI8wX5BgqiPdrGGaWD4iavhaeoR7en8GG4Y8Bi0GVgCBRlYAhlgCWAAAIJ9AgeY",
+  "4gAAAAAAAEVA4gAAAAAAgEhAYAoKMjE4NDIxMzQ5NiAxIAo=",
+]
+
+test "a plan from before steps opens with none, and is sized as it was" {
+  on_thursday_from(snapshot_before_steps, signed_in: ["ann"], () => {
+    expect send("ann", "PLAN ann thu") == "PLAN {intervals_plan}"
+    expect send("ann", "NEXT ann 0") == thursday_workout
+  })
+}
+
+// ## Before ERR past and the saved time zone
+
+// The last build without `past` wrote these on Thursday, 2027-01-07. Ann was enrolled at 42 and 49,
+// given that day's plan, and sent "RIDE ann 1 1970-01-01 200". A clean stop then left the snapshot.
+const snapshot_before_past: List<Str> = [
+  "CgoKCgoKCgoKCgoKCgoKCgoKCgoKCgoKCgoKCgoKCgoKCgoKCgoKCgoKCgoKCjQwNzQ0ODk4MzIgIzIgMjQ0Cgo0",
+  "MjUxOTExODI3IDAgU4ErtmJDYW5ujAAAp0XPVwBZ9GFvb9lwBYd8nDav7r+B0AKhAisI92YAGMgYghlZUcKP3YJ9",
+  "AgeY4gAAAAAAAEVA4gAAAAAAgEhAGVlRAGLA4jzBfkGDqI92sUvdhmlg+Imr4WnqEe3p/BhuGPAYtBlYAgUZWAIZ",
+  "YAngYAAAgn0CB5jiAAAAAAAARUDiAAAAAACASEBgCgoyMTg0MjEzNDk2IDEgCg==",
+]
+
+// In this run she went on to get a conflict for "RIDE ann 1 2027-01-06 200", and then her workout,
+// and the server was killed.
+const log_before_past: List<Str> = [
+  "CjIxODQyMTM0OTYgMSAKCjE1MTcyNzc4MzMgMTUgU4ErtmAKCjUzNjQ1ODk1OCAzNiBUYnVpbGT2IRCnxALu1AoK",
+  "MjM4MDI0NzYxMyAzNiBDhL0wVEqLXSBzGVlRQ2FubgDCY84YgoJ9AgeY4gAAAAAAAEVA4gAAAAAAgEhACgozOTgz",
+  "MjUwMzE5IDEyNyBDhL0wVEqLXSBzGVlRQ2FubgDCklrA4jzBfkGDqI92sUvdhmlg+Imr4WnqEe3p/BhuGPAYtBlY",
+  "AgUZWAIZYAngCgo3MTkxMjg2NjggMjA4IEOEvTBUSotdIHMZWVFDYW5uAcL8AQGCKwj3ZgAYyAoKMTQ0ODczMDg5",
+  "NCAyNTQgRoS9MFRKi10gcxlZUUNhbm4BwvwBAYIrCPdmGVhRGMgKCjMyNDQwNTQyMjAgMzAzIEOEvTBUSotdIHMZ",
+  "WVFDYW5uAcFe0QEK",
+]
+
+test "a ride from 1970 that an earlier build confirmed is kept, and can be repeated" {
+  on_thursday_from(snapshot_before_past, signed_in: ["ann"], () => {
+    expect send("ann", "RIDES ann 1") == "RIDES 1\n1 1970-01-01 200"
+    send_all("ann", ["RIDE ann 1 1970-01-01 200"])
+    expect send("ann", "NEXT ann 1") == thursday_workout
+  })
+}
+
+test "an earlier build's logged uploads run as they did, so its ride and its workout are kept" {
+  log = codec.from_base64(log_before_past.join("")) else panic("that's base64")
+  files: List<(Str, [u8])> = [("data/state_machine.0", log), ("data/state_machine.1", [])]
+  on_thursday_before_start(files, () => {
+    since = checkpoint()
+    start_up()
+    expect since.exit_codes() == [2] and since.was_logged("DATA_NEW_RULES")
+
+    start_up(signed_in: ["ann"], variables: ["DATA_NEW_RULES=1"])
+    expect send("ann", "RIDES ann 1") == "RIDES 1\n1 1970-01-01 200"
+    expect send("ann", "PRESCRIBED ann 2027-01-07") == "PRESCRIBED {thursday_workout}"
+    expect send("ann", "NEXT ann 1") == thursday_workout
+  })
+}
+
+test "data that has no saved zone opens in UTC, or in the zone that's named" {
+  region = each(Region.greenwich, :east)
+  on_thursday_from(snapshot_before_past, () => {
+    set_clock("2027-01-07T10:30:00Z")
+    expect team_date(1) == Region.greenwich.date
+
+    stop(:stopped)
+    scenarios.remove_file("data/zone")
+    start_up(zone: region.zone_name)
+    restart(:stopped)
+    expect team_date(2) == region.date
+  })
+}
