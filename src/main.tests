@@ -1,11 +1,9 @@
 // What the scenes in src/scenes/ share. A scene is a test that runs the real main on a simulated
 // network, disk and clock.
 import codec
-import tasks
 import time
 import server/scenarios {
-  checkpoint, close, day, kill, move_clock, power_loss, send_sigterm, set_disk_fault, start,
-  start_build, wait, write_bytes,
+  close, day, kill, move_clock, power_loss, send_sigterm, start, write_bytes,
 }
 
 with scenarios

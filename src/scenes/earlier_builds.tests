@@ -23,8 +23,8 @@ const snapshot_before_corrections: List<Str> = [
   "AisI+twZWVHBfkGGaWD4iavhaeoR7en8GG4Y2hi0GVgCBRlYAgoKMjE4NDIxMzQ5NiAxIAo=",
 ]
 
-test "old data opens with the same loads, and keeps them once it's saved again" {
-  on_thursday_from(snapshot_before_corrections, signed_in: ["coach", "ann"], () => {
+test "data from before corrections opens with the same loads, and keeps them once it's saved" {
+  on_thursday_from(snapshot_before_corrections, signed_in: ["coach"], () => {
     for _ in 0..2 {
       for (name, figures) in [
         ("ann", "fitness=43.19 fatigue=56.14 cap=1.30 rides=1"),
@@ -41,7 +41,7 @@ test "old data opens with the same loads, and keeps them once it's saved again" 
   })
 }
 
-test "a spike in old data can be voided, and leaves no negative load" {
+test "a spike from before corrections can be voided, and leaves no negative load" {
   on_thursday_from(snapshot_before_corrections, signed_in: ["coach"], () => {
     send_all("coach", ["AMEND bob 1 void"])
     expect send("coach", "STATUS bob").contains(" fitness=1.79 fatigue=9.43 ")
@@ -51,7 +51,7 @@ test "a spike in old data can be voided, and leaves no negative load" {
   })
 }
 
-test "in old data, a workout that was ridden can be opened again, and one that was skipped can't" {
+test "a ridden workout from before corrections can be opened again, and a skipped one can't" {
   on_thursday_from(snapshot_before_corrections, signed_in: ["coach", "ann"], () => {
     send_all("coach", ["AMEND ann 1 void", "AMEND cy 1 2027-01-07 20", "AMEND cy 1 void"])
     expect send("ann", "NEXT ann 1") == thursday_workout
@@ -62,7 +62,7 @@ test "in old data, a workout that was ridden can be opened again, and one that w
   })
 }
 
-test "in old data, a ride and an enrollment that are ahead of the clock can be put right" {
+test "a ride and an enrollment from before corrections can be put right if the clock is behind" {
   on_thursday_from(snapshot_before_corrections, signed_in: ["coach"], () => {
     set_clock("2027-01-05T06:00:00Z")
     send_all("coach", ["AMEND bob 2 void"])
