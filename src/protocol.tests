@@ -30,8 +30,10 @@ test "an argument that's missing, malformed or out of range is refused" {
     "PLAN ann mon step 30",
     "NEXT ann",
     "NEXT ann -1",
+    "NEXT ann 72057594037927937",
     "RECOUNT ann",
     "RECOUNT ann -1",
+    "RECOUNT ann 72057594037927937",
     "SKIP ann today",
     "RIDE ann 0 2027-01-04 50",
     "RIDE ann",
@@ -157,6 +159,8 @@ test "the values at each end of a range are accepted" {
     "ENROLL ann 100 100000 100000",
     "RIDE ann 1 2028-02-29 100000",
     "AMEND ann 1 2028-02-29 100000",
+    "NEXT ann 72057594037927936",
+    "RECOUNT ann 72057594037927936",
     "BASELINE ann 0000-01-01 0 100000",
     "PLAN ann mon 0 1 1 1 0 0 1",
     "PLAN ann mon 0 1 86400 500 0 0 86400",

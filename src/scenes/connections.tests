@@ -18,6 +18,22 @@ test "a line that isn't a command closes the connection, and a bad argument does
   })
 }
 
+test "a line may have extra spaces, a tab, a carriage return and leading zeros" {
+  on_thursday(:ann_planned, signed_in: ["ann"], () => {
+    expect send("ann", "  NEXT\tann 0\r") == thursday_workout
+    send_all("ann", ["RIDE ann 01 2027-01-07 007"])
+    expect send("ann", "RIDES ann 1") == "RIDES 1\n1 2027-01-07 7"
+  })
+}
+
+test "a command in lower case, or a second login, closes the connection" {
+  on_thursday(:ann_planned, signed_in: ["ann"], () => {
+    line = each("status ann", ann_login, "LOGIN coach the-secret-token-of-coach")
+    reply = write_bytes("ann", "{line}\n", 1s)
+    expect reply.bytes() == "ERR unknown\n" and reply.is_closed()
+  })
+}
+
 test "no part of a line that's over 512 bytes runs as a command" {
   on_monday(:ann_enrolled, signed_in: ["coach", "ann"], () => {
     send_all("coach", ["CAP ann 1.4".pad_end(512)])

@@ -2,8 +2,8 @@
 import codec
 import server/scenarios { checkpoint }
 import ../main {
-  Region, intervals_plan, on_thursday_before_start, on_thursday_from, restart, send, send_all,
-  set_clock, start_up, stop, team_date, thursday_workout,
+  Region, ann_status, intervals_plan, on_thursday_before_start, on_thursday_from, restart, send,
+  send_all, set_clock, start_up, stop, team_date, thursday_workout,
 }
 
 with scenarios
@@ -153,5 +153,73 @@ test "data that has no saved zone opens in UTC, or in the zone that's named" {
     start_up(zone: region.zone_name)
     restart(:stopped)
     expect team_date(2) == region.date
+  })
+}
+
+// ## Before the code was tidied
+
+// The first build with `past` wrote these on Thursday, 2027-01-07. Ann was enrolled at 42 and 49
+// and planned for Thursday and Friday. Then she or the coach sent these lines, and a clean stop
+// left the snapshot:
+//   NEXT ann 0
+//   RIDE ann 1 2027-01-07 50
+//   SKIP ann 2027-01-07
+//   PLAN ann fri 600 5 240 110 180 600 2400 step 30
+//   BASELINE ann 2027-01-06 42 49
+//   AMEND ann 1 2027-01-07 40
+//   RIDE ann 2 1970-01-01 60, which was hers, and got ERR past
+//   RECOUNT ann 1
+//   RIDE ann 1 2027-01-07 60, which was hers, and got ERR conflict
+const snapshot_before_tidying: List<Str> = [
+  "CgoKCgoKCgoKCgoKCgoKCgoKCgoKCgoKCgoKCgoKCgoKCgoKCgoKCgoKCgoKCjIxNzI0NzE0MTUgIzIgMzI5Cgox",
+  "ODc4NjMwNDYxIDAgU4ErtmJDYW5ujAAAp0XPVwBZ9GFvb9lwBYd8nDav7r+B0AKhAisI92YZWVEYMhiCGVlRwbp1",
+  "g30CKwgHmBgqGVhRGDEAZMDiPMF+QYOoj3axS92GaWD4iavhaeoR7en8GG4Y8Bi0GVgCBRlYAhlgCeDAnxLBfkGD",
+  "qI92sUvdhmlg+Imr4WnqEe3p/BhuGPAYtBlYAgUZWAIZYAkYHmIBweXKgisI92YZWVEYKAIBgn0CB5jinud5nuf5",
+  "REDit23btm3bR0ChAisI+twZWVHBfkGGaWD4iavhaeoR7en8GG4Y2hi0GVgCBRlYAgoKMjE4NDIxMzQ5NiAxIAo=",
+]
+
+// In this run the server was killed instead.
+const log_before_tidying: List<Str> = [
+  "CjIxODQyMTM0OTYgMSAKCjE1MTcyNzc4MzMgMTUgU4ErtmAKCjE2NTM1NzgzMTkgMzYgVGJ1aWxk7+3o08qWt6wK",
+  "CjIyMTc5MzA5NTMgMzYgQ4W9MFRKi10gc/LAGVlRQ2FubgDCY84YgoJ9AgeY4gAAAAAAAEVA4gAAAAAAgEhAAQoK",
+  "MTg2NzA1MjI1NSAxMzEgQ4W9MFRKi10gc/LAGVlRQ2FubgDCklrA4jzBfkGDqI92sUvdhmlg+Imr4WnqEe3p/Bhu",
+  "GPAYtBlYAgUZWAIZYAngAQoKOTcyNjg5ODI5IDIxNSBDhb0wVEqLXSBz8sAZWVFDYW5uAMKSWsCfEsF+QYOoj3ax",
+  "S92GaWD4iavhaeoR7en8GG4Y8Bi0GVgCBRlYAhlgCeABCgozNTc0MTUxNjIgMjk4IEOFvTBUSotdIHPywBlZUUNh",
+  "bm4BwV7RAAEKCjI0MzUwNjcyMzEgMzM5IEOFvTBUSotdIHPywBlZUUNhbm4BwvwBAYIrCPdmGVlRGDIBCgoxODMw",
+  "NTAwMDk3IDM5MSBDhb0wVEqLXSBz8sAZWVFDYW5uAcGpOhlZUQEKCjI4NjY1NjgzNTQgNDM1IEOFvTBUSotdIHPy",
+  "wBlZUUNhbm4AwpJawJ8SwX5Bg6iPdrFL3YZpYPiJq+Fp6hHt6fwYbhjwGLQZWAIFGVgCGWAJGB4BCgoyNjQ2MjI0",
+  "NDggNTIwIEOFvTBUSotdIHPywBlZUUNhbm4AwUQ7g30CKwgHmBgqGVhRGDEBCgozNzI1NzI2MjQ2IDU3NCBDhb0w",
+  "VEqLXSBz8sAZWVFDYW5uAMImLgHB5cqCKwj3ZhlZURgoAQoKNDczMDI0MjUzIDYyOSBGhb0wVEqLXSBz8sAZWVFD",
+  "YW5uAcL8AQKCKwj3ZgAYPAEKCjMzNDAwNTc1MjggNjc4IEOFvTBUSotdIHPywBlZUUNhbm4BwdBUAQEKCjUxMzc2",
+  "MzUyNyA3MjAgRoW9MFRKi10gc/LAGVlRQ2FubgHC/AEBgisI92YZWVEYPAEK",
+]
+
+fn expect_records_from_before_tidying() {
+  expect send("ann", "PLAN ann fri") == "PLAN {intervals_plan} step 30"
+  expect send("ann", "RIDES ann 1") == "RIDES 1\n1 2027-01-07 40 was 2027-01-07 50"
+  expect send("ann", "STATUS ann") == ann_status("2027-01-07", "fitness=41.95 fatigue=47.71", 1)
+  expect send("ann", "NEXT ann 1") == "WAIT ride 2"
+
+  // The skip is kept too, so voiding the ride doesn't open the workout again.
+  send_all("coach", ["AMEND ann 1 void", "RECOUNT ann 1"])
+  expect send("ann-phone", "NEXT ann 1") == "WAIT tomorrow"
+}
+
+test "a snapshot keeps its step, its corrections, its skip and its count" {
+  on_thursday_from(snapshot_before_tidying, signed_in: ["coach", "ann", "ann-phone"], () => {
+    expect_records_from_before_tidying()
+  })
+}
+
+test "a log's refused uploads are refused and counted as they were" {
+  log = codec.from_base64(log_before_tidying.join("")) else panic("that's base64")
+  files: List<(Str, [u8])> = [
+    ("data/state_machine.0", log),
+    ("data/state_machine.1", []),
+    ("data/zone", "UTC"),
+  ]
+  on_thursday_before_start(files, () => {
+    start_up(signed_in: ["coach", "ann", "ann-phone"], variables: ["DATA_NEW_RULES=1"])
+    expect_records_from_before_tidying()
   })
 }

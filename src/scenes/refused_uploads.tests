@@ -1,10 +1,10 @@
 // Which refused uploads raise a rider's count of finished rides, and so hold up their devices.
 import tasks
 import time
-import server/scenarios { close, day, move_clock }
+import server/scenarios { close, day, move_clock, set_disk_fault }
 import ../main {
-  Ending, ann_status, lighter_workout, monday_workout, on_monday, on_thursday, receive, restart,
-  send, send_all, sign_in, stop, thursday_workout,
+  Ending, ann_status, intervals_plan, lighter_workout, monday_workout, on_monday, on_thursday,
+  receive, restart, send, send_all, set_clock, sign_in, stop, thursday_workout,
 }
 
 with scenarios
@@ -108,6 +108,16 @@ test "only a coach can date a ride over 365 days back, and the rider can then re
   })
 }
 
+test "a leap day counts as one of the 365" {
+  on_thursday(:empty, signed_in: ["coach", "ann"], () => {
+    set_clock("2028-03-02T06:00:00Z")  // That's a Thursday too.
+    send_all("coach", ["ENROLL ann 1.3 42 49", "PLAN ann thu {intervals_plan}"])
+    expect send("ann", "RIDE ann 1 2027-03-02 0") == "ERR past"
+    send_all("ann", ["RIDE ann 1 2027-03-03 0"])
+    expect send("ann", "NEXT ann 1") == "WORKOUT 2028-03-02 600 5 218 110 180 600 50"
+  })
+}
+
 // ## ERR conflict
 
 test "a second ride under a number that's taken is waited for once, even after a kill" {
@@ -144,6 +154,16 @@ test "a conflict counts only if it's the rider's own and could be a ride, and un
   })
 }
 
+test "a conflict with a void ride's figures counts nothing, nor does a malformed recorded ride" {
+  on_thursday(:ann_planned, signed_in: ["coach", "ann"], () => {
+    send_all("ann", ["RIDE ann 1 2027-01-06 10", "RIDE ann 2 2027-01-05 20"])
+    send_all("coach", ["AMEND ann 2 void"])
+    expect send("ann", "RIDE ann 1 2027-01-05 20") == "ERR conflict"
+    expect send("ann", "RIDE ann 2 2027-01-05 20.5") == "ERR bad"
+    expect send("ann", "NEXT ann 2") == lighter_workout
+  })
+}
+
 // ## ERR bad
 
 test "a malformed upload holds nobody up if it's someone else's, or has no valid number" {
@@ -177,6 +197,15 @@ test "a malformed upload is `bad` from a rider who isn't enrolled, and isn't hel
     expect send("bob", "RIDE bob 1 2027-01-04 200.5") == "ERR bad"
     send_all("coach", ["ENROLL bob 1.3 42 49"])
     expect send("bob", "NEXT bob 0") == "WAIT plan"
+  })
+}
+
+test "on a full disk, a malformed upload is still `bad`, unless it has a count to save" {
+  on_thursday(:both_planned, signed_in: ["coach", "ann", "bob"], () => {
+    set_disk_fault(:full)
+    for (connection, reply) in [("coach", "ERR bad"), ("bob", "ERR bad"), ("ann", "ERR down")] {
+      expect send(connection, "RIDE ann 1 2027-01-06 200.5") == reply
+    }
   })
 }
 

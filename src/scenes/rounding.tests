@@ -87,6 +87,22 @@ test "a rounded workout counts the last ride, which can still call for a rest" {
   })
 }
 
+test "a rounded workout is sent again, and isn't over, for as long as its own length fits" {
+  on_thursday(:ann_planned, signed_in: ["coach", "ann"], () => {
+    workout = "WORKOUT 2027-01-07 600 5 180 110 180 600 44"
+    send_all("coach", ["PLAN ann thu {intervals_plan} step 60"])
+    expect send("ann", "NEXT ann 0") == workout
+
+    send_all("ann", ["RIDE ann 1 2027-01-06 7"])
+    expect send("ann", "NEXT ann 1") == workout
+    expect send("ann", "PRESCRIBED ann 2027-01-07") == "PRESCRIBED {workout}"
+
+    send_all("coach", ["AMEND ann 1 2027-01-06 8"])
+    expect send("ann", "PRESCRIBED ann 2027-01-07") == "PRESCRIBED {workout} over"
+    expect send("ann", "NEXT ann 1") == "WAIT tomorrow"
+  })
+}
+
 // ## Failures and races
 
 test "whatever fails, a step that was confirmed is kept, and the workout follows the plan" {

@@ -1,8 +1,8 @@
 // The team's time zone: which day it makes today, and how it's saved.
 import server/scenarios { checkpoint, set_disk_fault, wait }
 import ../main {
-  Ending, Region, intervals_plan, on_monday, on_thursday, on_thursday_before_start, restart, send,
-  send_all, set_clock, sign_in, start_up, stop, team_date,
+  Ending, Region, ann_status, intervals_plan, on_monday, on_thursday, on_thursday_before_start,
+  restart, send, send_all, set_clock, sign_in, start_up, stop, team_date,
 }
 
 with scenarios
@@ -138,5 +138,15 @@ test "a saved zone that's damaged stops a start, until one is named" {
 
     start_up(zone: Region.east.zone_name)
     expect team_date(1) == Region.east.date
+  })
+}
+
+test "a saved zone that was rewritten by hand may end with a newline" {
+  on_thursday(:ann_planned, () => {
+    set_clock("2027-01-07T15:30:00Z")
+    stop(:stopped)
+    scenarios.write_file("data/zone", "Pacific/Kiritimati\n")
+    start_up(signed_in: ["ann"])
+    expect send("ann", "STATUS ann") == ann_status("2027-01-08", "fitness=41.00 fatigue=42.00", 0)
   })
 }

@@ -3,8 +3,9 @@
 import tasks
 import server/scenarios { checkpoint, close, day, move_clock, wait, write_bytes }
 import ../main {
-  monday_workout, on_monday, on_tuesday_with_monday_open, receive, restart, send, send_all,
-  set_clock, sign_in, start_up, stop, tuesday_workout,
+  ann_status, lighter_workout, monday_workout, on_monday, on_thursday, on_tuesday_with_monday_open,
+  receive, restart, send, send_all, set_clock, sign_in, start_up, stop, thursday_workout,
+  tuesday_workout,
 }
 
 with scenarios
@@ -106,6 +107,28 @@ test "a wrong count can be corrected, even while the device that gave it still w
 
     restart(:power_lost, signed_in: ["ann"])
     expect send("ann", "NEXT ann 0") == monday_workout
+  })
+}
+
+test "a recount that's repeated erases a ride that was counted in between" {
+  on_thursday(:ann_planned, signed_in: ["ann", "ann-phone"], () => {
+    send_all("ann", ["RECOUNT ann 0"])
+    expect send("ann-phone", "NEXT ann 1") == "WAIT ride 1"
+    close("ann-phone")
+
+    send_all("ann", ["RECOUNT ann 0"])
+    expect send("ann", "NEXT ann 0") == thursday_workout
+  })
+}
+
+test "requests that are sent behind a waiting one run after it, in order" {
+  on_thursday(:ann_planned, signed_in: ["coach", "ann"], () => {
+    expect send("ann", "NEXT ann 1\nRIDE ann 1 2027-01-06 10\nSTATUS ann") == "WAIT ride 1"
+    expect send("coach", "RIDES ann 1") == "RIDES 0"
+
+    send_all("coach", ["RIDE ann 1 2027-01-06 10"])
+    status = ann_status("2027-01-07", "fitness=42.23 fatigue=50.22", 1)
+    expect receive("ann") == "{lighter_workout}\nOK\n{status}"
   })
 }
 
