@@ -17,7 +17,7 @@ fn serve_rider(edit state: Team, sender: Name, request: Request, today: Date) ->
         today,
         change,
         is_from_rider: true,
-        is_strict: true,
+        checks_age_and_conflicts: true,
       }
 
       :answered(state.execute(command) catch reason { return :refused(reason) })

@@ -273,15 +273,16 @@ pub fn Rider.standing(self, number: RideNumber) -> Standing? {
 }
 
 // Uploading the same ride again changes nothing, so a device that missed its reply can retry, even
-// after an amendment, and however old the ride is by then.
+// after an amendment, and however old the ride is by then. With `checks_age`, a new ride is refused
+// if it's too old.
 pub fn Rider.record(
   edit self,
   number: RideNumber,
   ride: Ride,
   today: Date,
-  must_be_recent: Bool = false,
+  checks_age: Bool = false,
 ) fails Refusal {
-  spec is_too_old = must_be_recent and today.day_number() - ride.date.day_number() > 365
+  spec is_too_old = checks_age and today.day_number() - ride.date.day_number() > 365
 
   claim if fails or number <= old @rides.size { identical(self, old self) }
   claim if succeeds { @rides.size == max(old @rides.size, number) }
@@ -320,7 +321,7 @@ pub fn Rider.record(
 
   if number > @rides.size + 1 { fail Refusal.gap }
   if ride.date > today { fail Refusal.future }
-  if must_be_recent and not is_recent(ride, today) { fail Refusal.past }
+  if checks_age and ride.is_too_old(today) { fail Refusal.past }
   if @rides.size >= max_rides { fail Refusal.full }
 
   if not @start.replaces(ride) { add_ride(edit @load, edit @load_date, ride) }
@@ -328,9 +329,7 @@ pub fn Rider.record(
   if @open_workout() == ride.date { @awaits_ride = false }
 }
 
-fn is_recent(ride: Ride, today: Date) -> Bool {
-  0 <= time.days_between(ride.date, today) <= max_ride_age
-}
+fn Ride.is_too_old(self, today: Date) -> Bool { time.days_between(@date, today) > max_ride_age }
 
 // Whether an upload whose number was taken could be a ride that's still to be recorded.
 pub fn Rider.may_be_missing(self, ride: Ride, today: Date) -> Bool {
@@ -342,7 +341,8 @@ pub fn Rider.may_be_missing(self, ride: Ride, today: Date) -> Bool {
 
   prove every number, amended in @amendments { @standing(number) == amended }
 
-  is_recent(ride, today)
+  ride.date <= today
+    and not ride.is_too_old(today)
     and not @rides.has(ride)
     and not @amendments.any((_, amended) => amended == :ridden(ride))
 }

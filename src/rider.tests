@@ -187,7 +187,7 @@ test "a full history refuses a new ride, and still confirms a retry" {
   ride = Ride { date: monday, stress: 0 }
   for number in 1..=50_000 { ann.record(number, ride, monday) }
   expect ann.record(50_001, ride, monday) fails :full
-  expect ann.record(50_001, ride, day(366), must_be_recent: true) fails :past
+  expect ann.record(50_001, ride, day(366), checks_age: true) fails :past
   ann.record(50_000, ride, monday)
   expect ann.rides.size == 50_000
 }

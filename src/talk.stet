@@ -106,7 +106,7 @@ fn respond(
     command.rider == request.rider
       and identical(request.action, :change(command.change))
       and command.is_from_rider == (caller is :rider(_))
-      and command.is_strict
+      and command.checks_age_and_conflicts
   }
 
   claim before state_machine.look_up<Team, Command, Query, Reply, Refusal, Outcome>(_, query) {
@@ -141,15 +141,7 @@ fn respond(
     :change(:next(finished_rides)) =>
       wait_for_prescription(edit connection, rider, finished_rides, team_zone)
     :change(change) => {
-      is_from_rider = caller is :rider(_)
-      command = Command {
-        rider,
-        today: today_in(team_zone),
-        change,
-        is_from_rider,
-        is_strict: true,
-      }
-
+      command = Command(rider, today_in(team_zone), change, is_from_rider: caller is :rider(_))
       reply = state_machine.execute(Engine, command)
       Lobby.announce_change(rider)
       reply
@@ -205,15 +197,7 @@ fn try_next(rider: Name, finished_rides: Size, today: Date, is_retry: Bool) -> R
     if preview is :next(:wait(_)) { return preview }
   }
 
-  command = Command {
-    rider,
-    today,
-    change: :next(finished_rides),
-    is_from_rider: true,
-    is_strict: true,
-  }
-
-  state_machine.execute(Engine, command)
+  state_machine.execute(Engine, Command(rider, today, :next(finished_rides), is_from_rider: true))
 }
 
 fn today_in(team_zone: Zone) -> Date { team_zone.to_local(Clock.now()).date }

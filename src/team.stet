@@ -38,13 +38,19 @@ pub data Command {
   rider: Name,
   today: Date,
   change: Change,
+  is_from_rider: Bool = false,  // The earliest builds didn't log this, and counted no refusal.
 
-  // An earlier build's logged commands lack one or both of these, and so run as they did.
-  is_from_rider: Bool = false,
-  is_strict: Bool = false,  // A rider's own upload can get `past`, and a `conflict` can count.
+  // Whether a rider's own upload gets `past` if it's too old, and counts if it's a conflict. This
+  // is false only in the log of a build that did neither, whose commands have to run as they did.
+  checks_age_and_conflicts: Bool = false,
 }
 
-pub Command is Bytes
+pub Command is Bytes { checks_age_and_conflicts as "is_strict" }
+
+// A command that's given now, and so runs by all of this build's rules.
+pub fn Command.new(name: Name, today: Date, take change: Change, is_from_rider: Bool) -> Command {
+  Command { rider: name, today, change, is_from_rider, checks_age_and_conflicts: true }
+}
 
 pub type Question =
   | status
@@ -163,7 +169,7 @@ pub fn Team.execute(edit self, command: Command) -> Reply fails Refusal {
       and corrects_nothing_else(command.change, before, after)
   }
 
-  Command { rider: name, today, change, is_from_rider, is_strict } = command
+  Command { rider: name, today, change, is_from_rider, checks_age_and_conflicts } = command
   match change {
     :enroll(cap, starting_load) => @enroll(name, Rider.new(cap, starting_load, today))
     :set_cap(cap) => @rider_named(name).set_cap(cap)
@@ -174,13 +180,15 @@ pub fn Team.execute(edit self, command: Command) -> Reply fails Refusal {
         number,
         ride,
         today,
-        must_be_recent: is_from_rider and is_strict,
+        checks_age: is_from_rider and checks_age_and_conflicts,
       ) catch reason {
         // A coach types by hand, and a slip mustn't hold the rider up.
         if not is_from_rider { fail reason }
 
         if reason is :gap | :future | :past { subject.raise_count(number) }
-        if reason is :conflict and is_strict and subject.may_be_missing(ride, today) {
+        if reason is :conflict
+            and checks_age_and_conflicts
+            and subject.may_be_missing(ride, today) {
           subject.raise_count(subject.rides.size + 1)
         }
 
@@ -298,7 +306,7 @@ spec fn upload_refusal(
 
 spec fn is_too_old(command: Command, ride: Ride) -> Bool {
   command.is_from_rider
-    and command.is_strict
+    and command.checks_age_and_conflicts
     and command.today.day_number() - ride.date.day_number() > 365
 }
 
@@ -311,7 +319,7 @@ spec fn count_from_refusal(command: Command, reason: Refusal, subject: Rider) ->
     :record(number, _) if reason is :gap | :future | :past => number
     :record(_, ride)
       if reason is :conflict
-        and command.is_strict
+        and command.checks_age_and_conflicts
         and subject.may_be_missing(ride, command.today) => subject.rides.size + 1
     else => none
   }

@@ -163,7 +163,13 @@ fn Model.ask(edit self, finished_rides: Int) -> Answer {
 
 fn Team.send(edit self, model: Model, change: Change, is_from_rider: Bool = false) -> Reply {
   today = date_of(model.today)
-  @execute(Command { rider: model.name, today, change, is_from_rider, is_strict: true })
+  @execute(Command {
+    rider: model.name,
+    today,
+    change,
+    is_from_rider,
+    checks_age_and_conflicts: true,
+  })
 }
 
 fn Team.send_plan(edit self, model: Model, day_of_week: Int) {
