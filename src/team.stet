@@ -9,7 +9,7 @@ import server/state_machine
 import ./load { Cap, Load }
 import ./refusal { Refusal }
 import ./rider {
-  Answer, Baseline, DayPlan, Prescription, Ride, RideNumber, Rider, Standing, Weekday,
+  Answer, Baseline, DayPlan, Prescription, Ride, RideCount, RideNumber, Rider, Standing, Weekday,
 }
 
 const max_riders = 1_000
@@ -169,36 +169,28 @@ pub fn Team.execute(edit self, command: Command) -> Reply fails Refusal {
       and corrects_nothing_else(command.change, before, after)
   }
 
+  @apply(command) catch reason {
+    if edit @riders.get(command.rider) is some(subject)
+        and command.rides_told_of(reason, subject) is some(finished_rides) {
+      subject.raise_count(finished_rides)
+    }
+
+    fail reason
+  }
+}
+
+// It changes nothing if it fails.
+fn Team.apply(edit self, command: Command) -> Reply fails Refusal {
   Command { rider: name, today, change, is_from_rider, checks_age_and_conflicts } = command
   match change {
     :enroll(cap, starting_load) => @enroll(name, Rider.new(cap, starting_load, today))
     :set_cap(cap) => @rider_named(name).set_cap(cap)
     :set_plan(weekday, day_plan) => @rider_named(name).set_plan(weekday, day_plan)
     :record(number, ride) => {
-      edit subject = @rider_named(name)
-      subject.record(
-        number,
-        ride,
-        today,
-        checks_age: is_from_rider and checks_age_and_conflicts,
-      ) catch reason {
-        // A coach types by hand, and a slip mustn't hold the rider up.
-        if not is_from_rider { fail reason }
-
-        if reason is :gap | :future | :past { subject.raise_count(number) }
-        if reason is :conflict
-            and checks_age_and_conflicts
-            and subject.may_be_missing(ride, today) {
-          subject.raise_count(subject.rides.size + 1)
-        }
-
-        fail reason
-      }
+      checks_age = is_from_rider and checks_age_and_conflicts
+      @rider_named(name).record(number, ride, today, checks_age)
     }
-    :malformed_upload(number) => {
-      if is_from_rider and edit @riders.get(name) is some(sender) { sender.raise_count(number) }
-      fail Refusal.bad
-    }
+    :malformed_upload(_) => fail Refusal.bad
     :amend(number, amended) => @rider_named(name).amend(number, amended, today)
     :set_baseline(baseline) => @rider_named(name).set_baseline(baseline, today)
     :skip(date) => @rider_named(name).skip(date)
@@ -207,6 +199,27 @@ pub fn Team.execute(edit self, command: Command) -> Reply fails Refusal {
   }
 
   :ok
+}
+
+// A rider's own refused upload shows that they've finished a ride, which their next workout has to
+// wait for. Returns how many rides that makes, or none if this refusal shows nothing.
+fn Command.rides_told_of(self, reason: Refusal, subject: Rider) -> RideCount? {
+  // A coach types by hand, so a refusal is more likely a typo than a ride.
+  if not @is_from_rider { return none }
+
+  match (@change, reason) {
+    (:malformed_upload(number), _) | (:record(number, _), :gap | :future | :past) => number
+
+    // Its own number is taken, so it would be the next ride.
+    (:record(_, ride), :conflict) if @checks_age_and_conflicts => if subject.may_be_missing(
+      ride, @today,
+    ) {
+      subject.rides.size + 1
+    } else {
+      none
+    }
+    else => none
+  }
 }
 
 pub fn Team.look_up(self, query: Query) -> Outcome {
