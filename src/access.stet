@@ -50,33 +50,38 @@ fn owner_of(socket: net.Conn, token: Str, tokens: config.Tokens) -> Text fails R
   }
 }
 
-pub fn is_allowed(caller: Caller, request: Request) -> Bool {
+// Returns why a request is refused before it reaches the records, or none if it may go on to them.
+pub fn refusal_for(caller: Caller, request: Request) -> Refusal? {
   // Only a coach enrolls a rider, sets a cap or a plan, or corrects the records.
   spec is_for_coaches = request.action
     is :change(:enroll(_, _) | :set_cap(_) | :set_plan(_, _) | :amend(_, _) | :set_baseline(_))
-  claim if result and is_for_coaches { caller is :coach }
+  claim if result is none and is_for_coaches { caller is :coach }
 
   // A rider reaches nobody else's records.
-  claim if result and caller is :rider(name) { name == request.rider }
+  claim if result is none and caller is :rider(name) { name == request.rider }
 
   // A rider may do everything else with their own records.
-  claim if caller is :rider(name) and name == request.rider { result or is_for_coaches }
+  claim if caller is :rider(name) and name == request.rider { result is none or is_for_coaches }
 
-  // A coach may do anything for any rider, except ask for their workout, or have a slip counted.
+  // A coach may do anything for any rider, except ask for their workout. And a coach's malformed
+  // upload stops here, so it's never counted.
   claim if caller is :coach {
-    result == (request.action is not :change(:next(_) | :malformed_upload(_)))
+    (result is none) == (request.action is not :change(:next(_) | :malformed_upload(_)))
   }
 
-  roles = roles_for(request.action)
-  match caller {
-    :coach => roles is :coaches | :both
-    :rider(name) => name == request.rider and roles is :the_rider | :both
-  }
-}
+  is_own = caller is :rider(name) and name == request.rider
 
-// What a caller who isn't allowed is told. A malformed line gets `bad`, whoever sends it.
-pub fn refusal_for(request: Request) -> Refusal {
-  if request.action is :change(:malformed_upload(_)) { :bad } else { :denied }
+  // A malformed line is `bad` whoever sends it, and the parser refuses all the others. An upload
+  // goes on only if it's the rider's own, so that its number is counted before it's refused.
+  if request.action is :change(:malformed_upload(_)) and not is_own { return :bad }
+
+  is_allowed = match roles_for(request.action) {
+    :coaches => caller is :coach
+    :the_rider => is_own
+    :both => caller is :coach or is_own
+  }
+
+  if is_allowed { none } else { :denied }
 }
 
 type Roles = coaches | the_rider | both
@@ -88,9 +93,9 @@ table roles_for(action: Action) -> Roles {
   :change(:amend(_, _))         => :coaches
   :change(:set_baseline(_))     => :coaches
   :change(:record(_, _))        => :both
+  :change(:malformed_upload(_)) => :both
   :change(:skip(_))             => :both
   :change(:recount(_))          => :both
   :change(:next(_))             => :the_rider
-  :change(:malformed_upload(_)) => :the_rider
   :ask(_)                       => :both
 }

@@ -8,7 +8,7 @@ import ./team { Command, Name, Outcome, Query, Team }
 
 // Handles a rider's request as talk.stet does, without the engine in between.
 fn serve_rider(edit state: Team, sender: Name, request: Request, today: Date) -> Outcome {
-  if not access.is_allowed(:rider(sender), request) { return :refused(access.refusal_for(request)) }
+  if access.refusal_for(:rider(sender), request) is some(reason) { return :refused(reason) }
 
   match request.action {
     :change(change) => {

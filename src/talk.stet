@@ -87,13 +87,15 @@ fn respond(
   request: Request,
   team_zone: Zone,
 ) -> Reply {
+  spec is_allowed = access.refusal_for(caller, request) is none
+
   // Nothing is read or changed for a caller who isn't allowed.
-  claim if not access.is_allowed(caller, request) {
+  claim if not is_allowed {
     state_machine.execute never called and state_machine.look_up never called
   }
 
   // The refusal depends only on the line, so it doesn't even show whether that rider is enrolled.
-  claim if not access.is_allowed(caller, request) {
+  claim if not is_allowed {
     if request.action is :change(:malformed_upload(_)) {
       fails Refusal(:bad)
     } else {
@@ -121,8 +123,7 @@ fn respond(
   }
 
   // An allowed upload isn't refused before it reaches the engine, which may have to count it.
-  claim if access.is_allowed(caller, request)
-      and request.action is :change(:record(_, _) | :malformed_upload(_)) {
+  claim if is_allowed and request.action is :change(:record(_, _) | :malformed_upload(_)) {
     state_machine.execute called
   }
 
@@ -134,7 +135,7 @@ fn respond(
   // A device that was woken any sooner could ask too early, and go back to waiting.
   claim before Lobby.announce_change(_) { state_machine.execute returned _ }
 
-  if not access.is_allowed(caller, request) { fail access.refusal_for(request) }
+  if access.refusal_for(caller, request) is some(reason) { fail reason }
 
   Request { rider, action } = request
   match action {

@@ -209,14 +209,9 @@ fn Command.rides_told_of(self, reason: Refusal, subject: Rider) -> RideCount? {
 
   match (@change, reason) {
     (:malformed_upload(number), _) | (:record(number, _), :gap | :future | :past) => number
-
-    // Its own number is taken, so it would be the next ride.
-    (:record(_, ride), :conflict) if @checks_age_and_conflicts => if subject.may_be_missing(
-      ride, @today,
-    ) {
-      subject.rides.size + 1
-    } else {
-      none
+    (:record(_, ride), :conflict) => {
+      is_another_ride = @checks_age_and_conflicts and subject.may_be_missing(ride, @today)
+      if is_another_ride { subject.rides.size + 1 } else { none }  // It needs the next number.
     }
     else => none
   }
