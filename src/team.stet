@@ -3,6 +3,8 @@
 // A panic here would end the whole server, and end it again at each restart.
 must only panic explicitly
 
+part team_spec
+
 import bytes { Bytes }
 import time { Date }
 import server/state_machine
@@ -83,37 +85,68 @@ pub fn new() -> Team { Team {} }
 // The engine rolls nothing back, and saves a refused command like any other. So whatever is edited
 // before a refusal is kept.
 pub fn Team.execute(edit self, command: Command) -> Reply fails Refusal {
-  // A rider's own upload may raise their count. No other refusal changes anything.
-  claim if (fails Refusal(reason))
-      and (old @riders).get(command.rider) is some(before)
-      and count_from_refusal(command, reason, before) is some(number) {
-    @riders.get(command.rider) is some(after)
-      and after.counted_rides == max(before.counted_rides, number)
-      and rider.differs_only_in_count(before, after)
-  } else {
-    succeeds or identical(self, old self)
+  // team_spec.stet defines the terms of these claims, under the same headings.
+  spec found = (old @riders).get(command.rider)
+
+  // **Accepted just when it's valid.** A new name is enrolled while there's room, and nothing else
+  // can be done for it.
+  claim succeeds == match found {
+    some(before) => is_valid(command, before)
+    none => command.change is :enroll(_, _) and old @riders.size < 1_000
   }
 
-  // The reason that an upload is refused decides what it counts, so it has to be the right one.
+  // **An accepted command does what it says.**
+  claim if succeeds and found is some(before) {
+    @riders.get(command.rider) is some(after) and carries_out(command, before, after, result)
+  }
+
+  // **A newcomer** has the cap and the load that the coach gave, and nothing else.
+  claim if succeeds and command.change is :enroll(cap, starting_load) {
+    @riders.get(command.rider) is some(after)
+      and is_newcomer(after, cap, starting_load, command.today)
+  }
+
+  // **A refusal changes nothing,** unless it raises the rider's count of finished rides.
+  claim if fails {
+    identical(self, old self)
+      or (found is some(before)
+        and @riders.get(command.rider) is some(after)
+        and after.counted_rides > before.counted_rides
+        and rider.differs_only_in_count(before, after))
+  }
+
+  // **An upload is refused for the right reason,** since that decides what it counts.
   claim if (fails Refusal(reason))
-      and (old @riders).get(command.rider) is some(before)
+      and found is some(before)
       and command.change is :record(number, ride) {
     reason == upload_refusal(command, number, ride, before)
   }
 
-  // No command loses any of a rider's history, as enrolling them a second time would.
+  // **The count of finished rides** is the highest that a device has told of, by asking or by a
+  // refused upload, until it's corrected.
+  claim if found is some(before) {
+    @riders.get(command.rider) is some(after)
+      and if fails Refusal(reason) {
+        after.counted_rides == count_after_refusal(command, reason, before)
+      } else {
+        after.counted_rides == count_after_change(command.change, before)
+      }
+  }
+
+  // **No history is lost,** as it would be if a rider were enrolled a second time.
   claim every name, before in old @riders {
     @riders.get(name) is some(after) and keeps_history(before, after)
   }
 
-  // A rider's load is always the one that they were enrolled with, or their latest baseline, plus
-  // each ride that counts once.
-  claim if succeeds and command.change is :enroll(_, starting_load) {
-    @riders.get(command.rider) is some(newcomer)
-      and identical(newcomer.start, :enrolled(starting_load, command.today))
-      and newcomer.has_load_from((starting_load, command.today))
+  // **No history is made up or rewritten.**
+  claim if succeeds and found is some(before) {
+    @riders.get(command.rider) is some(after)
+      and adds_nothing_else(command.change, before, after)
+      and corrects_nothing_else(command.change, before, after)
   }
 
+  // **Each ride counts once.** A rider's load is always the one that they were enrolled with, or
+  // their latest baseline, plus each ride as it now stands.
   claim every name, before in old @riders {
     @riders.get(name) is some(after)
       and if succeeds
@@ -125,48 +158,21 @@ pub fn Team.execute(edit self, command: Command) -> Reply fails Refusal {
           }
   }
 
-  // A cap changes only when it's set, and a weekday's plan only when that weekday's is set.
+  // **A workout is open** until it's ridden or skipped.
+  claim if succeeds and found is some(before) {
+    @riders.get(command.rider) is some(after)
+      and tracks_open_workout(command.change, before, after)
+      and tracks_skip(command.change, before, after)
+  }
+
+  // **A cap or a plan changes only when it's set.**
   claim every name, before in old @riders {
-    @riders.get(name) is some(after)
-      and (after.cap == before.cap or command.change is :set_cap(_))
-      and every weekday: Weekday {
-        after.plan.get(weekday) == before.plan.get(weekday)
-          or (command.change is :set_plan(changed, _) and changed == weekday)
-      }
+    @riders.get(name) is some(after) and keeps_other_settings(command.change, before, after)
   }
 
   // **One rider at a time.** No other rider is changed, added or removed.
   claim every other: Name {
     other == command.rider or identical(@riders.get(other), (old @riders).get(other))
-  }
-
-  // A new name is enrolled while there's room, and nothing else can be done for it.
-  claim if not (old @riders).has(command.rider) {
-    succeeds == (command.change is :enroll(_, _) and old @riders.size < 1_000)
-  }
-
-  claim if succeeds and command.change is :enroll(cap, _) {
-    @riders.get(command.rider) is some(newcomer)
-      and newcomer.cap == cap
-      and newcomer.plan.is_empty()
-      and newcomer.rides.is_empty()
-      and newcomer.prescriptions.is_empty()
-      and newcomer.counted_rides == 0
-  }
-
-  // For an enrolled rider, a command is accepted just when it's valid, and then does what it says.
-  claim if (old @riders).get(command.rider) is some(before) {
-    succeeds == is_valid(command, before)
-  }
-
-  claim if succeeds and (old @riders).get(command.rider) is some(before) {
-    @riders.get(command.rider) is some(after)
-      and carries_out(command, before, after, result)
-      and adds_nothing_else(command.change, before, after)
-      and tracks_open_workout(command.change, before, after)
-      and tracks_skip(command.change, before, after)
-      and tracks_counted_rides(command.change, before, after)
-      and corrects_nothing_else(command.change, before, after)
   }
 
   @apply(command) catch reason {
@@ -291,142 +297,4 @@ fn Team.enroll(edit self, name: Name, take newcomer: Rider) {
   if @riders.has(name) { fail Refusal.exists }
   if @riders.size >= max_riders { fail Refusal.full }
   @riders[name] = newcomer
-}
-
-spec fn keeps_history(before: Rider, after: Rider) -> Bool {
-  after.rides.size >= before.rides.size
-    and after.rides[..before.rides.size] == before.rides
-    and after.prescriptions.size >= before.prescriptions.size
-    and after.prescriptions[..before.prescriptions.size] == before.prescriptions
-}
-
-spec fn upload_refusal(
-  command: Command,
-  number: RideNumber,
-  ride: Ride,
-  subject: Rider,
-) -> Refusal {
-  if number <= subject.rides.size { return :conflict }
-  if number > subject.rides.size + 1 { return :gap }
-  if ride.date > command.today { return :future }
-  if is_too_old(command, ride) { :past } else { :full }
-}
-
-spec fn is_too_old(command: Command, ride: Ride) -> Bool {
-  command.is_from_rider
-    and command.checks_age_and_conflicts
-    and command.today.day_number() - ride.date.day_number() > 365
-}
-
-// How many finished rides a refused command tells of, if any.
-spec fn count_from_refusal(command: Command, reason: Refusal, subject: Rider) -> Int? {
-  if not command.is_from_rider { return none }
-
-  match command.change {
-    :malformed_upload(number) => number
-    :record(number, _) if reason is :gap | :future | :past => number
-    :record(_, ride)
-      if reason is :conflict
-        and command.checks_age_and_conflicts
-        and subject.may_be_missing(ride, command.today) => subject.rides.size + 1
-    else => none
-  }
-}
-
-spec fn is_valid(command: Command, subject: Rider) -> Bool {
-  match command.change {
-    :enroll(_, _) | :malformed_upload(_) => false
-    :set_cap(_) | :set_plan(_, _) | :next(_) | :recount(_) => true
-    :record(number, ride) => subject.rides.get(number - 1) == ride
-      or subject.standing(number) == :ridden(ride)
-      or (number == subject.rides.size + 1 <= 50_000
-        and ride.date <= command.today
-        and not is_too_old(command, ride))
-    :amend(number, amended) =>
-      number <= subject.rides.size and not (amended is :ridden(ride) and ride.date > command.today)
-    :set_baseline(baseline) => baseline.date < command.today
-    :skip(date) =>
-      subject.prescriptions.any(given => given.date == date and given.advice is :workout(_))
-  }
-}
-
-spec fn carries_out(command: Command, before: Rider, after: Rider, reply: Reply) -> Bool {
-  match command.change {
-    :enroll(_, _) | :malformed_upload(_) => false
-    :set_cap(cap) => after.cap == cap
-    :set_plan(weekday, day_plan) => after.plan.get(weekday) == day_plan
-    :record(number, ride) => if number <= before.rides.size {
-      identical(after, before)
-    } else {
-      after.rides.get(number - 1) == ride and after.standing(number) == :ridden(ride)
-    }
-    :amend(number, amended) => after.standing(number) == amended
-    :set_baseline(baseline) => identical(after.start, :baseline(baseline))
-    :skip(date) => after.open_workout() != date
-    :recount(_) => rider.differs_only_in_count(before, after)
-    :next(finished_rides) => reply is :next(answer)
-      and answer == before.answer(command.today, finished_rides)
-      and if answer is :prescribed(sent) {
-        after.prescriptions.last() == sent
-      } else {
-        rider.differs_only_in_count(before, after)
-      }
-  }
-}
-
-// Only an upload adds a ride, and only asking adds a prescription. Neither adds more than one.
-spec fn adds_nothing_else(change: Change, before: Rider, after: Rider) -> Bool {
-  ride_count = if change is :record(number, _) {
-    max(before.rides.size, number)
-  } else {
-    before.rides.size
-  }
-
-  most_prescriptions = before.prescriptions.size + if change is :next(_) { 1 } else { 0 }
-  after.rides.size == ride_count and after.prescriptions.size <= most_prescriptions
-}
-
-// A workout is open from when it's prescribed until a ride of its date is uploaded, or it's
-// skipped. An amendment can close it too, or open it again.
-spec fn tracks_open_workout(change: Change, before: Rider, after: Rider) -> Bool {
-  if after.prescriptions.size > before.prescriptions.size {
-    return after.awaits_ride == (after.prescriptions.last()?.advice is some(:workout(_)))
-  }
-
-  if change is :amend(number, _) { return rider.amends_open_workout(before, after, number) }
-
-  is_closed = match change {
-    :record(_, ride) => after.rides.size > before.rides.size and before.open_workout() == ride.date
-    :skip(date) => before.open_workout() == date
-    else => false
-  }
-
-  after.awaits_ride == (before.awaits_ride and not is_closed)
-}
-
-// A skip of the latest prescription is remembered until there's a new one.
-spec fn tracks_skip(change: Change, before: Rider, after: Rider) -> Bool {
-  if after.prescriptions.size > before.prescriptions.size { return not after.was_skipped }
-
-  is_skipped = change is :skip(date) and before.prescriptions.last()?.date == date
-  after.was_skipped == (before.was_skipped or is_skipped)
-}
-
-// The highest count that a device has given is kept until it's corrected.
-spec fn tracks_counted_rides(change: Change, before: Rider, after: Rider) -> Bool {
-  after.counted_rides == match change {
-    :next(finished_rides) => max(before.counted_rides, finished_rides)
-    :recount(finished_rides) => finished_rides
-    else => before.counted_rides
-  }
-}
-
-// A ride stands as it did unless it's the one that's amended, and only a baseline changes the
-// start.
-spec fn corrects_nothing_else(change: Change, before: Rider, after: Rider) -> Bool {
-  (identical(after.start, before.start) or change is :set_baseline(_))
-    and every number: RideNumber {
-      after.amendments.get(number) == before.amendments.get(number)
-        or (change is :amend(amended, _) and amended == number)
-    }
 }
