@@ -131,6 +131,10 @@ pub fn Rider.load_on(self, date: Date) -> Load {
   @load.decayed(time.days_between(@load_date, date))
 }
 
+// The day whose load stands for today's. That's a later one if the clock was set back behind the
+// records, since a load can't be wound back.
+pub fn Rider.load_date_for(self, today: Date) -> Date { max(today, @load_date) }
+
 // The averages are linear, so a ride from an earlier day adds whatever is left of it by `date`.
 fn add_ride(edit total: Load, edit date: Date, ride: Ride) {
   latest = max(date, ride.date)
@@ -468,8 +472,8 @@ pub fn Rider.prescription_on(self, date: Date) -> Prescription? {
 // Answers a device that has finished this many rides. It records that count, since the rider's
 // other devices may not know of those rides, and the prescription if it's new.
 pub fn Rider.next(edit self, today: Date, finished_rides: Size) -> Answer {
-  // The device gets the answer that `answer` has claims about, and nothing else is recorded.
-  claim result == (old self).answer(today, finished_rides)
+  // The device gets the answer that `preview_next` has claims about, and nothing else is recorded.
+  claim result == (old self).preview_next(today, finished_rides)
   claim @counted_rides == max(old @counted_rides, finished_rides)
   claim if result is :prescribed(prescription) and (old self).is_new(prescription) {
     @prescriptions == old @prescriptions + [prescription]
@@ -482,7 +486,7 @@ pub fn Rider.next(edit self, today: Date, finished_rides: Size) -> Answer {
   // Whatever is sent is on record, so a day can't have two different ones.
   claim if result is :prescribed(prescription) { @prescriptions.last() == prescription }
 
-  answer = @answer(today, finished_rides)
+  answer = @preview_next(today, finished_rides)
   @raise_count(finished_rides)
   if answer is :prescribed(prescription) and @is_new(prescription) {
     @prescriptions.push(prescription)
@@ -504,8 +508,8 @@ pub fn Rider.is_new(self, prescription: Prescription) -> Bool {
   @prescriptions.last() != prescription
 }
 
-// What `next` would answer.
-pub fn Rider.answer(self, today: Date, finished_rides: Size) -> Answer {
+// What `next` would answer, without recording anything.
+pub fn Rider.preview_next(self, today: Date, finished_rides: Size) -> Answer {
   spec has_counted_rides = @rides.size >= finished_rides and @rides.size >= @counted_rides
 
   // **Every earlier ride first.** None that this device or another has counted is missing, and no
@@ -569,35 +573,37 @@ pub fn Rider.answer(self, today: Date, finished_rides: Size) -> Answer {
 // A device may have lost its reply, so it can have today's prescription again. But a workout may
 // since have been ridden, or been made unsafe by a late ride or a lower cap.
 fn Rider.can_repeat(self, prescription: Prescription) -> Bool {
-  proved require prescription.date >= @load_date
-
   match prescription.advice {
-    :workout(sent) => @awaits_ride and @load_on(prescription.date).has_room_for(sent.stress(), @cap)
+    :workout(sent) => @awaits_ride and @still_fits(sent, prescription.date)
     :planned_rest | :capped_rest => true
   }
 }
 
-// Whether a prescription is today's open workout, and no longer fits. If the clock was set back,
-// it's judged by the load on the records' latest date, which is the one that a status shows.
+// Whether a prescription is today's open workout, and no longer fits.
 pub fn Rider.is_over_cap(self, prescription: Prescription, today: Date) -> Bool {
   // A coach isn't warned off a workout that a device would be sent, and is warned off an open one
   // that's being withheld from it.
   claim if @prescriptions.last() == prescription
-      and @answer(today, 0) == :prescribed(prescription) {
+      and @preview_next(today, 0) == :prescribed(prescription) {
     not result
   }
 
   claim if @prescriptions.last() == prescription
       and @open_workout() == today
       and today >= @load_date
-      and @answer(today, 0) is :wait(:tomorrow) {
+      and @preview_next(today, 0) is :wait(:tomorrow) {
     result
   }
 
   prescription.date == today
     and @open_workout() == today
     and prescription.advice is :workout(sent)
-    and not @load_on(max(today, @load_date)).has_room_for(sent.stress(), @cap)
+    and not @still_fits(sent, today)
+}
+
+// Whether a workout that was sent today is within the cap, by the load that a status now shows.
+fn Rider.still_fits(self, sent: Session, today: Date) -> Bool {
+  @load_on(@load_date_for(today)).has_room_for(sent.stress(), @cap)
 }
 
 fn advise(day_plan: DayPlan, today_load: Load, cap: Cap) -> Advice {

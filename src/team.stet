@@ -227,7 +227,8 @@ pub fn Team.look_up(self, query: Query) -> Outcome {
   // A device is only held while its request would have to wait.
   claim if query.question is :preview_next(finished_rides)
       and @riders.get(query.rider) is some(subject) {
-    result is :answered(:next(preview)) and preview == subject.answer(query.today, finished_rides)
+    result is :answered(:next(preview))
+      and preview == subject.preview_next(query.today, finished_rides)
   }
 
   // A prescription is shown as it was made, and marked just when it's today's workout, is still
@@ -245,14 +246,14 @@ pub fn Team.look_up(self, query: Query) -> Outcome {
             .has_room_for(sent.stress(), subject.cap))
   }
 
-  :answered(@answer(query) catch reason { return :refused(reason) })
+  :answered(@reply_to(query) catch reason { return :refused(reason) })
 }
 
-fn Team.answer(self, query: Query) -> Reply fails Refusal {
+fn Team.reply_to(self, query: Query) -> Reply fails Refusal {
   subject = @rider_named(query.rider)
   match query.question {
     :status => {
-      date = max(query.today, subject.load_date)  // They're out of order if the clock was set back.
+      date = subject.load_date_for(query.today)
       :status(Status {
         date,
         load: subject.load_on(date),
@@ -273,7 +274,7 @@ fn Team.answer(self, query: Query) -> Reply fails Refusal {
       given = subject.prescription_on(date) else fail Refusal.missing
       :prescription(given, subject.is_over_cap(given, query.today))
     }
-    :preview_next(finished_rides) => :next(subject.answer(query.today, finished_rides))
+    :preview_next(finished_rides) => :next(subject.preview_next(query.today, finished_rides))
   }
 }
 

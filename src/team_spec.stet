@@ -45,7 +45,7 @@ spec fn carries_out(command: Command, before: Rider, after: Rider, reply: Reply)
     :skip(date) => after.open_workout() != date
     :recount(_) => rider.differs_only_in_count(before, after)
     :next(finished_rides) => reply is :next(answer)
-      and answer == before.answer(command.today, finished_rides)
+      and answer == before.preview_next(command.today, finished_rides)
       and if answer is :prescribed(sent) {
         after.prescriptions.last() == sent
       } else {
