@@ -4,7 +4,7 @@ must only panic explicitly
 import time { Date }
 import ./load { Cap, Load, Ratio, Stress }
 import ./refusal { Refusal }
-import ./rider { Baseline, Obstacle, Prescription, Ride, RideNumber, Weekday }
+import ./rider { Baseline, Obstacle, Prescription, Ride, RideCount, RideNumber, Weekday }
 import ./session { Intensity, Planned, PositiveSeconds, Repeats, Seconds, Session }
 import ./team { Change, ListedRide, Name, Question, Reply }
 
@@ -126,12 +126,12 @@ fn parse_skip(arguments: [Str]) -> Action? {
 
 fn parse_next(arguments: [Str]) -> Action? {
   [finished_rides] = arguments else return none
-  :change(:next(try Size.of(try finished_rides.parse_digits(10))))
+  :change(:next(try parse_ride_count(finished_rides)))
 }
 
 fn parse_recount(arguments: [Str]) -> Action? {
   [finished_rides] = arguments else return none
-  :change(:recount(try Size.of(try finished_rides.parse_digits(10))))
+  :change(:recount(try parse_ride_count(finished_rides)))
 }
 
 fn parse_rides(arguments: [Str]) -> Action? {
@@ -150,6 +150,9 @@ fn parse_figures(date: Str, stress: Str) -> Ride? {
 
 fn parse_ride_number(word: Str) -> RideNumber? { RideNumber.of(try word.parse_digits(10)) }
 
+// A request's own count stops at 2^56, though a refused upload's number can raise one past that.
+fn parse_ride_count(word: Str) -> RideCount? { try Size.of(try word.parse_digits(10)) }
+
 fn parse_cap(word: Str) -> Cap? { Cap.of(try Ratio.read(word)) }
 
 fn parse_stress(word: Str) -> Stress? { Stress.of(try word.parse_digits(10)) }
@@ -165,10 +168,10 @@ pub fn format_reply(reply: Reply) -> Text {
     :baseline(given) => "BASELINE {given.date} {given.fitness} {given.fatigue}"
     :plan(:rest) => "PLAN rest"
     :plan(:workout(planned)) => "PLAN {format_planned(planned)}"
-    :rides(earlier_count, page) => {
+    :rides(first_index, page) => {
       var listing = "RIDES {page.size}"
       for index, listed in page {
-        listing.add("\n{earlier_count + index + 1} {format_ride(listed)}")
+        listing.add("\n{first_index + index + 1} {format_ride(listed)}")
       }
 
       listing

@@ -444,7 +444,7 @@ pub fn Rider.raise_count(edit self, finished_rides: RideCount) {
 }
 
 // Corrects the count of finished rides, since one that's too high would hold the rider up for good.
-pub fn Rider.recount(edit self, finished_rides: Size) {
+pub fn Rider.recount(edit self, finished_rides: RideCount) {
   claim @counted_rides == finished_rides
 
   @counted_rides = finished_rides
@@ -471,7 +471,7 @@ pub fn Rider.prescription_on(self, date: Date) -> Prescription? {
 
 // Answers a device that has finished this many rides. It records that count, since the rider's
 // other devices may not know of those rides, and the prescription if it's new.
-pub fn Rider.next(edit self, today: Date, finished_rides: Size) -> Answer {
+pub fn Rider.next(edit self, today: Date, finished_rides: RideCount) -> Answer {
   // The device gets the answer that `preview_next` has claims about, and nothing else is recorded.
   claim result == (old self).preview_next(today, finished_rides)
   claim @counted_rides == max(old @counted_rides, finished_rides)
@@ -509,7 +509,7 @@ pub fn Rider.is_new(self, prescription: Prescription) -> Bool {
 }
 
 // What `next` would answer, without recording anything.
-pub fn Rider.preview_next(self, today: Date, finished_rides: Size) -> Answer {
+pub fn Rider.preview_next(self, today: Date, finished_rides: RideCount) -> Answer {
   spec has_counted_rides = @rides.size >= finished_rides and @rides.size >= @counted_rides
 
   // **Every earlier ride first.** None that this device or another has counted is missing, and no

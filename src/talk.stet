@@ -10,6 +10,7 @@ import ./lobby { Lobby }
 import ./places { Place, Places }
 import ./protocol { Request }
 import ./refusal { Refusal }
+import ./rider { RideCount }
 import ./team { Command, Engine, Name, Outcome, Query, Reply, Team }
 
 const max_line_size = 512
@@ -155,7 +156,7 @@ fn respond(
 fn wait_for_prescription(
   edit connection: listener.Connection,
   rider: Name,
-  finished_rides: Size,
+  finished_rides: RideCount,
   team_zone: Zone,
 ) -> Reply {
   // Each try has a count read before it, and that's the one it waits on, so no change is missed.
@@ -192,7 +193,7 @@ fn wait_for_prescription(
 // The first try is always a command, which saves the device's count of rides. Every command is
 // logged, so a retry begins with a query, and waiting writes nothing more to the disk. The command
 // decides afresh, since the records may have changed in between.
-fn try_next(rider: Name, finished_rides: Size, today: Date, is_retry: Bool) -> Reply {
+fn try_next(rider: Name, finished_rides: RideCount, today: Date, is_retry: Bool) -> Reply {
   if is_retry {
     preview = look_up(Query { rider, today, question: :preview_next(finished_rides) })
     if preview is :next(:wait(_)) { return preview }

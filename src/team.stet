@@ -30,8 +30,8 @@ pub type Change =
   | set_plan(Weekday, DayPlan)
   | record(RideNumber, Ride)
   | skip(Date)
-  | next(finished_rides: Size)
-  | recount(finished_rides: Size)
+  | next(finished_rides: RideCount)
+  | recount(finished_rides: RideCount)
   | amend(RideNumber, Standing)
   | set_baseline(Baseline)
   | malformed_upload(RideNumber)  // Only its number could be read, so it's always refused.
@@ -60,11 +60,11 @@ pub type Question =
   | plan(Weekday)
   | rides(first: RideNumber)
   | prescription(Date)
-  | preview_next(finished_rides: Size)
+  | preview_next(finished_rides: RideCount)
 
 pub data Query { rider: Name, today: Date, question: Question }
 
-pub data Status { date: Date, load: Load, cap: Cap, ride_count: Size }
+pub data Status { date: Date, load: Load, cap: Cap, ride_count: RideCount }
 
 pub data ListedRide { uploaded: Ride, standing: Standing }
 
@@ -73,7 +73,7 @@ pub type Reply =
   | status(Status)
   | baseline(Baseline)
   | plan(DayPlan)
-  | rides(earlier_count: Size, page: List<ListedRide>)
+  | rides(first_index: Size, page: List<ListedRide>)
   | prescription(Prescription, is_over_cap: Bool)
   | next(Answer)
 
@@ -267,8 +267,8 @@ fn Team.reply_to(self, query: Query) -> Reply fails Refusal {
     }
     :plan(weekday) => :plan(subject.plan.get(weekday) else fail Refusal.missing)
     :rides(first) => {
-      earlier_count = min(first - 1, subject.rides.size)
-      :rides(earlier_count, page_of_rides(subject, earlier_count))
+      first_index = min(first - 1, subject.rides.size)
+      :rides(first_index, page_of_rides(subject, first_index))
     }
     :prescription(date) => {
       given = subject.prescription_on(date) else fail Refusal.missing
@@ -278,12 +278,12 @@ fn Team.reply_to(self, query: Query) -> Reply fails Refusal {
   }
 }
 
-fn page_of_rides(subject: Rider, earlier_count: Size) -> List<ListedRide> {
-  proved require earlier_count <= subject.rides.size
+fn page_of_rides(subject: Rider, first_index: Size) -> List<ListedRide> {
+  proved require first_index <= subject.rides.size
 
   var page = List<ListedRide>()
-  for index, uploaded in subject.rides[earlier_count..].first_items(rides_per_page) {
-    standing = subject.standing(earlier_count + index + 1) else panic("that ride is recorded")
+  for index, uploaded in subject.rides[first_index..].first_items(rides_per_page) {
+    standing = subject.standing(first_index + index + 1) else panic("that ride is recorded")
     page.push(ListedRide { uploaded, standing })
   }
 

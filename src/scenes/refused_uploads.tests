@@ -281,7 +281,7 @@ test "conflicts that race count as one ride" {
 
 // ## Generated uploads and requests
 
-type RideCount = Int where 0 <= it <= 3
+type FewRides = Int where 0 <= it <= 3
 
 table Age     | days: Int {
   tomorrow    | -1
@@ -306,14 +306,14 @@ table Flaw    | figures: Str {
 }
 
 type Event =
-  | ask(RideCount)
-  | ask_and_hang_up(RideCount)
+  | ask(FewRides)
+  | ask_and_hang_up(FewRides)
   | upload
   | upload_dated(is_coach: Bool, Age)
-  | upload_ahead(is_coach: Bool, skipped: RideCount)  // It's dated far ahead if it skips no ride.
+  | upload_ahead(is_coach: Bool, skipped: FewRides)  // It's dated far ahead if it skips no ride.
   | upload_as_first(is_coach: Bool, Age, is_harder: Bool)
-  | upload_malformed(is_coach: Bool, number: RideCount, Flaw)
-  | recount(RideCount)
+  | upload_malformed(is_coach: Bool, number: FewRides, Flaw)
+  | recount(FewRides)
   | sleep
   | stop
   | lose_power
