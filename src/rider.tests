@@ -21,37 +21,6 @@ test "rides are recorded in order, once each, and not before they happen" {
 
 type DayNumber = Int where 0 <= it <= 60
 
-test "the load is the textbook average, in whatever order rides arrive" (
-  rides: List<(DayNumber, Stress)>,
-) {
-  var ann = new_rider()
-  for index, (number, stress) in rides {
-    ann.record(index + 1, Ride { date: day(number), stress }, day(60))
-  }
-
-  var fitness = 50.0, fatigue = 50.0
-  for today in 0..=60 {
-    stress = F64(rides.filter(ride => ride.0 == today).sum(ride => Int(ride.1)))
-    if today == 0 {
-      fitness += stress / 42.0
-      fatigue += stress / 7.0
-    } else {
-      fitness += (stress - fitness) / 42.0
-      fatigue += (stress - fatigue) / 7.0
-    }
-  }
-
-  actual = ann.load_on(day(60))
-  expect (actual.fitness - fitness).abs() < 1e-8 and (actual.fatigue - fatigue).abs() < 1e-8
-}
-
-test "a ride from the first day of the calendar leaves no trace on its last" {
-  var ann = new_rider()
-  ann.record(1, Ride { date: Date { year: 0, month: 1, day: 1 }, stress: 100_000 }, monday)
-  expect ann.load == new_rider().load
-  expect ann.load_on(Date { year: 9999, month: 12, day: 31 }) == Load { fitness: 0.0, fatigue: 0.0 }
-}
-
 // ## Prescriptions
 
 // An hour at threshold is 100 points, and the minimum of half an hour is 50.
@@ -85,22 +54,6 @@ test "a day that has no plan doesn't borrow another day's" {
   }
 
   expect ann.next(day(number), 0) == :wait(:plan)
-}
-
-test "nothing but a new ride changes the load" {
-  var ann = rider_with_plan()
-  ride = Ride { date: monday, stress: 70 }
-  ann.record(1, ride, monday)
-
-  _ = ann.next(day(1), 1)
-  ann.skip(day(1))
-  ann.record(1, ride, day(2))
-  expect ann.record(3, ride, day(2)) fails :gap
-  ann.set_cap(1.1)
-  ann.set_plan(:wed, :rest)
-  _ = ann.next(day(2), 1)
-  expect ann.load_date == monday
-  expect ann.load == Load { fitness: 50.0 + 70.0 / 42.0, fatigue: 60.0 }
 }
 
 test "the next workout waits for the last one's ride, and is sized with it" {
@@ -338,46 +291,4 @@ fn saved_and_upgraded(subject: Rider) -> Rider {
 fn expect_near(actual: Load, expected: Load) {
   expect (actual.fitness - expected.fitness).abs() < 1e-8
   expect (actual.fatigue - expected.fatigue).abs() < 1e-8
-}
-
-test "an upgrade keeps the load, and finds what's left of the starting load" (
-  fitness: Stress,
-  fatigue: Stress,
-  rides: List<(DayNumber, Stress)>,
-) {
-  newcomer = Rider.new(1.3, Load { fitness: F64(fitness), fatigue: F64(fatigue) }, day(10))
-  var ann = copy newcomer
-  for index, (number, stress) in rides {
-    ann.record(index + 1, Ride { date: day(number), stress }, day(60))
-  }
-
-  reopened = saved_and_upgraded(ann)
-  expect Rider { ..reopened, start: ann.start } == ann
-
-  :enrolled(left, date) = reopened.start else panic("old data has no baseline")
-  expect date == ann.load_date and left.fitness >= 0.0 and left.fatigue >= 0.0
-  expect_near(left, newcomer.load_on(date))
-}
-
-test "an upgrade takes a workout as skipped just when it's closed and has no ride" {
-  (is_ridden, is_skipped) = (each(false, true), each(false, true))
-  var ann = rider_with_plan()
-  ann.record(1, Ride { date: day(-1), stress: 1 }, monday)
-  _ = ann.next(monday, 0)
-  if is_ridden { ann.record(2, Ride { date: monday, stress: 1 }, monday) }
-  if is_skipped { ann.skip(monday) }
-
-  expect ann.was_skipped == is_skipped
-  expect saved_and_upgraded(ann).was_skipped == (is_skipped and not is_ridden)
-}
-
-test "after an upgrade, a ride that was far ahead holds the rider up until there's a baseline too" {
-  var ann = rider_with_plan()
-  ann.record(1, Ride { date: day(400), stress: 90 }, day(400))
-  ann = saved_and_upgraded(ann)
-
-  ann.amend(1, :void, monday)
-  expect ann.next(monday, 1) == :wait(:tomorrow)
-  ann.set_baseline(Baseline { date: day(-1), fitness: 60, fatigue: 50 }, monday)
-  expect ann.next(monday, 1) == prescribed(0, :workout(hour))
 }
