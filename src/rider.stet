@@ -1,18 +1,13 @@
 // One rider's records, and the rules for changing them. Other modules can't write their fields.
 must only panic explicitly
 
-part rider/running_load, rider/upgrade
+part rider/running_load, rider/rides, rider/count, rider/upgrade
 
 import bytes { Bytes }
 import time { Date }
 import ./load { Cap, Load, Stress }
 import ./refusal { Refusal }
 import ./session { Planned, Session }
-
-const max_rides = 50_000
-
-// In days. A device that dates a ride any earlier has probably had its clock reset.
-const max_ride_age = 365
 
 // A rider's rides are numbered from 1, so that a repeat and a gap can both be recognized.
 pub type RideNumber = Int where it >= 1
@@ -24,15 +19,6 @@ pub data Ride { date: Date, stress: Stress }
 
 // A recorded ride as it now stands. A void one never happened, so it has no date.
 pub type Standing = ridden(Ride) | void
-
-pub fn Standing.date(self) -> Date? {
-  claim match self {
-    :ridden(ride) => result == ride.date
-    :void => result is none
-  }
-
-  if self is :ridden(ride) { ride.date } else { none }
-}
 
 pub type Amendments = Map<RideNumber, Standing>
 
@@ -158,95 +144,6 @@ pub fn Rider.set_baseline(edit self, baseline: Baseline, today: Date) fails Refu
 
 // ## Rides
 
-fn standing_of(number: RideNumber, uploaded: Ride, amendments: Amendments) -> Standing {
-  amendments.get(number) else :ridden(uploaded)
-}
-
-// Returns none if that ride isn't recorded.
-pub fn Rider.standing(self, number: RideNumber) -> Standing? {
-  claim (result is none) == (number > @rides.size)
-  claim if result is some(found) {
-    found == (@amendments.get(number) else :ridden(@rides[number - 1]))
-  }
-
-  standing_of(number, try @rides.get(number - 1), @amendments)
-}
-
-// Uploading the same ride again changes nothing, so a device that missed its reply can retry, even
-// after an amendment, and however old the ride is by then. With `checks_age`, a new ride is refused
-// if it's too old.
-pub fn Rider.record(
-  edit self,
-  number: RideNumber,
-  ride: Ride,
-  today: Date,
-  checks_age: Bool = false,
-) fails Refusal {
-  spec is_too_old = checks_age and today.day_number() - ride.date.day_number() > 365
-
-  claim if fails or number <= old @rides.size { identical(self, old self) }
-  claim if succeeds { @rides.size == max(old @rides.size, number) }
-  claim if succeeds and number > old @rides.size {
-    @rides.get(number - 1) == ride and @standing(number) == :ridden(ride)
-  }
-
-  claim if number == old @rides.size + 1 <= max_rides and ride.date <= today and not is_too_old {
-    succeeds
-  }
-
-  claim if @awaits_ride != old @awaits_ride { (old self).open_workout() == ride.date }
-
-  // A retry is confirmed. A new ride is never dated after today, or past the limit.
-  claim if number <= old @rides.size {
-    succeeds == (old @rides[number - 1] == ride or (old self).standing(number) == :ridden(ride))
-  }
-
-  claim if @rides.size > old @rides.size { ride.date <= today and @rides.size <= 50_000 }
-
-  // These refusals can tell of a ride that's missing, so it matters just when they're given.
-  claim if fails and number <= old @rides.size { fails Refusal(:conflict) }
-  claim (fails Refusal(:gap)) == (number > old @rides.size + 1)
-  claim (fails Refusal(:future)) == (number == old @rides.size + 1 and ride.date > today)
-  claim (fails Refusal(:past)) == (number == old @rides.size + 1 and is_too_old)
-
-  // A new ride of the open workout's date closes it.
-  claim if @rides.size > old @rides.size and (old self).open_workout() == ride.date {
-    not @awaits_ride
-  }
-
-  if @rides.get(number - 1) is some(recorded) {
-    if recorded != ride and @standing(number) != :ridden(ride) { fail Refusal.conflict }
-    return
-  }
-
-  if number > @rides.size + 1 { fail Refusal.gap }
-  if ride.date > today { fail Refusal.future }
-  if checks_age and ride.is_too_old(today) { fail Refusal.past }
-  if @rides.size >= max_rides { fail Refusal.full }
-
-  if not @start.replaces(ride) { add_ride(edit @load, edit @load_date, ride) }
-  @rides.push(ride)
-  if @open_workout() == ride.date { @awaits_ride = false }
-}
-
-fn Ride.is_too_old(self, today: Date) -> Bool { time.days_between(@date, today) > max_ride_age }
-
-// Whether an upload whose number was taken could be a ride that's still to be recorded.
-pub fn Rider.may_be_missing(self, ride: Ride, today: Date) -> Bool {
-  claim result
-    == (0 <= today.day_number() - ride.date.day_number() <= 365
-      and every number in 1..@rides.size + 1 {
-        @rides[number - 1] != ride and @standing(number) != :ridden(ride)
-      })
-
-  prove every number, amended in @amendments { @standing(number) == amended }
-
-  ride.date <= today
-    and not ride.is_too_old(today)
-    and not @rides.has(ride)
-    and not @amendments.any((_, amended) => amended == :ridden(ride))
-}
-
 // Replaces a recorded ride's figures, or voids it. It may be repeated.
 pub fn Rider.amend(edit self, number: RideNumber, amended: Standing, today: Date) fails Refusal {
   claim if fails { identical(self, old self) }
@@ -286,16 +183,6 @@ fn Rider.can_reopen(self, last: Prescription) -> Bool {
   last.advice is :workout(_) and not @was_skipped and not @has_ride_on(last.date)
 }
 
-pub fn Rider.has_ride_on(self, date: Date) -> Bool {
-  claim result == any number in 1..@rides.size + 1 { @standing(number)?.date() == date }
-
-  for index, uploaded in @rides {
-    if standing_of(index + 1, uploaded, @amendments).date() == date { return true }
-  }
-
-  false
-}
-
 // Moving a ride onto the open workout's date closes it. Moving or voiding the only ride of the
 // latest workout's date opens it, unless it has been skipped. No other amendment does either.
 pub spec fn amends_open_workout(before: Rider, after: Rider, number: RideNumber) -> Bool {
@@ -330,20 +217,6 @@ pub fn Rider.skip(edit self, date: Date) fails Refusal {
     @awaits_ride = false
     @was_skipped = true
   }
-}
-
-// Keeps a device's word that this many rides are finished, for the rider's other devices too.
-pub fn Rider.raise_count(edit self, finished_rides: RideCount) {
-  claim @counted_rides == max(old @counted_rides, finished_rides)
-
-  @counted_rides = max(@counted_rides, finished_rides)
-}
-
-// Corrects the count of finished rides, since one that's too high would hold the rider up for good.
-pub fn Rider.recount(edit self, finished_rides: RideCount) {
-  claim @counted_rides == finished_rides
-
-  @counted_rides = finished_rides
 }
 
 // The date of the workout whose ride is awaited.
@@ -391,10 +264,6 @@ pub fn Rider.next(edit self, today: Date, finished_rides: RideCount) -> Answer {
   }
 
   answer
-}
-
-pub spec fn differs_only_in_count(before: Rider, after: Rider) -> Bool {
-  identical(after, Rider { ..before, counted_rides: after.counted_rides })
 }
 
 pub fn Rider.is_new(self, prescription: Prescription) -> Bool {

@@ -7,18 +7,6 @@ fn new_rider() -> Rider {
   Rider.new(1.3, Load { fitness: 50.0, fatigue: 50.0 }, monday)
 }
 
-test "rides are recorded in order, once each, and not before they happen" {
-  var ann = new_rider()
-  ride = Ride { date: monday, stress: 70 }
-  expect ann.record(2, ride, monday) fails :gap
-  expect ann.record(1, ride, day(-1)) fails :future
-
-  ann.record(1, ride, monday)
-  ann.record(1, ride, monday)
-  expect ann.record(1, Ride { date: monday, stress: 71 }, monday) fails :conflict
-  expect ann.rides == [ride] and ann.load.fatigue == 60.0
-}
-
 type DayNumber = Int where 0 <= it <= 60
 
 // ## Prescriptions
@@ -133,16 +121,6 @@ test "a workout stays open for a month, and its late ride counts for what's left
   ann.record(1, Ride { date: monday, stress: 100 }, day(30))
   ann.set_plan(:wed, :workout(Planned { session: hour.with_work(4 * 3_600), minimum: 1_800 }))
   expect ann.next(day(30), 1) == prescribed(30, :workout(hour.with_work(289 * 36)))
-}
-
-test "a full history refuses a new ride, and still confirms a retry" {
-  var ann = new_rider()
-  ride = Ride { date: monday, stress: 0 }
-  for number in 1..=50_000 { ann.record(number, ride, monday) }
-  expect ann.record(50_001, ride, monday) fails :full
-  expect ann.record(50_001, ride, day(366), checks_age: true) fails :past
-  ann.record(50_000, ride, monday)
-  expect ann.rides.size == 50_000
 }
 
 // ## Corrections
