@@ -1,7 +1,12 @@
 // One rider's records, and the rules for changing them. Other modules can't write their fields.
 must only panic explicitly
 
-part rider/running_load, rider/rides, rider/count, rider/upgrade
+part rider/running_load
+part rider/rides
+part rider/count
+part rider/corrections
+part rider/open_workout
+part rider/upgrade
 
 import bytes { Bytes }
 import time { Date }
@@ -124,107 +129,6 @@ pub fn Rider.set_plan(edit self, weekday: Weekday, take day_plan: DayPlan) {
   }
 
   @plan[weekday] = day_plan
-}
-
-// Wholly replaces the starting load or the last baseline, whatever their dates.
-pub fn Rider.set_baseline(edit self, baseline: Baseline, today: Date) fails Refusal {
-  claim if baseline.date < today { succeeds } else { fails Refusal(:future) }
-  claim if fails { identical(self, old self) }
-  claim if succeeds {
-    identical(@start, :baseline(baseline)) and @has_load_from(@start.opening())
-  }
-
-  claim @rides == old @rides
-
-  if baseline.date >= today { fail Refusal.future }
-
-  @start = :baseline(baseline)
-  (@load, @load_date) = load_from(@start, @rides, @amendments)
-}
-
-// ## Rides
-
-// Replaces a recorded ride's figures, or voids it. It may be repeated.
-pub fn Rider.amend(edit self, number: RideNumber, amended: Standing, today: Date) fails Refusal {
-  claim if fails { identical(self, old self) }
-  claim (fails Refusal(:missing)) == (number > old @rides.size)
-  claim (fails Refusal(:future))
-    == (number <= old @rides.size and amended is :ridden(ride) and ride.date > today)
-  claim succeeds or fails Refusal(:missing | :future)
-
-  // That ride now stands as amended, and the others as they did.
-  claim @rides == old @rides
-  claim if succeeds { @standing(number) == amended }
-  claim every other: RideNumber {
-    other == number or @amendments.get(other) == (old @amendments).get(other)
-  }
-
-  // **No trace.** The load depends only on the start and on how the rides now stand.
-  claim if succeeds { @has_load_from(@start.opening()) }
-
-  claim if succeeds { amends_open_workout(old self, self, number) }
-
-  previous = @standing(number) else fail Refusal.missing
-  if amended is :ridden(ride) and ride.date > today { fail Refusal.future }
-
-  @amendments[number] = amended
-  (@load, @load_date) = load_from(@start, @rides, @amendments)
-
-  last = @prescriptions.last() else return
-  if amended.date() == previous.date() { return }
-  if amended.date() == last.date {
-    @awaits_ride = false
-  } else if previous.date() == last.date and @can_reopen(last) {
-    @awaits_ride = true
-  }
-}
-
-fn Rider.can_reopen(self, last: Prescription) -> Bool {
-  last.advice is :workout(_) and not @was_skipped and not @has_ride_on(last.date)
-}
-
-// Moving a ride onto the open workout's date closes it. Moving or voiding the only ride of the
-// latest workout's date opens it, unless it has been skipped. No other amendment does either.
-pub spec fn amends_open_workout(before: Rider, after: Rider, number: RideNumber) -> Bool {
-  last = before.prescriptions.last() else return after.awaits_ride == before.awaits_ride
-  was_on_its_date = before.standing(number)?.date() == last.date
-  is_on_its_date = after.standing(number)?.date() == last.date
-  after.awaits_ride
-    == if before.awaits_ride {
-      was_on_its_date or not is_on_its_date
-    } else {
-      last.advice is :workout(_)
-        and not before.was_skipped
-        and was_on_its_date
-        and not after.has_ride_on(last.date)
-    }
-}
-
-// Says that a day's workout won't be ridden, so there's no ride to wait for. It may be repeated.
-pub fn Rider.skip(edit self, date: Date) fails Refusal {
-  claim if fails { identical(self, old self) }
-  claim if @awaits_ride != old @awaits_ride { (old self).open_workout() == date }
-
-  // Any day that had a workout can be skipped, and that closes it if it's open.
-  claim succeeds == @prescriptions.any(given => given.date == date and given.advice is :workout(_))
-  claim if succeeds { @open_workout() != date }
-  claim if succeeds {
-    @was_skipped == (old @was_skipped or @prescriptions.last()?.date == date)
-  }
-
-  if @prescription_on(date)?.advice is not some(:workout(_)) { fail Refusal.missing }
-  if @prescriptions.last()?.date == date {
-    @awaits_ride = false
-    @was_skipped = true
-  }
-}
-
-// The date of the workout whose ride is awaited.
-pub fn Rider.open_workout(self) -> Date? {
-  claim (result is not none) == (@awaits_ride and not @prescriptions.is_empty())
-  claim if result is some(date) { date == @prescriptions[@prescriptions.size - 1].date }
-
-  if @awaits_ride { @prescriptions.last()?.date } else { none }
 }
 
 // ## Prescriptions

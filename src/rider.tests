@@ -55,22 +55,6 @@ test "the next workout waits for the last one's ride, and is sized with it" {
   expect ann.next(day(1), 1) == prescribed(1, :workout(hour.with_work(60 * 36)))
 }
 
-test "a workout is closed by a skip, but not by an earlier ride or another day's" {
-  var ann = rider_with_plan()
-  ann.record(1, Ride { date: monday, stress: 1 }, monday)
-  _ = ann.next(monday, 1)
-  ann.record(1, Ride { date: monday, stress: 1 }, monday)
-  ann.record(2, Ride { date: day(1), stress: 1 }, day(1))
-  expect ann.skip(day(1)) fails :missing
-  expect ann.next(day(1), 2) == :wait(:workout(monday))
-
-  ann.skip(monday)
-  expect ann.next(day(1), 2) == prescribed(1, :workout(hour))
-
-  ann.skip(monday)  // A retry leaves Tuesday's open.
-  expect ann.open_workout() == day(1)
-}
-
 test "asking again gets the same workout, whatever the plan now says" {
   var ann = rider_with_plan()
   first = ann.next(monday, 0)
@@ -112,150 +96,9 @@ test "a clock that's set back gets no day a second prescription" {
   expect ann.next(day(each(-1, 0)), 0) == :wait(:tomorrow)
 }
 
-test "a workout stays open for a month, and its late ride counts for what's left of it" {
-  var ann = rider_with_plan()
-  expect ann.next(monday, 0) == prescribed(0, :workout(hour))
-  expect ann.next(day(30), 0) == :wait(:workout(monday))
-
-  // A month's rest leaves 24.27 and 0.49, and Monday's ride 1.16 and 0.14. That's room for 289.
-  ann.record(1, Ride { date: monday, stress: 100 }, day(30))
-  ann.set_plan(:wed, :workout(Planned { session: hour.with_work(4 * 3_600), minimum: 1_800 }))
-  expect ann.next(day(30), 1) == prescribed(30, :workout(hour.with_work(289 * 36)))
-}
-
 // ## Corrections
 
 fn ridden(number: Int, stress: Stress) -> Standing { :ridden(Ride { date: day(number), stress }) }
-
-test "changing only a ride's stress doesn't close a workout, but moving it back does" {
-  var ann = rider_with_plan()
-  ann.record(1, Ride { date: monday, stress: 2 }, monday)
-  _ = ann.next(monday, 1)
-  ann.amend(1, ridden(0, 3), monday)
-  expect ann.open_workout() == monday
-
-  ann.amend(1, each(Standing.void, ridden(-1, 3)), monday)
-  expect ann.open_workout() == monday
-  ann.amend(1, ridden(0, 3), monday)
-  expect ann.open_workout() is none
-}
-
-test "a workout is open again only once no ride is left on its date" {
-  var ann = rider_with_plan()
-  _ = ann.next(monday, 0)
-  for number in [1, 2] { ann.record(number, Ride { date: monday, stress: 2 }, monday) }
-
-  ann.amend(1, :void, day(1))
-  ann.record(1, Ride { date: monday, stress: 2 }, day(1))
-  expect ann.open_workout() is none
-  ann.amend(2, ridden(1, 2), day(1))
-  expect ann.open_workout() == monday
-  ann.record(2, Ride { date: monday, stress: 2 }, day(1))
-  expect ann.open_workout() == monday
-}
-
-test "an earlier workout stays closed, and a rest day never opens" {
-  var ann = rider_with_plan()
-  if each(false, true) { ann.set_plan(:tue, :rest) }
-  for number in 0..2 {
-    _ = ann.next(day(number), 0)
-    ann.record(number + 1, Ride { date: day(number), stress: 2 }, day(number))
-  }
-
-  ann.amend(1, :void, day(1))
-  expect ann.open_workout() is none
-  ann.amend(2, :void, day(1))
-  expect (ann.open_workout() == day(1)) == (ann.plan[:tue] is :workout(_))
-  expect ann.awaits_ride == (ann.plan[:tue] is :workout(_))
-}
-
-test "skipping an earlier workout doesn't keep the latest one closed" {
-  var ann = rider_with_plan()
-  _ = ann.next(monday, 0)
-  ann.skip(monday)
-  _ = ann.next(day(1), 0)
-  ann.record(1, Ride { date: day(1), stress: 2 }, day(1))
-  ann.skip(monday)
-
-  ann.amend(1, :void, day(1))
-  expect ann.open_workout() == day(1)
-}
-
-type Correction = amend(Size, (DayNumber, Stress)?) | baseline(DayNumber, Stress, Stress)
-
-fn correct(edit subject: Rider, correction: Correction) {
-  match correction {
-    :amend(choice, figures) => if not subject.rides.is_empty() {
-      amended = if figures is some((number, stress)) { ridden(number, stress) } else { :void }
-      subject.amend(choice % subject.rides.size + 1, amended, day(61))
-    }
-    :baseline(number, fitness, fatigue) =>
-      subject.set_baseline(Baseline { date: day(number), fitness, fatigue }, day(61))
-  }
-}
-
-test "corrections leave the load of a rider who never needed any, and it's never negative" (
-  fitness: Stress,
-  rides: List<(DayNumber, Stress)>,
-  corrections: List<Correction>,
-  is_old_data: Bool,
-) {
-  var fresh = Rider.new(1.3, Load { fitness: F64(fitness), fatigue: 0.0 }, day(10))
-  var ann = copy fresh
-  for index, (number, stress) in rides {
-    ann.record(index + 1, Ride { date: day(number), stress }, day(60))
-  }
-
-  if is_old_data { ann = saved_and_upgraded(ann) }
-  for correction in corrections {
-    correct(edit ann, correction)
-    expect ann.load.fitness >= 0.0 and ann.load.fatigue >= 0.0
-
-    once = copy ann
-    correct(edit ann, correction)
-    expect ann == once
-  }
-
-  if ann.start is :baseline(given) { fresh.set_baseline(given, day(61)) }
-  for number in 1..=rides.size {
-    if ann.standing(number) is some(:ridden(ride)) {
-      fresh.record(fresh.rides.size + 1, ride, day(60))
-    }
-  }
-
-  expect_near(ann.load_on(day(61)), fresh.load_on(day(61)))
-  if not is_old_data {
-    expect ann.load == fresh.load and ann.load_date == fresh.load_date
-  }
-}
-
-test "a baseline opens and closes nothing, and a ride that it replaces still does" {
-  var ann = rider_with_plan()
-  baseline = Baseline { date: monday, fitness: 42, fatigue: 49 }
-  _ = ann.next(monday, 0)
-  ann.set_baseline(baseline, day(1))
-  expect ann.open_workout() == monday
-
-  ann.record(1, Ride { date: monday, stress: 500 }, day(1))
-  ann.set_baseline(baseline, day(1))
-  expect ann.open_workout() is none
-  expect_near(ann.load_on(day(1)), Load { fitness: 41.0, fatigue: 42.0 })
-
-  ann.amend(1, :void, day(1))
-  expect ann.open_workout() == monday
-}
-
-test "a baseline can have any date in the calendar but its last" {
-  var ann = new_rider()
-  last_day = Date { year: 9999, month: 12, day: 31 }
-  baseline = Baseline { date: last_day, fitness: 42, fatigue: 49 }
-  expect ann.set_baseline(baseline, last_day) fails :future
-
-  ann.set_baseline(Baseline { ..baseline, date: last_day.with_day(30) }, last_day)
-  expect_near(ann.load_on(last_day), Load { fitness: 41.0, fatigue: 42.0 })
-  ann.set_baseline(Baseline { ..baseline, date: Date { year: 0, month: 1, day: 1 } }, monday)
-  expect ann.load_on(monday) == Load { fitness: 0.0, fatigue: 0.0 }
-}
 
 // ## Riders who were saved before rides could be corrected
 
