@@ -1,4 +1,5 @@
 // One rider's records, and the rules for changing them. Other modules can't write their fields.
+// This file has the types and the coach's settings, and each other job has a part in rider/.
 must only panic explicitly
 
 part rider/running_load
@@ -6,7 +7,8 @@ part rider/rides
 part rider/count
 part rider/corrections
 part rider/open_workout
-part rider/prescriptions, rider/upgrade
+part rider/prescriptions
+part rider/upgrade
 
 import bytes { Bytes }
 import time { Date }

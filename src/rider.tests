@@ -1,3 +1,5 @@
+// What the tests of the parts in rider/ share.
+
 const monday = Date { year: 2027, month: 1, day: 4 }
 
 // Counts days from that Monday.
@@ -8,8 +10,6 @@ fn new_rider() -> Rider {
 }
 
 type DayNumber = Int where 0 <= it <= 60
-
-// ## Prescriptions
 
 // An hour at threshold is 100 points, and the minimum of half an hour is 50.
 const hour = Session {
@@ -34,12 +34,9 @@ fn prescribed(number: Int, advice: Advice) -> Answer {
   :prescribed(Prescription { date: day(number), advice })
 }
 
-// ## Corrections
-
 fn ridden(number: Int, stress: Stress) -> Standing { :ridden(Ride { date: day(number), stress }) }
 
-// ## Riders who were saved before rides could be corrected
-
+// The rider as they'd be read back, had a build from before corrections saved them.
 fn saved_and_upgraded(subject: Rider) -> Rider {
   Rider { cap, plan, load, load_date, rides, prescriptions, awaits_ride, counted_rides, .. } =
     subject
