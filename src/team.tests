@@ -6,30 +6,30 @@ import ./session { Planned, Session }
 type Points = Int where 0 <= it <= 250
 type DaysAgo = Int where 0 <= it <= 2
 type CapPercent = Int where 80 <= it <= 160
-type Unsent = Int where 0 <= it <= 1
-
+type UnsentRides = Int where 0 <= it <= 1
 type RidesAgo = Int where 0 <= it <= 2
 type DayOfWeek = Int where 0 <= it <= 6
 type Work = Int where 200 <= it <= 900
-type PlanStep = Int where 1 <= it <= 900
+type Step = Int where 1 <= it <= 900
 
 type Figures = given(DaysAgo, Points) | as_uploaded(RidesAgo) | as_it_stands(RidesAgo)
 
-type Step =
+type Action =
   | sleep
   | upload(DaysAgo, Points)
   | upload_again
-  | upload_ahead(is_from_rider: Bool, skipped: Unsent)  // It's dated tomorrow if it skips no ride.
+  | upload_ahead(is_from_rider: Bool, skipped: UnsentRides)
   | upload_as_first(is_from_rider: Bool, Figures)
   | skip(DaysAgo)
   | set_cap(CapPercent)
-  // A step that's too long stands for one of the whole work.
-  | set_plan(DayOfWeek, Work?, PlanStep?)
-  | ask(Unsent)
-  | recount(Unsent)
+  | set_plan(DayOfWeek, Work?, Step?)
+  | ask(UnsentRides)
+  | recount(UnsentRides)
   | amend(RidesAgo, (DaysAgo, Points)?)
   | upload_as_amended
-  | set_baseline(DaysAgo, fitness: Points, fatigue: Points)  // It's counted back from yesterday.
+  | set_baseline(DaysAgo, fitness: Points, fatigue: Points)
+
+// ## The model
 
 // Day 0 is a Monday.
 fn date_of(day: Int) -> Date {
@@ -51,7 +51,7 @@ type Model {
   today: Int = 0,
   cap_percent: Int = 130,
   plan: List<Int> = [600, 600, 600, 600, 600, 600, 0],  // Interval lengths, from Monday. 0 is rest.
-  plan_steps: List<PlanStep?> = [none, 30, none, 140, none, 450, none],
+  steps: List<Step?> = [none, 30, none, 140, none, 450, none],
   planned_rests: List<Int> = [],
   uploads: List<(Int, Int)> = [],     // Each has a day and its stress.
   rides: List<(Int, Int)?> = [],      // The same rides as they now stand, or none if they're void.
@@ -106,7 +106,7 @@ fn Model.may_tie(self) -> Bool {
 
 // The multiple of today's step that's nearest to a shortened length, of all that make a session.
 fn Model.rounded(self, shortened: Int) -> Int {
-  step = @plan_steps[@today % 7] else return shortened
+  step = @steps[@today % 7] else return shortened
   var choices = List<Int>()
   for work in 200..=@plan[@today % 7] {
     if work % step == 0 and @fits(work) { choices.push(work) }
@@ -161,6 +161,8 @@ fn Model.ask(edit self, finished_rides: Int) -> Answer {
   :prescribed(Prescription { date, advice: :workout(session_with(work)) })
 }
 
+// ## Sending to the team, and reading it back
+
 fn Team.send(edit self, model: Model, change: Change, is_from_rider: Bool = false) -> Reply {
   today = date_of(model.today)
   @execute(Command {
@@ -178,7 +180,7 @@ fn Team.send_plan(edit self, model: Model, day_of_week: Int) {
   day_plan: DayPlan = if work == 0 {
     :rest
   } else {
-    step = model.plan_steps[day_of_week]
+    step = model.steps[day_of_week]
     :workout(Planned { session: session_with(work), minimum: 1_800, step })
   }
 
@@ -229,135 +231,176 @@ fn expect_prescribed(team: Team, model: Model) {
   }
 }
 
-fn take_step(edit team: Team, edit model: Model, step: Step) {
-  match step {
+// ## Actions, each of which is done to both the team and the model
+
+fn act(edit team: Team, edit model: Model, action: Action) {
+  match action {
     :sleep => model.today += 1
-    :upload(days_ago, stress) => {
-      day = model.today - days_ago
-      model.uploads.push((day, stress))
-      model.rides.push((day, stress))
-      model.open_days.retain(open => open != day)
-      team.send_last_ride(model)
-    }
+    :upload(days_ago, stress) => upload(edit team, edit model, model.today - days_ago, stress)
     :upload_again => team.send_last_ride(model)
-    :upload_ahead(is_from_rider, skipped) => {
-      number = model.rides.size + skipped + 1
-      if is_from_rider { model.counts.push(number) }
-      ride = Ride { date: date_of(model.today + 1 - skipped), stress: 90 }
-      expect team.send(model, :record(number, ride), is_from_rider) fails reason
-        and reason == if skipped == 0 { Refusal.future } else { Refusal.gap }
-    }
-    :upload_as_first(is_from_rider, figures) => {
-      if model.rides.is_empty() { return }
-
-      sent: (Int, Int) = match figures {
-        :given(days_ago, stress) => (model.today - days_ago, stress)
-        :as_uploaded(rides_ago) => model.uploads[max(model.rides.size - 1 - rides_ago, 0)]
-        :as_it_stands(rides_ago) =>
-          model.rides[max(model.rides.size - 1 - rides_ago, 0)] else return
-      }
-
-      change: Change = :record(1, Ride { date: date_of(sent.0), stress: sent.1 })
-      if model.uploads[0] == sent or model.rides[0] == sent {
-        _ = team.send(model, change, is_from_rider)
-      } else {
-        expect team.send(model, change, is_from_rider) fails :conflict
-      }
-
-      if is_from_rider and not model.uploads.has(sent) and not model.rides.has(sent) {
-        model.counts.push(model.rides.size + 1)
-      }
-    }
-    :skip(days_ago) => {
-      day = model.today - days_ago
-      model.open_days.retain(open => open != day)
-      if model.works.get(day) is some(work) and work > 0 {
-        model.skipped_days.push(day)
-        _ = team.send(model, :skip(date_of(day)))
-      } else {
-        expect team.send(model, :skip(date_of(day))) fails :missing
-      }
-    }
-    :set_cap(percent) => {
-      model.cap_percent = percent
-      _ = team.send(model, :set_cap(load.Ratio.units(percent)))
-    }
-    :set_plan(day_of_week, work, seconds) => {
-      model.plan[day_of_week] = work else 0
-      model.plan_steps[day_of_week] = seconds.map(given => min(given, work else given))
-      team.send_plan(model, day_of_week)
-    }
-    :recount(unsent) => {
-      finished_rides = model.rides.size + unsent
-      model.counts = [finished_rides]
-      _ = team.send(model, :recount(finished_rides))
-    }
-    :amend(rides_ago, given) => {
-      number = max(model.rides.size - rides_ago, 1)
-      figures = given.map(((days_ago, stress)) => (model.today - days_ago, Int(stress)))
-      amended: Standing = match figures {
-        some((day, stress)) => :ridden(Ride { date: date_of(day), stress })
-        none => :void
-      }
-
-      if model.rides.is_empty() {
-        expect team.send(model, :amend(number, amended)) fails :missing
-      } else {
-        model.amend(number - 1, figures)
-        _ = team.send(model, :amend(number, amended))
-      }
-    }
-    :upload_as_amended => if model.rides.last() is some(some((day, stress))) {
-      _ = team.send(model, :record(model.rides.size, Ride { date: date_of(day), stress }))
-    }
-    :set_baseline(days_ago, fitness, fatigue) => {
-      day = model.today - 1 - days_ago
-      model.baseline = (day, fitness, fatigue)
-      _ = team.send(model, :set_baseline(Baseline { date: date_of(day), fitness, fatigue }))
-    }
-    :ask(unsent) => {
-      if model.may_tie() { return }
-
-      finished_rides = model.rides.size + unsent
-      expect team.send(model, :next(finished_rides)) == :next(model.ask(finished_rides))
-    }
+    :upload_as_amended => upload_as_amended(edit team, model)
+    :upload_ahead(is_from_rider, skipped) =>
+      upload_ahead(edit team, edit model, is_from_rider, skipped)
+    :upload_as_first(is_from_rider, figures) =>
+      upload_as_first(edit team, edit model, is_from_rider, figures)
+    :skip(days_ago) => skip(edit team, edit model, model.today - days_ago)
+    :set_cap(percent) => set_cap(edit team, edit model, percent)
+    :set_plan(day_of_week, work, step) => set_plan(edit team, edit model, day_of_week, work, step)
+    :recount(unsent) => recount(edit team, edit model, unsent)
+    :amend(rides_ago, given) => amend(edit team, edit model, rides_ago, given)
+    :set_baseline(days_ago, fitness, fatigue) =>
+      set_baseline(edit team, edit model, days_ago, fitness, fatigue)
+    :ask(unsent) => ask(edit team, edit model, unsent)
   }
 }
 
-test "every answer is the model's" (steps: List<Step>) {
-  var model = Model { name: "ann" }
-  var team = team_of([model])
-  for step in steps { take_step(edit team, edit model, step) }
+fn upload(edit team: Team, edit model: Model, day: Int, stress: Points) {
+  model.uploads.push((day, stress))
+  model.rides.push((day, stress))
+  model.open_days.retain(open => open != day)
+  team.send_last_ride(model)
 }
 
-type FewSteps = List<Step> where it.size <= 6
+// Repeats the last ride as it now stands, unless it's void.
+fn upload_as_amended(edit team: Team, model: Model) {
+  if model.rides.last() is some(some((day, stress))) {
+    _ = team.send(model, :record(model.rides.size, Ride { date: date_of(day), stress }))
+  }
+}
 
-test "whatever follows a workout, it's shown as over just when the model's is" (steps: FewSteps) {
+// The upload either skips a ride's number, or is dated tomorrow.
+fn upload_ahead(edit team: Team, edit model: Model, is_from_rider: Bool, skipped: UnsentRides) {
+  number = model.rides.size + skipped + 1
+  if is_from_rider { model.counts.push(number) }
+  ride = Ride { date: date_of(model.today + 1 - skipped), stress: 90 }
+  expect team.send(model, :record(number, ride), is_from_rider) fails reason
+    and reason == if skipped == 0 { Refusal.future } else { Refusal.gap }
+}
+
+// The upload has the number 1, which is taken.
+fn upload_as_first(edit team: Team, edit model: Model, is_from_rider: Bool, figures: Figures) {
+  if model.rides.is_empty() { return }
+
+  sent: (Int, Int) = match figures {
+    :given(days_ago, stress) => (model.today - days_ago, stress)
+    :as_uploaded(rides_ago) => model.uploads[max(model.rides.size - 1 - rides_ago, 0)]
+    :as_it_stands(rides_ago) => model.rides[max(model.rides.size - 1 - rides_ago, 0)] else return
+  }
+
+  change: Change = :record(1, Ride { date: date_of(sent.0), stress: sent.1 })
+  if model.uploads[0] == sent or model.rides[0] == sent {
+    _ = team.send(model, change, is_from_rider)
+  } else {
+    expect team.send(model, change, is_from_rider) fails :conflict
+  }
+
+  if is_from_rider and not model.uploads.has(sent) and not model.rides.has(sent) {
+    model.counts.push(model.rides.size + 1)
+  }
+}
+
+fn skip(edit team: Team, edit model: Model, day: Int) {
+  model.open_days.retain(open => open != day)
+  if model.works.get(day) is some(work) and work > 0 {
+    model.skipped_days.push(day)
+    _ = team.send(model, :skip(date_of(day)))
+  } else {
+    expect team.send(model, :skip(date_of(day))) fails :missing
+  }
+}
+
+fn set_cap(edit team: Team, edit model: Model, percent: CapPercent) {
+  model.cap_percent = percent
+  _ = team.send(model, :set_cap(load.Ratio.units(percent)))
+}
+
+// With no work, it's a rest day. A step that's too long stands for one of the whole work.
+fn set_plan(edit team: Team, edit model: Model, day_of_week: DayOfWeek, work: Work?, step: Step?) {
+  model.plan[day_of_week] = work else 0
+  model.steps[day_of_week] = step.map(given => min(given, work else given))
+  team.send_plan(model, day_of_week)
+}
+
+fn recount(edit team: Team, edit model: Model, unsent: UnsentRides) {
+  finished_rides = model.rides.size + unsent
+  model.counts = [finished_rides]
+  _ = team.send(model, :recount(finished_rides))
+}
+
+// With no figures, it voids the ride.
+fn amend(edit team: Team, edit model: Model, rides_ago: RidesAgo, given: (DaysAgo, Points)?) {
+  number = max(model.rides.size - rides_ago, 1)
+  figures = given.map(((days_ago, stress)) => (model.today - days_ago, Int(stress)))
+  amended: Standing = match figures {
+    some((day, stress)) => :ridden(Ride { date: date_of(day), stress })
+    none => :void
+  }
+
+  if model.rides.is_empty() {
+    expect team.send(model, :amend(number, amended)) fails :missing
+  } else {
+    model.amend(number - 1, figures)
+    _ = team.send(model, :amend(number, amended))
+  }
+}
+
+fn set_baseline(
+  edit team: Team,
+  edit model: Model,
+  days_before_yesterday: DaysAgo,
+  fitness: Points,
+  fatigue: Points,
+) {
+  day = model.today - 1 - days_before_yesterday
+  model.baseline = (day, fitness, fatigue)
+  _ = team.send(model, :set_baseline(Baseline { date: date_of(day), fitness, fatigue }))
+}
+
+fn ask(edit team: Team, edit model: Model, unsent: UnsentRides) {
+  if model.may_tie() { return }
+
+  finished_rides = model.rides.size + unsent
+  expect team.send(model, :next(finished_rides)) == :next(model.ask(finished_rides))
+}
+
+// ## Tests
+
+test "every answer is the model's" (actions: List<Action>) {
   var model = Model { name: "ann" }
   var team = team_of([model])
-  for step in [Step.ask(0)] + steps {
-    take_step(edit team, edit model, step)
+  for action in actions { act(edit team, edit model, action) }
+}
+
+type FewActions = List<Action> where it.size <= 6
+
+test "whatever follows a workout, it's shown as over just when the model's is" (
+  actions: FewActions,
+) {
+  var model = Model { name: "ann" }
+  var team = team_of([model])
+  for action in [Action.ask(0)] + actions {
+    act(edit team, edit model, action)
     expect_prescribed(team, model)
   }
 }
 
-// Each day, either rider takes a few steps, and then both catch up and ask. So runs get through
-// many prescriptions, where steps alone often stop at the first open workout.
-type DaySteps = List<(Bool, Step)> where it.size <= 4
-type Fortnight = List<DaySteps> where it.size <= 14
+// Each day, either rider does a few things, and then both catch up and ask. So runs get through
+// many prescriptions, where actions alone often stop at the first open workout.
+type DayActions = List<(Bool, Action)> where it.size <= 4
+type Fortnight = List<DayActions> where it.size <= 14
 
 test "two riders on one team each get their own model's answers and load" (days: Fortnight) {
   var models = [Model { name: "ann" }, Model { name: "bob" }]
   var team = team_of(models)
-  for steps in days {
-    for (is_bob, step) in steps {
-      take_step(edit team, edit models[if is_bob { 1 } else { 0 }], step)
+  for actions in days {
+    for (is_bob, action) in actions {
+      act(edit team, edit models[if is_bob { 1 } else { 0 }], action)
       for model in models { expect_status(team, model) }
     }
 
     for edit model in models {
       while model.counts.any(count => count > model.rides.size) {
-        take_step(edit team, edit model, :upload(1, 40))
+        act(edit team, edit model, :upload(1, 40))
       }
 
       if model.open_days.first() is some(day) and day < model.today {
@@ -366,19 +409,26 @@ test "two riders on one team each get their own model's answers and load" (days:
         _ = team.send(model, :skip(date_of(day)))
       }
 
-      for step in [Step.ask(0), :sleep] { take_step(edit team, edit model, step) }
+      for action in [Action.ask(0), :sleep] { act(edit team, edit model, action) }
     }
   }
 }
 
-// These steps crowd around one workout, which steps of every kind seldom close and open again.
-type WorkoutStep = ask | upload(Unsent) | amend(RidesAgo, Unsent?) | skip(Unsent) | sleep
+type UpToADayAgo = Int where 0 <= it <= 1
 
-test "a workout is open just when the model's is" (steps: List<WorkoutStep>) {
+// These actions crowd around one workout, which actions of every kind seldom close and open again.
+type WorkoutAction =
+  | ask
+  | upload(UpToADayAgo)
+  | amend(RidesAgo, UpToADayAgo?)
+  | skip(UpToADayAgo)
+  | sleep
+
+test "a workout is open just when the model's is" (actions: List<WorkoutAction>) {
   var model = Model { name: "ann" }
   var team = team_of([model])
-  for step in [WorkoutStep.ask] + steps {
-    take_step(edit team, edit model, match step {
+  for action in [WorkoutAction.ask] + actions {
+    act(edit team, edit model, match action {
       :ask => :ask(0)
       :upload(days_ago) => :upload(days_ago, 3)
       :amend(rides_ago, none) => :amend(rides_ago, none)
@@ -399,22 +449,20 @@ test "a conflict is waited for just when the model's is, however the rides were 
 ) {
   var model = Model { name: "ann" }
   var team = team_of([model])
-  for stress in [10, 20, 30] { take_step(edit team, edit model, :upload(1, stress)) }
-  for rides_ago, amended in amendments {
-    take_step(edit team, edit model, :amend(rides_ago, amended))
-  }
+  for stress in [10, 20, 30] { act(edit team, edit model, :upload(1, stress)) }
+  for rides_ago, amended in amendments { act(edit team, edit model, :amend(rides_ago, amended)) }
 
-  for step in [Step.upload_as_first(true, figures), :ask(0)] {
-    take_step(edit team, edit model, step)
+  for action in [Action.upload_as_first(true, figures), :ask(0)] {
+    act(edit team, edit model, action)
   }
 }
 
 // The cap decides whether Monday's session is sent whole, shortened or not at all.
-test "a shortened workout is rounded as the model's is" (step: PlanStep, percent: CapPercent) {
+test "a shortened workout is rounded as the model's is" (step: Step, percent: CapPercent) {
   var model = Model { name: "ann" }
   var team = team_of([model])
-  for next in [Step.set_plan(0, 900, step), :set_cap(percent), :ask(0)] {
-    take_step(edit team, edit model, next)
+  for action in [Action.set_plan(0, 900, step), :set_cap(percent), :ask(0)] {
+    act(edit team, edit model, action)
   }
 }
 
@@ -423,16 +471,16 @@ test "a rider who rides just what's prescribed never ends a ride above the cap" 
 ) {
   var model = Model { name: "ann" }
   var team = team_of([model])
-  take_step(edit team, edit model, :set_cap(percent))
+  act(edit team, edit model, :set_cap(percent))
   for day in 0..60 {
-    take_step(edit team, edit model, :ask(0))
+    act(edit team, edit model, :ask(0))
     if model.works[day] > 0 {
-      take_step(edit team, edit model, :upload(0, stress_with(model.works[day])))
+      act(edit team, edit model, :upload(0, stress_with(model.works[day])))
       after = team.riders["ann"].load
       expect after.fatigue / after.fitness <= F64(percent) / 100.0
     }
 
-    take_step(edit team, edit model, :sleep)
+    act(edit team, edit model, :sleep)
   }
 
   expect model.rides.size >= 10
