@@ -196,7 +196,12 @@ fn Planned.longest_multiple(
 }
 
 // Compares what a rider gets from a plan that has a step with what they'd get without it.
-pub proof fn step_only_rounds(plan: Planned, step: PositiveSeconds, today_load: Load, cap: Cap) {
+pub proof fn step_only_rounds_down(
+  plan: Planned,
+  step: PositiveSeconds,
+  today_load: Load,
+  cap: Cap,
+) {
   spec plain = Planned { ..plan, step: none }.sized_for(today_load, cap)
   spec stepped = Planned { ..plan, step }.sized_for(today_load, cap)
 
@@ -209,12 +214,10 @@ pub proof fn step_only_rounds(plan: Planned, step: PositiveSeconds, today_load: 
     sent == exact.with_work(sent.work) and (sent == exact or sent.work % step == 0)
   }
 
-  // No other multiple that would do is nearer, or as near and shorter.
+  // They're never made longer, and never shorter than a multiple that would do.
   claim if plain is some(exact) and stepped is some(sent) {
-    every work in 1..=plan.session.work {
-      if work != sent.work and work % step == 0 and plan.would_do(work, today_load, cap) {
-        ((sent.work - exact.work).abs(), sent.work) < ((work - exact.work).abs(), work)
-      }
+    sent.work <= exact.work and every work in 1..=plan.session.work {
+      if work % step == 0 and plan.would_do(work, today_load, cap) { work <= sent.work }
     }
   }
 }

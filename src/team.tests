@@ -104,7 +104,7 @@ fn Model.may_tie(self) -> Bool {
   false
 }
 
-// The multiple of today's step that's nearest to a shortened length, of all that make a session.
+// The longest multiple of today's step that makes a session, or else the shortened length.
 fn Model.rounded(self, shortened: Int) -> Int {
   step = @steps[@today % 7] else return shortened
   var choices = List<Int>()
@@ -112,7 +112,7 @@ fn Model.rounded(self, shortened: Int) -> Int {
     if work % step == 0 and @fits(work) { choices.push(work) }
   }
 
-  choices.min_by(work => ((work - shortened).abs(), work)) else shortened
+  choices.max() else shortened
 }
 
 fn Model.amend(edit self, index: Int, figures: (Int, Int)?) {

@@ -57,7 +57,7 @@ test "a step doesn't round a prescription that was already made" {
 
 // ## The rounded length
 
-test "a length that's already a multiple is kept, and a tie goes to the shorter" {
+test "a length that's already a multiple is kept, and one that isn't is rounded down" {
   on_thursday(:ann_planned, signed_in: ["coach", "ann"], () => {
     (step, work) = each((1, 218), (2, 218), (4, 216))
     send_all("coach", ["PLAN ann thu {intervals_plan} step {step}"])
