@@ -1,9 +1,13 @@
-// The team's time zone. Its name is saved in the data folder, so a start needn't give it.
+// The team's time zone, and the date there. The zone's name is saved in the data folder, so a start
+// needn't give it.
 import error
 import io
+import time { Date }
 import tzdata
 import zone { Zone }
 import server/config
+
+pub fn today_in(team_zone: Zone) -> Date { team_zone.to_local(Clock.now()).date }
 
 // Returns the zone that's named, or else the saved one, or else UTC, once that's on the disk.
 // Call it while the engine has the folder open, so that a second server can't change the zone.

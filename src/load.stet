@@ -17,10 +17,12 @@ pub Load is vector
 // In days. Each day, fitness moves 1/42 of the way toward that day's stress, and fatigue 1/7.
 const time_constants = Load { fitness: 42.0, fatigue: 7.0 }
 
+// This is `*` for two loads. A vector's operator calls it by this name.
 pub fn Load.times(self, other: Load) -> Load {
   Load { fitness: @fitness * other.fitness, fatigue: @fatigue * other.fatigue }
 }
 
+// This is `/` for two loads, in the same way.
 pub fn Load.over(self, other: Load) -> Load {
   Load { fitness: @fitness / other.fitness, fatigue: @fatigue / other.fatigue }
 }

@@ -6,6 +6,7 @@ import zone { Zone }
 import server/listener
 import server/state_machine
 import ./access { Caller, Tokens }
+import ./calendar
 import ./lobby { Lobby }
 import ./places { Place, Places }
 import ./protocol { Request }
@@ -143,12 +144,13 @@ fn respond(
     :change(:next(finished_rides)) =>
       wait_for_prescription(edit connection, rider, finished_rides, team_zone)
     :change(change) => {
-      command = Command(rider, today_in(team_zone), change, is_from_rider: caller is :rider(_))
+      command =
+        Command(rider, calendar.today_in(team_zone), change, is_from_rider: caller is :rider(_))
       reply = state_machine.execute(Engine, command)
       Lobby.announce_change(rider)
       reply
     }
-    :ask(question) => look_up(Query { rider, today: today_in(team_zone), question })
+    :ask(question) => look_up(Query { rider, today: calendar.today_in(team_zone), question })
   }
 }
 
@@ -179,7 +181,7 @@ fn wait_for_prescription(
   var is_retry = false
   loop {
     seen_count = lobby.changes_so_far(rider)
-    reply = try_next(rider, finished_rides, today_in(team_zone), is_retry)
+    reply = try_next(rider, finished_rides, calendar.today_in(team_zone), is_retry)
     if reply is not :next(:wait(_)) { return reply }
 
     is_retry = true
@@ -201,8 +203,6 @@ fn try_next(rider: Name, finished_rides: RideCount, today: Date, is_retry: Bool)
 
   state_machine.execute(Engine, Command(rider, today, :next(finished_rides), is_from_rider: true))
 }
-
-fn today_in(team_zone: Zone) -> Date { team_zone.to_local(Clock.now()).date }
 
 fn look_up(query: Query) -> Reply {
   match state_machine.look_up(Engine, query) {
