@@ -1,34 +1,17 @@
 #!/usr/bin/env python3
 """Runs README.md's own commands for keeping the data safe, and checks what it says is lost."""
-import contextlib
-import datetime
 import os
 import pathlib
 import re
 import shutil
-import socket
 import subprocess
 import textwrap
 
-PORT = int(os.environ["PORT"])
+from harness import NOON_ZONE, TODAY, WEEKDAY, Server, ask, expect
+
 README = (pathlib.Path(__file__).resolve().parent.parent / "README.md").read_text()
 DATA = pathlib.Path("data")
-
-# It's about noon in this zone, so the date won't change during the test. Its name's sign is reversed.
-NOW = datetime.datetime.now(datetime.timezone.utc)
-ZONE = f"Etc/GMT{NOW.hour - 12:+d}"
-TODAY = NOW.date()
-WEEKDAY = ["mon", "tue", "wed", "thu", "fri", "sat", "sun"][TODAY.weekday()]
 WORKOUT = f"WORKOUT {TODAY} 600 5 218 110 180 600 50"
-
-TOKENS = {
-    "COACH_TOKENS": "coach:the-secret-token-of-coach",
-    "RIDER_TOKENS": "ann:the-secret-token-of-ann",
-}
-
-
-def expect(actual, expected):
-    assert actual == expected, f"expected {expected!r}, but got {actual!r}"
 
 
 def commands_after(heading):
@@ -44,45 +27,15 @@ def follow(heading, backup):
     return steps.returncode == 0
 
 
-@contextlib.contextmanager
-def server(*options, is_first_start=False):
-    setting = "" if is_first_start else commands_after("Make it refuse")
-    command = [os.environ["PROGRAM"], "--listen", f"127.0.0.1:{PORT}", "--data", DATA, *options]
-    process = subprocess.Popen(
-        ["sh", "-c", f'{setting}exec "$@"', "sh", *command],
-        env=os.environ | TOKENS,
-        stdout=subprocess.PIPE,
-        stderr=subprocess.PIPE,
-        text=True,
-    )
-    try:
-        process.is_listening = process.stdout.readline().startswith("listening on")
-        yield process
-    finally:
-        process.kill()
-        process.wait()
+def server(zone=None, is_first_start=False, must_start=True):
+    prelude = "" if is_first_start else commands_after("Make it refuse")
+    return Server(["ann"], DATA, zone, prelude, must_start=must_start, keeps_log=True)
 
 
-def stop(process):
-    """Returns what the server wrote on standard error."""
-    process.terminate()
-    expect(process.wait(30), 0)
-    return process.stderr.read()
-
-
-def expect_refusal(exit_code, *options):
-    with server(*options) as process:
-        assert not process.is_listening, "the server started"
-        expect(process.wait(30), exit_code)
-
-
-def ask(name, request):
-    role = "coach" if name == "coach" else "rider"
-    with socket.create_connection(("127.0.0.1", PORT), timeout=60) as connection:
-        connection.sendall(f"LOGIN {role} the-secret-token-of-{name}\n{request}\n".encode())
-        with connection.makefile() as replies:
-            expect(replies.readline(), "OK\n")
-            return replies.readline().rstrip("\n")
+def expect_refusal(exit_code, zone=None):
+    with server(zone, must_start=False) as refused:
+        assert not refused.is_listening, "the server started"
+        expect(refused.exit_code(), exit_code)
 
 
 def ride_count():
@@ -95,11 +48,11 @@ def records_file():
 
 
 def make_backup():
-    with server("--zone", ZONE, is_first_start=True) as process:
+    with server(NOON_ZONE, is_first_start=True) as running:
         expect(ask("coach", "ENROLL ann 1.3 42 49"), "OK")
         expect(ask("coach", f"PLAN ann {WEEKDAY} 600 5 240 110 180 600 2400"), "OK")
         expect(ask("coach", "RIDE ann 1 1970-01-01 200"), "OK")
-        stop(process)
+        running.stop()
 
     assert follow("To back up", "backup.tgz")
     expect(os.stat("backup.tgz").st_mode & 0o077, 0)
@@ -110,35 +63,35 @@ def lose_folder():
     shutil.rmtree(DATA)
     expect_refusal(2)
     DATA.mkdir()  # as when a volume isn't mounted
-    expect_refusal(2, "--zone", "UTC")
+    expect_refusal(2, zone="UTC")
     expect(list(DATA.iterdir()), [])
     DATA.rmdir()
 
     assert follow("To restore", "backup.tgz")
-    with server() as process:
+    with server() as running:
         expect(ask("ann", "RIDE ann 1 1970-01-01 200"), "OK")
         expect(ask("ann", "NEXT ann 1"), WORKOUT)
         expect(ask("ann", f"RIDE ann 2 {TODAY} 50"), "OK")
-        stop(process)
+        running.stop()
 
 
 def restore_from_damaged_backup():
     pathlib.Path("cut.tgz").write_bytes(pathlib.Path("backup.tgz").read_bytes()[:-20])
     assert not follow("To restore", "cut.tgz")
-    with server("--zone", "Pacific/Auckland") as process:
+    with server(zone="Pacific/Auckland") as running:
         expect(ride_count(), 2)
-        stop(process)
+        running.stop()
 
 
 def restore_over_later_records():
     assert follow("To restore", "backup.tgz")
     assert list(pathlib.Path().glob("data.replaced.*/state_machine.0")), "the old folder is gone"
-    expect((DATA / "zone").read_text(), ZONE)
-    with server() as process:
+    expect((DATA / "zone").read_text(), NOON_ZONE)
+    with server() as running:
         expect(ride_count(), 1)
         expect(ask("ann", f"PRESCRIBED ann {TODAY}"), "ERR missing")
         expect(ask("ann", "NEXT ann 2"), "WAIT ride 2")
-        stop(process)
+        running.stop()
 
 
 def damage_after_clean_stop():
@@ -167,9 +120,9 @@ def damage_after_kill():
 
     for length, is_reported in [(len(log) - 5, True), (last_record, False)]:
         replace_log(log[:length])
-        with server() as process:
+        with server() as running:
             expect(ride_count(), 19)
-            expect("state_machine.torn" in stop(process), is_reported)
+            expect("state_machine.torn" in running.stop(), is_reported)
 
 
 make_backup()

@@ -1,90 +1,25 @@
 #!/usr/bin/env python3
-"""Checks the built server on real sockets and a real disk. PROGRAM and PORT are set by the runner."""
-import contextlib
+"""Checks the built server at its limits, on real sockets and a real disk."""
 import datetime
 import os
 import resource
-import socket
-import subprocess
-import tempfile
 from concurrent.futures import ThreadPoolExecutor
 
-PORT = int(os.environ["PORT"])
+from harness import NOON_ZONE, TODAY, WEEKDAY, Client, Server, expect
+
 MAX_RIDES = 50_000
 RIDES = int(os.environ.get("RIDES", 1_000))  # Each waits for the disk, so slow/ has the full number.
 RIDERS = [f"rider-{number}" for number in range(1_000)]  # As many as the server allows.
 FEW_FILES = 1_024  # With this many open files, the server has no room for the whole team.
-
-# It's about noon in this zone, so the date won't change during the test. Its name's sign is reversed.
-NOW = datetime.datetime.now(datetime.timezone.utc)
-ZONE = f"Etc/GMT{NOW.hour - 12:+d}"
-TODAY = NOW.date()
 YESTERDAY = TODAY - datetime.timedelta(days=1)
-WEEKDAY = ["mon", "tue", "wed", "thu", "fri", "sat", "sun"][TODAY.weekday()]
 
 # The longest session that a plan may have. Scaling it down this far is the slowest sizing.
 PLAN = "0 1 86400 100 0 0 1800"
 WORKOUT = f"WORKOUT {TODAY} 0 1 3312 100 0 0 92"
 
 
-def token_of(name):
-    return f"the-secret-token-of-{name}"
-
-
-@contextlib.contextmanager
-def running_server(max_files=None, data="data"):
-    def limit_files():
-        if max_files:
-            resource.setrlimit(resource.RLIMIT_NOFILE, (max_files, max_files))
-
-    command = [os.environ["PROGRAM"], "--listen", f"127.0.0.1:{PORT}", "--zone", ZONE, "--data", data]
-    tokens = {
-        "COACH_TOKENS": f"coach:{token_of('coach')}",
-        "RIDER_TOKENS": ",".join(f"{name}:{token_of(name)}" for name in RIDERS),
-    }
-    server = subprocess.Popen(
-        command, env=os.environ | tokens, stdout=subprocess.PIPE, preexec_fn=limit_files
-    )
-    try:
-        assert server.stdout.readline().startswith(b"listening on"), "the server didn't start"
-        yield server
-    finally:
-        server.kill()
-        server.wait()
-
-
-class Client:
-    def __init__(self, name, may_be_refused=False):
-        self.socket = socket.create_connection(("127.0.0.1", PORT), timeout=60)
-        self.replies = self.socket.makefile()
-        role = "coach" if name == "coach" else "rider"
-        reply = self.ask(f"LOGIN {role} {token_of(name)}")
-        self.is_refused = may_be_refused and reply != "OK"
-        if self.is_refused:
-            expect((reply, self.replies.read()), ("ERR busy", ""))  # Nothing follows but the close.
-        else:
-            expect(reply, "OK")
-
-    def receive(self):
-        return self.replies.readline().rstrip("\n")
-
-    def send(self, request):
-        self.socket.sendall(f"{request}\n".encode())
-
-    def hang_up(self):
-        """Returns once the server has closed its end too."""
-        self.socket.shutdown(socket.SHUT_WR)
-        self.replies.read()
-        self.replies.close()
-        self.socket.close()
-
-    def ask(self, request):
-        self.send(request)
-        return self.receive()
-
-
-def expect(actual, expected):
-    assert actual == expected, f"expected {expected!r}, but got {actual!r}"
+def server(data, max_files=None):
+    return Server(RIDERS, data, NOON_ZONE, max_files=max_files)
 
 
 def fill_team():
@@ -215,38 +150,36 @@ def fill_server():
 _, most_files = resource.getrlimit(resource.RLIMIT_NOFILE)
 resource.setrlimit(resource.RLIMIT_NOFILE, (most_files, most_files))
 
-with tempfile.TemporaryDirectory() as folder, running_server(data=folder):
+with server("rounding"):
     round_longest_session(RIDERS[0], step=1, work=3_312)
     round_longest_session(RIDERS[1], step=300, work=3_300)
     round_longest_session(RIDERS[2], step=86_400, work=3_312)
 
-with running_server():
+with server("data"):
     fill_team()
     wake_whole_team()
     fill_history(RIDERS[0])
 
 # The first server was killed, so the second starts from its log, and the third from a snapshot.
 for _ in range(2):
-    with running_server() as server:
+    with server("data") as running:
         check_records(RIDERS[0])
-        server.terminate()
-        expect(server.wait(30), 0)
+        running.stop()
 
-with running_server():
+with server("data"):
     correct_history(RIDERS[0])
 
 for _ in range(2):
-    with running_server() as server:
+    with server("data") as running:
         check_corrections(RIDERS[0])
-        server.terminate()
-        expect(server.wait(30), 0)
+        running.stop()
 
-with running_server():
+with server("data"):
     refuse_uploads(RIDERS[0])
     reopen_over_cap(RIDERS[0])
 
-with running_server(max_files=FEW_FILES):
+with server("data", max_files=FEW_FILES):
     flood_as_one_rider(RIDERS[1], RIDERS[2])
 
-with running_server(max_files=FEW_FILES):
+with server("data", max_files=FEW_FILES):
     fill_server()
