@@ -125,6 +125,7 @@ def damage_after_kill():
             expect("state_machine.torn" in running.stop(), is_reported)
 
 
+# These tell one story, in which each begins with the folder and the backup that the last one left.
 make_backup()
 lose_folder()
 restore_from_damaged_backup()

@@ -22,6 +22,9 @@ def server(data, max_files=None):
     return Server(RIDERS, data, NOON_ZONE, max_files=max_files)
 
 
+# What is sent to a running server.
+
+
 def fill_team():
     coach = Client("coach")
     for name in RIDERS:
@@ -53,7 +56,7 @@ def fill_history(name):
         expect(device.ask(f"RIDE {name} {RIDES + 1} {TODAY} 1"), "ERR full")
 
 
-def check_records(name):
+def expect_records(name):
     device = Client(name)
     status = f"STATUS {TODAY} fitness=51.00 fatigue=56.00 cap=1.30 rides={RIDES}"
     expect(device.ask(f"STATUS {name}"), status)
@@ -74,7 +77,7 @@ def correct_history(name):
     expect(coach.ask(f"BASELINE {name} {YESTERDAY} 42 49"), "OK")
 
 
-def check_corrections(name):
+def expect_corrections(name):
     device = Client(name)
     status = f"STATUS {TODAY} fitness=42.00 fatigue=48.00 cap=1.30 rides={RIDES}"
     expect(device.ask(f"STATUS {name}"), status)
@@ -147,39 +150,75 @@ def fill_server():
     Client(RIDERS[-1])
 
 
-_, most_files = resource.getrlimit(resource.RLIMIT_NOFILE)
-resource.setrlimit(resource.RLIMIT_NOFILE, (most_files, most_files))
+# The checks, each of which starts its own servers, and says what it needs in the data folder.
 
-with server("rounding"):
-    round_longest_session(RIDERS[0], step=1, work=3_312)
-    round_longest_session(RIDERS[1], step=300, work=3_300)
-    round_longest_session(RIDERS[2], step=86_400, work=3_312)
 
-with server("data"):
-    fill_team()
-    wake_whole_team()
-    fill_history(RIDERS[0])
+def check_rounding(data):
+    """Starts from nothing."""
+    with server(data):
+        round_longest_session(RIDERS[0], step=1, work=3_312)
+        round_longest_session(RIDERS[1], step=300, work=3_300)
+        round_longest_session(RIDERS[2], step=86_400, work=3_312)
 
-# The first server was killed, so the second starts from its log, and the third from a snapshot.
-for _ in range(2):
-    with server("data") as running:
-        check_records(RIDERS[0])
-        running.stop()
 
-with server("data"):
-    correct_history(RIDERS[0])
+def check_after_restarts(data, check, name):
+    """Follows a kill, so the first server starts from its log, and the second from a snapshot."""
+    for _ in range(2):
+        with server(data) as running:
+            check(name)
+            running.stop()
 
-for _ in range(2):
-    with server("data") as running:
-        check_corrections(RIDERS[0])
-        running.stop()
 
-with server("data"):
-    refuse_uploads(RIDERS[0])
-    reopen_over_cap(RIDERS[0])
+def check_full_team(data, veteran):
+    """Starts from nothing. Leaves every rider with one ride and today's WORKOUT, which is open.
 
-with server("data", max_files=FEW_FILES):
-    flood_as_one_rider(RIDERS[1], RIDERS[2])
+    The veteran has RIDES rides instead, of which only the first adds any load.
+    """
+    with server(data):
+        fill_team()
+        wake_whole_team()
+        fill_history(veteran)
+    check_after_restarts(data, expect_records, veteran)
 
-with server("data", max_files=FEW_FILES):
-    fill_server()
+
+def check_corrected_history(data, veteran):
+    """Needs check_full_team's veteran, and changes no other rider.
+
+    The corrections void the last 100 rides, set a baseline, and close today's workout by moving a
+    ride onto its date. The checks that follow all rely on that.
+    """
+    with server(data):
+        correct_history(veteran)
+    check_after_restarts(data, expect_corrections, veteran)
+
+    with server(data):
+        refuse_uploads(veteran)
+        reopen_over_cap(veteran)
+
+
+def check_crowding(data, flooder, bystander):
+    """Needs check_full_team's riders, with these two as it left them.
+
+    It leaves most of the team waiting for rides that they'll never have, so it has to come last.
+    """
+    with server(data, max_files=FEW_FILES):
+        flood_as_one_rider(flooder, bystander)
+    with server(data, max_files=FEW_FILES):
+        fill_server()
+
+
+def main():
+    # This script has a connection open for every rider at once.
+    _, most_files = resource.getrlimit(resource.RLIMIT_NOFILE)
+    resource.setrlimit(resource.RLIMIT_NOFILE, (most_files, most_files))
+
+    check_rounding("rounding")
+
+    # A full team is slow to make, so these share one data folder, and run in this order.
+    veteran, flooder, bystander = RIDERS[:3]
+    check_full_team("team", veteran)
+    check_corrected_history("team", veteran)
+    check_crowding("team", flooder, bystander)
+
+
+main()
