@@ -5,30 +5,21 @@ import pathlib
 import re
 import shutil
 import subprocess
-import textwrap
 
-from harness import NOON_ZONE, TODAY, WEEKDAY, Server, ask, expect
+from harness import NOON_ZONE, TODAY, WEEKDAY, Server, ask, expect, readme_block_after
 
-README = (pathlib.Path(__file__).resolve().parent.parent / "README.md").read_text()
 DATA = pathlib.Path("data")
 WORKOUT = f"WORKOUT {TODAY} 600 5 218 110 180 600 50"
 
 
-def commands_after(heading):
-    """Returns the first block of commands that follows these bold words in README.md."""
-    found = re.search(rf"\*\*{heading}.*?\n\n((?:    [^\n]*\n)+)", README, re.DOTALL)
-    assert found, f"README.md has no steps under {heading!r}"
-    return textwrap.dedent(found[1])
-
-
 def follow(heading, backup):
     """Returns whether the steps succeeded."""
-    steps = subprocess.run(["sh", "-c", commands_after(heading)], env=os.environ | {"BACKUP": backup})
-    return steps.returncode == 0
+    steps = ["sh", "-c", readme_block_after(heading)]
+    return subprocess.run(steps, env=os.environ | {"BACKUP": backup}).returncode == 0
 
 
 def server(zone=None, is_first_start=False, must_start=True):
-    prelude = "" if is_first_start else commands_after("Make it refuse")
+    prelude = "" if is_first_start else readme_block_after("Make it refuse")
     return Server(["ann"], DATA, zone, prelude, must_start=must_start, keeps_log=True)
 
 

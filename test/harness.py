@@ -5,9 +5,12 @@ The runner starts each script in an empty folder, and sets PROGRAM and PORT.
 import contextlib
 import datetime
 import os
+import pathlib
+import re
 import resource
 import socket
 import subprocess
+import textwrap
 
 PROGRAM = os.environ["PROGRAM"]
 PORT = int(os.environ["PORT"])
@@ -21,6 +24,14 @@ WEEKDAY = ["mon", "tue", "wed", "thu", "fri", "sat", "sun"][TODAY.weekday()]
 
 def expect(actual, expected):
     assert actual == expected, f"expected {expected!r}, but got {actual!r}"
+
+
+def readme_block_after(bold_words):
+    """Returns the first indented block that follows these bold words in README.md."""
+    readme = (pathlib.Path(__file__).resolve().parent.parent / "README.md").read_text()
+    found = re.search(rf"\*\*{bold_words}.*?\n((?:\n?    [^\n]*\n)+)", readme, re.DOTALL)
+    assert found, f"README.md has no block under {bold_words!r}"
+    return textwrap.dedent(found[1]).lstrip("\n")
 
 
 def token_of(name):
